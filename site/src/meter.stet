@@ -1,0 +1,62 @@
+// The light on an entrance ramp. At each tick it compares the traffic just downstream with its
+// target, and nudges the rate at which it admits cars.
+
+// Rates and credit are in thousandths of a car, so that a meter needs only whole numbers.
+pub const one_car = 1000
+pub const slowest = 100
+pub const fastest = 600
+
+// How much the rate changes for each car that the traffic ahead is under or over the target.
+const gain = 10
+
+// How much the rate rises, at the least, while the queue is blocking the street.
+const relief = 5
+
+// What a meter adds to its credit at each tick.
+pub type Rate = Int where slowest <= it <= fastest
+
+// The number of cars that a meter aims to have in the stretch of freeway that it watches.
+pub type Target = Int where 2 <= it <= 30
+
+// All that a meter can sense.
+pub data Reading { cars_ahead: Size, is_queue_at_street: Bool }
+
+// A meter can't save up for two cars, so it never lets a bunch through after a quiet spell.
+pub type Meter { pub readonly rate: Rate = fastest, pub readonly credit: Size = 0 }
+  claim @credit < one_car + fastest
+
+pub fn Meter.new() -> Meter { Meter {} }
+
+pub fn Meter.is_green(self) -> Bool { @credit >= one_car }
+
+pub fn Meter.tick(edit self, reading: Reading, target: Target) {
+  spec is_over_target = reading.cars_ahead > target
+
+  // It never speeds up while traffic is over its target, unless its queue has reached the street.
+  claim if @rate > old @rate { not is_over_target or reading.is_queue_at_street }
+
+  // It does respond, until it reaches a limit.
+  claim if reading.is_queue_at_street or reading.cars_ahead < target {
+    @rate > old @rate or @rate == fastest
+  }
+
+  claim if is_over_target and not reading.is_queue_at_street {
+    @rate < old @rate or @rate == slowest
+  }
+
+  // Nobody is held for good. A green light stays green, and a red one gets nearer to it.
+  claim if old @is_green() { @is_green() } else { @credit == old @credit + @rate }
+
+  correction = gain * (target - reading.cars_ahead)
+  change = if reading.is_queue_at_street { max(correction, relief) } else { correction }
+  @rate = (@rate + change).clamp(slowest, fastest)
+  if not @is_green() { @credit += @rate }
+}
+
+// Each green is good for one car.
+pub fn Meter.admit(edit self) {
+  proved require @is_green()
+  claim not @is_green() and @rate == old @rate
+
+  @credit -= one_car
+}
