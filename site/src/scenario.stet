@@ -1,0 +1,48 @@
+// All that's settled before a rush begins: the ramps, and who drives where and when.
+import ./dice { Dice }
+import ./fleet { Rush }
+import ./meter { Target }
+import ./ring { Cell, Side }
+
+// Each exit is this far upstream of its entrance, so cars leave before others crowd in.
+pub const exit_lead = 4
+
+// `storage` is how many cars fit between the light and the street.
+pub data Ramp { cell: Cell, side: Side, storage: Size, has_meter: Bool = true }
+
+pub fn Ramp.exit_cell(self) -> Cell { ring.past(@cell, -exit_lead) }
+
+// How long it takes to drive up the ramp when it's empty. Its cars queue two abreast.
+pub fn Ramp.ticks_to_light(self) -> Size { @storage / (2 * ring.top_speed) }
+
+// `entrance` and `exit` are ramps, and `home` and `job` are blocks of the city.
+pub data Trip { departs: Size, entrance: Size, exit: Size, home: Size = 0, job: Size = 0 }
+
+// Car number n makes trip number n.
+pub type Scenario {
+  pub readonly rush: Rush,
+  pub readonly ramps: List<Ramp>,
+  pub readonly trips: List<Trip>,
+  pub readonly target: Target,
+  pub readonly luck: Dice,
+}
+  claim every later in 0..@trips.size {
+    every earlier in 0..later { @trips[earlier].departs <= @trips[later].departs }
+  }
+
+pub fn Scenario.new(
+  rush: Rush,
+  ramps: [Ramp],
+  trips: [Trip],
+  target: Target,
+  luck: Dice,
+) -> Scenario {
+  claim is_permutation(result.trips, trips)
+
+  Scenario { rush, ramps, trips: trips.sorted_by(trip => trip.departs), target, luck }
+}
+
+// How many cells a trip covers on the freeway.
+pub fn Scenario.length_of(self, trip: Trip) -> Cell {
+  ring.distance(@ramps[trip.entrance].cell, @ramps[trip.exit].exit_cell())
+}

@@ -1,0 +1,140 @@
+// One city's rush hour, tick by tick.
+import ./dice { Dice }
+import ./driving { Driver, Surroundings }
+import ./fleet { Car, Fleet }
+import ./meter { Meter, Reading }
+import ./ring { Side, Spot }
+import ./scenario { Ramp, Scenario }
+
+// A meter watches this stretch of the main lanes, counted in cells from its ramp.
+pub const watch_from = 4
+pub const watch_to = 24
+
+// `meters` has one for each ramp that has a light, and `odometer` adds up every car's cells.
+pub type Traffic {
+  pub readonly scenario: Scenario,
+  pub readonly fleet: Fleet,
+  pub readonly drivers: List<Driver>,
+  pub readonly meters: List<Meter?>,
+  pub readonly tick: Size = 0,
+  pub readonly odometer: Size = 0,
+}
+  claim @fleet.places.size == @scenario.trips.size and @fleet.rush == @scenario.rush
+  claim @meters.size == @scenario.ramps.size
+  // Just those cars have set out whose time has come, whatever the traffic is like.
+  claim every car, trip in @scenario.trips { (car < @fleet.departed) == (trip.departs < @tick) }
+
+pub fn Traffic.new(scenario: Scenario, is_metered: Bool) -> Traffic {
+  claim result.scenario == scenario and result.tick == 0
+  claim every k, meter in result.meters {
+    (meter is not none) == (is_metered and scenario.ramps[k].has_meter)
+  }
+
+  Traffic {
+    scenario,
+    fleet: Fleet(scenario.rush, scenario.trips.size, scenario.ramps.size),
+    drivers: List.filled(scenario.trips.size, Driver {}),
+    meters: scenario.ramps.map(ramp => if is_metered and ramp.has_meter { Meter() } else { none }),
+  }
+}
+
+pub fn Traffic.is_over(self) -> Bool { @fleet.arrived == @fleet.places.size }
+
+pub fn Traffic.step(edit self) {
+  claim @scenario == old @scenario and @tick == old @tick + 1
+  claim every k, meter in @meters { (meter is none) == ((old @meters)[k] is none) }
+
+  // The meter's rule, in terms of the cars that are really on the road and on its ramp.
+  claim every k, ramp in @scenario.ramps {
+    if @meters[k] is some(now) and (old @meters)[k] is some(before) and now.rate > before.rate {
+      cars_ahead(@fleet, ramp) <= @scenario.target or @fleet.queues[k].length() >= ramp.storage
+    }
+  }
+
+  @change_lanes()
+  @drive()
+  @admit_cars()
+  @pass_time()
+  @adjust_meters()
+}
+
+// What the meter on a ramp senses, or would if there were one.
+pub fn Traffic.reading(self, k: Size) -> Reading {
+  ramp = @scenario.ramps[k]
+  Reading {
+    cars_ahead: cars_ahead(@fleet, ramp),
+    is_queue_at_street: @fleet.queues[k].length() >= ramp.storage,
+  }
+}
+
+fn cars_ahead(fleet: Fleet, ramp: Ramp) -> Size {
+  var count = 0
+  for lane in ring.first_main_lane..=ring.last_main_lane {
+    for cells in watch_from..watch_to {
+      if not fleet.is_free(Spot { lane, cell: ring.past(ramp.cell, cells) }) { count += 1 }
+    }
+  }
+
+  count
+}
+
+fn Traffic.luck_of(self, car: Car) -> Dice { @scenario.luck.of(car).of(@tick) }
+
+fn Traffic.change_lanes(edit self) {
+  look: Side = if @tick % 2 == 0 { :inner } else { :outer }
+  for (car, spot) in @fleet.on_freeway() {
+    @drivers[car].was_at = spot
+    around = Surroundings { fleet: @fleet, drivers: @drivers }
+    choice = @drivers[car].next_lane(spot, around, look, @luck_of(car).of(0))
+    if choice is some(beside) { @fleet.move(spot, beside) }
+  }
+}
+
+// Cars move from the back of a lane to the front, so each reacts to where its leader was a tick
+// ago. That delay is what lets a jam travel backward.
+fn Traffic.drive(edit self) {
+  for (car, spot) in @fleet.on_freeway() {
+    speed = @drivers[car].next_speed(spot, @fleet, @luck_of(car))
+    @odometer += speed
+    @drivers[car].speed = speed
+    @drivers[car].driven += speed
+    if @drivers[car].driven >= @scenario.length_of(@scenario.trips[car]) {
+      @drivers[car].arrived_at = @tick + 1
+      @fleet.arrive(spot)
+    } else if speed > 0 {
+      @fleet.move(spot, spot.ahead(speed))
+    }
+  }
+}
+
+// The first car on each ramp goes, if it has reached the light, has room, and isn't held.
+fn Traffic.admit_cars(edit self) {
+  for k, ramp in @scenario.ramps {
+    car = @fleet.queues[k].head() else continue
+    slip = Spot { lane: ramp.side.slip_lane, cell: ramp.cell }
+    if @tick < @scenario.trips[car].departs + ramp.ticks_to_light() { continue }
+    if not @fleet.is_free(slip) { continue }
+    if edit @meters[k] is some(meter) {
+      if not meter.is_green() { continue }
+      meter.admit()
+    }
+
+    @fleet.enter(k, slip)
+    @drivers[car].entered_at = @tick + 1
+  }
+}
+
+// The clock moves on, and everyone who's due sets out.
+fn Traffic.pass_time(edit self) {
+  @tick += 1
+  while @scenario.trips.get(@fleet.departed) is some(trip) and trip.departs < @tick {
+    @fleet.depart(trip.entrance)
+  }
+}
+
+fn Traffic.adjust_meters(edit self) {
+  for k in 0..@meters.size {
+    reading = @reading(k)
+    if edit @meters[k] is some(meter) { meter.tick(reading, @scenario.target) }
+  }
+}

@@ -1,0 +1,80 @@
+import ./samples { eight_ramps, scattered, scenario_of }
+import ./scenario { Trip }
+
+fn run(edit traffic: Traffic, ticks: Int) {
+  for _ in 0..ticks { traffic.step() }
+}
+
+fn finished(scenario: Scenario, is_metered: Bool) -> Traffic {
+  var traffic = Traffic(scenario, is_metered)
+  while not traffic.is_over() { traffic.step() }
+  traffic
+}
+
+test "a lone car drives up its ramp, merges, and leaves at its exit" {
+  var traffic = Traffic(scenario_of([Trip { departs: 2, entrance: 7, exit: 1 }]), true)
+  run(edit traffic, 2)
+  expect traffic.fleet.places == [:work]
+  run(edit traffic, 1)
+  expect traffic.fleet.places == [:ramp(7, 0)]
+  run(edit traffic, 6)
+  expect traffic.fleet.places == [:freeway(Spot { lane: 0, cell: 252 })]
+  run(edit traffic, 1)
+  expect traffic.fleet.places == [:freeway(Spot { lane: 1, cell: 256 })]
+
+  // The exit is 68 cells from the entrance, which is 17 ticks at top speed.
+  run(edit traffic, 15)
+  expect not traffic.is_over()
+  run(edit traffic, 2)
+  expect traffic.fleet.places == [:home]
+}
+
+test "a meter spaces out a bunch of cars, and keeps their order" {
+  bunch = scenario_of(List.filled(30, Trip { departs: 0, entrance: 0, exit: 4 }))
+  times = finished(bunch, true).drivers.filter_map(driver => driver.entered_at)
+  expect times == times.sorted() and times.size == 30
+  expect times[29] - times[0] >= 47
+  expect finished(bunch, false).drivers[29].entered_at is some(time) and time < times[29]
+}
+
+test "a meter counts the cars just downstream, and no others" {
+  var traffic = Traffic(scenario_of([Trip { departs: 0, entrance: 0, exit: 4 }]), true)
+  for _ in 0..40 {
+    traffic.step()
+    is_watched = traffic.fleet.places[0] is :freeway(spot) and 40 <= spot.cell < 60
+    expect traffic.reading(1).cars_ahead == if is_watched { 1 } else { 0 }
+  }
+}
+
+test "a jammed road carries fewer cars than a full, moving one" {
+  var traffic = Traffic(scenario_of(scattered(2400, 600)), false)
+  var moving_flow = 0, jammed_flow = 0
+  for _ in 0..30 {
+    before = traffic.odometer
+    run(edit traffic, 20)
+    (cars, flow) = (traffic.fleet.census().on_freeway, traffic.odometer - before)
+    if cars < 200 { moving_flow = max(moving_flow, flow) }
+    if cars > 450 { jammed_flow = max(jammed_flow, flow) }
+  }
+
+  expect 0 < jammed_flow < moving_flow * 9 / 10
+}
+
+test "no car drives off the end of a slip lane, or faster than the limit" (seed: u32) {
+  var traffic = Traffic(scenario_of(scattered(200, 20, seed)), seed % 2 == 0)
+  for _ in 0..50 {
+    traffic.step()
+    for (car, spot) in traffic.fleet.on_freeway() {
+      ramp = eight_ramps[traffic.scenario.trips[car].entrance]
+      on_slip = spot.lane == ramp.side.slip_lane and ring.distance(ramp.cell, spot.cell) <= 10
+      expect ring.is_main(spot.lane) or on_slip
+      expect ring.distance((traffic.drivers[car].was_at else spot).cell, spot.cell) <= 4
+    }
+  }
+}
+
+test "even if everyone leaves at once, everyone gets home" (is_metered: Bool) {
+  var traffic = Traffic(scenario_of(scattered(1500, 1)), is_metered)
+  run(edit traffic, 3000)
+  expect traffic.fleet.census().at_home == 1500
+}
