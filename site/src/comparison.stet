@@ -1,0 +1,68 @@
+// The same rush hour twice over, once with its meters and once without.
+import ./fleet { Car }
+import ./ring
+import ./scenario { Scenario }
+import ./traffic { Traffic }
+
+pub type Comparison { pub readonly metered: Traffic, pub readonly unmetered: Traffic }
+  // Both have exactly the same trips, ramps and luck, and the same time on the clock.
+  claim @metered.scenario == @unmetered.scenario and @metered.tick == @unmetered.tick
+  // So neither is ever ahead in sending its cars out.
+  claim @metered.fleet.departed == @unmetered.fleet.departed
+  // One has every light that was asked for, and the other has none.
+  claim every k, meter in @metered.meters { (meter is not none) == @scenario().ramps[k].has_meter }
+  claim every meter in @unmetered.meters { meter is none }
+
+pub fn Comparison.new(scenario: Scenario) -> Comparison {
+  claim result.scenario() == scenario and result.tick() == 0
+
+  Comparison { metered: Traffic(scenario, true), unmetered: Traffic(scenario, false) }
+}
+
+pub fn Comparison.scenario(self) -> read Scenario { @metered.scenario }
+
+pub fn Comparison.tick(self) -> Size { @metered.tick }
+
+pub fn Comparison.is_over(self) -> Bool { @metered.is_over() and @unmetered.is_over() }
+
+pub fn Comparison.step(edit self) {
+  claim @scenario() == old @scenario() and @tick() == old @tick() + 1
+
+  @metered.step()
+  @unmetered.step()
+}
+
+// The ticks that some drivers have spent on their way so far, and how many of those they stood in a
+// ramp's queue. Trips that aren't over count too, or a city would look better for being stuck.
+pub data Spent { total: Int = 0, waiting: Int = 0 }
+
+pub data Tally { drivers: Size = 0, metered: Spent = Spent {}, unmetered: Spent = Spent {} }
+
+// Adds up the cars that have set out, of those that `counts` accepts.
+pub fn Comparison.tally(self, counts: fn(Car) -> Bool) -> Tally {
+  var tally = Tally {}
+  for car in 0..@metered.fleet.departed {
+    if not counts(car) { continue }
+    tally.drivers += 1
+    tally.metered.add_trip(@metered, car)
+    tally.unmetered.add_trip(@unmetered, car)
+  }
+
+  tally
+}
+
+fn Spent.add_trip(edit self, traffic: Traffic, car: Car) {
+  (trip, driver) = (traffic.scenario.trips[car], traffic.drivers[car])
+  left_at = trip.departs + 1
+  at_light = left_at + traffic.scenario.ramps[trip.entrance].ticks_to_light()
+  @total += (driver.arrived_at else traffic.tick) - left_at
+  @waiting += max((driver.entered_at else traffic.tick) - at_light, 0)
+}
+
+// Turns the ticks that a tally's drivers spent into minutes for each.
+pub fn Tally.minutes_each(self, ticks: Int) -> F64 {
+  F64(ticks) / F64(max(@drivers, 1) * ring.ticks_per_minute)
+}
+
+// The minutes that the meters have saved each driver, which is negative if they've cost time.
+pub fn Tally.minutes_saved(self) -> F64 { @minutes_each(@unmetered.total - @metered.total) }

@@ -1,0 +1,55 @@
+import ./samples { eight_ramps, scattered, scenario_of }
+import ./scenario { Ramp, Trip }
+
+fn finished(scenario: Scenario) -> Comparison {
+  var comparison = Comparison(scenario)
+  while not comparison.is_over() { comparison.step() }
+  comparison
+}
+
+test "in heavy traffic, a wait at the light gets the city home sooner" {
+  tally = finished(scenario_of(scattered(2000, 700))).tally(_ => true)
+  expect tally.drivers == 2000
+  expect tally.metered.waiting > tally.unmetered.waiting
+  expect tally.minutes_saved() > 3.0
+}
+
+test "without meters, a ring that's gridlocked backs up its ramps too" {
+  tally = finished(scenario_of(scattered(2000, 500))).tally(_ => true)
+  expect tally.unmetered.waiting > tally.metered.waiting
+  expect tally.minutes_saved() > 3.0
+}
+
+test "in light traffic, meters make next to no difference" {
+  expect finished(scenario_of(scattered(500, 500))).tally(_ => true).minutes_saved().abs() < 0.1
+}
+
+test "with every light switched off, the two cities are the same" (seed: u32) {
+  ramps = eight_ramps.map(ramp => Ramp { ..ramp, has_meter: false })
+  var comparison = Comparison(scenario_of(scattered(150, 20, seed), ramps))
+  for _ in 0..40 { comparison.step() }
+  expect comparison.metered == comparison.unmetered
+}
+
+test "a tally matches a stopwatch on every car, at each moment" {
+  var comparison = Comparison(scenario_of(scattered(600, 100)))
+  var metered = 0, unmetered = 0
+  while not comparison.is_over() {
+    (with_meters, without) = (comparison.metered.fleet, comparison.unmetered.fleet)
+    metered += with_meters.departed - with_meters.arrived
+    unmetered += without.departed - without.arrived
+    comparison.step()
+    tally = comparison.tally(_ => true)
+    expect (tally.metered.total, tally.unmetered.total) == (metered, unmetered)
+  }
+}
+
+test "driving up a ramp isn't waiting, but standing behind another car is" {
+  pair = finished(scenario_of(List.filled(2, Trip { departs: 5, entrance: 0, exit: 1 })))
+  expect pair.tally(car => car == 0).unmetered.waiting == 0
+  expect pair.tally(car => car == 1).unmetered.waiting == 1
+}
+
+test "a rush with no trips is over at once, and saves nothing" {
+  expect finished(scenario_of([])).tally(_ => true).minutes_saved() == 0.0
+}
