@@ -1,0 +1,59 @@
+// Turns a plan into the trips of one rush.
+import ./dice { Dice }
+import ./fleet { Rush }
+import ./plan { Plan }
+import ./ring { ticks_per_minute }
+import ./scenario { Ramp, Scenario, Trip }
+
+// Drivers set out over this long, and most of them near the middle of it.
+pub const rush_ticks = 90 * ticks_per_minute
+
+// On a usual day. Each block rounds its share up or down by chance.
+const drivers_per_ten_blocks = 77
+
+// Each person's job is fixed, and the time that they leave differs from day to day. Both depend on
+// their own block alone, so painting more homes leaves everyone else's trip as it was.
+pub fn scenario_for(plan: Plan, rush: Rush, day: u32) -> Scenario {
+  luck = Dice(day).of(Int(rush))
+  ramp_of = List.filled_by(plan.uses.size, block => plan.ramp_for(block))
+  var trips = List<Trip>()
+  for (home, job, person) in commuters(plan) {
+    (from, to) = if rush == :morning { (home, job) } else { (job, home) }
+    (some(entrance), some(exit)) = (ramp_of[from], ramp_of[to]) else continue
+
+    // Someone who lives and works by the same ramp has no use for the freeway.
+    if entrance == exit { continue }
+    trips.push(Trip { departs: departure(luck.of(home).of(person)), entrance, exit, home, job })
+  }
+
+  ramps = plan.ramps.map(ramp => Ramp {
+    cell: ramp.cell,
+    side: ramp.side(),
+    storage: ramp.route().storage(),
+    has_meter: ramp.has_meter,
+  })
+
+  Scenario(rush, ramps, trips, plan.target, luck)
+}
+
+// The home and job of everyone in the city, and their number among their neighbors.
+fn commuters(plan: Plan) -> List<(Size, Size, Size)> {
+  var jobs = List<Size>(), found = List<(Size, Size, Size)>()
+  for block, use in plan.uses {
+    if use == :jobs { jobs.push(block) }
+  }
+
+  for home, use in plan.uses {
+    if use != :homes or jobs.is_empty() { continue }
+    dice = Dice(0).of(home)
+    for person in 0..(plan.demand * drivers_per_ten_blocks + dice.below(1000)) / 1000 {
+      found.push((home, jobs[dice.of(person).below(jobs.size)], person))
+    }
+  }
+
+  found
+}
+
+fn departure(dice: Dice) -> Size {
+  (dice.of(0).below(rush_ticks) + dice.of(1).below(rush_ticks)) / 2
+}

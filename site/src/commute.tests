@@ -1,0 +1,58 @@
+import ./comparison { Comparison, Tally }
+import ./layout
+import ./towns { Town }
+
+fn outcome(town: Town, rush: Rush, day: u32) -> Tally {
+  var comparison = Comparison(scenario_for(town.plan(), rush, day))
+  while not comparison.is_over() { comparison.step() }
+  comparison.tally(_ => true)
+}
+
+test "the evening's trips are the morning's, the other way" {
+  plan = Town.ringtown.plan()
+  there = scenario_for(plan, :morning, 1).trips
+  back = scenario_for(plan, :evening, 1).trips
+  expect there.size > 1000
+  expect there.map(trip => (trip.home, trip.job, trip.entrance, trip.exit)).sorted()
+    == back.map(trip => (trip.home, trip.job, trip.exit, trip.entrance)).sorted()
+
+  for trip in there {
+    expect plan.uses[trip.home] == :homes and plan.uses[trip.job] == :jobs
+    expect plan.ramp_for(trip.home) == trip.entrance and trip.entrance != trip.exit
+  }
+}
+
+test "changing the meters changes nobody's trip" {
+  var plan = Town.ringtown.plan()
+  before = scenario_for(plan, :evening, 1)
+  plan.target = 20
+  plan.switch_meter(3, false)
+  expect scenario_for(plan, :evening, 1).trips == before.trips
+}
+
+test "more homes add trips, and leave the others as they were" {
+  var plan = Town.ringtown.plan()
+  before = scenario_for(plan, :evening, 1).trips
+  plan.paint(layout.point(0.69, 144), 20, :homes)
+  after = scenario_for(plan, :evening, 1).trips
+  expect after.size > before.size and before.all(trip => after.has(trip))
+}
+
+test "meters save Ringtown minutes on a weekday" (rush: Rush) {
+  tally = outcome(:ringtown, rush, 1)
+  expect tally.minutes_saved() > 5.0 and tally.minutes_each(tally.metered.waiting) < 5.0
+}
+
+test "they cost a little on a Sunday, and where a few ramps take everyone" {
+  expect -0.5 < outcome(:sunday, :evening, 1).minutes_saved() < 0.0
+  expect outcome(:office_park, :evening, 1).minutes_saved() < -1.0
+}
+
+test "there are no trips without homes, jobs and two ramps" {
+  var no_jobs = Town.ringtown.plan(), one_ramp = Town.ringtown.plan()
+  no_jobs.paint(layout.point(0, 0), 200, :homes)
+  while one_ramp.ramps.size > 1 { one_ramp.remove_ramp(0) }
+  for plan in [Town.meadow.plan(), no_jobs, one_ramp] {
+    expect scenario_for(plan, :evening, 1).trips.is_empty()
+  }
+}

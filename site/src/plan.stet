@@ -1,0 +1,96 @@
+// The city as a person has drawn it.
+import shading { Vec2, clamp }
+import ./layout
+import ./meter { Target }
+import ./ring { Cell, Side }
+import ./route { Route }
+
+// Ramps are this many cells apart at the least, which leaves room for a slip lane and an exit.
+pub const ramp_spacing = 16
+
+// How far round the city a ramp's foot can be from its light, as a part of a turn.
+const longest_reach: F32 = 0.11
+
+pub type Use = park | homes | jobs
+
+// How many people drive, as a percentage of a usual day's number.
+pub type Demand = Int where 50 <= it <= 140
+
+// `foot` is where the ramp leaves the street, and `cell` is where it meets the freeway.
+pub data DrawnRamp { cell: Cell, foot: Vec2, has_meter: Bool = true }
+
+// The ramp that a stroke means. Whichever end is nearer the freeway joins it, and the other goes to
+// the nearest street.
+pub fn DrawnRamp.between(start: Vec2, end: Vec2) -> DrawnRamp {
+  (top, foot) = if off_ring(start) < off_ring(end) { (start, end) } else { (end, start) }
+  cell = layout.cell_near(top)
+  street = layout.street_radii.min_by(radius => (radius - foot.length()).abs())
+    else panic("the city has no streets")
+  bearing = layout.cell_bearing(F32(cell))
+  turn = clamp(layout.turn_between(bearing, layout.bearing_of(foot)), -longest_reach, longest_reach)
+  DrawnRamp { cell, foot: layout.point(bearing + turn, street) }
+}
+
+fn off_ring(at: Vec2) -> F32 { (at.length() - layout.ring_radius).abs() }
+
+pub fn DrawnRamp.side(self) -> Side {
+  if @foot.length() < layout.ring_radius { :inner } else { :outer }
+}
+
+pub fn DrawnRamp.route(self) -> Route { Route(@cell, @side(), @foot) }
+
+pub fn are_apart(a: Cell, b: Cell) -> Bool {
+  claim result == (ramp_spacing <= (a - b).abs() <= ring.cell_count - ramp_spacing)
+
+  min(ring.distance(a, b), ring.distance(b, a)) >= ramp_spacing
+}
+
+// `uses` has an entry for each of the layout's blocks.
+pub type Plan {
+  pub readonly uses: List<Use>,
+  pub readonly ramps: List<DrawnRamp> = [],
+  pub demand: Demand = 100,
+  pub target: Target = 10,
+}
+  claim every later in 0..@ramps.size {
+    every earlier in 0..later { are_apart(@ramps[earlier].cell, @ramps[later].cell) }
+  }
+
+pub fn Plan.new() -> Plan { Plan { uses: List.filled(layout.blocks.size, Use.park) } }
+
+pub fn Plan.has_room_at(self, cell: Cell) -> Bool { @ramps.all(ramp => are_apart(ramp.cell, cell)) }
+
+// Returns false if it's too near another ramp.
+pub fn Plan.add_ramp(edit self, ramp: DrawnRamp) -> ignorable Bool {
+  claim result == old @has_room_at(ramp.cell)
+  claim @ramps.size == old @ramps.size + (if result { 1 } else { 0 })
+
+  if not @has_room_at(ramp.cell) { return false }
+  @ramps.push(ramp)
+  true
+}
+
+pub fn Plan.remove_ramp(edit self, k: Size) { _ = @ramps.remove(k) }
+
+pub fn Plan.switch_meter(edit self, k: Size, is_on: Bool) { @ramps[k].has_meter = is_on }
+
+// Gives a use to each block whose center is within reach of the brush.
+pub fn Plan.paint(edit self, at: Vec2, reach: F32, use: Use) {
+  for k, block in layout.blocks {
+    if (block.center() - at).length() <= reach { @uses[k] = use }
+  }
+}
+
+// The ramp whose curve passes nearest to a point, if that's within reach.
+pub fn Plan.ramp_near(self, at: Vec2, reach: F32) -> Size? {
+  distances = @ramps.map(ramp => ramp.route().distance_to(at))
+  nearest = try distances.min()
+  if nearest <= reach { distances.find(nearest) } else { none }
+}
+
+// The ramp that a block's drivers get on and off by, which is the one with the nearest foot.
+pub fn Plan.ramp_for(self, block: Size) -> Size? {
+  center = layout.blocks[block].center()
+  distances = @ramps.map(ramp => (ramp.foot - center).length())
+  distances.find(try distances.min())
+}
