@@ -1,0 +1,79 @@
+// Plays one rush after another. A rush is fixed by its plan and its day, so going back in time, or
+// changing the plan, is just a matter of running it again from the start.
+import ./commute
+import ./comparison { Comparison }
+import ./fleet { Rush }
+import ./plan { Plan }
+import ./ring { ticks_per_minute }
+
+// A replay is spread over several frames, so that the page never stalls.
+const most_steps_at_once = 40
+
+// How long the result of a rush stays up before the next begins.
+const resting_seconds = 12.0
+
+const end_of_time = 1e9
+
+// Rounds count the rushes from the first evening. `goal` is the tick to be shown, which the
+// comparison may still be catching up with, and `rested` is the seconds since the rush ended.
+pub type Playback {
+  pub readonly plan: Plan,
+  pub readonly round: Size,
+  pub readonly comparison: Comparison,
+  goal: F64 = 0.0,
+  rested: F64 = 0.0,
+}
+
+pub fn Playback.new(plan: Plan, round: Size = 0) -> Playback {
+  rush: Rush = if round % 2 == 0 { :evening } else { :morning }
+  scenario = commute.scenario_for(plan, rush, u32.wrap(day_of(round)))
+  Playback { plan, round, comparison: Comparison(scenario) }
+}
+
+fn day_of(round: Size) -> Size { (round + 1) / 2 + 1 }
+
+pub fn Playback.day(self) -> Size { day_of(@round) }
+
+pub fn Playback.rush(self) -> Rush { @comparison.scenario().rush }
+
+// The clock runs through the rush even if nobody drives, so that an empty city can be built in.
+pub fn Playback.is_over(self) -> Bool {
+  @comparison.is_over() and @comparison.tick() >= commute.rush_ticks
+}
+
+pub fn Playback.is_catching_up(self) -> Bool { F64(@comparison.tick()) < @goal and not @is_over() }
+
+// The moment to draw, in ticks. Until the rush is over, it's within the latest tick.
+pub fn Playback.now(self) -> F64 { min(@goal, F64(@comparison.tick())) + @rested * 4.0 }
+
+// Lets some seconds pass. The page calls this at every frame, with none if it's paused.
+pub fn Playback.advance(edit self, seconds: F64, ticks_per_second: F64) {
+  if not @is_catching_up() { @goal += seconds * ticks_per_second }
+  for _ in 0..most_steps_at_once {
+    if not @is_catching_up() { break }
+    @comparison.step()
+  }
+
+  if @is_over() { @rested += seconds }
+  if @rested > resting_seconds { self = Playback(@plan, @round + 1) }
+}
+
+pub fn Playback.seek(edit self, tick: Size) {
+  if tick < @comparison.tick() { self = Playback(@plan, @round) }
+  @goal = F64(tick)
+}
+
+pub fn Playback.skip_to_end(edit self) { @goal = end_of_time }
+
+// Shows the same moment of the same rush, as it would have been under another plan.
+pub fn Playback.replan(edit self, plan: Plan) {
+  self = Playback { ..Playback(plan, @round), goal: if @is_over() { end_of_time } else { @goal } }
+}
+
+// The time of day at a tick, such as "5:42 pm".
+pub fn clock(rush: Rush, tick: Size) -> Text {
+  start = if rush == :morning { 6 * 60 + 30 } else { 16 * 60 + 30 }
+  minute = (start + tick / ticks_per_minute) % (24 * 60)
+  half = if minute < 12 * 60 { "am" } else { "pm" }
+  "{(minute / 60 + 11) % 12 + 1}:{(minute % 60).zero_pad(2)} {half}"
+}
