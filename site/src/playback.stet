@@ -24,7 +24,7 @@ pub type Playback {
   rested: F64 = 0.0,
 }
 
-pub fn Playback.new(plan: Plan, round: Size = 0) -> Playback {
+pub fn Playback.new(take plan: Plan, round: Size = 0) -> Playback {
   rush: Rush = if round % 2 == 0 { :evening } else { :morning }
   scenario = commute.scenario_for(plan, rush, u32.wrap(day_of(round)))
   Playback { plan, round, comparison: Comparison(scenario) }

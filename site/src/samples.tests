@@ -1,6 +1,5 @@
 // Scenarios for the tests of other modules.
 import ./dice { Dice }
-import ./ring
 import ./scenario { Ramp, Scenario, Trip }
 
 // Evenly spaced, and from alternate sides. Each takes six ticks to drive up.

@@ -1,0 +1,64 @@
+// Draws one of the two cities, from the ground up.
+import browser
+import gpu
+import graphics { Frame, Texture }
+import shading { Rgb, Vec2, black, exp, smoothstep, transparent, vec2 }
+import ../playback { Playback }
+import ../traffic { Traffic }
+import ./blocks
+import ./ground
+import ./lens { Lens }
+import ./shot { Shot }
+
+pub fn draw(canvas: HTMLCanvasElement, playback: Playback, traffic: Traffic, lens: Lens) {
+  graphics.resize_to_display(canvas, most_pixels: 2_000_000)
+  var frame = Frame.new(canvas)
+  camera = lens.camera(vec2(F32(frame.width), F32(frame.height)))
+  shot = Shot(camera.size.y / F32(frame.height), playback.rush(), F32(playback.now()))
+  city = frame.render_to_texture(frame.width, frame.height, transparent, (edit pass) => {
+    pass.camera = camera
+    pass.fill(pixel => ground.color_at(pixel.position_2d(), shot))
+    pass.draw_quads(
+      gpu.Buffer.of(blocks.lots(playback.plan.uses, traffic)),
+      :alpha,
+      lot => lot.quad(),
+      (pixel, lot) => lot.color_at(pixel.position_2d(), shot),
+    )
+  })
+
+  develop(frame, city)
+}
+
+// Adds a halo round the lights, as damp air would, and brings the brightest within the screen's
+// range.
+fn develop(take frame: Frame, city: Texture) {
+  half = blurred(edit frame, city, 2, vec2(1, 0))
+  quarter = blurred(edit frame, half, 2, vec2(0, 1))
+  wide = blurred(edit frame, quarter, 1, vec2(1.5, 0))
+  halo = blurred(edit frame, wide, 1, vec2(0, 1.5))
+  frame.render_to_screen(black, (edit pass) => {
+    pass.fill(pixel => {
+      // Only a bright halo shows, since a faint one from every window would fog the whole city.
+      glow = pixel.sample(halo, pixel.uv).rgb()
+      strength = smoothstep(0.01, 0.2, max(glow.r, glow.g)) * 0.5
+      light = pixel.sample(city, pixel.uv).rgb() + glow * strength
+      light.map(channel => 1 - exp(-channel * 1.3))
+    })
+  })
+}
+
+// A copy that's smaller by a factor of `shrink`, and is smeared in steps of so many of its pixels.
+fn blurred(edit frame: Frame, source: Texture, shrink: Int, step: Vec2) -> Texture {
+  (width, height) = (max(source.width / shrink, 1), max(source.height / shrink, 1))
+  stride = step / vec2(F32(width), F32(height))
+  frame.render_to_texture(width, height, transparent, (edit pass) => {
+    pass.fill(pixel => {
+      var sum = black
+      for k in -3..=3 {
+        sum += pixel.sample(source, pixel.uv + stride * F32(k)).rgb() * (F32(4 - k.abs()) / 16)
+      }
+
+      sum
+    })
+  })
+}
