@@ -1,6 +1,7 @@
 import test_tabs { css, open_tab, role, wait }
 import ./layout { point }
 import ./page/stage { Twin }
+import ./towns { Town }
 import ./viewer { brightest_near, color_at, draw, open_with_gpu }
 
 with test_tabs
@@ -25,5 +26,24 @@ test "both cities have warm homes, blue offices, green parks and a lake" {
     expect offices.b > offices.r + 40 and offices.b > 110
     expect park.g > park.r + 10 and park.g > park.b
     expect lake.b > lake.r + 10
+  }
+}
+
+test "taillights circle the ring, and only the metered city has lights and a queue to the street" {
+  set_time_limit(3m)
+  tab = open_with_gpu()
+  draw(tab)
+  ramp = Town.ringtown.plan().ramps[1]
+  for twin in Twin.all {
+    for quarter in 0..4 {
+      lights = List.filled_by(72, k => color_at(tab, twin, point(F32(quarter * 72 + k) / 288, 100)))
+      expect lights.count(color => color.r > 150 and color.b < color.r - 60) >= 10
+    }
+
+    queue = brightest_near(tab, twin, ramp.route().point_at(20))
+    expect (queue.r > 200 and 140 < queue.g and queue.b < 90) == (twin == :metered)
+
+    lamp = color_at(tab, twin, point(36.6 / 288, 87.9))
+    expect (max(lamp.r, lamp.g) > 200) == (twin == :metered)
   }
 }

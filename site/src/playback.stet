@@ -5,6 +5,7 @@ import ./comparison { Comparison }
 import ./fleet { Rush }
 import ./plan { Plan }
 import ./ring { ticks_per_minute }
+import ./route { Route }
 
 // A replay is spread over several frames, so that the page never stalls.
 const most_steps_at_once = 40
@@ -20,6 +21,7 @@ pub type Playback {
   pub readonly plan: Plan,
   pub readonly round: Size,
   pub readonly comparison: Comparison,
+  pub readonly routes: List<Route>,
   goal: F64 = 0.0,
   rested: F64 = 0.0,
 }
@@ -27,7 +29,8 @@ pub type Playback {
 pub fn Playback.new(take plan: Plan, round: Size = 0) -> Playback {
   rush: Rush = if round % 2 == 0 { :evening } else { :morning }
   scenario = commute.scenario_for(plan, rush, u32.wrap(day_of(round)))
-  Playback { plan, round, comparison: Comparison(scenario) }
+  routes = plan.ramps.map(ramp => ramp.route())
+  Playback { plan, round, comparison: Comparison(scenario), routes }
 }
 
 fn day_of(round: Size) -> Size { (round + 1) / 2 + 1 }

@@ -67,6 +67,12 @@ pub fn Traffic.reading(self, k: Size) -> Reading {
   }
 }
 
+// Whether a car left a ramp for the freeway in the latest tick.
+pub fn Traffic.has_just_admitted(self, k: Size) -> Bool {
+  queue = @fleet.queues[k]
+  queue.served > 0 and @drivers[queue.cars[queue.served - 1]].entered_at == @tick
+}
+
 fn cars_ahead(fleet: Fleet, ramp: Ramp) -> Size {
   var count = 0
   for lane in ring.first_main_lane..=ring.last_main_lane {

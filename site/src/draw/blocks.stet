@@ -75,7 +75,7 @@ fn Lot.houses(self, local: Vec2, half_size: Vec2, shot: Shot) -> Rgb {
 
   is_lit = smoothstep(-0.05, 0.05, 0.06 + @presence * 0.8 - @chance(cell, 4))
   porch = (offset - vec2(0.3, -0.6)).length()
-  glow = exp(-porch * porch * 2.5) * 0.12 + shot.cover(porch - 0.26) * 0.7
+  glow = exp(-porch * porch * 2.5) * 0.16 + shot.cover(porch - 0.28) * 0.85
   (rgb(0.012, 0.014, 0.018) * shot.skylight()).mix(tiles, roof) + home_light * (is_lit * glow)
 }
 

@@ -1,6 +1,9 @@
-// What lies under everything else: the woods, the streets, the lake and the freeway's main lanes.
+// The parts of the picture that never change: the woods, the streets, the lake and the freeway's
+// main lanes.
 import math { tau }
-import shading { Rgb, Vec2, abs, exp, fract, noise, rgb, saturate, smoothstep, vec2 }
+import shading {
+  Rgb, Rgba, Vec2, abs, exp, fract, noise, rgb, saturate, smoothstep, transparent, vec2,
+}
 import ../layout { city_radius, lake_radius, lane_width, ring_radius }
 import ./shot { Shot }
 
@@ -12,10 +15,7 @@ pub fn color_at(at: Vec2, shot: Shot) -> Rgb {
   is_built = min(shot.cover(radius - city_radius - 0.8), 1 - shot.cover(abs(radius - 100.5) - 11.7))
 
   streets = rgb(0.05, 0.065, 0.08) * shot.skylight()
-  woods(at, shot)
-    .mix(streets, is_built)
-    .mix(lake(at, shot), shot.cover(radius - lake_radius + 1.2))
-    .mix(freeway(at, shot), shot.cover(abs(radius - ring_radius) - 1.5 * lane_width - 0.4))
+  woods(at, shot).mix(streets, is_built).mix(lake(at, shot), shot.cover(radius - lake_radius + 1.2))
 }
 
 // The land darkens away from the city, so that two pictures side by side show no seam.
@@ -33,11 +33,15 @@ fn lake(at: Vec2, shot: Shot) -> Rgb {
   rgb(0.008, 0.02, 0.035) * shot.skylight() + (glitter + rgb(0.02, 0.05, 0.08) * shore) * ripples
 }
 
-fn freeway(at: Vec2, shot: Shot) -> Rgb {
+// The main lanes are drawn over the ramps, to hide the ends of those that taper into them.
+pub fn freeway(at: Vec2, shot: Shot) -> Rgba {
   off_center = abs(at.length() - ring_radius)
+  coverage = shot.cover(off_center - 1.5 * lane_width - 0.4)
+  if coverage == 0 { return transparent }
+
   along = layout.bearing_of(at) * tau * ring_radius
   is_dash = shot.cover((abs(fract(along / (2 * layout.cell_length)) - 0.5) - 0.2) * 4)
   dashes = shot.cover(abs(off_center - 0.5 * lane_width) - 0.07) * is_dash * 0.25
   edges = shot.cover(abs(off_center - 1.5 * lane_width - 0.2) - 0.14)
-  asphalt.mix(curb, max(dashes, edges)) * shot.skylight()
+  (asphalt.mix(curb, max(dashes, edges)) * shot.skylight()).with_alpha(coverage)
 }

@@ -1,14 +1,17 @@
 // Draws one of the two cities, from the ground up.
 import browser
 import gpu
-import graphics { Frame, Texture }
+import graphics { Frame, RenderPass, Texture }
 import shading { Rgb, Vec2, black, exp, smoothstep, transparent, vec2 }
 import ../playback { Playback }
 import ../traffic { Traffic }
-import ./blocks
+import ./blocks { Lot }
+import ./cars
 import ./ground
 import ./lens { Lens }
+import ./roads { Strip }
 import ./shot { Shot }
+import ./signals
 
 pub fn draw(canvas: HTMLCanvasElement, playback: Playback, traffic: Traffic, lens: Lens) {
   graphics.resize_to_display(canvas, most_pixels: 2_000_000)
@@ -17,16 +20,48 @@ pub fn draw(canvas: HTMLCanvasElement, playback: Playback, traffic: Traffic, len
   shot = Shot(camera.size.y / F32(frame.height), playback.rush(), F32(playback.now()))
   city = frame.render_to_texture(frame.width, frame.height, transparent, (edit pass) => {
     pass.camera = camera
-    pass.fill(pixel => ground.color_at(pixel.position_2d(), shot))
-    pass.draw_quads(
-      gpu.Buffer.of(blocks.lots(playback.plan.uses, traffic)),
-      :alpha,
-      lot => lot.quad(),
-      (pixel, lot) => lot.color_at(pixel.position_2d(), shot),
-    )
+    draw_land(edit pass, blocks.lots(playback.plan.uses, traffic), shot)
+    draw_strips(edit pass, roads.strips(playback.plan.ramps, shot), shot)
+    pass.fill_with_alpha(:alpha, pixel => ground.freeway(pixel.position_2d(), shot))
+    draw_strips(edit pass, signals.markings(traffic), shot)
+    draw_traffic(edit pass, playback, traffic, shot)
   })
 
   develop(frame, city)
+}
+
+fn draw_land(edit pass: RenderPass, lots: [Lot], shot: Shot) {
+  pass.fill(pixel => ground.color_at(pixel.position_2d(), shot))
+  pass.draw_quads(
+    gpu.Buffer.of(lots),
+    :alpha,
+    lot => lot.quad(),
+    (pixel, lot) => lot.color_at(pixel.position_2d(), shot),
+  )
+}
+
+fn draw_strips(edit pass: RenderPass, strips: [Strip], shot: Shot) {
+  pass.draw_quads(
+    gpu.Buffer.of(strips),
+    :alpha,
+    strip => strip.quad(),
+    (pixel, strip) => strip.color_at(pixel.position_2d(), shot),
+  )
+}
+
+fn draw_traffic(edit pass: RenderPass, playback: Playback, traffic: Traffic, shot: Shot) {
+  pass.draw_quads(
+    gpu.Buffer.of(cars.sightings(traffic, playback.routes, F32(playback.now()))),
+    :premultiplied,
+    car => car.quad(),
+    (pixel, car) => car.color_at(pixel.position_2d(), shot),
+  )
+  pass.draw_quads(
+    gpu.Buffer.of(signals.signals(traffic)),
+    :premultiplied,
+    signal => signal.quad(),
+    (pixel, signal) => signal.color_at(pixel.position_2d(), shot),
+  )
 }
 
 // Adds a halo round the lights, as damp air would, and brings the brightest within the screen's
