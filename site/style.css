@@ -7,6 +7,11 @@
   --night: #0b0e1b;
   --rule: #ffffff1c;
   --faint: #9aa3bd;
+  --metered: #4fe3bd;
+  --unmetered: #ff8a73;
+  --lost: #ff6fa8;
+  --homes: #ffd9a0;
+  --jobs: #84c8ff;
 }
 
 html, body { margin: 0; height: 100%; background: var(--night); }
@@ -14,6 +19,9 @@ main { display: flex; flex-direction: column; height: 100dvh; background: var(--
 
 .masthead { display: flex; align-items: center; gap: 1rem; padding: 0.5rem 1rem; }
 .masthead h1 { margin: 0; font-size: 1.15rem; white-space: nowrap; }
+.verdict { flex: 1; margin: 0; text-align: center; font-size: 1.05rem; font-variant-numeric: tabular-nums; }
+.gained { color: var(--metered); }
+.lost { color: var(--lost); }
 
 .panes { position: relative; flex: 1; min-height: 0; display: grid; grid-template-columns: 1fr 1fr; }
 .no-gpu { position: absolute; top: 30%; left: 50%; translate: -50%; }

@@ -1,6 +1,8 @@
 import test_tabs { css, open_tab, role, wait }
+import ./comparison { Twin }
 import ./layout { point }
-import ./page/stage { Twin }
+import ./report { Report, effect }
+import ./samples { played }
 import ./towns { Town }
 import ./viewer { brightest_near, color_at, draw, open_with_gpu }
 
@@ -46,4 +48,28 @@ test "taillights circle the ring, and only the metered city has lights and a que
     lamp = color_at(tab, twin, point(36.6 / 288, 87.9))
     expect (max(lamp.r, lamp.g) > 200) == (twin == :metered)
   }
+}
+
+test "the page opens in mid rush, and each city shows its own figures" {
+  tab = open_tab("/")
+  report = Report.of(played(Town.ringtown.plan(), 500))
+  expect tab.texts(css(".verdict")) == [report.verdict()]
+  for twin in Twin.all {
+    census = report.census(twin)
+    expect tab.texts(css(".{twin.name} .census li")) == [
+      "{census.at_work} at work",
+      "{census.on_ramps} on ramps",
+      "{census.on_freeway} on the freeway",
+      "{census.at_home} at home",
+    ]
+
+    minutes = F64(report.city.spent(twin).total) / F64(report.city.drivers) / 10.0
+    expect tab.texts(css(".{twin.name} .average")) == [minutes.to_fixed(1)]
+  }
+
+  eastwick = report.neighborhoods[3]
+  usual = eastwick.minutes_each(eastwick.unmetered.total).to_fixed(1)
+  expect tab.texts(css(".unmetered .neighborhood"))[3] == "Eastwick {usual} min"
+  expect tab.texts(css(".metered .neighborhood"))[3]
+    == "Eastwick {effect(eastwick.minutes_saved())}"
 }

@@ -4,6 +4,11 @@ import ./ring
 import ./scenario { Scenario }
 import ./traffic { Traffic }
 
+pub table Twin | title: Str {
+  unmetered    | "No meters"
+  metered      | "With meters"
+}
+
 pub type Comparison { pub readonly metered: Traffic, pub readonly unmetered: Traffic }
   // Both have exactly the same trips, ramps and luck, and the same time on the clock.
   claim @metered.scenario == @unmetered.scenario and @metered.tick == @unmetered.tick
@@ -20,6 +25,10 @@ pub fn Comparison.new(scenario: Scenario) -> Comparison {
 }
 
 pub fn Comparison.scenario(self) -> read Scenario { @metered.scenario }
+
+pub fn Comparison.traffic(self, twin: Twin) -> read Traffic {
+  if twin == :metered { @metered } else { @unmetered }
+}
 
 pub fn Comparison.tick(self) -> Size { @metered.tick }
 
@@ -57,6 +66,10 @@ fn Spent.add_trip(edit self, traffic: Traffic, car: Car) {
   at_light = left_at + traffic.scenario.ramps[trip.entrance].ticks_to_light()
   @total += (driver.arrived_at else traffic.tick) - left_at
   @waiting += max((driver.entered_at else traffic.tick) - at_light, 0)
+}
+
+pub fn Tally.spent(self, twin: Twin) -> Spent {
+  if twin == :metered { @metered } else { @unmetered }
 }
 
 // Turns the ticks that a tally's drivers spent into minutes for each.

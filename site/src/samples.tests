@@ -1,5 +1,7 @@
 // Scenarios for the tests of other modules.
 import ./dice { Dice }
+import ./plan { Plan }
+import ./playback { Playback }
 import ./scenario { Ramp, Scenario, Trip }
 
 // Evenly spaced, and from alternate sides. Each takes six ticks to drive up.
@@ -20,4 +22,12 @@ pub fn scattered(count: Size, ticks: Size, seed: u32 = 1) -> List<Trip> {
     entrance = dice.of(0).below(8)
     Trip { departs: k * ticks / count, entrance, exit: (entrance + 1 + dice.of(1).below(7)) % 8 }
   })
+}
+
+// The first evening of a plan, at a tick or at its end.
+pub fn played(plan: Plan, tick: Size) -> Playback {
+  var playback = Playback(plan)
+  playback.seek(tick)
+  while playback.is_catching_up() { playback.advance(0.0, 0.0) }
+  playback
 }

@@ -1,7 +1,7 @@
 // Helpers for tests that open the page and look at its pictures.
 import shading { Vec2 }
 import test_tabs { BrowserTab, TestColor, css, open_blank_tab, wait }
-import ./page/stage { Twin }
+import ./comparison { Twin }
 
 // The GPU is drawn in software, so it only draws when a test asks to look.
 pub fn open_with_gpu() -> BrowserTab {

@@ -4,7 +4,7 @@ import shading { Camera2d, Vec2 }
 // The distance from the middle of a picture to its nearest edge, when the whole city is in it.
 pub const whole_city: F32 = 166
 
-pub type Lens { center: Vec2 = Vec2.zero(), reach: F32 = whole_city }
+pub type Lens { pub readonly center: Vec2 = Vec2.zero(), pub readonly reach: F32 = whole_city }
 
 pub fn Lens.new() -> Lens { Lens {} }
 

@@ -3,8 +3,10 @@ import browser
 import gpu
 import graphics { Frame, RenderPass, Texture }
 import shading { Rgb, Vec2, black, exp, smoothstep, transparent, vec2 }
+import ../comparison { Tally, Twin }
 import ../playback { Playback }
 import ../traffic { Traffic }
+import ./bands { Band }
 import ./blocks { Lot }
 import ./cars
 import ./ground
@@ -13,14 +15,19 @@ import ./roads { Strip }
 import ./shot { Shot }
 import ./signals
 
-pub fn draw(canvas: HTMLCanvasElement, playback: Playback, traffic: Traffic, lens: Lens) {
+// What the page adds to the rush itself.
+pub data Overlay { lens: Lens, neighborhoods: List<Tally> }
+
+pub fn draw(canvas: HTMLCanvasElement, playback: Playback, twin: Twin, overlay: Overlay) {
+  traffic = playback.comparison.traffic(twin)
   graphics.resize_to_display(canvas, most_pixels: 2_000_000)
   var frame = Frame.new(canvas)
-  camera = lens.camera(vec2(F32(frame.width), F32(frame.height)))
+  camera = overlay.lens.camera(vec2(F32(frame.width), F32(frame.height)))
   shot = Shot(camera.size.y / F32(frame.height), playback.rush(), F32(playback.now()))
   city = frame.render_to_texture(frame.width, frame.height, transparent, (edit pass) => {
     pass.camera = camera
     draw_land(edit pass, blocks.lots(playback.plan.uses, traffic), shot)
+    draw_bands(edit pass, bands.bands(overlay.neighborhoods, twin), shot)
     draw_strips(edit pass, roads.strips(playback.plan.ramps, shot), shot)
     pass.fill_with_alpha(:alpha, pixel => ground.freeway(pixel.position_2d(), shot))
     draw_strips(edit pass, signals.markings(traffic), shot)
@@ -37,6 +44,15 @@ fn draw_land(edit pass: RenderPass, lots: [Lot], shot: Shot) {
     :alpha,
     lot => lot.quad(),
     (pixel, lot) => lot.color_at(pixel.position_2d(), shot),
+  )
+}
+
+fn draw_bands(edit pass: RenderPass, all: [Band], shot: Shot) {
+  pass.draw_quads(
+    gpu.Buffer.of(all),
+    :premultiplied,
+    band => band.quad(),
+    (pixel, band) => band.color_at(pixel.position_2d(), shot),
   )
 }
 

@@ -1,3 +1,17 @@
 .pane { position: relative; overflow: hidden; }
 canvas { position: absolute; inset: 0; width: 100%; height: 100%; touch-action: none; }
-h2 { position: absolute; top: 0.5rem; left: 1rem; margin: 0; font-size: 1.3rem; }
+
+hgroup, .census { position: absolute; left: 1rem; margin: 0; pointer-events: none; text-shadow: 0 0 6px var(--night), 0 0 3px var(--night); }
+.metered hgroup, .metered .census { left: auto; right: 1rem; text-align: right; }
+
+hgroup { top: 0.5rem; }
+h2 { margin: 0; font-size: 1.35rem; color: var(--unmetered); }
+.metered h2 { color: var(--metered); }
+hgroup p { margin: 0; font-size: 0.78rem; color: var(--faint); }
+
+.census { bottom: 0.5rem; padding: 0; list-style: none; font-size: 0.8rem; line-height: 1.35; color: var(--faint); font-variant-numeric: tabular-nums; }
+.census li { margin: 0; }
+.work b { color: var(--jobs); }
+.ramps b { color: #ffc233; }
+.freeway b { color: #ff6655; }
+.home b { color: var(--homes); }

@@ -1,6 +1,10 @@
 // One of the two cities, with its captions.
 import browser
-import ./stage { Twin }
+import ../comparison { Twin }
+import ../draw/lens { Lens }
+import ../fleet { Census }
+import ./captions { Captions }
+import ./stage
 
 pub view Pane(twin: Twin) {
   <section class="pane {twin.name}" aria-label={twin.title}>
@@ -9,6 +13,24 @@ pub view Pane(twin: Twin) {
       aria-label="A city at dusk with a ring freeway, seen from above. {twin.title}."
       on.mount={stage.show_on(twin, element)}
     ></canvas>
-    <h2>{twin.title}</h2>
+    <Captions twin={twin} report={stage.report} lens={Lens()}/>
+    <hgroup>
+      <h2>{twin.title}</h2>
+      if twin == :metered {
+        <p>"Minutes " <b class="gained">"saved"</b> " or " <b class="lost">"lost"</b></p>
+      } else {
+        <p>"The very same trips"</p>
+      }
+    </hgroup>
+    <Whereabouts census={stage.report.census(twin)}/>
   </section>
+}
+
+view Whereabouts(census: Census) {
+  <ul class="census">
+    <li class="work"><b>{census.at_work.with_commas()}</b> " at work"</li>
+    <li class="ramps"><b>{census.on_ramps.with_commas()}</b> " on ramps"</li>
+    <li class="freeway"><b>{census.on_freeway.with_commas()}</b> " on the freeway"</li>
+    <li class="home"><b>{census.at_home.with_commas()}</b> " at home"</li>
+  </ul>
 }

@@ -1,0 +1,43 @@
+// The words that lie on a city's picture: its neighborhoods' names, and its average trip.
+import ../comparison { Tally, Twin }
+import ../draw/bands
+import ../draw/lens { Lens }
+import ../layout
+import ../report { Report, effect }
+
+pub view Captions(twin: Twin, report: Report, lens: Lens) {
+  live corner = lens.center - lens.reach
+  live spent = report.city.spent(twin)
+
+  <svg class="captions" viewBox="{@corner.x} {@corner.y} {2 * lens.reach} {2 * lens.reach}">
+    for k, tally in report.neighborhoods key k {
+      <path id="band-{twin.name}-{k}" d={band_path(k)} fill="none"/>
+      <text class="neighborhood">
+        <textPath href="#band-{twin.name}-{k}" startOffset="50%">
+          "{layout.neighborhoods[k]} " <tspan>{figure(tally, twin)}</tspan>
+        </textPath>
+      </text>
+    }
+    if report.city.drivers > 0 {
+      <text class="average" y="-3">{report.city.minutes_each(@spent.total).to_fixed(1)}</text>
+      <text class="unit" y="11">"minutes a trip"</text>
+      if not report.is_over { <text class="unit" y="18">"so far"</text> }
+    }
+  </svg>
+}
+
+fn figure(tally: Tally, twin: Twin) -> Text {
+  if tally.drivers == 0 { return "" }
+  if twin == :metered { return effect(tally.minutes_saved()) }
+  "{tally.minutes_each(tally.unmetered.total).to_fixed(1)} min"
+}
+
+// An arc along a band. Those in the lower half run backward, so that their words are upright.
+fn band_path(neighborhood: Size) -> Text {
+  bearing = layout.neighborhood_bearing(neighborhood)
+  is_upright = not (0.26 < bearing < 0.74)
+  reach: F32 = if is_upright { 0.06 } else { -0.06 }
+  radius = bands.radius + 0.4
+  (from, to) = (layout.point(bearing - reach, radius), layout.point(bearing + reach, radius))
+  "M {from.x} {from.y} A {radius} {radius} 0 0 {if is_upright { 1 } else { 0 }} {to.x} {to.y}"
+}

@@ -1,0 +1,79 @@
+// The figures that the page shows for one moment of a rush, and the words for them.
+import ./comparison { Comparison, Tally, Twin }
+import ./fleet { Census, Rush }
+import ./layout
+import ./playback { Playback }
+
+// A difference of less than this many minutes is shown as none.
+const too_small_to_show = 0.05
+
+// A driver belongs to the neighborhood that they live in, whichever way they're going.
+pub data Report {
+  rush: Rush,
+  day: Size,
+  tick: Size,
+  is_over: Bool,
+  trips: Size,
+  city: Tally,
+  neighborhoods: List<Tally>,
+  metered: Census,
+  unmetered: Census,
+}
+
+pub fn Report.of(playback: Playback) -> Report {
+  comparison = playback.comparison
+  Report {
+    rush: playback.rush(),
+    day: playback.day(),
+    tick: comparison.tick(),
+    is_over: playback.is_over(),
+    trips: comparison.scenario().trips.size,
+    city: comparison.tally(_ => true),
+    neighborhoods: List.filled_by(layout.neighborhoods.size, k => residents_of(comparison, k)),
+    metered: comparison.metered.fleet.census(),
+    unmetered: comparison.unmetered.fleet.census(),
+  }
+}
+
+fn residents_of(comparison: Comparison, neighborhood: Size) -> Tally {
+  trips = comparison.scenario().trips
+  comparison.tally(car => layout.blocks[trips[car].home].neighborhood == neighborhood)
+}
+
+pub fn Report.census(self, twin: Twin) -> Census {
+  if twin == :metered { @metered } else { @unmetered }
+}
+
+// The answer to the commuter's question, in a sentence.
+pub fn Report.verdict(self) -> Text {
+  if @trips == 0 {
+    return "Nobody takes the freeway yet. Paint homes and jobs, and draw a ramp near each."
+  }
+
+  if @city.drivers == 0 { return "The rush is about to begin." }
+
+  saved = @city.minutes_saved()
+  (amount, goal) = (saved.abs().to_fixed(1), if @rush == :evening { "home" } else { "to work" })
+  if saved.abs() < too_small_to_show {
+    return if @is_over {
+      "Meters made no difference."
+    } else {
+      "So far, meters make no difference."
+    }
+  }
+
+  wait = @city.minutes_each(@city.metered.waiting).to_fixed(1)
+  if @is_over {
+    when = if saved > 0.0 { "sooner" } else { "later" }
+    return "With meters, the average driver waited {wait} min on a ramp and got {goal} {amount} min {when}."
+  }
+
+  verb = if saved > 0.0 { "saved" } else { "lost" }
+  "So far, the average driver has waited {wait} min on a ramp and {verb} {amount} min overall."
+}
+
+// What the meters do for someone, such as "saves 2.5 min".
+pub fn effect(minutes_saved: F64) -> Text {
+  if minutes_saved.abs() < too_small_to_show { return "no change" }
+  "{if minutes_saved > 0.0 { "saves" } else { "loses" }} {minutes_saved.abs().to_fixed(1)} min"
+}
