@@ -1,7 +1,10 @@
 // The page: two cities side by side, which differ only in their meters.
+import widgets/tooltips
 import ./comparison { Twin }
+import ./page/charts { FlowChart, Timeline }
 import ./page/pane { Pane }
 import ./page/stage
+import ./page/transport { Transport }
 
 view Page() {
   <main class="dark">
@@ -15,5 +18,11 @@ view Page() {
         <p class="alert no-gpu" role="alert">"This page needs WebGPU to draw the city."</p>
       }
     </div>
+    <footer class="console">
+      <Transport/>
+      <Timeline history={stage.history} report={stage.report}/>
+      <FlowChart history={stage.history} report={stage.report}/>
+    </footer>
+    <tooltips.Tooltips/>
   </main>
 }

@@ -1,10 +1,10 @@
-import test_tabs { css, open_tab, role, wait }
+import test_tabs { BrowserTab, css, open_tab, role, wait }
 import ./comparison { Twin }
 import ./layout { point }
 import ./report { Report, effect }
 import ./samples { played }
 import ./towns { Town }
-import ./viewer { brightest_near, color_at, draw, open_with_gpu }
+import ./viewer { brightest_near, color_at, draw, open_with_gpu, pause_at }
 
 with test_tabs
 
@@ -72,4 +72,50 @@ test "the page opens in mid rush, and each city shows its own figures" {
   expect tab.texts(css(".unmetered .neighborhood"))[3] == "Eastwick {usual} min"
   expect tab.texts(css(".metered .neighborhood"))[3]
     == "Eastwick {effect(eastwick.minutes_saved())}"
+}
+
+fn time_on(tab: BrowserTab) -> Text { tab.texts(css(".clock b")).join("") }
+
+test "the clock runs at the chosen speed, and stops while it's paused" {
+  tab = open_tab("/")
+  tab.set_frame_rate(10)
+  expect time_on(tab) == "5:20 pm"
+  wait(5500ms)
+  expect time_on(tab) == "5:24 pm"
+  tab.click("Pause")
+  wait(5s)
+  expect time_on(tab) == "5:24 pm"
+  tab.click("4×")
+  wait(5s)
+  expect time_on(tab) == "5:40 pm"
+}
+
+test "the timeline goes back and forward, and its charts follow" {
+  tab = open_tab("/")
+  tab.set_frame_rate(10)
+  for minute in [20, 75] {
+    pause_at(tab, minute)
+    playback = played(Town.ringtown.plan(), minute * 10)
+    expect tab.texts(css(".verdict")) == [Report.of(playback).verdict()]
+    for twin in Twin.all {
+      across = F64(playback.comparison.traffic(twin).fleet.census().on_freeway) / 7.5
+      dot = tab.attribute(css(".latest.{twin.name}"), "d") else ""
+      expect dot.starts_with("M{across.to_fixed(1)} ")
+    }
+  }
+
+  expect time_on(tab) == "5:45 pm"
+}
+
+test "skipping shows the result, and then the next morning" {
+  tab = open_tab("/")
+  tab.set_frame_rate(10)
+  tab.click("Skip to the result")
+  wait(20s)
+  expect tab.texts(css(".verdict"))
+    == ["With meters, the average driver waited 3.8 min on a ramp and got home 14.3 min sooner."]
+  expect tab.texts(css(".home")) == ["1,834 at home", "1,834 at home"]
+  tab.click("Next rush")
+  wait(500ms)
+  expect tab.is_visible("Day 2, morning") and time_on(tab) == "6:30 am"
 }

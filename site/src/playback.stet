@@ -1,17 +1,21 @@
 // Plays one rush after another. A rush is fixed by its plan and its day, so going back in time, or
-// changing the plan, is just a matter of running it again from the start.
+// changing the plan, is just a matter of running it again.
 import ./commute
 import ./comparison { Comparison }
 import ./fleet { Rush }
+import ./history { History }
 import ./plan { Plan }
 import ./ring { ticks_per_minute }
 import ./route { Route }
 
 // A replay is spread over several frames, so that the page never stalls.
-const most_steps_at_once = 40
+const most_steps_at_once = 50
 
 // How long the result of a rush stays up before the next begins.
 const resting_seconds = 12.0
+
+// A copy of the comparison is kept this often, so that going back takes a single frame.
+const bookmark_ticks = most_steps_at_once
 
 const end_of_time = 1e9
 
@@ -22,6 +26,8 @@ pub type Playback {
   pub readonly round: Size,
   pub readonly comparison: Comparison,
   pub readonly routes: List<Route>,
+  pub readonly history: History = History(),
+  bookmarks: List<Comparison> = [],
   goal: F64 = 0.0,
   rested: F64 = 0.0,
 }
@@ -54,16 +60,24 @@ pub fn Playback.advance(edit self, seconds: F64, ticks_per_second: F64) {
   if not @is_catching_up() { @goal += seconds * ticks_per_second }
   for _ in 0..most_steps_at_once {
     if not @is_catching_up() { break }
-    @comparison.step()
+    @step()
   }
 
   if @is_over() { @rested += seconds }
-  if @rested > resting_seconds { self = Playback(@plan, @round + 1) }
+  if @rested > resting_seconds { @next_rush() }
 }
 
+fn Playback.step(edit self) {
+  if @comparison.tick() == @bookmarks.size * bookmark_ticks { @bookmarks.push(copy @comparison) }
+  @comparison.step()
+  @history.note(@comparison)
+}
+
+pub fn Playback.next_rush(edit self) { self = Playback(@plan, @round + 1) }
+
 pub fn Playback.seek(edit self, tick: Size) {
-  if tick < @comparison.tick() { self = Playback(@plan, @round) }
-  @goal = F64(tick)
+  if @bookmarks.last_where(mark => mark.tick() <= tick) is some(mark) { @comparison = mark }
+  (@goal, @rested) = (F64(tick), 0.0)
 }
 
 pub fn Playback.skip_to_end(edit self) { @goal = end_of_time }

@@ -19,8 +19,10 @@ test "the moment that's drawn moves smoothly, within the latest tick" {
 
 test "going back in time shows just what happened the first time" {
   var playback = at_tick(:ringtown, 500)
-  playback.seek(300)
-  expect caught_up(playback).comparison == at_tick(:ringtown, 300).comparison
+  playback.seek(337)
+  playback.advance(0.0, 8.0)
+  expect playback.comparison == at_tick(:ringtown, 337).comparison
+  expect playback.history == at_tick(:ringtown, 500).history
 }
 
 test "a new plan is shown at the same moment, as if it had been there all along" {

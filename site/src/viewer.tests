@@ -42,3 +42,10 @@ pub fn brightest_near(tab: BrowserTab, twin: Twin, at: Vec2) -> TestColor {
     List.filled_by(49, k => tab.color_at(canvas(twin), x + F64(k % 7 - 3), y + F64(k / 7 - 3)))
   colors.max_by(color => color.r + color.g + color.b) else panic("the patch is empty")
 }
+
+// Pauses at a minute of the rush, or at its end if that comes first.
+pub fn pause_at(tab: BrowserTab, minute: Int) {
+  if tab.is_visible("Pause") { tab.click("Pause") }
+  tab.type("Time", "{minute}")
+  wait(4s)
+}

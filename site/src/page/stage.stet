@@ -5,20 +5,44 @@ import ../comparison { Twin }
 import ../draw/lens { Lens }
 import ../draw/scene { Overlay }
 import ../playback { Playback }
+import ../history { History }
 import ../plan { Plan }
 import ../report { Report }
 import ../towns { Town }
 
-const ticks_per_second = 8.0
-
 // The page opens with the first rush well under way.
 const opening_tick = 500
 
+pub table Pace | label: Str | ticks_per_second: F64 {
+  slow         | "¼×"       | 2.0
+  usual        | "1×"       | 8.0
+  fast         | "4×"       | 32.0
+}
+
+pub type Request = seek(Size) | skip_to_end | next_rush
+
+pub var is_paused = false
+pub var pace = Pace.usual
+var request: Request? = none
+
 pub var has_gpu: Bool? = none
 pub var report = Report.of(Playback(Plan()))
+pub var history = History()
 var canvases = Map<Twin, HTMLCanvasElement>()
 
 pub fn show_on(twin: Twin, canvas: HTMLCanvasElement) { @canvases[twin] = canvas }
+
+pub fn toggle_pause() { @is_paused = not @is_paused }
+
+pub fn set_pace(pace: Pace) { (@pace, @is_paused) = (pace, false) }
+
+pub fn ask(request: Request) { @request = request }
+
+// Skipping pauses on the result, where each change to the plan then shows its own result.
+pub fn skip() {
+  @request = if @report.is_over { :next_rush } else { :skip_to_end }
+  @is_paused = not @report.is_over
+}
 
 // A browser may take its GPU away, as after a long sleep. Nothing is kept there between frames, so
 // the rush carries on meanwhile.
@@ -34,23 +58,43 @@ task find_gpu {
   }
 }
 
+// The playback is large and changes at every frame, so it stays in this task. The views get a
+// report of it whenever it has moved on.
 task play {
   var playback = Playback(Town.ringtown.plan())
   playback.seek(opening_tick)
-  while playback.is_catching_up() { playback.advance(0.0, ticks_per_second) }
-  @report = Report.of(playback)
+  while playback.is_catching_up() { playback.advance(0.0, 0.0) }
+  publish(playback)
 
   var last_frame = await Window.next_frame()
   loop {
     now = await Window.next_frame()
 
     // A hidden tab gets no frames, so the gap is limited.
-    seconds = min(now - last_frame, 250.0) / 1000.0
+    seconds = if @is_paused { 0.0 } else { min(now - last_frame, 250.0) / 1000.0 }
     last_frame = now
-    playback.advance(seconds, ticks_per_second)
-    if playback.comparison.tick() != @report.tick { @report = Report.of(playback) }
+    has_jumped = obey(edit playback)
+    playback.advance(seconds, @pace.ticks_per_second)
+    if has_jumped or playback.comparison.tick() != @report.tick { publish(playback) }
     if @has_gpu == true { draw(playback) }
   }
+}
+
+// Does what was asked since the last frame, and returns whether there was anything.
+fn obey(edit playback: Playback) -> Bool {
+  asked = @request.take() else return false
+  match asked {
+    :seek(tick) => playback.seek(tick)
+    :skip_to_end => playback.skip_to_end()
+    :next_rush => playback.next_rush()
+  }
+
+  true
+}
+
+fn publish(playback: Playback) {
+  @report = Report.of(playback)
+  if playback.history != @history { @history = playback.history }
 }
 
 fn draw(playback: Playback) {
