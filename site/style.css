@@ -26,4 +26,4 @@ main { display: flex; flex-direction: column; height: 100dvh; background: var(--
 .panes { position: relative; flex: 1; min-height: 0; display: grid; grid-template-columns: 1fr 1fr; }
 .no-gpu { position: absolute; top: 30%; left: 50%; translate: -50%; }
 
-.console { display: grid; grid-template-columns: auto 1fr 11rem; gap: 0.6rem 1.4rem; padding: 0.55rem 1rem; border-top: 1px solid var(--rule); background: #10152a; }
+.console { display: grid; grid-template-columns: auto auto 1fr 10rem; gap: 0.6rem 1.4rem; padding: 0.55rem 1rem; border-top: 1px solid var(--rule); background: #10152a; }

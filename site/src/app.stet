@@ -4,6 +4,7 @@ import ./comparison { Twin }
 import ./page/charts { FlowChart, Timeline }
 import ./page/pane { Pane }
 import ./page/stage
+import ./page/toolbox { Toolbox, TownMenu }
 import ./page/transport { Transport }
 
 view Page() {
@@ -11,6 +12,7 @@ view Page() {
     <header class="masthead">
       <h1>"Meters on the Ramps"</h1>
       <p class="verdict">{stage.report.verdict()}</p>
+      <div class="row"><TownMenu/></div>
     </header>
     <div class="panes">
       for twin in Twin.all { <Pane twin={twin}/> }
@@ -19,6 +21,7 @@ view Page() {
       }
     </div>
     <footer class="console">
+      <Toolbox/>
       <Transport/>
       <Timeline history={stage.history} report={stage.report}/>
       <FlowChart history={stage.history} report={stage.report}/>

@@ -1,10 +1,12 @@
-import test_tabs { BrowserTab, css, open_tab, role, wait }
+import test_tabs { BrowserTab, TestColor, css, open_tab, role, wait }
 import ./comparison { Twin }
 import ./layout { point }
 import ./report { Report, effect }
 import ./samples { played }
 import ./towns { Town }
-import ./viewer { brightest_near, color_at, draw, open_with_gpu, pause_at }
+import ./viewer {
+  brightest_near, choose_town, color_at, draw, open_paused, open_with_gpu, pause_at, shows,
+}
 
 with test_tabs
 
@@ -118,4 +120,56 @@ test "skipping shows the result, and then the next morning" {
   tab.click("Next rush")
   wait(500ms)
   expect tab.is_visible("Day 2, morning") and time_on(tab) == "6:30 am"
+}
+
+test "each slider replays the same moment with its new setting, and can be undone" {
+  tab = open_paused(55)
+  var plan = Town.ringtown.plan()
+  tab.type("Traffic", "120")
+  tab.type("Meter target", "6")
+  tab.press("tab")
+  wait(2s)
+  (plan.demand, plan.target) = (120, 6)
+  expect tab.texts(css("output")) == ["120% of usual", "6 cars ahead"]
+  expect shows(tab, plan, 55)
+
+  tab.click("Undo")
+  tab.click("Undo")
+  wait(2s)
+  expect shows(tab, Town.ringtown.plan(), 55) and tab.is_disabled("Undo")
+  tab.click("Redo")
+  expect tab.texts(css("output")) == ["120% of usual", "10 cars ahead"]
+}
+
+test "each city on the menu can be started from" {
+  tab = open_paused(40)
+  for town in Town.all {
+    choose_town(tab, town.title)
+    expect shows(tab, town.plan(), 40)
+  }
+}
+
+test "a band is green where minutes are saved, pink where they're lost, and blank without meters" {
+  set_time_limit(3m)
+  tab = open_with_gpu()
+  choose_town(tab, "One office park")
+  pause_at(tab, 110)
+  draw(tab)
+  tallies = Report.of(played(Town.office_park.plan(), 1100)).neighborhoods
+  expect tallies.any(tally => tally.minutes_saved() < -1.0)
+  for k, tally in tallies {
+    band = band_color(tab, :metered, k)
+    if tally.minutes_saved() < -1.0 { expect band.r > band.g + 30 }
+  }
+
+  choose_town(tab, "Ringtown")
+  draw(tab)
+  for k in 0..12 {
+    (band, blank) = (band_color(tab, :metered, k), band_color(tab, :unmetered, k))
+    expect band.g > band.r + 60 and max(blank.r, blank.g) < 45
+  }
+}
+
+fn band_color(tab: BrowserTab, twin: Twin, neighborhood: Int) -> TestColor {
+  color_at(tab, twin, point(F32(neighborhood) / 12, 155))
 }

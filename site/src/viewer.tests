@@ -1,7 +1,10 @@
 // Helpers for tests that open the page and look at its pictures.
 import shading { Vec2 }
-import test_tabs { BrowserTab, TestColor, css, open_blank_tab, wait }
+import test_tabs { BrowserTab, TestColor, css, open_blank_tab, open_tab, wait }
 import ./comparison { Twin }
+import ./plan { Plan }
+import ./report { Report }
+import ./samples
 
 // The GPU is drawn in software, so it only draws when a test asks to look.
 pub fn open_with_gpu() -> BrowserTab {
@@ -48,4 +51,25 @@ pub fn pause_at(tab: BrowserTab, minute: Int) {
   if tab.is_visible("Pause") { tab.click("Pause") }
   tab.type("Time", "{minute}")
   wait(4s)
+}
+
+// A tab with no GPU, for tests that only read the page.
+pub fn open_paused(minute: Int) -> BrowserTab {
+  tab = open_tab("/")
+  tab.set_frame_rate(10)
+  pause_at(tab, minute)
+  tab
+}
+
+pub fn choose_town(tab: BrowserTab, title: Str) {
+  tab.click("Cities")
+  tab.click(title)
+  wait(5s)
+}
+
+// Whether the page's figures are those of a plan, at a minute of its first evening.
+pub fn shows(tab: BrowserTab, plan: Plan, minute: Int) -> Bool {
+  report = Report.of(samples.played(plan, minute * 10))
+  tab.texts(css(".verdict")) == [report.verdict()]
+    and tab.texts(css(".freeway b")) == Twin.all.map(twin => "{report.census(twin).on_freeway}")
 }

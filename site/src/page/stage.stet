@@ -8,7 +8,7 @@ import ../playback { Playback }
 import ../history { History }
 import ../plan { Plan }
 import ../report { Report }
-import ../towns { Town }
+import ./editor
 
 // The page opens with the first rush well under way.
 const opening_tick = 500
@@ -61,7 +61,7 @@ task find_gpu {
 // The playback is large and changes at every frame, so it stays in this task. The views get a
 // report of it whenever it has moved on.
 task play {
-  var playback = Playback(Town.ringtown.plan())
+  var playback = Playback(editor.plan)
   playback.seek(opening_tick)
   while playback.is_catching_up() { playback.advance(0.0, 0.0) }
   publish(playback)
@@ -82,7 +82,9 @@ task play {
 
 // Does what was asked since the last frame, and returns whether there was anything.
 fn obey(edit playback: Playback) -> Bool {
-  asked = @request.take() else return false
+  is_replanned = editor.plan != playback.plan
+  if is_replanned { playback.replan(editor.plan) }
+  asked = @request.take() else return is_replanned
   match asked {
     :seek(tick) => playback.seek(tick)
     :skip_to_end => playback.skip_to_end()

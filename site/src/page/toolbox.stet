@@ -1,0 +1,81 @@
+// The controls that change the plan.
+import icons { Icon }
+import widgets/menus
+import ../towns { Town }
+import ./editor
+
+pub view Toolbox() {
+  <div class="toolbox">
+    <div class="row">
+      <button
+        class="icon small ghost"
+        aria-label="Undo"
+        data-tip="Undo"
+        disabled={not editor.can_undo}
+        on.click={editor.go_back()}
+      >
+        <Icon name={icons.undo_2}/>
+      </button>
+      <button
+        class="icon small ghost"
+        aria-label="Redo"
+        data-tip="Redo"
+        disabled={not editor.can_redo}
+        on.click={editor.go_forward()}
+      >
+        <Icon name={icons.redo_2}/>
+      </button>
+    </div>
+    <Slider
+      label="Traffic"
+      unit="% of usual"
+      least={50}
+      most={140}
+      step={5}
+      amount={editor.plan.demand}
+      on.settle={editor.change((edit plan) => { plan.demand = value })}
+    />
+    <Slider
+      label="Meter target"
+      unit=" cars ahead"
+      least={2}
+      most={30}
+      step={1}
+      amount={editor.plan.target}
+      on.settle={editor.change((edit plan) => { plan.target = value })}
+    />
+  </div>
+}
+
+pub view TownMenu() {
+  <menus.Menu class="small ghost">
+    view label() { <Icon name={icons.map}/> "Cities" }
+    for town in Town.all {
+      <menus.MenuItem on.click={editor.start_from(town)}>{town.title}</menus.MenuItem>
+    }
+  </menus.Menu>
+}
+
+// Each change replays the rush, so it's only made when the thumb is let go.
+view Slider(label: Str, unit: Str, least: Int, most: Int, step: Int, amount: Int, on.settle: Int) {
+  var held: Int? = none
+  live shown = @held else amount
+
+  <div class="slider">
+    <span>{label}</span>
+    <input
+      type="range"
+      aria-label={label}
+      min={least}
+      max={most}
+      step={step}
+      value={@shown}
+      on.input={@held = value}
+      on.change={
+        @held = none
+        on.settle(value)
+      }
+    />
+    <output>"{@shown}{unit}"</output>
+  </div>
+}
