@@ -24,6 +24,10 @@ main { display: flex; flex-direction: column; height: 100dvh; background: var(--
 .lost { color: var(--lost); }
 
 .panes { position: relative; flex: 1; min-height: 0; display: grid; grid-template-columns: 1fr 1fr; }
+.hint, .zoom-out { position: absolute; left: 50%; translate: -50%; }
+.hint { top: 0.5rem; width: 15rem; margin: 0; text-align: center; font-size: 0.85rem; color: var(--faint); text-shadow: 0 0 6px var(--night), 0 0 3px var(--night); pointer-events: none; }
+.zoom-out { top: 3.6rem; background: var(--night); }
+.toasts { --toasts-inset: auto 1rem 8rem auto; }
 .no-gpu { position: absolute; top: 30%; left: 50%; translate: -50%; }
 
 .console { display: grid; grid-template-columns: auto auto 1fr 10rem; gap: 0.6rem 1.4rem; padding: 0.55rem 1rem; border-top: 1px solid var(--rule); background: #10152a; }

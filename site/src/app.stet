@@ -1,7 +1,10 @@
 // The page: two cities side by side, which differ only in their meters.
+import widgets/toasts
 import widgets/tooltips
 import ./comparison { Twin }
+import ./draw/lens { Lens }
 import ./page/charts { FlowChart, Timeline }
+import ./page/hand
 import ./page/pane { Pane }
 import ./page/stage
 import ./page/toolbox { Toolbox, TownMenu }
@@ -16,6 +19,10 @@ view Page() {
     </header>
     <div class="panes">
       for twin in Twin.all { <Pane twin={twin}/> }
+      <p class="hint">{hand.tool.hint}</p>
+      if hand.lens != Lens() {
+        <button class="small zoom-out" on.click={hand.show_whole_city()}>"Whole city"</button>
+      }
       if stage.has_gpu == false {
         <p class="alert no-gpu" role="alert">"This page needs WebGPU to draw the city."</p>
       }
@@ -27,5 +34,6 @@ view Page() {
       <FlowChart history={stage.history} report={stage.report}/>
     </footer>
     <tooltips.Tooltips/>
+    <toasts.ToastList/>
   </main>
 }

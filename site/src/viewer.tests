@@ -18,9 +18,10 @@ pub fn open_with_gpu() -> BrowserTab {
   tab
 }
 
+// Draws a single frame.
 pub fn draw(tab: BrowserTab) {
   tab.set_gpu_drawing(true)
-  wait(200ms)
+  wait(100ms)
   tab.set_gpu_drawing(false)
 }
 
@@ -72,4 +73,22 @@ pub fn shows(tab: BrowserTab, plan: Plan, minute: Int) -> Bool {
   report = Report.of(samples.played(plan, minute * 10))
   tab.texts(css(".verdict")) == [report.verdict()]
     and tab.texts(css(".freeway b")) == Twin.all.map(twin => "{report.census(twin).on_freeway}")
+}
+
+pub fn point_at(tab: BrowserTab, twin: Twin, at: Vec2) {
+  (x, y) = pixel_of(tab, twin, at)
+  tab.point_at(canvas(twin), x, y)
+}
+
+// Presses at one point of the city and moves to another, without letting go.
+pub fn begin_drag(tab: BrowserTab, twin: Twin, from: Vec2, to: Vec2) {
+  point_at(tab, twin, from)
+  tab.pointer_down()
+  point_at(tab, twin, to)
+}
+
+pub fn drag(tab: BrowserTab, twin: Twin, from: Vec2, to: Vec2) {
+  begin_drag(tab, twin, from, to)
+  tab.pointer_up()
+  wait(2s)
 }

@@ -48,7 +48,7 @@ pub fn add_line(edit strips: List<Strip>, points: [Vec2], radius: F32, color: Rg
 }
 
 // From the street to the light, and on along the slip lane until it tapers into the freeway.
-fn entrance_line(ramp: DrawnRamp) -> List<Vec2> {
+pub fn entrance_line(ramp: DrawnRamp) -> List<Vec2> {
   side = ramp.side()
   slip_lane = List.filled_by(8, k => {
     cells = F32(k + 1) * 2

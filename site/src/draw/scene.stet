@@ -4,6 +4,7 @@ import gpu
 import graphics { Frame, RenderPass, Texture }
 import shading { Rgb, Vec2, black, exp, smoothstep, transparent, vec2 }
 import ../comparison { Tally, Twin }
+import ../plan { Use }
 import ../playback { Playback }
 import ../traffic { Traffic }
 import ./bands { Band }
@@ -11,12 +12,13 @@ import ./blocks { Lot }
 import ./cars
 import ./ground
 import ./lens { Lens }
+import ./marks { Mark }
 import ./roads { Strip }
 import ./shot { Shot }
 import ./signals
 
 // What the page adds to the rush itself.
-pub data Overlay { lens: Lens, neighborhoods: List<Tally> }
+pub data Overlay { lens: Lens, uses: List<Use>, neighborhoods: List<Tally>, marks: List<Mark> }
 
 pub fn draw(canvas: HTMLCanvasElement, playback: Playback, twin: Twin, overlay: Overlay) {
   traffic = playback.comparison.traffic(twin)
@@ -26,12 +28,13 @@ pub fn draw(canvas: HTMLCanvasElement, playback: Playback, twin: Twin, overlay: 
   shot = Shot(camera.size.y / F32(frame.height), playback.rush(), F32(playback.now()))
   city = frame.render_to_texture(frame.width, frame.height, transparent, (edit pass) => {
     pass.camera = camera
-    draw_land(edit pass, blocks.lots(playback.plan.uses, traffic), shot)
+    draw_land(edit pass, blocks.lots(overlay.uses, traffic), shot)
     draw_bands(edit pass, bands.bands(overlay.neighborhoods, twin), shot)
     draw_strips(edit pass, roads.strips(playback.plan.ramps, shot), shot)
     pass.fill_with_alpha(:alpha, pixel => ground.freeway(pixel.position_2d(), shot))
     draw_strips(edit pass, signals.markings(traffic), shot)
     draw_traffic(edit pass, playback, traffic, shot)
+    draw_strips(edit pass, marks.strips(overlay.marks), shot)
   })
 
   develop(frame, city)

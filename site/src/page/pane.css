@@ -1,5 +1,6 @@
 .pane { position: relative; overflow: hidden; }
-canvas { position: absolute; inset: 0; width: 100%; height: 100%; touch-action: none; }
+canvas { position: absolute; inset: 0; width: 100%; height: 100%; touch-action: none; cursor: pointer; }
+canvas.drawing { cursor: crosshair; }
 
 hgroup, .census { position: absolute; left: 1rem; margin: 0; pointer-events: none; text-shadow: 0 0 6px var(--night), 0 0 3px var(--night); }
 .metered hgroup, .metered .census { left: auto; right: 1rem; text-align: right; }

@@ -1,9 +1,9 @@
 // One of the two cities, with its captions.
 import browser
 import ../comparison { Twin }
-import ../draw/lens { Lens }
 import ../fleet { Census }
 import ./captions { Captions }
+import ./hand
 import ./stage
 
 pub view Pane(twin: Twin) {
@@ -12,8 +12,15 @@ pub view Pane(twin: Twin) {
       role="img"
       aria-label="A city at dusk with a ring freeway, seen from above. {twin.title}."
       on.mount={stage.show_on(twin, element)}
+      class.drawing={hand.tool != :look}
+      on.pointerdown={hand.press(event)}
+      on.pointermove={hand.move(event)}
+      on.pointerup={hand.lift(event)}
+      on.pointercancel={hand.cancel(event)}
+      on.pointerleave={hand.leave()}
+      on.wheel={hand.turn_wheel(event)}
     ></canvas>
-    <Captions twin={twin} report={stage.report} lens={Lens()}/>
+    <Captions twin={twin} report={stage.report} lens={hand.lens}/>
     <hgroup>
       <h2>{twin.title}</h2>
       if twin == :metered {

@@ -2,13 +2,14 @@
 import browser
 import gpu
 import ../comparison { Twin }
-import ../draw/lens { Lens }
+import ../draw/marks { Mark }
 import ../draw/scene { Overlay }
 import ../playback { Playback }
 import ../history { History }
 import ../plan { Plan }
 import ../report { Report }
 import ./editor
+import ./hand
 
 // The page opens with the first rush well under way.
 const opening_tick = 500
@@ -100,10 +101,14 @@ fn publish(playback: Playback) {
 }
 
 fn draw(playback: Playback) {
-  for twin, canvas in @canvases {
-    scene.draw(canvas, playback, twin, Overlay {
-      lens: Lens(),
-      neighborhoods: @report.neighborhoods,
-    })
+  var marks = List<Mark>()
+  if hand.mark() is some(mark) { marks.push(mark) }
+  overlay = Overlay {
+    lens: hand.lens,
+    uses: hand.uses_to_show(),
+    neighborhoods: @report.neighborhoods,
+    marks,
   }
+
+  for twin, canvas in @canvases { scene.draw(canvas, playback, twin, overlay) }
 }

@@ -3,10 +3,19 @@ import icons { Icon }
 import widgets/menus
 import ../towns { Town }
 import ./editor
+import ./hand { Tool }
 
 pub view Toolbox() {
   <div class="toolbox">
     <div class="row">
+      <div class="segmented" role="group" aria-label="Tool">
+        for tool in Tool.all {
+          <button class="small" aria-pressed={hand.tool == tool} on.click={hand.pick_up(tool)}>
+            <Icon name={icon_of(tool)}/>
+            {tool.title}
+          </button>
+        }
+      </div>
       <button
         class="icon small ghost"
         aria-label="Undo"
@@ -45,6 +54,14 @@ pub view Toolbox() {
       on.settle={editor.change((edit plan) => { plan.target = value })}
     />
   </div>
+}
+
+table icon_of(tool: Tool) -> icons.Drawing {
+  :look  => icons.mouse_pointer_2
+  :ramp  => icons.spline
+  :homes => icons.house
+  :jobs  => icons.building_2
+  :park  => icons.trees
 }
 
 pub view TownMenu() {
