@@ -65,6 +65,11 @@ pub fn neighborhood_bearing(neighborhood: Size) -> F32 {
   F32(neighborhood) / F32(neighborhoods.size)
 }
 
+pub fn neighborhood_at(bearing: F32) -> Size {
+  (bearing * F32(neighborhoods.size)).round().to_int_clamped(0, neighborhoods.size)
+    % neighborhoods.size
+}
+
 // `bearing` and `radius` are those of its middle, and `sweep` is the part of a turn that it spans.
 pub data Block { neighborhood: Size, bearing: F32, radius: F32, sweep: F32 }
 

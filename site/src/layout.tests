@@ -16,5 +16,6 @@ test "Northgate is at the top, and Eastwick on the right" {
   names = [vec2(-8, -130), vec2(50, 3)]
     .filter_map(at => block_at(at))
     .map(k => neighborhoods[blocks[k].neighborhood])
+  expect neighborhood_at(0.98) == 0 and neighborhood_at(0.26) == 3
   expect names == ["Northgate", "Eastwick"]
 }
