@@ -1,8 +1,10 @@
 // The page: two cities side by side, which differ only in their meters.
+import icons { Icon }
 import widgets/toasts
 import widgets/tooltips
 import ./comparison { Twin }
 import ./draw/lens { Lens }
+import ./page/card { Card }
 import ./page/charts { FlowChart, Timeline }
 import ./page/hand
 import ./page/pane { Pane }
@@ -15,7 +17,13 @@ view Page() {
     <header class="masthead">
       <h1>"Meters on the Ramps"</h1>
       <p class="verdict">{stage.report.verdict()}</p>
-      <div class="row"><TownMenu/></div>
+      <div class="row">
+        <button class="small ghost" on.click={stage.ask(:follow_anyone)}>
+          <Icon name={icons.car_front}/>
+          "Follow a driver"
+        </button>
+        <TownMenu/>
+      </div>
     </header>
     <div class="panes">
       for twin in Twin.all { <Pane twin={twin}/> }
@@ -23,6 +31,7 @@ view Page() {
       if hand.lens != Lens() {
         <button class="small zoom-out" on.click={hand.show_whole_city()}>"Whole city"</button>
       }
+      if stage.watched is some(closeup) { <Card closeup={closeup}/> }
       if stage.has_gpu == false {
         <p class="alert no-gpu" role="alert">"This page needs WebGPU to draw the city."</p>
       }

@@ -40,7 +40,7 @@ pub fn Subject.closeup(self, playback: Playback) -> Closeup? {
   }
 }
 
-pub data RampCloseup { ramp: Size, title: Text, has_meter: Bool, status: Text, facts: List<Text> }
+pub data RampCloseup { cell: Cell, title: Text, has_meter: Bool, status: Text, facts: List<Text> }
 
 fn ramp_closeup(playback: Playback, k: Size) -> RampCloseup {
   traffic = playback.comparison.metered
@@ -58,7 +58,7 @@ fn ramp_closeup(playback: Playback, k: Size) -> RampCloseup {
 
   neighborhood = layout.neighborhood_at(layout.cell_bearing(F32(ramp.cell)))
   RampCloseup {
-    ramp: k,
+    cell: ramp.cell,
     title: "{layout.neighborhoods[neighborhood]} ramp",
     has_meter: ramp.has_meter,
     status: meter_status(traffic.meters[k], reading, target),
@@ -89,8 +89,12 @@ fn driver_closeup(playback: Playback, car: Car) -> DriverCloseup {
     title: "{name}, of {layout.neighborhoods[layout.blocks[trip.home].neighborhood]}",
     metered: progress(playback, :metered, car),
     unmetered: progress(playback, :unmetered, car),
-    outcome: if is_over { "With meters: {effect(saved)}" } else { none },
+    outcome: if is_over { "With meters, {name} {verdict(saved)}." } else { none },
   }
+}
+
+fn verdict(minutes_saved: F64) -> Text {
+  if minutes_saved == 0.0 { "takes just as long" } else { effect(minutes_saved) }
 }
 
 fn progress(playback: Playback, twin: Twin, car: Car) -> Text {
@@ -102,7 +106,7 @@ fn progress(playback: Playback, twin: Twin, car: Car) -> Text {
   minutes = tally.minutes_each(tally.spent(twin).total).to_fixed(1)
   match traffic.fleet.places[car] {
     :ramp(ramp, ticket) =>
-      "On the ramp behind {ticket - traffic.fleet.queues[ramp].served}, {minutes} min"
+      "Queued behind {ticket - traffic.fleet.queues[ramp].served}, {minutes} min"
     :freeway(_) => "{100 * traffic.drivers[car].driven / traffic.scenario.length_of(trip)}% of the way, {minutes} min"
     :home => "Home in {minutes} min"
     :work => "At work in {minutes} min"

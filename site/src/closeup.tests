@@ -22,7 +22,7 @@ test "a tap picks a ramp, or someone from that block, and nothing in the lake or
 test "a driver is followed from work to home, in both cities" {
   subject = next_driver(played(Town.ringtown.plan(), 600), _ => true) else panic("nobody")
   expect driver_at(subject, 590).metered == "Leaves at 5:30 pm"
-  expect driver_at(subject, 604).metered.starts_with("On the ramp behind")
+  expect driver_at(subject, 604).metered.starts_with("Queued behind")
   expect driver_at(subject, 604).outcome is none
 
   comparison = played(Town.ringtown.plan(), 5000).comparison
@@ -34,7 +34,7 @@ test "a driver is followed from work to home, in both cities" {
   )
   expect done.metered == "Home in {with_meters.to_fixed(1)} min"
   expect done.unmetered == "Home in {without.to_fixed(1)} min"
-  expect done.outcome == "With meters: {effect(without - with_meters)}"
+  expect done.outcome?.ends_with(" {effect(without - with_meters)}.") == true
 }
 
 fn minutes_taken(rush: Traffic, car: Car, left_at: Int) -> F64 {

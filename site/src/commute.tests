@@ -26,7 +26,7 @@ test "changing the meters changes nobody's trip" {
   var plan = Town.ringtown.plan()
   before = scenario_for(plan, :evening, 1)
   plan.target = 20
-  plan.switch_meter(3, false)
+  plan.switch_meter(72, false)
   expect scenario_for(plan, :evening, 1).trips == before.trips
 }
 
@@ -51,7 +51,7 @@ test "they cost a little on a Sunday, and where a few ramps take everyone" {
 test "there are no trips without homes, jobs and two ramps" {
   var no_jobs = Town.ringtown.plan(), one_ramp = Town.ringtown.plan()
   no_jobs.paint(layout.point(0, 0), 200, :homes)
-  while one_ramp.ramps.size > 1 { one_ramp.remove_ramp(0) }
+  while one_ramp.ramps.size > 1 { one_ramp.remove_ramp(one_ramp.ramps[0].cell) }
   for plan in [Town.meadow.plan(), no_jobs, one_ramp] {
     expect scenario_for(plan, :evening, 1).trips.is_empty()
   }

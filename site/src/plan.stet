@@ -70,9 +70,13 @@ pub fn Plan.add_ramp(edit self, ramp: DrawnRamp) -> ignorable Bool {
   true
 }
 
-pub fn Plan.remove_ramp(edit self, k: Size) { _ = @ramps.remove(k) }
+pub fn Plan.remove_ramp(edit self, cell: Cell) {
+  if @ramps.find_where(ramp => ramp.cell == cell) is some(k) { _ = @ramps.remove(k) }
+}
 
-pub fn Plan.switch_meter(edit self, k: Size, is_on: Bool) { @ramps[k].has_meter = is_on }
+pub fn Plan.switch_meter(edit self, cell: Cell, is_on: Bool) {
+  if @ramps.find_where(ramp => ramp.cell == cell) is some(k) { @ramps[k].has_meter = is_on }
+}
 
 // Gives a use to each block whose center is within reach of the brush.
 pub fn Plan.paint(edit self, at: Vec2, reach: F32, use: Use) {

@@ -6,8 +6,8 @@ import ../plan { Use }
 import ../traffic { Traffic }
 import ./shot { Shot, box_distance }
 
-const home_light = rgb(1, 0.56, 0.16)
-const office_light = rgb(0.25, 0.66, 1)
+pub const home_light = rgb(1, 0.56, 0.16)
+pub const office_light = rgb(0.25, 0.66, 1)
 const half_street: F32 = 0.65
 
 // `presence` is the share of the block's drivers who are there.

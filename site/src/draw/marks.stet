@@ -1,29 +1,75 @@
-// What's drawn over the city to guide the pointer.
+// What's drawn over the city to guide the pointer, and to pick out what's being watched.
 import math { tau }
 import shading { Rgb, Vec2, direction, rgb }
-import ../plan { DrawnRamp }
+import ../closeup { Subject }
+import ../comparison { Twin }
+import ../layout
+import ../plan { DrawnRamp, Plan }
+import ../playback { Playback }
+import ../ring { Cell }
+import ../scenario { Trip }
+import ../traffic { watch_from, watch_to }
+import ./blocks
+import ./cars
 import ./roads { Strip, add_line }
 
 const allowed = rgb(0.25, 1, 0.8)
 const refused = rgb(1, 0.06, 0.25)
 const chalk = rgb(0.9, 0.9, 1)
 
-pub type Mark = brush(at: Vec2, reach: F32) | new_ramp(ramp: DrawnRamp, has_room: Bool)
+pub type Mark =
+  | brush(at: Vec2, reach: F32)
+  | new_ramp(ramp: DrawnRamp, has_room: Bool)
+  | watched(Subject)
 
-pub fn strips(marks: [Mark]) -> List<Strip> {
+pub fn strips(marks: [Mark], playback: Playback, twin: Twin) -> List<Strip> {
   var found = List<Strip>()
   for mark in marks {
     match mark {
       :brush(at, reach) => add_circle(edit found, at, reach, 0.3, chalk)
-      :new_ramp(ramp, has_room) => {
-        color = if has_room { allowed } else { refused }
-        add_line(edit found, roads.entrance_line(ramp), 1.2, color)
-        add_circle(edit found, ramp.foot, 3, 0.5, color)
-      }
+      :new_ramp(ramp, has_room) => add_new_ramp(edit found, ramp, if has_room { allowed } else { refused })
+      :watched(:ramp(cell)) => add_watched_ramp(edit found, playback.plan, cell)
+      :watched(:driver(trip)) => add_watched_driver(edit found, playback, twin, trip)
     }
   }
 
   found
+}
+
+fn add_new_ramp(edit strips: List<Strip>, ramp: DrawnRamp, color: Rgb) {
+  add_line(edit strips, roads.entrance_line(ramp), 1.2, color)
+  add_circle(edit strips, ramp.foot, 3, 0.5, color)
+}
+
+// A frame round the stretch that its meter watches, and a dot on each block that it serves.
+fn add_watched_ramp(edit strips: List<Strip>, plan: Plan, cell: Cell) {
+  k = plan.ramps.find_where(ramp => ramp.cell == cell) else return
+  (inner, outer) = (watched_edge(cell, 0.3), watched_edge(cell, 3.7))
+  add_line(edit strips, inner + outer.reversed() + [inner[0]], 0.35, chalk)
+  for block, use in plan.uses {
+    if use == :park or plan.ramp_for(block) != k { continue }
+    center = layout.blocks[block].center()
+    add_line(edit strips, [center, center], 0.9, chalk * 0.7)
+  }
+}
+
+fn watched_edge(cell: Cell, lane: F32) -> List<Vec2> {
+  List.filled_by(watch_to - watch_from + 1, k => {
+    layout.point(layout.cell_bearing(F32(cell + watch_from + k) - 0.5), layout.lane_radius(lane))
+  })
+}
+
+// A circle round each end of the trip, and a brighter one round the car.
+fn add_watched_driver(edit strips: List<Strip>, playback: Playback, twin: Twin, trip: Trip) {
+  traffic = playback.comparison.traffic(twin)
+  car = traffic.scenario.trips.find(trip) else return
+  (home, job) = (layout.blocks[trip.home].center(), layout.blocks[trip.job].center())
+  add_circle(edit strips, home, 6.5, 0.45, blocks.home_light)
+  add_circle(edit strips, job, 6.5, 0.45, blocks.office_light)
+
+  parked_at = if traffic.fleet.places[car] is :home { home } else { job }
+  at = cars.sight(traffic, playback.routes, car, F32(playback.now()))?.at else parked_at
+  add_circle(edit strips, at, 4, 0.6, chalk * 3)
 }
 
 fn add_circle(edit strips: List<Strip>, center: Vec2, radius: F32, thickness: F32, color: Rgb) {

@@ -34,7 +34,7 @@ pub fn draw(canvas: HTMLCanvasElement, playback: Playback, twin: Twin, overlay: 
     pass.fill_with_alpha(:alpha, pixel => ground.freeway(pixel.position_2d(), shot))
     draw_strips(edit pass, signals.markings(traffic), shot)
     draw_traffic(edit pass, playback, traffic, shot)
-    draw_strips(edit pass, marks.strips(overlay.marks), shot)
+    draw_strips(edit pass, marks.strips(overlay.marks, playback, twin), shot)
   })
 
   develop(frame, city)

@@ -7,9 +7,10 @@ import ../draw/marks { Mark }
 import ../plan { Use }
 import ../sketch { Pen, Stroke, brush_reach }
 import ./editor
+import ./stage
 
 pub table Tool | title: Str | pen: Pen?         | hint: Str {
-  look         | "Look"     | none              | "Scroll or pinch to zoom, and drag to look around."
+  look         | "Look"     | none              | "Tap a ramp to read its meter, or a block to follow a driver. Scroll to zoom."
   ramp         | "Ramp"     | Pen.ramp          | "Drag from a street to the freeway. A longer ramp holds a longer queue."
   homes        | "Homes"    | Pen.brush(:homes) | "Paint where people live."
   jobs         | "Jobs"     | Pen.brush(:jobs)  | "Paint where people work."
@@ -53,7 +54,7 @@ pub fn move(event: PointerEvent) {
 }
 
 pub fn lift(event: PointerEvent) {
-  @pointers.lift(event)
+  if @pointers.lift(event) and @tool == :look { stage.ask(:watch(point_under(event))) }
   ended = @stroke.take() else return
   if ended.finish() is some(drawn) {
     editor.change((edit plan) => { plan = drawn })

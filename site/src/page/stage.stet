@@ -1,6 +1,8 @@
 // Runs the rush, and draws both cities at every frame.
 import browser
 import gpu
+import shading { Vec2 }
+import ../closeup { Closeup, Subject }
 import ../comparison { Twin }
 import ../draw/marks { Mark }
 import ../draw/scene { Overlay }
@@ -20,15 +22,17 @@ pub table Pace | label: Str | ticks_per_second: F64 {
   fast         | "4×"       | 32.0
 }
 
-pub type Request = seek(Size) | skip_to_end | next_rush
+pub type Request = seek(Size) | skip_to_end | next_rush | watch(at: Vec2) | follow_anyone
 
 pub var is_paused = false
 pub var pace = Pace.usual
+var subject: Subject? = none
 var request: Request? = none
 
 pub var has_gpu: Bool? = none
 pub var report = Report.of(Playback(Plan()))
 pub var history = History()
+pub var watched: Closeup? = none
 var canvases = Map<Twin, HTMLCanvasElement>()
 
 pub fn show_on(twin: Twin, canvas: HTMLCanvasElement) { @canvases[twin] = canvas }
@@ -38,6 +42,8 @@ pub fn toggle_pause() { @is_paused = not @is_paused }
 pub fn set_pace(pace: Pace) { (@pace, @is_paused) = (pace, false) }
 
 pub fn ask(request: Request) { @request = request }
+
+pub fn stop_watching() { (@subject, @watched) = (none, none) }
 
 // Skipping pauses on the result, where each change to the plan then shows its own result.
 pub fn skip() {
@@ -90,6 +96,8 @@ fn obey(edit playback: Playback) -> Bool {
     :seek(tick) => playback.seek(tick)
     :skip_to_end => playback.skip_to_end()
     :next_rush => playback.next_rush()
+    :watch(at) => @subject = closeup.subject_at(playback, at)
+    :follow_anyone => @subject = closeup.next_driver(playback, _ => true)
   }
 
   true
@@ -97,12 +105,14 @@ fn obey(edit playback: Playback) -> Bool {
 
 fn publish(playback: Playback) {
   @report = Report.of(playback)
+  @watched = if @subject is some(subject) { subject.closeup(playback) } else { none }
   if playback.history != @history { @history = playback.history }
 }
 
 fn draw(playback: Playback) {
   var marks = List<Mark>()
   if hand.mark() is some(mark) { marks.push(mark) }
+  if @subject is some(subject) { marks.push(:watched(subject)) }
   overlay = Overlay {
     lens: hand.lens,
     uses: hand.uses_to_show(),
