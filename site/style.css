@@ -5,6 +5,7 @@
   --font-size: 14px;
   --spacing: 3.5px;
   --night: #0b0e1b;
+  --plate: #0b0e1be0;
   --rule: #ffffff1c;
   --faint: #9aa3bd;
   --metered: #4fe3bd;
@@ -25,8 +26,9 @@ main { display: flex; flex-direction: column; height: 100dvh; background: var(--
 
 .panes { position: relative; flex: 1; min-height: 0; display: grid; grid-template-columns: 1fr 1fr; }
 .hint, .zoom-out { position: absolute; left: 50%; translate: -50%; }
-.hint { top: 0.5rem; width: 15rem; margin: 0; text-align: center; font-size: 0.85rem; color: var(--faint); text-shadow: 0 0 6px var(--night), 0 0 3px var(--night); pointer-events: none; }
-.zoom-out { top: 3.6rem; background: var(--night); }
+.hint { top: 0.5rem; width: 15rem; margin: 0; text-align: center; font-size: 0.85rem; color: var(--faint); pointer-events: none; }
+.zoomed { gap: 4px; }
+.zoom-out { top: 0.5rem; background: var(--night); }
 .toasts { --toasts-inset: auto 1rem 8rem auto; }
 .no-gpu { position: absolute; top: 30%; left: 50%; translate: -50%; }
 

@@ -25,10 +25,11 @@ view Page() {
         <TownMenu/>
       </div>
     </header>
-    <div class="panes">
+    <div class="panes" class.zoomed={hand.is_zoomed}>
       for twin in Twin.all { <Pane twin={twin}/> }
-      <p class="hint">{hand.tool.hint}</p>
-      if hand.lens != Lens() {
+      if not hand.is_zoomed {
+        <p class="hint">{hand.tool.hint}</p>
+      } else {
         <button class="small zoom-out" on.click={hand.show_whole_city()}>"Whole city"</button>
       }
       if stage.watched is some(closeup) { <Card closeup={closeup}/> }

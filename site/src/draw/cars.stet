@@ -14,17 +14,37 @@ const fast_taillight = rgb(1, 0.11, 0.035)
 const waiting_light = rgb(1, 0.36, 0.004)
 const headlight = rgb(1, 0.9, 0.7)
 
+const paints = [
+  rgb(0.5, 0.5, 0.5),
+  rgb(0.05, 0.14, 0.4),
+  rgb(0.2, 0.2, 0.22),
+  rgb(0.4, 0.04, 0.03),
+  rgb(0.75, 0.72, 0.65),
+  rgb(0.04, 0.26, 0.2),
+  rgb(0.09, 0.1, 0.12),
+]
+
 // How many ticks a streak lasts.
 const exposure: F32 = 2
 
 // `pace` is 0 for a car that's standing and 1 at top speed. `presence` fades it in and out.
-pub data Sighting { at: Vec2, heading: Vec2, pace: F32, streak: F32, color: Rgb, presence: F32 = 1 }
+pub data Sighting {
+  at: Vec2,
+  heading: Vec2,
+  pace: F32,
+  streak: F32,
+  color: Rgb,
+  presence: F32 = 1,
+  paint: Rgb = black,
+}
 
 // Every car that can be seen at a moment within the latest tick.
 pub fn sightings(traffic: Traffic, routes: [Route], now: F32) -> List<Sighting> {
   var found = List<Sighting>()
   for car in 0..traffic.fleet.departed {
-    if sight(traffic, routes, car, now) is some(sighting) { found.push(sighting) }
+    if sight(traffic, routes, car, now) is some(sighting) {
+      found.push(Sighting { ..sighting, paint: paints[car % paints.size] })
+    }
   }
 
   found
@@ -117,21 +137,22 @@ pub fn Sighting.quad(self) -> Quad {
 pub fn Sighting.color_at(self, at: Vec2, shot: Shot) -> Rgba {
   local = vec2((at - @at).dot(@heading), abs((at - @at).dot(@heading.perpendicular())))
   body = shot.cover(box_distance(local, vec2(0.88, 0.56), 0.3))
-  roof = shot.cover(box_distance(local + vec2(0.1, 0), vec2(0.4, 0.42), 0.15))
-  paint = (shot.skylight() * 0.04 + @color * 0.3) * (body - roof * 0.75)
-  (paint + @lights_at(local, shot)).with_alpha(body) * @presence
+  cabin = shot.cover(box_distance(local + vec2(0.08, 0), vec2(0.52, 0.45), 0.2))
+  roof = shot.cover(box_distance(local + vec2(0.13, 0), vec2(0.28, 0.4), 0.1))
+  bodywork = (@color * 0.22).mix(@paint * (shot.skylight() + 0.12), shot.closeness)
+  (bodywork * (body - (cabin - roof) * 0.9) + @lights_at(local, shot)).with_alpha(body) * @presence
 }
 
 // A lamp that's smaller than a pixel is spread over one, and dimmed to match, so it doesn't
 // flicker.
 fn Sighting.lights_at(self, local: Vec2, shot: Shot) -> Rgb {
-  width = max(0.15, shot.pixel * 0.6)
-  focus = 0.15 / width
+  width = max(0.12, shot.pixel * 0.6)
+  focus = 0.12 / width
   beside = exp(-((local.y - 0.38) / width).powi(2))
-  lamps = beside * exp(-((local.x + 0.85) / width).powi(2)) * focus * mix(7, 4, @pace)
+  lamps = beside * exp(-((local.x + 0.85) / width).powi(2)) * focus * mix(8.5, 5, @pace)
   fading = saturate(1 + (local.x + 0.85) / max(@streak, 0.01)) * shot.cover(local.x + 0.85)
-  streak = beside * fading * fading * focus.sqrt() * 2.2 * @pace
-  spill = exp(-(local + vec2(0.9, 0)).length_squared() * 1.2) * 0.3
+  streak = beside * fading * fading * focus.sqrt() * 2.4 * @pace
+  spill = exp(-(local + vec2(0.9, 0)).length_squared() * 1.2) * mix(0.3, 0.1, shot.closeness)
   beam = smoothstep(0.7, 1, local.x) * exp(-(local.x - 0.9) * 1.3)
     * smoothstep(0.25 + local.x * 0.35, 0, local.y)
   @color * (lamps + streak + spill) + headlight * (beam * @pace * @pace * 1.8)

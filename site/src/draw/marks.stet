@@ -1,6 +1,6 @@
 // What's drawn over the city to guide the pointer, and to pick out what's being watched.
 import math { tau }
-import shading { Rgb, Vec2, direction, rgb }
+import shading { Rgb, Vec2, direction, mix, rgb }
 import ../closeup { Subject }
 import ../comparison { Twin }
 import ../layout
@@ -12,6 +12,7 @@ import ../traffic { watch_from, watch_to }
 import ./blocks
 import ./cars
 import ./roads { Strip, add_line }
+import ./shot { Shot }
 
 const allowed = rgb(0.25, 1, 0.8)
 const refused = rgb(1, 0.06, 0.25)
@@ -22,17 +23,19 @@ pub type Mark =
   | new_ramp(ramp: DrawnRamp, has_room: Bool)
   | watched(Subject)
 
-pub fn strips(marks: [Mark], playback: Playback, twin: Twin) -> List<Strip> {
+pub fn strips(marks: [Mark], playback: Playback, twin: Twin, shot: Shot) -> List<Strip> {
   var found = List<Strip>()
   for mark in marks {
     match mark {
       :brush(at, reach) => add_circle(edit found, at, reach, 0.3, chalk)
-      :new_ramp(ramp, has_room) => add_new_ramp(edit found, ramp, if has_room { allowed } else { refused })
+      :new_ramp(ramp, has_room) =>
+        add_new_ramp(edit found, ramp, if has_room { allowed } else { refused })
       :watched(:ramp(cell)) => add_watched_ramp(edit found, playback.plan, cell)
       :watched(:driver(trip)) => add_watched_driver(edit found, playback, twin, trip)
     }
   }
 
+  for edit strip in found { strip.radius *= mix(1, 0.35, shot.closeness) }
   found
 }
 
@@ -49,7 +52,7 @@ fn add_watched_ramp(edit strips: List<Strip>, plan: Plan, cell: Cell) {
   for block, use in plan.uses {
     if use == :park or plan.ramp_for(block) != k { continue }
     center = layout.blocks[block].center()
-    add_line(edit strips, [center, center], 0.9, chalk * 0.7)
+    add_line(edit strips, [center, center], 0.9, allowed)
   }
 }
 
@@ -69,7 +72,7 @@ fn add_watched_driver(edit strips: List<Strip>, playback: Playback, twin: Twin, 
 
   parked_at = if traffic.fleet.places[car] is :home { home } else { job }
   at = cars.sight(traffic, playback.routes, car, F32(playback.now()))?.at else parked_at
-  add_circle(edit strips, at, 4, 0.6, chalk * 3)
+  add_circle(edit strips, at, 4, 0.6, chalk * 1.8)
 }
 
 fn add_circle(edit strips: List<Strip>, center: Vec2, radius: F32, thickness: F32, color: Rgb) {

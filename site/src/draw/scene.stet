@@ -2,7 +2,7 @@
 import browser
 import gpu
 import graphics { Frame, RenderPass, Texture }
-import shading { Rgb, Vec2, black, exp, smoothstep, transparent, vec2 }
+import shading { Rgb, Vec2, black, exp, mix, smoothstep, transparent, vec2 }
 import ../comparison { Tally, Twin }
 import ../plan { Use }
 import ../playback { Playback }
@@ -25,7 +25,7 @@ pub fn draw(canvas: HTMLCanvasElement, playback: Playback, twin: Twin, overlay: 
   graphics.resize_to_display(canvas, most_pixels: 2_000_000)
   var frame = Frame.new(canvas)
   camera = overlay.lens.camera(vec2(F32(frame.width), F32(frame.height)))
-  shot = Shot(camera.size.y / F32(frame.height), playback.rush(), F32(playback.now()))
+  shot = Shot(camera.size.y / F32(frame.height), overlay.lens, playback.rush(), F32(playback.now()))
   city = frame.render_to_texture(frame.width, frame.height, transparent, (edit pass) => {
     pass.camera = camera
     draw_land(edit pass, blocks.lots(overlay.uses, traffic), shot)
@@ -34,10 +34,10 @@ pub fn draw(canvas: HTMLCanvasElement, playback: Playback, twin: Twin, overlay: 
     pass.fill_with_alpha(:alpha, pixel => ground.freeway(pixel.position_2d(), shot))
     draw_strips(edit pass, signals.markings(traffic), shot)
     draw_traffic(edit pass, playback, traffic, shot)
-    draw_strips(edit pass, marks.strips(overlay.marks, playback, twin), shot)
+    draw_strips(edit pass, marks.strips(overlay.marks, playback, twin, shot), shot)
   })
 
-  develop(frame, city)
+  develop(frame, city, mix(0.5, 0.2, shot.closeness))
 }
 
 fn draw_land(edit pass: RenderPass, lots: [Lot], shot: Shot) {
@@ -85,7 +85,7 @@ fn draw_traffic(edit pass: RenderPass, playback: Playback, traffic: Traffic, sho
 
 // Adds a halo round the lights, as damp air would, and brings the brightest within the screen's
 // range.
-fn develop(take frame: Frame, city: Texture) {
+fn develop(take frame: Frame, city: Texture, haze: F32) {
   half = blurred(edit frame, city, 2, vec2(1, 0))
   quarter = blurred(edit frame, half, 2, vec2(0, 1))
   wide = blurred(edit frame, quarter, 1, vec2(1.5, 0))
@@ -94,7 +94,7 @@ fn develop(take frame: Frame, city: Texture) {
     pass.fill(pixel => {
       // Only a bright halo shows, since a faint one from every window would fog the whole city.
       glow = pixel.sample(halo, pixel.uv).rgb()
-      strength = smoothstep(0.01, 0.2, max(glow.r, glow.g)) * 0.5
+      strength = smoothstep(0.01, 0.2, max(glow.r, glow.g)) * haze
       light = pixel.sample(city, pixel.uv).rgb() + glow * strength
       light.map(channel => 1 - exp(-channel * 1.3))
     })

@@ -1,18 +1,23 @@
 // What every shader needs to know about the picture that it's drawing.
-import shading { Rgb, Vec2, rgb, saturate, vec2 }
+import shading { Rgb, Vec2, rgb, saturate, smoothstep, vec2 }
 import ../fleet { Rush }
+import ./lens { Lens }
 
 // `pixel` is a pixel's width in the city's units. `twilight` runs from 0 at night to 1 while the
-// sun is on the horizon, in the direction of `sun`.
-pub data Shot { pixel: F32, twilight: F32, sun: Vec2 }
+// sun is on the horizon, in the direction of `sun`. `closeness` runs from 0 to 1 as the lens zooms
+// in, and trades the glow that reads well from afar for detail.
+pub data Shot { pixel: F32, twilight: F32, sun: Vec2, closeness: F32 }
 
 // It's winter, so the evening rush runs into the night and the morning's begins in the dark.
-pub fn Shot.new(pixel: F32, rush: Rush, now: F32) -> Shot {
+pub fn Shot.new(pixel: F32, lens: Lens, rush: Rush, now: F32) -> Shot {
   late = saturate(now / 1100)
-  match rush {
-    :evening => Shot { pixel, twilight: 1 - late, sun: vec2(-0.8, 0.6) }
-    :morning => Shot { pixel, twilight: late, sun: vec2(0.8, 0.6) }
+  (twilight, sun) = if rush == :evening {
+    (1 - late, vec2(-0.8, 0.6))
+  } else {
+    (late, vec2(0.8, 0.6))
   }
+
+  Shot { pixel, twilight, sun, closeness: smoothstep(120, 35, lens.reach) }
 }
 
 // How much of a pixel a shape covers, from the distance to its edge, which is negative inside.

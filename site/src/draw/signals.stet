@@ -1,5 +1,5 @@
 // A meter's light, and the stretch of freeway that it watches.
-import shading { Quad, Rgb, Rgba, Vec2, exp, rgb, white }
+import shading { Quad, Rgb, Rgba, Vec2, exp, mix, rgb, white }
 import ../layout { cell_bearing, lane_radius }
 import ../scenario { Ramp }
 import ../traffic { Traffic, watch_from, watch_to }
@@ -34,7 +34,8 @@ pub fn Signal.quad(self) -> Quad { Quad.square(@at, 8) }
 
 // This is premultiplied.
 pub fn Signal.color_at(self, at: Vec2, shot: Shot) -> Rgba {
-  distance = (at - @at).length()
+  size = mix(1, 0.6, shot.closeness)
+  distance = (at - @at).length() / size
   housing = shot.cover(distance - 2.6)
   rim = housing - shot.cover(distance - 2.25)
   lamp = @color * (shot.cover(distance - 1.6) * 2.5 + exp(-distance * distance * 0.08) * 0.25)

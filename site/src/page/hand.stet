@@ -19,6 +19,7 @@ pub table Tool | title: Str | pen: Pen?         | hint: Str {
 
 pub var tool = Tool.look
 pub var lens = Lens()
+pub live is_zoomed = @lens != Lens()
 var pointers = gestures.Pointers.new()
 var stroke: Stroke? = none
 var hovering_at: Vec2? = none

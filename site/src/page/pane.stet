@@ -1,13 +1,14 @@
 // One of the two cities, with its captions.
 import browser
 import ../comparison { Twin }
+import ../draw/lens { Lens }
 import ../fleet { Census }
 import ./captions { Captions }
 import ./hand
 import ./stage
 
 pub view Pane(twin: Twin) {
-  <section class="pane {twin.name}" aria-label={twin.title}>
+  <section class="pane {twin.name}" class.zoomed={hand.is_zoomed} aria-label={twin.title}>
     <canvas
       role="img"
       aria-label="A city at dusk with a ring freeway, seen from above. {twin.title}."
