@@ -33,3 +33,5 @@ main { display: flex; flex-direction: column; height: 100dvh; background: var(--
 .no-gpu { position: absolute; top: 30%; left: 50%; translate: -50%; }
 
 .console { display: grid; grid-template-columns: auto auto 1fr 10rem; gap: 0.6rem 1.4rem; padding: 0.55rem 1rem; border-top: 1px solid var(--rule); background: #10152a; }
+
+dialog { background: #141a32; }

@@ -6,6 +6,7 @@ import ./comparison { Twin }
 import ./draw/lens { Lens }
 import ./page/card { Card }
 import ./page/charts { FlowChart, Timeline }
+import ./page/findings { Findings }
 import ./page/hand
 import ./page/pane { Pane }
 import ./page/stage
@@ -13,6 +14,8 @@ import ./page/toolbox { Toolbox, TownMenu }
 import ./page/transport { Transport }
 
 view Page() {
+  var shows_findings = false
+
   <main class="dark">
     <header class="masthead">
       <h1>"Meters on the Ramps"</h1>
@@ -23,6 +26,7 @@ view Page() {
           "Follow a driver"
         </button>
         <TownMenu/>
+        <button class="small primary" on.click={@shows_findings = true}>"When do meters help?"</button>
       </div>
     </header>
     <div class="panes" class.zoomed={hand.is_zoomed}>
@@ -43,6 +47,9 @@ view Page() {
       <Timeline history={stage.history} report={stage.report}/>
       <FlowChart history={stage.history} report={stage.report}/>
     </footer>
+    if @shows_findings {
+      <Findings on.close={@shows_findings = false}/>
+    }
     <tooltips.Tooltips/>
     <toasts.ToastList/>
   </main>

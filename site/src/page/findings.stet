@@ -1,0 +1,103 @@
+// A dialog that tries the city at several levels of traffic and several targets.
+import widgets/dialog
+import ../comparison { Tally, Twin }
+import ../report { effect }
+import ../study { Setting, Trial }
+import ./editor
+import ./stage
+
+// It keeps to the rush that it was opened on, even if the next one begins behind it.
+pub view Findings(on.close) {
+  var rush = stage.report.rush
+  var day = stage.report.day
+  var found = Map<Setting, Tally>()
+
+  task run_trials {
+    for setting in study.demands + study.targets {
+      tally = await result_of(Trial(editor.plan, setting, @rush, @day))
+      @found[setting] = tally
+    }
+  }
+
+  fn adopt(setting: Setting) {
+    editor.change((edit plan) => setting.apply(edit plan))
+    on.close()
+  }
+
+  <dialog.Dialog class="findings" aria-label="When do meters help?" on.close={on.close()}>
+    <h2>"When do meters help?"</h2>
+    <p class="muted">
+      "Each pair of bars is your city's average trip over the whole {@rush.name} rush, "
+      <b class="unmetered">"without meters"</b> " and " <b class="metered">"with them"</b>
+      ". The "
+      <b class="waiting">"amber"</b>
+      " part is the wait on a ramp. Pick a pair to watch it."
+    </p>
+    <div class="sweeps">
+      <Sweep
+        title="As traffic grows"
+        settings={study.demands}
+        found={@found}
+        on.pick={adopt(value)}
+      />
+      <Sweep
+        title="As the target loosens"
+        settings={study.targets}
+        found={@found}
+        on.pick={adopt(value)}
+      />
+    </div>
+    <footer><button autofocus on.click={on.close()}>"Done"</button></footer>
+  </dialog.Dialog>
+}
+
+fn result_of(take trial: Trial) -> Tally {
+  loop {
+    if trial.advance() is some(tally) { return tally }
+    _ = await Window.next_frame()
+  }
+}
+
+view Sweep(title: Str, settings: [Setting], found: Map<Setting, Tally>, on.pick: Setting) {
+  live longest = settings
+      .filter_map(setting => found.get(setting).map(tally => slower_trip(tally)))
+      .max()
+    else 0.0
+
+  <section>
+    <h3>{title}</h3>
+    for k, setting in settings key k {
+      <button class="plain finding" on.click={on.pick(setting)}>
+        <span class="setting">{setting.label()}</span>
+        if found.get(setting) is some(tally) {
+          <Bars tally={tally} longest={max(@longest, 1.0)}/>
+          <span class="effect">{effect(tally.minutes_saved())}</span>
+        } else {
+          <span class="muted">"Running…"</span>
+        }
+      </button>
+    }
+  </section>
+}
+
+fn slower_trip(tally: Tally) -> F64 {
+  tally.minutes_each(max(tally.metered.total, tally.unmetered.total))
+}
+
+view Bars(tally: Tally, longest: F64) {
+  <span class="bars">
+    for twin in Twin.all {
+      spent = tally.spent(twin)
+      minutes = tally.minutes_each(spent.total)
+      <span class="line {twin.name}">
+        <span class="bar" style.width="{80.0 * minutes / longest}%">
+          <span
+            class="bar waiting"
+            style.width="{100 * spent.waiting / max(spent.total, 1)}%"
+          ></span>
+        </span>
+        {minutes.to_fixed(1)}
+      </span>
+    }
+  </span>
+}

@@ -1,0 +1,43 @@
+// Runs a whole rush at each of several settings, to find when meters help a city and when not.
+import ./commute
+import ./comparison { Comparison, Tally }
+import ./fleet { Rush }
+import ./meter { Target }
+import ./plan { Demand, Plan }
+
+pub type Setting = demand(Demand) | target(Target)
+
+pub const demands: List<Setting> = [60, 70, 80, 90, 100, 110, 120].map(percent => :demand(percent))
+pub const targets: List<Setting> = [3, 5, 7, 10, 14, 20, 28].map(cars => :target(cars))
+
+pub fn Setting.apply(self, edit plan: Plan) {
+  match self {
+    :demand(percent) => plan.demand = percent
+    :target(cars) => plan.target = cars
+  }
+}
+
+pub fn Setting.label(self) -> Text {
+  match self {
+    :demand(percent) => "{percent}%"
+    :target(cars) => "{cars} cars"
+  }
+}
+
+// One rush at one setting, which is run a little at a time so that the page stays live.
+pub type Trial { comparison: Comparison }
+
+pub fn Trial.new(take plan: Plan, setting: Setting, rush: Rush, day: Size) -> Trial {
+  setting.apply(edit plan)
+  Trial { comparison: Comparison(commute.scenario_for(plan, rush, u32.wrap(day))) }
+}
+
+// Returns the result, once there is one.
+pub fn Trial.advance(edit self) -> Tally? {
+  for _ in 0..100 {
+    if @comparison.is_over() { return @comparison.tally(_ => true) }
+    @comparison.step()
+  }
+
+  none
+}
