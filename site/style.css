@@ -18,9 +18,6 @@
 html, body { margin: 0; height: 100%; background: var(--night); }
 main { display: flex; flex-direction: column; height: 100dvh; background: var(--night); }
 
-.masthead { display: flex; align-items: center; gap: 1rem; padding: 0.5rem 1rem; }
-.masthead h1 { margin: 0; font-size: 1.15rem; white-space: nowrap; }
-.verdict { flex: 1; margin: 0; text-align: center; font-size: 1.05rem; font-variant-numeric: tabular-nums; }
 .gained { color: var(--metered); }
 .lost { color: var(--lost); }
 
@@ -35,3 +32,25 @@ main { display: flex; flex-direction: column; height: 100dvh; background: var(--
 .console { display: grid; grid-template-columns: auto auto 1fr 10rem; gap: 0.6rem 1.4rem; padding: 0.55rem 1rem; border-top: 1px solid var(--rule); background: #10152a; }
 
 dialog { background: #141a32; }
+
+@media (width < 1000px) {
+  .console { grid-template-columns: 1fr auto; }
+}
+
+@media (orientation: portrait) {
+  .panes { grid-template-columns: 1fr; grid-template-rows: 1fr 1fr; }
+  .hint { display: none; }
+}
+
+/* A phone has no room for it all at once, so the cities scroll behind the controls. */
+@media (width < 600px) {
+  main { height: auto; }
+  .panes { flex: none; grid-template-rows: 130vw 130vw; }
+  .console { position: sticky; bottom: 0; grid-template-columns: auto 1fr; gap: 0.4rem 0.8rem; padding: 0.5rem; }
+  .console .toolbox { grid-column: 1 / -1; }
+  .console .flow-chart, .console figcaption span { display: none; }
+}
+
+@media (height < 500px) {
+  main { height: 500px; }
+}

@@ -1,40 +1,26 @@
 // The page: two cities side by side, which differ only in their meters.
-import icons { Icon }
 import widgets/toasts
 import widgets/tooltips
 import ./comparison { Twin }
-import ./draw/lens { Lens }
 import ./page/card { Card }
 import ./page/charts { FlowChart, Timeline }
-import ./page/findings { Findings }
 import ./page/hand
+import ./page/keys
+import ./page/masthead { Masthead }
 import ./page/pane { Pane }
 import ./page/stage
-import ./page/toolbox { Toolbox, TownMenu }
+import ./page/toolbox { Toolbox }
 import ./page/transport { Transport }
 
 view Page() {
-  var shows_findings = false
-
-  <main class="dark">
-    <header class="masthead">
-      <h1>"Meters on the Ramps"</h1>
-      <p class="verdict">{stage.report.verdict()}</p>
-      <div class="row">
-        <button class="small ghost" on.click={stage.ask(:follow_anyone)}>
-          <Icon name={icons.car_front}/>
-          "Follow a driver"
-        </button>
-        <TownMenu/>
-        <button class="small primary" on.click={@shows_findings = true}>"When do meters help?"</button>
-      </div>
-    </header>
+  <main class="dark" on.keydown={keys.press(event)}>
+    <Masthead/>
     <div class="panes" class.zoomed={hand.is_zoomed}>
       for twin in Twin.all { <Pane twin={twin}/> }
-      if not hand.is_zoomed {
-        <p class="hint">{hand.tool.hint}</p>
-      } else {
+      if hand.is_zoomed {
         <button class="small zoom-out" on.click={hand.show_whole_city()}>"Whole city"</button>
+      } else {
+        <p class="hint">{hand.tool.hint}</p>
       }
       if stage.watched is some(closeup) { <Card closeup={closeup}/> }
       if stage.has_gpu == false {
@@ -47,9 +33,6 @@ view Page() {
       <Timeline history={stage.history} report={stage.report}/>
       <FlowChart history={stage.history} report={stage.report}/>
     </footer>
-    if @shows_findings {
-      <Findings on.close={@shows_findings = false}/>
-    }
     <tooltips.Tooltips/>
     <toasts.ToastList/>
   </main>

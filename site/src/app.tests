@@ -173,3 +173,26 @@ test "a band is green where minutes are saved, pink where they're lost, and blan
 fn band_color(tab: BrowserTab, twin: Twin, neighborhood: Int) -> TestColor {
   color_at(tab, twin, point(F32(neighborhood) / 12, 155))
 }
+
+test "the keys pick tools, pause and undo, and the guide lists them" {
+  tab = open_tab("/")
+  tab.press("3")
+  expect tab.texts(css(".hint")) == ["Paint where people live."]
+  tab.press("p")
+  expect tab.is_visible("Play")
+  choose_town(tab, "A quiet Sunday")
+  expect tab.value("Traffic") == "65"
+  tab.press("control+z")
+  expect tab.value("Traffic") == "100"
+  tab.click("How it works")
+  expect tab.is_visible("Pause or play")
+}
+
+test "the page fits a phone" {
+  tab = open_tab("/")
+  tab.resize(390, 800)
+  expect not tab.overflows_horizontally(css("html"))
+  redo = tab.bounding_box("Redo")
+  expect redo.x + redo.width <= 390.0
+  expect tab.bounding_box(css(".metered canvas")).width == 390.0
+}

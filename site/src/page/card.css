@@ -7,3 +7,7 @@ p { margin: 0; line-height: 1.35; }
 .unmetered b { color: var(--unmetered); }
 .metered b { color: var(--metered); }
 .row { margin-top: 0.3rem; }
+
+@media (width < 600px) {
+  .closeup { position: fixed; bottom: 13.5rem; }
+}

@@ -3,6 +3,7 @@ figcaption { display: flex; justify-content: space-between; margin: 0; font-size
 figcaption span, .axis, .top { color: var(--faint); }
 .axis { display: flex; justify-content: space-between; }
 .top { position: absolute; top: 0; left: 4px; pointer-events: none; }
+.flow-chart .top { left: auto; right: 4px; }
 
 .plot { position: relative; flex: 1; min-height: 3rem; border-bottom: 1px solid #ffffff40; background: #ffffff08; }
 svg, input { position: absolute; inset: 0; width: 100%; height: 100%; overflow: visible; }

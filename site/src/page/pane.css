@@ -17,3 +17,8 @@ hgroup p { margin: 0; font-size: 0.78rem; color: var(--faint); }
 .ramps b { color: #ffc233; }
 .freeway b { color: #ff6655; }
 .home b { color: var(--homes); }
+
+/* On a phone, a finger scrolls the page unless it's drawing or the city is zoomed. */
+@media (width < 600px) {
+  .pane:not(.zoomed) canvas:not(.drawing) { touch-action: pan-y; }
+}

@@ -1,7 +1,6 @@
 // One of the two cities, with its captions.
 import browser
 import ../comparison { Twin }
-import ../draw/lens { Lens }
 import ../fleet { Census }
 import ./captions { Captions }
 import ./hand

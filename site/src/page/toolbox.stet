@@ -1,7 +1,5 @@
 // The controls that change the plan.
 import icons { Icon }
-import widgets/menus
-import ../towns { Town }
 import ./editor
 import ./hand { Tool }
 
@@ -62,15 +60,6 @@ table icon_of(tool: Tool) -> icons.Drawing {
   :homes => icons.house
   :jobs  => icons.building_2
   :park  => icons.trees
-}
-
-pub view TownMenu() {
-  <menus.Menu class="small ghost">
-    view label() { <Icon name={icons.map}/> "Cities" }
-    for town in Town.all {
-      <menus.MenuItem on.click={editor.start_from(town)}>{town.title}</menus.MenuItem>
-    }
-  </menus.Menu>
 }
 
 // Each change replays the rush, so it's only made when the thumb is let go.

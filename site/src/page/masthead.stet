@@ -1,0 +1,46 @@
+// The top of the page: the title, the verdict, and the buttons that open things.
+import icons { Icon }
+import widgets/menus
+import ../towns { Town }
+import ./editor
+import ./findings { Findings }
+import ./guide { Guide }
+import ./stage
+
+type Dialog = findings | guide
+
+pub view Masthead() {
+  var open: Dialog? = none
+
+  <header class="masthead">
+    <h1>"Meters on the Ramps"</h1>
+    <p class="verdict">{stage.report.verdict()}</p>
+    <div class="row">
+      <button class="small ghost" on.click={stage.ask(:follow_anyone)}>
+        <Icon name={icons.car_front}/>
+        "Follow a driver"
+      </button>
+      <TownMenu/>
+      <button class="small primary" on.click={@open = :findings}>"When do meters help?"</button>
+    </div>
+    <button
+      class="icon small ghost"
+      aria-label="How it works"
+      data-tip="How it works"
+      on.click={@open = :guide}
+    >
+      <Icon name={icons.circle_question_mark}/>
+    </button>
+  </header>
+  if @open == Dialog.findings { <Findings on.close={@open = none}/> }
+  if @open == Dialog.guide { <Guide on.close={@open = none}/> }
+}
+
+view TownMenu() {
+  <menus.Menu class="small ghost">
+    view label() { <Icon name={icons.map}/> "Cities" }
+    for town in Town.all {
+      <menus.MenuItem on.click={editor.start_from(town)}>{town.title}</menus.MenuItem>
+    }
+  </menus.Menu>
+}
