@@ -196,3 +196,12 @@ test "the page fits a phone" {
   expect redo.x + redo.width <= 390.0
   expect tab.bounding_box(css(".metered canvas")).width == 390.0
 }
+
+test "a very wide window is the color of night right out to its edges" {
+  set_time_limit(3m)
+  tab = open_with_gpu()
+  tab.resize(2000, 500)
+  draw(tab)
+  edge = tab.color_at(viewer.canvas(:unmetered), 2.0, 100.0)
+  expect 8 < edge.r < edge.g < edge.b < 32
+}

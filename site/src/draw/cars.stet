@@ -154,6 +154,6 @@ fn Sighting.lights_at(self, local: Vec2, shot: Shot) -> Rgb {
   streak = beside * fading * fading * focus.sqrt() * 2.4 * @pace
   spill = exp(-(local + vec2(0.9, 0)).length_squared() * 1.2) * mix(0.3, 0.1, shot.closeness)
   beam = smoothstep(0.7, 1, local.x) * exp(-(local.x - 0.9) * 1.3)
-    * smoothstep(0.25 + local.x * 0.35, 0, local.y)
+    * smoothstep(0.25 + max(local.x, 0) * 0.35, 0, local.y)
   @color * (lamps + streak + spill) + headlight * (beam * @pace * @pace * 1.8)
 }

@@ -28,7 +28,7 @@ fn woods(at: Vec2, shot: Shot) -> Rgb {
 
 fn lake(at: Vec2, shot: Shot) -> Rgb {
   ripples = noise(vec2(at.x * 0.25, at.y * 1.3))
-  shore = exp((at.length() - lake_radius) * 0.35)
+  shore = exp(min(at.length() - lake_radius, 0) * 0.35)
   glitter = shot.sunlight() * saturate(0.3 + at.dot(shot.sun) / 50) * 0.03
   rgb(0.008, 0.02, 0.035) * shot.skylight() + (glitter + rgb(0.02, 0.05, 0.08) * shore) * ripples
 }
