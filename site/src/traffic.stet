@@ -43,19 +43,34 @@ pub fn Traffic.is_over(self) -> Bool { @fleet.arrived == @fleet.places.size }
 pub fn Traffic.step(edit self) {
   claim @scenario == old @scenario and @tick == old @tick + 1
   claim every k, meter in @meters { (meter is none) == ((old @meters)[k] is none) }
+  claim every k in 0..@meters.size { @has_kept_rules(k, (old @meters)[k]?.rate) }
 
-  // The meter's rule, in terms of the cars that are really on the road and on its ramp.
-  claim every k, ramp in @scenario.ramps {
-    if @meters[k] is some(now) and (old @meters)[k] is some(before) and now.rate > before.rate {
-      cars_ahead(@fleet, ramp) <= @scenario.target or @fleet.queues[k].length() >= ramp.storage
-    }
-  }
+  @move_cars()
+  @adjust_meters()
+}
+
+// The rules for a meter that had this rate a tick ago, in terms of the cars that are really on the
+// road and on its ramp.
+spec fn Traffic.has_kept_rules(self, k: Size, old_rate: Int?) -> Bool {
+  (some(now), some(before)) = (@meters[k]?.rate, old_rate) else return true
+  is_over_target = cars_ahead(@fleet, @scenario.ramps[k]) > @scenario.target
+  is_queue_at_street = @fleet.queues[k].length() >= @scenario.ramps[k].storage
+
+  // It never speeds up while traffic is over its target, unless its queue has reached the street.
+  (now <= before or not is_over_target or is_queue_at_street)
+    // It never leaves a street blocked without opening up, and otherwise it does slow for a crowd.
+    and (not is_queue_at_street or now > before or now == meter.fastest)
+    and (is_queue_at_street or not is_over_target or now < before or now == meter.slowest)
+}
+
+fn Traffic.move_cars(edit self) {
+  claim @scenario == old @scenario and @tick == old @tick + 1
+  claim every k, meter in @meters { meter?.rate == (old @meters)[k]?.rate }
 
   @change_lanes()
   @drive()
   @admit_cars()
   @pass_time()
-  @adjust_meters()
 }
 
 // What the meter on a ramp senses, or would if there were one.
@@ -74,6 +89,10 @@ pub fn Traffic.has_just_admitted(self, k: Size) -> Bool {
 }
 
 fn cars_ahead(fleet: Fleet, ramp: Ramp) -> Size {
+  claim result == range_list(1, 4).sum(lane => range_list(4, 24).count(cells => {
+    fleet.car_at(Spot { lane, cell: (ramp.cell + cells) % 288 }) is not none
+  }))
+
   var count = 0
   for lane in ring.first_main_lane..=ring.last_main_lane {
     for cells in watch_from..watch_to {
@@ -139,6 +158,10 @@ fn Traffic.pass_time(edit self) {
 }
 
 fn Traffic.adjust_meters(edit self) {
+  claim identical(self, Traffic { ..old self, meters: @meters })
+  claim every k, meter in @meters { (meter is none) == ((old @meters)[k] is none) }
+  claim every k in 0..@meters.size { @has_kept_rules(k, (old @meters)[k]?.rate) }
+
   for k in 0..@meters.size {
     reading = @reading(k)
     if edit @meters[k] is some(meter) { meter.tick(reading, @scenario.target) }
