@@ -1,5 +1,6 @@
 import ./comparison { Comparison, Tally }
 import ./layout
+import ./plan { DrawnRamp }
 import ./towns { Town }
 
 fn outcome(town: Town, rush: Rush, day: u32) -> Tally {
@@ -55,4 +56,37 @@ test "there are no trips without homes, jobs and two ramps" {
   for plan in [Town.meadow.plan(), no_jobs, one_ramp] {
     expect scenario_for(plan, :evening, 1).trips.is_empty()
   }
+}
+
+test "with ramps in the right places, meters win in the office park too" {
+  var plan = Town.office_park.plan()
+  for cell in [36, 72, 97] { plan.remove_ramp(cell) }
+  for (cell, bearing, street) in [
+    (24, 0.13, 124), (40, 0.14, 77), (56, 0.19, 135), (72, 0.2, 55), (88, 0.25, 124),
+    (104, 0.26, 77),
+  ] {
+    plan.add_ramp(DrawnRamp { cell, foot: layout.point(F32(bearing), F32(street)) })
+  }
+
+  var comparison = Comparison(scenario_for(plan, :evening, 1))
+  while not comparison.is_over() { comparison.step() }
+  expect comparison.tally(_ => true).minutes_saved() > 1.0
+}
+
+test "the most crowded city that can be drawn still gets to work" {
+  set_time_limit(2m)
+  var plan = Plan()
+  plan.paint(layout.point(0, 0), 200, :homes)
+  plan.paint(layout.blocks[0].center(), 1, :jobs)
+  for cell in 0..288 by 16 {
+    plan.add_ramp(DrawnRamp {
+      cell,
+      foot: layout.point(F32(cell) / 288, if cell % 32 == 0 { 77 } else { 124 }),
+    })
+  }
+
+  plan.demand = 140
+  var comparison = Comparison(scenario_for(plan, :morning, 1))
+  while not comparison.is_over() and comparison.tick() < 20_000 { comparison.step() }
+  expect plan.ramps.size == 18 and comparison.scenario().trips.size > 3500 and comparison.is_over()
 }
