@@ -205,3 +205,10 @@ test "a very wide window is the color of night right out to its edges" {
   edge = tab.color_at(viewer.canvas(:unmetered), 2.0, 100.0)
   expect 8 < edge.r < edge.g < edge.b < 32
 }
+
+test "no sequence of clicks and keys breaks the page" {
+  set_time_limit(3m)
+  tab = open_tab("/")
+  tab.set_frame_rate(4)
+  tab.run_random_steps(60)
+}

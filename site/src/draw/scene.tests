@@ -1,0 +1,70 @@
+// These look in the picture for things whose places the rules give.
+import test_tabs { BrowserTab, css, wait }
+import ../layout { point }
+import ../ring { Spot }
+import ../samples { played }
+import ../towns { Town }
+import ../viewer { color_at, open_with_gpu, pause_at }
+
+with test_tabs
+
+fn redness(tab: BrowserTab, twin: Twin, spot: Spot) -> Int {
+  at = point((F32(spot.cell) - 0.35) / 288, 100 + F32(spot.lane - 2) * 3.6)
+  color_at(tab, twin, at).r
+}
+
+test "each city's standing cars glow where its own traffic has them, and an empty lane is dark" {
+  set_time_limit(3m)
+  tab = open_with_gpu()
+  pause_at(tab, 85)
+  viewer.draw(tab)
+  comparison = played(Town.ringtown.plan(), 850).comparison
+  for twin in Twin.all {
+    (fleet, drivers) = (comparison.traffic(twin).fleet, comparison.traffic(twin).drivers)
+    standing = fleet.on_freeway().filter(((car, _)) => drivers[car].speed == 0)
+    expect standing.size > 10
+    for k in 0..10 {
+      expect redness(tab, twin, standing[k * standing.size / 10].1) > 170
+    }
+
+    empty = List
+      .filled_by(288, cell => Spot { lane: 2, cell })
+      .filter(spot => fleet.room_ahead(spot.ahead(-3), 11) == 11)
+    expect not empty.is_empty()
+      and empty.first().map(spot => redness(tab, twin, spot) < 120) == true
+  }
+}
+
+test "each light shows its meter's color" {
+  set_time_limit(3m)
+  tab = open_with_gpu()
+  pause_at(tab, 60)
+  viewer.draw(tab)
+  traffic = played(Town.ringtown.plan(), 600).comparison.metered
+  are_green = traffic.meters.map(meter => meter?.is_green() == true)
+  expect are_green.has(true) and are_green.has(false)
+  for k, ramp in traffic.scenario.ramps {
+    radius: F32 = if ramp.side == :inner { 87.9 } else { 112.1 }
+    lamp = color_at(tab, :metered, point((F32(ramp.cell) + 0.6) / 288, radius))
+    expect if are_green[k] { lamp.g > lamp.r + 80 } else { lamp.r > lamp.g + 80 }
+  }
+}
+
+// How much red, less blue, there is along a row of homes.
+fn warmth(tab: BrowserTab) -> Int {
+  colors = List.filled_by(60, k => color_at(tab, :metered, point(0.6 + F32(k) / 700, 70.9)))
+  colors.sum(color => color.r - color.b) / 60
+}
+
+test "homes light up as people get back, even after the GPU has been lost" {
+  set_time_limit(3m)
+  tab = open_with_gpu()
+  pause_at(tab, 0)
+  viewer.draw(tab)
+  before = warmth(tab)
+  tab.lose_gpu(missing_for: 1s)
+  pause_at(tab, 100)
+  wait(2s)
+  viewer.draw(tab)
+  expect warmth(tab) > before + 15
+}
