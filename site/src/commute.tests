@@ -78,15 +78,15 @@ test "the most crowded city that can be drawn still gets to work" {
   var plan = Plan()
   plan.paint(layout.point(0, 0), 200, :homes)
   plan.paint(layout.blocks[0].center(), 1, :jobs)
-  for cell in 0..288 by 16 {
+  for cell in 0..288 by 12 {
     plan.add_ramp(DrawnRamp {
       cell,
-      foot: layout.point(F32(cell) / 288, if cell % 32 == 0 { 77 } else { 124 }),
+      foot: layout.point(F32(cell) / 288, if cell % 24 == 0 { 77 } else { 124 }),
     })
   }
 
   plan.demand = 140
   var comparison = Comparison(scenario_for(plan, :morning, 1))
   while not comparison.is_over() and comparison.tick() < 20_000 { comparison.step() }
-  expect plan.ramps.size == 18 and comparison.scenario().trips.size > 3500 and comparison.is_over()
+  expect plan.ramps.size == 24 and comparison.scenario().trips.size > 3500 and comparison.is_over()
 }

@@ -5,8 +5,8 @@ import ./meter { Target }
 import ./ring { Cell, Side }
 import ./route { Route }
 
-// Ramps are this many cells apart at the least, which leaves room for a slip lane and an exit.
-pub const ramp_spacing = 16
+// Ramps are this many cells apart at the least, so that their slip lanes never meet.
+pub const ramp_spacing = ring.slip_cells + 2
 
 // How far round the city a ramp's foot can be from its light, as a part of a turn.
 const longest_reach: F32 = 0.11
@@ -59,6 +59,19 @@ pub type Plan {
 pub fn Plan.new() -> Plan { Plan { uses: List.filled(layout.blocks.size, Use.park) } }
 
 pub fn Plan.has_room_at(self, cell: Cell) -> Bool { @ramps.all(ramp => are_apart(ramp.cell, cell)) }
+
+// The nearest cell that has room for a ramp, unless that's far away.
+pub fn Plan.room_near(self, cell: Cell) -> Cell? {
+  claim if result is some(found) { @has_room_at(found) }
+
+  for offset in 0..=ramp_spacing {
+    for near in [ring.past(cell, offset), ring.past(cell, -offset)] {
+      if @has_room_at(near) { return near }
+    }
+  }
+
+  none
+}
 
 // Returns false if it's too near another ramp.
 pub fn Plan.add_ramp(edit self, ramp: DrawnRamp) -> ignorable Bool {

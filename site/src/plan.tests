@@ -14,7 +14,7 @@ test "a stroke makes the same ramp in either direction, from the nearest street"
 test "a ramp is refused if it's too near another, even across the top of the ring" {
   var plan = Plan()
   expect plan.add_ramp(stroke(0.98, 140))
-  expect not plan.add_ramp(stroke(0.02, 50))
+  expect not plan.add_ramp(stroke(0.015, 50))
   expect plan.add_ramp(stroke(0.04, 50))
   plan.remove_ramp(282)
   expect plan.ramps.map(ramp => ramp.cell) == [12]

@@ -31,11 +31,20 @@ pub fn Stroke.extend(edit self, to: Vec2) {
   @end = to
 }
 
-// The ramp that's being drawn. A tap makes one that runs forward from the nearest street.
+// The ramp that's being drawn, nudged along the ring if it's too near another.
 pub fn Stroke.ramp(self) -> DrawnRamp? {
   if @pen != :ramp { return none }
-  if (@end - @start).length() >= shortest_drag { return DrawnRamp.between(@start, @end) }
-  DrawnRamp.between(@start, layout.point(layout.bearing_of(@start) + 0.04, layout.ring_radius))
+
+  // A tap makes a ramp that runs forward from the nearest street.
+  is_tap = (@end - @start).length() < shortest_drag
+  end = if is_tap {
+    layout.point(layout.bearing_of(@start) + 0.04, layout.ring_radius)
+  } else {
+    @end
+  }
+
+  wanted = DrawnRamp.between(@start, end)
+  DrawnRamp { ..wanted, cell: @draft.room_near(wanted.cell) else wanted.cell }
 }
 
 // The plan after this stroke, or none if it draws a ramp that there's no room for.

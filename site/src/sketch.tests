@@ -1,4 +1,6 @@
 import shading { vec2 }
+import ./ring { Cell }
+import ./towns { Town }
 
 fn drawn(pen: Pen, from: Vec2, to: Vec2, plan: Plan = Plan()) -> Plan? {
   var stroke = Stroke(pen, from, plan)
@@ -19,7 +21,18 @@ test "a drag draws a ramp to where it ends, and a tap draws one too" {
   expect drawn(:ramp, vec2(140, -30), vec2(101, 0)).map(plan => plan.ramps[0].cell) == 72
   tapped = drawn(:ramp, vec2(0, 50), vec2(1, 50)) else panic("refused")
   expect tapped.ramps[0].cell == 156 and tapped.ramps[0].side() == :inner
-  expect drawn(:ramp, vec2(0, 140), vec2(0, 140), tapped) is none
+}
+
+test "ramps that are drawn on one spot make way for each other, until there's no room" {
+  var plan = Plan()
+  while drawn(:ramp, vec2(140, 0), vec2(100, 0), plan) is some(more) { plan = more }
+  expect plan.ramps.map(ramp => ramp.cell) == [72, 84, 60]
+}
+
+test "a ramp can be drawn anywhere round Ringtown" (cell: Cell) {
+  bearing = layout.cell_bearing(F32(cell))
+  (foot, top) = (layout.point(bearing, 140), layout.point(bearing, 100))
+  expect drawn(:ramp, foot, top, Town.ringtown.plan()) is not none
 }
 
 test "any stroke, even off the map, makes a ramp that can hold cars" (

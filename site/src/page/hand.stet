@@ -60,7 +60,7 @@ pub fn lift(event: PointerEvent) {
   if ended.finish() is some(drawn) {
     editor.change((edit plan) => { plan = drawn })
   } else {
-    toasts.show("That's too near another ramp.", kind: :warning)
+    toasts.show("There's no room for another ramp here.", kind: :warning)
   }
 }
 

@@ -20,13 +20,20 @@ test "an empty meadow gets traffic once it has homes, jobs and two ramps" {
   drag(tab, :metered, point(0.73, 140), point(0.77, 100))
   expect tab.has_text(css(".verdict"), "Nobody takes the freeway")
 
-  drag(tab, :metered, point(0.79, 100), point(0.75, 50))
-  expect tab.is_visible("That's too near another ramp.")
-
   drag(tab, :metered, point(0.27, 100), point(0.23, 50))
   expect tab.has_text(css(".verdict"), "So far")
   with_drivers = tab.texts(css(".unmetered .neighborhood")).filter(text => text.ends_with("min"))
   expect with_drivers.size == 1 and with_drivers[0].starts_with("Westmere")
+}
+
+test "a ramp that there's no room for is refused, with a word of why" {
+  tab = open_paused(5)
+  choose_town(tab, "Empty meadow")
+  tab.click("Ramp")
+  for _ in 0..3 { drag(tab, :metered, point(0.25, 100), point(0.25, 50)) }
+  expect not tab.is_visible("There's no room for another ramp here.")
+  drag(tab, :metered, point(0.25, 100), point(0.25, 50))
+  expect tab.is_visible("There's no room for another ramp here.")
 }
 
 test "paint and a new ramp show in both cities while they're being drawn" {
