@@ -45,6 +45,9 @@ pub fn Traffic.step(edit self) {
   claim every k, meter in @meters { (meter is none) == ((old @meters)[k] is none) }
   claim every k in 0..@meters.size { @has_kept_rules(k, (old @meters)[k]?.rate) }
 
+  // Nobody is held for good, since every red light gets nearer to green.
+  claim every k, before in old @meters { is_nearer_green(@meters[k], before) }
+
   @move_cars()
   @adjust_meters()
 }
@@ -63,9 +66,15 @@ spec fn Traffic.has_kept_rules(self, k: Size, old_rate: Int?) -> Bool {
     and (is_queue_at_street or not is_over_target or now < before or now == meter.slowest)
 }
 
+spec fn is_nearer_green(now: Meter?, before: Meter?) -> Bool {
+  (some(light), some(red)) = (now, before) else return true
+  red.is_green() or light.credit >= red.credit + meter.slowest
+}
+
 fn Traffic.move_cars(edit self) {
   claim @scenario == old @scenario and @tick == old @tick + 1
   claim every k, meter in @meters { meter?.rate == (old @meters)[k]?.rate }
+  claim every k, before in old @meters { before?.is_green() == true or @meters[k] == before }
 
   @change_lanes()
   @drive()
@@ -161,6 +170,7 @@ fn Traffic.adjust_meters(edit self) {
   claim identical(self, Traffic { ..old self, meters: @meters })
   claim every k, meter in @meters { (meter is none) == ((old @meters)[k] is none) }
   claim every k in 0..@meters.size { @has_kept_rules(k, (old @meters)[k]?.rate) }
+  claim every k, before in old @meters { is_nearer_green(@meters[k], before) }
 
   for k in 0..@meters.size {
     reading = @reading(k)
