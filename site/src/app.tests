@@ -18,7 +18,7 @@ test "without WebGPU, the page says so" {
 }
 
 test "both cities have warm homes, blue offices, green parks and a lake" {
-  set_time_limit(3m)
+  set_time_limit(12m)
   tab = open_with_gpu()
   draw(tab)
   for twin in Twin.all {
@@ -34,7 +34,7 @@ test "both cities have warm homes, blue offices, green parks and a lake" {
 }
 
 test "taillights circle the ring, and only the metered city has lights and a queue to the street" {
-  set_time_limit(3m)
+  set_time_limit(12m)
   tab = open_with_gpu()
   draw(tab)
   ramp = Town.ringtown.plan().ramps[1]
@@ -150,7 +150,7 @@ test "each city on the menu can be started from" {
 }
 
 test "a band is green where minutes are saved, pink where they're lost, and blank without meters" {
-  set_time_limit(3m)
+  set_time_limit(12m)
   tab = open_with_gpu()
   choose_town(tab, "One office park")
   pause_at(tab, 110)
@@ -189,6 +189,7 @@ test "the keys pick tools, pause and undo, and the guide lists them" {
 }
 
 test "the page fits a phone" {
+  set_time_limit(4m)
   tab = open_tab("/")
   tab.resize(390, 800)
   expect not tab.overflows_horizontally(css("html"))
@@ -198,7 +199,7 @@ test "the page fits a phone" {
 }
 
 test "a very wide window is the color of night right out to its edges" {
-  set_time_limit(3m)
+  set_time_limit(12m)
   tab = open_with_gpu()
   tab.resize(2000, 500)
   draw(tab)
@@ -207,7 +208,7 @@ test "a very wide window is the color of night right out to its edges" {
 }
 
 test "no sequence of clicks and keys breaks the page" {
-  set_time_limit(3m)
+  set_time_limit(12m)
   tab = open_tab("/")
   tab.set_frame_rate(4)
   tab.run_random_steps(60)

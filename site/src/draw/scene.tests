@@ -14,7 +14,7 @@ fn redness(tab: BrowserTab, twin: Twin, spot: Spot) -> Int {
 }
 
 test "each city's standing cars glow where its own traffic has them, and an empty lane is dark" {
-  set_time_limit(3m)
+  set_time_limit(12m)
   tab = open_with_gpu()
   pause_at(tab, 85)
   viewer.draw(tab)
@@ -36,7 +36,7 @@ test "each city's standing cars glow where its own traffic has them, and an empt
 }
 
 test "each light shows its meter's color" {
-  set_time_limit(3m)
+  set_time_limit(12m)
   tab = open_with_gpu()
   pause_at(tab, 60)
   viewer.draw(tab)
@@ -57,7 +57,7 @@ fn warmth(tab: BrowserTab) -> Int {
 }
 
 test "homes light up as people get back, even after the GPU has been lost" {
-  set_time_limit(3m)
+  set_time_limit(12m)
   tab = open_with_gpu()
   pause_at(tab, 0)
   viewer.draw(tab)

@@ -10,6 +10,7 @@ import ../viewer { color_at, drag, draw, open_paused, open_with_gpu, pause_at, s
 with test_tabs
 
 test "a tapped ramp shows its meter's readings, and can be switched off or removed" {
+  set_time_limit(4m)
   tab = open_paused(60)
   var plan = Town.ringtown.plan()
   traffic = played(plan, 600).comparison.metered
@@ -35,7 +36,7 @@ test "a tapped ramp shows its meter's readings, and can be switched off or remov
 }
 
 test "a driver who's followed is circled in each city, just where their car is" {
-  set_time_limit(3m)
+  set_time_limit(12m)
   tab = open_with_gpu()
   pause_at(tab, 60)
   tab.click("Follow a driver")

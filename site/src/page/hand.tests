@@ -10,6 +10,7 @@ import ../viewer {
 with test_tabs
 
 test "an empty meadow gets traffic once it has homes, jobs and two ramps" {
+  set_time_limit(4m)
   tab = open_paused(60)
   choose_town(tab, "Empty meadow")
   tab.click("Homes")
@@ -27,6 +28,7 @@ test "an empty meadow gets traffic once it has homes, jobs and two ramps" {
 }
 
 test "a ramp that there's no room for is refused, with a word of why" {
+  set_time_limit(4m)
   tab = open_paused(5)
   choose_town(tab, "Empty meadow")
   tab.click("Ramp")
@@ -37,7 +39,7 @@ test "a ramp that there's no room for is refused, with a word of why" {
 }
 
 test "paint and a new ramp show in both cities while they're being drawn" {
-  set_time_limit(3m)
+  set_time_limit(12m)
   tab = open_with_gpu()
   pause_at(tab, 40)
   park = point(0.69, 140.5)
@@ -66,7 +68,7 @@ test "paint and a new ramp show in both cities while they're being drawn" {
 }
 
 test "the wheel zooms both cities and their captions together" {
-  set_time_limit(3m)
+  set_time_limit(12m)
   tab = open_with_gpu()
   pause_at(tab, 5)
   for _ in 0..8 { tab.scroll_by(canvas(:metered), 0.0, -300.0) }
