@@ -1,5 +1,6 @@
 // The light on an entrance ramp. At each tick it compares the traffic just downstream with its
 // target, and nudges the rate at which it admits cars.
+import ./ring { ticks_per_minute }
 
 // Rates and credit are in thousandths of a car, so that a meter needs only whole numbers.
 pub const one_car = 1000
@@ -14,6 +15,9 @@ const relief = 5
 
 // What a meter adds to its credit at each tick.
 pub type Rate = Int where slowest <= it <= fastest
+
+// However bad the jam, a meter earns a green every minute.
+claim every rate: Rate { rate * ticks_per_minute >= one_car }
 
 // The number of cars that a meter aims to have in the stretch of freeway that it watches.
 pub type Target = Int where 2 <= it <= 30

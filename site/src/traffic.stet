@@ -20,9 +20,19 @@ pub type Traffic {
   pub readonly odometer: Size = 0,
 }
   claim @fleet.places.size == @scenario.trips.size and @fleet.rush == @scenario.rush
-  claim @meters.size == @scenario.ramps.size
+  claim @meters.size == @scenario.ramps.size == @fleet.queues.size
   // Just those cars have set out whose time has come, whatever the traffic is like.
   claim every car, trip in @scenario.trips { (car < @fleet.departed) == (trip.departs < @tick) }
+  // No car runs a red light.
+  claim every pub method {
+    every car, place in old @fleet.places {
+      if place is :ramp(k, _) and (old self).is_red(k) { @fleet.places[car] == place }
+    }
+  }
+  // The cars that really enter the freeway are paid for out of their meter's rate.
+  claim every pub method {
+    every k in 0..@meters.size { @has_kept_to_rate(k, old self) }
+  }
 
 pub fn Traffic.new(scenario: Scenario, is_metered: Bool) -> Traffic {
   claim result.scenario == scenario and result.tick == 0
@@ -48,6 +58,9 @@ pub fn Traffic.step(edit self) {
   // Nobody is held for good, since every red light gets nearer to green.
   claim every k, before in old @meters { is_nearer_green(@meters[k], before) }
 
+  // And the first car on a ramp does go, unless it has a reason not to.
+  claim every k in 0..@meters.size { @has_held_nobody_idly(k, old self) }
+
   @move_cars()
   @adjust_meters()
 }
@@ -71,10 +84,48 @@ spec fn is_nearer_green(now: Meter?, before: Meter?) -> Bool {
   red.is_green() or light.credit >= red.credit + meter.slowest
 }
 
+spec fn Traffic.is_red(self, k: Size) -> Bool { @meters[k] is some(light) and not light.is_green() }
+
+// How many cars have left a ramp for the freeway since an earlier moment.
+spec fn Traffic.entered_since(self, k: Size, before: Traffic) -> Int {
+  @fleet.queues[k].served - before.fleet.queues[k].served
+}
+
+// A meter earns its rate at each tick, unless it's holding a green that nobody took, and each car
+// costs it a whole green.
+spec fn Traffic.has_kept_to_rate(self, k: Size, before: Traffic) -> Bool {
+  (some(now), some(was)) = (@meters[k], before.meters[k]) else return true
+  entered = @entered_since(k, before)
+  earned = if entered == 0 and was.is_green() { 0 } else { now.rate }
+  now.credit == was.credit + earned - entered * meter.one_car
+}
+
+// A car that has driven up to the light only stays there if that's red, or its way is blocked.
+spec fn Traffic.has_held_nobody_idly(self, k: Size, before: Traffic) -> Bool {
+  car = before.fleet.queues[k].head() else return true
+  ramp = @scenario.ramps[k]
+  @entered_since(k, before) == 1
+    or before.tick < @scenario.trips[car].departs + ramp.ticks_to_light()
+    or before.is_red(k)
+    or not @fleet.is_free(Spot { lane: ramp.side.slip_lane, cell: ramp.cell })
+}
+
+// A car only enters on green, and uses that green up. Nothing else changes a meter's credit.
+spec fn Traffic.has_obeyed_light(self, k: Size, before: Traffic) -> Bool {
+  entered = @entered_since(k, before)
+  0 <= entered <= 1 and match (@meters[k], before.meters[k]) {
+    (some(now), some(was)) =>
+      now.rate == was.rate and now.credit == was.credit - entered * meter.one_car
+    (none, none) => true
+    else => false
+  }
+}
+
 fn Traffic.move_cars(edit self) {
   claim @scenario == old @scenario and @tick == old @tick + 1
   claim every k, meter in @meters { meter?.rate == (old @meters)[k]?.rate }
-  claim every k, before in old @meters { before?.is_green() == true or @meters[k] == before }
+  claim every k in 0..@meters.size { @has_obeyed_light(k, old self) }
+  claim every k in 0..@meters.size { @has_held_nobody_idly(k, old self) }
 
   @change_lanes()
   @drive()
@@ -115,6 +166,8 @@ fn cars_ahead(fleet: Fleet, ramp: Ramp) -> Size {
 fn Traffic.luck_of(self, car: Car) -> Dice { @scenario.luck.of(car).of(@tick) }
 
 fn Traffic.change_lanes(edit self) {
+  claim identical(@fleet.queues, old @fleet.queues)
+
   look: Side = if @tick % 2 == 0 { :inner } else { :outer }
   for (car, spot) in @fleet.on_freeway() {
     @drivers[car].was_at = spot
@@ -127,6 +180,8 @@ fn Traffic.change_lanes(edit self) {
 // Cars move from the back of a lane to the front, so each reacts to where its leader was a tick
 // ago. That delay is what lets a jam travel backward.
 fn Traffic.drive(edit self) {
+  claim identical(@fleet.queues, old @fleet.queues)
+
   for (car, spot) in @fleet.on_freeway() {
     speed = @drivers[car].next_speed(spot, @fleet, @luck_of(car))
     @odometer += speed
@@ -143,7 +198,17 @@ fn Traffic.drive(edit self) {
 
 // The first car on each ramp goes, if it has reached the light, has room, and isn't held.
 fn Traffic.admit_cars(edit self) {
+  claim every k in 0..@meters.size { @has_obeyed_light(k, old self) }
+  claim every k in 0..@meters.size { @has_held_nobody_idly(k, old self) }
+  claim every k, queue in @fleet.queues { queue.cars == (old @fleet.queues)[k].cars }
+
   for k, ramp in @scenario.ramps {
+    invariant every done in 0..k { @has_obeyed_light(done, old self) }
+    invariant every done in 0..k { @has_held_nobody_idly(done, old self) }
+    invariant every later in k..@meters.size {
+      @entered_since(later, old self) == 0 and @meters[later] == (old @meters)[later]
+    }
+
     car = @fleet.queues[k].head() else continue
     slip = Spot { lane: ramp.side.slip_lane, cell: ramp.cell }
     if @tick < @scenario.trips[car].departs + ramp.ticks_to_light() { continue }
@@ -160,6 +225,10 @@ fn Traffic.admit_cars(edit self) {
 
 // The clock moves on, and everyone who's due sets out.
 fn Traffic.pass_time(edit self) {
+  claim every k in 0..@meters.size { @entered_since(k, old self) == 0 }
+  claim every car in 0..old @fleet.departed { @fleet.places[car] == (old @fleet.places)[car] }
+  claim every spot: Spot { @fleet.car_at(spot) == old @fleet.car_at(spot) }
+
   @tick += 1
   while @scenario.trips.get(@fleet.departed) is some(trip) and trip.departs < @tick {
     @fleet.depart(trip.entrance)
@@ -171,6 +240,11 @@ fn Traffic.adjust_meters(edit self) {
   claim every k, meter in @meters { (meter is none) == ((old @meters)[k] is none) }
   claim every k in 0..@meters.size { @has_kept_rules(k, (old @meters)[k]?.rate) }
   claim every k, before in old @meters { is_nearer_green(@meters[k], before) }
+  claim every k, before in old @meters {
+    if (@meters[k], before) is (some(now), some(was)) {
+      now.credit == was.credit + if was.is_green() { 0 } else { now.rate }
+    }
+  }
 
   for k in 0..@meters.size {
     reading = @reading(k)

@@ -1,5 +1,8 @@
+import ./commute
+import ./fleet { Rush }
 import ./samples { eight_ramps, scattered, scenario_of }
 import ./scenario { Trip }
+import ./towns { Town }
 
 fn run(edit traffic: Traffic, ticks: Int) {
   for _ in 0..ticks { traffic.step() }
@@ -35,6 +38,28 @@ test "a meter spaces out a bunch of cars, and keeps their order" {
   expect times == times.sorted() and times.size == 30
   expect times[29] - times[0] >= 47
   expect finished(bunch, false).drivers[29].entered_at is some(time) and time < times[29]
+}
+
+test "in a whole rush, cars only enter on green, and no faster than their meter's rate" {
+  var traffic = Traffic(commute.scenario_for(Town.ringtown.plan(), each(Rush.all), 2), true)
+  var allowed = List.filled(10, 0), entered = List.filled(10, 0), stops_at_red = 0
+  while not traffic.is_over() {
+    (places, meters) = (copy traffic.fleet.places, copy traffic.meters)
+    traffic.step()
+    for car, place in places {
+      :ramp(k, _) = place else continue
+      is_green = meters[k]?.is_green() == true
+      if not is_green { stops_at_red += 1 }
+      if traffic.fleet.places[car] != place {
+        entered[k] += 1
+        expect is_green and entered[k] * 1000 <= allowed[k]
+      }
+    }
+
+    for k, light in traffic.meters { allowed[k] += light?.rate else 0 }
+  }
+
+  expect entered.sum() == traffic.scenario.trips.size and stops_at_red > 10_000
 }
 
 test "a meter counts the cars just downstream, and no others" {
