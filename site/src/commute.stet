@@ -18,6 +18,10 @@ pub fn scenario_for(plan: Plan, rush: Rush, day: u32) -> Scenario {
   ramp_of = List.filled_by(plan.uses.size, block => plan.ramp_for(block))
   var trips = List<Trip>()
   for (home, job, person) in commuters(plan) {
+    invariant every trip in trips {
+      trip.entrance < plan.ramps.size and trip.exit < plan.ramps.size and trip.entrance != trip.exit
+    }
+
     (from, to) = if rush == :morning { (home, job) } else { (job, home) }
     (some(entrance), some(exit)) = (ramp_of[from], ramp_of[to]) else continue
 

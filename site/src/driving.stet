@@ -47,6 +47,9 @@ pub data Surroundings { fleet: read Fleet, drivers: [Driver] }
 // that two cars never trade places.
 pub fn Driver.next_lane(self, spot: Spot, around: Surroundings, look: Side, luck: Dice) -> Spot? {
   claim if result is some(beside) { around.fleet.is_free(beside) and ring.is_main(beside.lane) }
+  claim if result is some(beside) {
+    beside.cell == spot.cell and (beside.lane - spot.lane).abs() == 1
+  }
 
   if not ring.is_main(spot.lane) {
     side: Side = if spot.lane == Side.inner.slip_lane { :inner } else { :outer }

@@ -141,9 +141,20 @@ pub fn Fleet.room_ahead(self, spot: Spot, sight: Size) -> Size {
 
 // The cars on the freeway and their spots, from the back of each lane to the front.
 pub fn Fleet.on_freeway(self) -> List<(Car, Spot)> {
+  claim every (car, spot) in result { @car_at(spot) == car }
+  claim every later in 0..result.size {
+    every earlier in 0..later { result[earlier].0 != result[later].0 }
+  }
+
   var found = List<(Car, Spot)>()
   for lane in 0..lane_count {
+    invariant every (_, spot) in found { spot.lane < lane }
+
     for cell in 0..cell_count {
+      invariant every (_, spot) in found {
+        spot.lane < lane or (spot.lane == lane and spot.cell < cell)
+      }
+
       if @road[lane][cell] is some(car) { found.push((car, Spot { lane, cell })) }
     }
   }

@@ -107,6 +107,8 @@ pub fn Plan.ramp_near(self, at: Vec2, reach: F32) -> Size? {
 
 // The ramp that a block's drivers get on and off by, which is the one with the nearest foot.
 pub fn Plan.ramp_for(self, block: Size) -> Size? {
+  claim if result is some(k) { k < @ramps.size }
+
   center = layout.blocks[block].center()
   distances = @ramps.map(ramp => (ramp.foot - center).length())
   distances.find(try distances.min())

@@ -29,6 +29,14 @@ pub type Scenario {
   claim every later in 0..@trips.size {
     every earlier in 0..later { @trips[earlier].departs <= @trips[later].departs }
   }
+  claim every trip in @trips { is_drivable(trip, @ramps) }
+
+// A trip has to go some way along the freeway, between ramps that are there.
+pub spec fn is_drivable(trip: Trip, ramps: [Ramp]) -> Bool {
+  trip.entrance < ramps.size
+    and trip.exit < ramps.size
+    and ramps[trip.entrance].cell != ramps[trip.exit].exit_cell()
+}
 
 pub fn Scenario.new(
   rush: Rush,
@@ -37,6 +45,7 @@ pub fn Scenario.new(
   target: Target,
   luck: Dice,
 ) -> Scenario {
+  proved require every trip in trips { is_drivable(trip, ramps) }
   claim is_permutation(result.trips, trips)
 
   Scenario { rush, ramps, trips: trips.sorted_by(trip => trip.departs), target, luck }
@@ -44,5 +53,8 @@ pub fn Scenario.new(
 
 // How many cells a trip covers on the freeway.
 pub fn Scenario.length_of(self, trip: Trip) -> Cell {
+  require trip.entrance < @ramps.size and trip.exit < @ramps.size
+  claim (@ramps[trip.entrance].cell + result + 4) % 288 == @ramps[trip.exit].cell
+
   ring.distance(@ramps[trip.entrance].cell, @ramps[trip.exit].exit_cell())
 }

@@ -1,7 +1,7 @@
 // One city's rush hour, tick by tick.
 import ./dice { Dice }
 import ./driving { Driver, Surroundings }
-import ./fleet { Car, Fleet }
+import ./fleet { Car, Fleet, Place }
 import ./meter { Meter, Reading }
 import ./ring { Side, Spot }
 import ./scenario { Ramp, Scenario }
@@ -23,6 +23,9 @@ pub type Traffic {
   claim @meters.size == @scenario.ramps.size == @fleet.queues.size
   // Just those cars have set out whose time has come, whatever the traffic is like.
   claim every car, trip in @scenario.trips { (car < @fleet.departed) == (trip.departs < @tick) }
+  // Each car keeps to its own trip, from its own entrance to its own exit.
+  claim @drivers.size == @scenario.trips.size
+  claim every car, place in @fleet.places { is_on_course(place, @drivers[car], car, @scenario) }
   // No car runs a red light.
   claim every pub method {
     every car, place in old @fleet.places {
@@ -33,6 +36,20 @@ pub type Traffic {
   claim every pub method {
     every k in 0..@meters.size { @has_kept_to_rate(k, old self) }
   }
+
+// `driven` is where a car really is, and its trip ends with the move that takes it to its exit.
+spec fn is_on_course(place: Place, driver: Driver, car: Car, scenario: Scenario) -> Bool {
+  trip = scenario.trips.get(car) else return false
+  if place == scenario.rush.origin() { return driver.driven == 0 }
+  if place is :ramp(k, _) { return k == trip.entrance and driver.driven == 0 }
+
+  (entrance, length) = (scenario.ramps[trip.entrance], scenario.length_of(trip))
+  :freeway(spot) = place else return driver.driven - driver.speed < length <= driver.driven
+  is_on_own_slip = spot.lane == entrance.side.slip_lane and driver.driven <= ring.slip_cells
+  spot.cell == (entrance.cell + driver.driven) % ring.cell_count
+    and driver.driven < length
+    and (ring.is_main(spot.lane) or is_on_own_slip)
+}
 
 pub fn Traffic.new(scenario: Scenario, is_metered: Bool) -> Traffic {
   claim result.scenario == scenario and result.tick == 0
@@ -169,7 +186,12 @@ fn Traffic.change_lanes(edit self) {
   claim identical(@fleet.queues, old @fleet.queues)
 
   look: Side = if @tick % 2 == 0 { :inner } else { :outer }
-  for (car, spot) in @fleet.on_freeway() {
+  cars = @fleet.on_freeway()
+  for at, (car, spot) in cars {
+    invariant every later in at..cars.size {
+      @fleet.places[cars[later].0] == Place.freeway(cars[later].1)
+    }
+
     @drivers[car].was_at = spot
     around = Surroundings { fleet: @fleet, drivers: @drivers }
     choice = @drivers[car].next_lane(spot, around, look, @luck_of(car).of(0))
@@ -182,7 +204,12 @@ fn Traffic.change_lanes(edit self) {
 fn Traffic.drive(edit self) {
   claim identical(@fleet.queues, old @fleet.queues)
 
-  for (car, spot) in @fleet.on_freeway() {
+  cars = @fleet.on_freeway()
+  for at, (car, spot) in cars {
+    invariant every later in at..cars.size {
+      @fleet.places[cars[later].0] == Place.freeway(cars[later].1)
+    }
+
     speed = @drivers[car].next_speed(spot, @fleet, @luck_of(car))
     @odometer += speed
     @drivers[car].speed = speed

@@ -32,6 +32,43 @@ test "a lone car drives up its ramp, merges, and leaves at its exit" {
   expect traffic.fleet.places == [:home]
 }
 
+// Follows every car by its spots alone, and expects it to leave in the very tick that takes it to
+// its exit, which is four cells before that ramp's entrance.
+fn follow_to_exits(trips: [Trip], ramps: [Ramp], is_metered: Bool) {
+  var traffic = Traffic(scenario_of(trips, ramps), is_metered)
+  var to_go = trips.map(trip => (ramps[trip.exit].cell - ramps[trip.entrance].cell + 284) % 288)
+  while not traffic.is_over() {
+    before = traffic.fleet.on_freeway()
+    traffic.step()
+    for (car, spot) in before {
+      if traffic.fleet.places[car] is :freeway(now) {
+        to_go[car] -= (now.cell - spot.cell + 288) % 288
+        expect to_go[car] > 0
+      } else {
+        expect to_go[car] <= traffic.drivers[car].speed
+        to_go[car] = 0
+      }
+    }
+  }
+
+  expect to_go.all(cells => cells == 0)
+}
+
+test "every car in a crowd leaves at its own exit" (is_metered: Bool) {
+  follow_to_exits(scattered(900, 100), eight_ramps, is_metered)
+}
+
+test "so do those on the shortest and the longest trips, across the top of the ring" {
+  ramps = [
+    Ramp { cell: 278, side: :inner, storage: 1 },
+    Ramp { cell: 2, side: each(Side.all), storage: 100 },
+  ]
+
+  trips = List.filled_by(400, k => Trip { departs: k / 4, entrance: k % 2, exit: 1 - k % 2 })
+  expect trips[..2].map(trip => scenario_of(trips, ramps).length_of(trip)) == [8, 272]
+  follow_to_exits(trips, ramps, each(false, true))
+}
+
 test "a meter spaces out a bunch of cars, and keeps their order" {
   bunch = scenario_of(List.filled(30, Trip { departs: 0, entrance: 0, exit: 4 }))
   times = finished(bunch, true).drivers.filter_map(driver => driver.entered_at)
