@@ -50,6 +50,12 @@ pub type Fleet {
       @places.get(queue.cars[ticket]) == Place.ramp(ramp, ticket)
     }
   }
+  // Tickets are handed out in the order that cars set out.
+  claim every queue in @queues {
+    every later in queue.served..queue.cars.size {
+      every earlier in queue.served..later { queue.cars[earlier] < queue.cars[later] }
+    }
+  }
   // The counts are right, and no car goes back to where it started.
   claim @departed <= @places.size
   claim every car, place in @places { (place == @rush.origin()) == (car >= @departed) }
@@ -141,6 +147,10 @@ pub fn Fleet.room_ahead(self, spot: Spot, sight: Size) -> Size {
 
 // The cars on the freeway and their spots, from the back of each lane to the front.
 pub fn Fleet.on_freeway(self) -> List<(Car, Spot)> {
+  claim every car, place in @places {
+    if place is :freeway(spot) { result.has((car, spot)) }
+  }
+
   claim every (car, spot) in result { @car_at(spot) == car }
   claim every later in 0..result.size {
     every earlier in 0..later { result[earlier].0 != result[later].0 }
@@ -149,10 +159,15 @@ pub fn Fleet.on_freeway(self) -> List<(Car, Spot)> {
   var found = List<(Car, Spot)>()
   for lane in 0..lane_count {
     invariant every (_, spot) in found { spot.lane < lane }
+    invariant every car, place in @places {
+      if place is :freeway(spot) and spot.lane < lane { found.has((car, spot)) }
+    }
 
     for cell in 0..cell_count {
-      invariant every (_, spot) in found {
-        spot.lane < lane or (spot.lane == lane and spot.cell < cell)
+      invariant every (_, spot) in found { is_before(spot, lane, cell) }
+
+      invariant every car, place in @places {
+        if place is :freeway(spot) and is_before(spot, lane, cell) { found.has((car, spot)) }
       }
 
       if @road[lane][cell] is some(car) { found.push((car, Spot { lane, cell })) }
@@ -160,6 +175,10 @@ pub fn Fleet.on_freeway(self) -> List<(Car, Spot)> {
   }
 
   found
+}
+
+spec fn is_before(spot: Spot, lane: Int, cell: Int) -> Bool {
+  spot.lane < lane or (spot.lane == lane and spot.cell < cell)
 }
 
 pub data Census { at_home: Size, on_ramps: Size, on_freeway: Size, at_work: Size }

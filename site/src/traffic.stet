@@ -1,7 +1,7 @@
 // One city's rush hour, tick by tick.
 import ./dice { Dice }
 import ./driving { Driver, Surroundings }
-import ./fleet { Car, Fleet, Place }
+import ./fleet { Car, Fleet, Place, Rush }
 import ./meter { Meter, Reading }
 import ./ring { Side, Spot }
 import ./scenario { Ramp, Scenario }
@@ -19,13 +19,26 @@ pub type Traffic {
   pub readonly tick: Size = 0,
   pub readonly odometer: Size = 0,
 }
-  claim @fleet.places.size == @scenario.trips.size and @fleet.rush == @scenario.rush
+  claim @fleet.places.size == @scenario.trips.size == @drivers.size
+    and @fleet.rush == @scenario.rush
   claim @meters.size == @scenario.ramps.size == @fleet.queues.size
   // Just those cars have set out whose time has come, whatever the traffic is like.
   claim every car, trip in @scenario.trips { (car < @fleet.departed) == (trip.departs < @tick) }
+  // Nobody jumps the queue: no car has got past a ramp where one that set out earlier still waits.
+  claim every first, place in @fleet.places {
+    if place is :ramp(k, _) {
+      every later in first..@drivers.size {
+        @scenario.trips[later].entrance != k or @drivers[later].entered_at is none
+      }
+    }
+  }
   // Each car keeps to its own trip, from its own entrance to its own exit.
-  claim @drivers.size == @scenario.trips.size
   claim every car, place in @fleet.places { is_on_course(place, @drivers[car], car, @scenario) }
+  // A car has a time for entering, and for arriving, just if it has done so.
+  claim every car, place in @fleet.places { has_true_times(place, @drivers[car], @scenario.rush) }
+  claim every pub method {
+    every car, driver in @drivers { has_gone_on(driver, (old @drivers)[car], @tick) }
+  }
   // No car runs a red light.
   claim every pub method {
     every car, place in old @fleet.places {
@@ -49,6 +62,22 @@ spec fn is_on_course(place: Place, driver: Driver, car: Car, scenario: Scenario)
   spot.cell == (entrance.cell + driver.driven) % ring.cell_count
     and driver.driven < length
     and (ring.is_main(spot.lane) or is_on_own_slip)
+}
+
+spec fn has_true_times(place: Place, driver: Driver, rush: Rush) -> Bool {
+  has_arrived = place == rush.destination()
+  (driver.entered_at is not none) == (has_arrived or place is :freeway(_))
+    and (driver.arrived_at is not none) == has_arrived
+}
+
+// In a tick, a car never backs up or breaks the limit. Its times are written as things happen, and
+// never change after that.
+spec fn has_gone_on(now: Driver, before: Driver, tick: Int) -> Bool {
+  before.driven <= now.driven <= before.driven + ring.top_speed
+    and (now.entered_at == before.entered_at
+      or (before.entered_at is none and now.entered_at == tick))
+    and (now.arrived_at == before.arrived_at
+      or (before.arrived_at is none and now.arrived_at == tick))
 }
 
 pub fn Traffic.new(scenario: Scenario, is_metered: Bool) -> Traffic {
@@ -183,6 +212,10 @@ fn cars_ahead(fleet: Fleet, ramp: Ramp) -> Size {
 fn Traffic.luck_of(self, car: Car) -> Dice { @scenario.luck.of(car).of(@tick) }
 
 fn Traffic.change_lanes(edit self) {
+  claim every car, driver in @drivers {
+    driver == Driver { ..(old @drivers)[car], was_at: driver.was_at }
+  }
+
   claim identical(@fleet.queues, old @fleet.queues)
 
   look: Side = if @tick % 2 == 0 { :inner } else { :outer }
@@ -202,12 +235,18 @@ fn Traffic.change_lanes(edit self) {
 // Cars move from the back of a lane to the front, so each reacts to where its leader was a tick
 // ago. That delay is what lets a jam travel backward.
 fn Traffic.drive(edit self) {
+  claim every car, driver in @drivers { has_gone_on(driver, (old @drivers)[car], @tick + 1) }
+  claim every car, driver in @drivers { driver.entered_at == (old @drivers)[car].entered_at }
   claim identical(@fleet.queues, old @fleet.queues)
 
   cars = @fleet.on_freeway()
   for at, (car, spot) in cars {
     invariant every later in at..cars.size {
       @fleet.places[cars[later].0] == Place.freeway(cars[later].1)
+    }
+
+    invariant every later in at..cars.size {
+      @drivers[cars[later].0] == (old @drivers)[cars[later].0]
     }
 
     speed = @drivers[car].next_speed(spot, @fleet, @luck_of(car))
@@ -225,6 +264,11 @@ fn Traffic.drive(edit self) {
 
 // The first car on each ramp goes, if it has reached the light, has room, and isn't held.
 fn Traffic.admit_cars(edit self) {
+  claim every car, driver in @drivers { has_gone_on(driver, (old @drivers)[car], @tick + 1) }
+  claim every car, driver in @drivers {
+    driver == Driver { ..(old @drivers)[car], entered_at: driver.entered_at }
+  }
+
   claim every k in 0..@meters.size { @has_obeyed_light(k, old self) }
   claim every k in 0..@meters.size { @has_held_nobody_idly(k, old self) }
   claim every k, queue in @fleet.queues { queue.cars == (old @fleet.queues)[k].cars }
