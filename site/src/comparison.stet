@@ -17,6 +17,8 @@ pub type Comparison { pub readonly metered: Traffic, pub readonly unmetered: Tra
   // One has every light that was asked for, and the other has none.
   claim every k, meter in @metered.meters { (meter is not none) == @scenario().ramps[k].has_meter }
   claim every meter in @unmetered.meters { meter is none }
+  // The lights are all that differs, so with none of them on, every car does just the same in both.
+  claim if @scenario().ramps.all(ramp => not ramp.has_meter) { identical(@metered, @unmetered) }
 
 pub fn Comparison.new(scenario: Scenario) -> Comparison {
   claim result.scenario() == scenario and result.tick() == 0
@@ -27,6 +29,10 @@ pub fn Comparison.new(scenario: Scenario) -> Comparison {
 pub fn Comparison.scenario(self) -> read Scenario { @metered.scenario }
 
 pub fn Comparison.traffic(self, twin: Twin) -> read Traffic {
+  claim every k, meter in result.meters {
+    (meter is not none) == (twin == :metered and @scenario().ramps[k].has_meter)
+  }
+
   if twin == :metered { @metered } else { @unmetered }
 }
 
@@ -36,9 +42,22 @@ pub fn Comparison.is_over(self) -> Bool { @metered.is_over() and @unmetered.is_o
 
 pub fn Comparison.step(edit self) {
   claim @scenario() == old @scenario() and @tick() == old @tick() + 1
+  claim has_timed_cars(@metered, old @metered) and has_timed_cars(@unmetered, old @unmetered)
 
   @metered.step()
   @unmetered.step()
+}
+
+spec fn stopwatch(traffic: Traffic, car: Int) -> Int {
+  if car >= traffic.fleet.departed { return 0 }
+  (traffic.drivers[car].arrived_at else traffic.tick) - traffic.scenario.trips[car].departs - 1
+}
+
+// A car's stopwatch runs in just those ticks that it begins on a ramp or on the freeway.
+spec fn has_timed_cars(now: Traffic, before: Traffic) -> Bool {
+  every car, place in before.fleet.places {
+    stopwatch(now, car) == stopwatch(before, car) + if place is :home | :work { 0 } else { 1 }
+  }
 }
 
 // The ticks that some drivers have spent on their way so far, and how many of those they stood in a
@@ -49,8 +68,18 @@ pub data Tally { drivers: Size = 0, metered: Spent = Spent {}, unmetered: Spent 
 
 // Adds up the cars that have set out, of those that `counts` accepts.
 pub fn Comparison.tally(self, counts: fn(Car) -> Bool) -> Tally {
+  spec cars = range_list(0, @metered.fleet.departed).filter(car => counts(car))
+  claim result.drivers == cars.size
+  claim result.metered.total == cars.sum(car => stopwatch(@metered, car))
+  claim result.unmetered.total == cars.sum(car => stopwatch(@unmetered, car))
+
   var tally = Tally {}
   for car in 0..@metered.fleet.departed {
+    invariant tally.metered.total
+      == range_list(0, car).filter(k => counts(k)).sum(k => stopwatch(@metered, k))
+    invariant tally.unmetered.total
+      == range_list(0, car).filter(k => counts(k)).sum(k => stopwatch(@unmetered, k))
+
     if not counts(car) { continue }
     tally.drivers += 1
     tally.metered.add_trip(@metered, car)
@@ -61,6 +90,9 @@ pub fn Comparison.tally(self, counts: fn(Car) -> Bool) -> Tally {
 }
 
 fn Spent.add_trip(edit self, traffic: Traffic, car: Car) {
+  require car < traffic.fleet.departed
+  claim @total == old @total + stopwatch(traffic, car)
+
   (trip, driver) = (traffic.scenario.trips[car], traffic.drivers[car])
   left_at = trip.departs + 1
   at_light = left_at + traffic.scenario.ramps[trip.entrance].ticks_to_light()
