@@ -1,7 +1,7 @@
 // Turns a plan into the trips of one rush.
 import ./dice { Dice }
 import ./fleet { Rush }
-import ./plan { Plan }
+import ./plan { Plan, Use }
 import ./ring { ticks_per_minute }
 import ./scenario { Ramp, Scenario, Trip }
 
@@ -14,13 +14,20 @@ const drivers_per_ten_blocks = 77
 // Each person's job is fixed, and the time that they leave differs from day to day. Both depend on
 // their own block alone, so painting more homes leaves everyone else's trip as it was.
 pub fn scenario_for(plan: Plan, rush: Rush, day: u32) -> Scenario {
+  claim result.rush == rush
+    and result.target == plan.target
+    and result.luck == Dice(day).of(Int(rush))
+  claim result.ramps.size == plan.ramps.size and every k, ramp in result.ramps {
+    ramp.cell == plan.ramps[k].cell and ramp.has_meter == plan.ramps[k].has_meter
+  }
+
+  claim every trip in result.trips { is_commute(trip, plan, rush) }
+
   luck = Dice(day).of(Int(rush))
   ramp_of = List.filled_by(plan.uses.size, block => plan.ramp_for(block))
   var trips = List<Trip>()
   for (home, job, person) in commuters(plan) {
-    invariant every trip in trips {
-      trip.entrance < plan.ramps.size and trip.exit < plan.ramps.size and trip.entrance != trip.exit
-    }
+    invariant every trip in trips { is_commute(trip, plan, rush) }
 
     (from, to) = if rush == :morning { (home, job) } else { (job, home) }
     (some(entrance), some(exit)) = (ramp_of[from], ramp_of[to]) else continue
@@ -40,10 +47,31 @@ pub fn scenario_for(plan: Plan, rush: Rush, day: u32) -> Scenario {
   Scenario(rush, ramps, trips, plan.target, luck)
 }
 
+// A trip goes from a home to a job in the morning, and back in the evening, by those blocks' ramps.
+spec fn is_commute(trip: Trip, plan: Plan, rush: Rush) -> Bool {
+  (by_home, by_job) = if rush == :morning {
+    (trip.entrance, trip.exit)
+  } else {
+    (trip.exit, trip.entrance)
+  }
+
+  plan.uses.get(trip.home) == Use.homes
+    and plan.uses.get(trip.job) == Use.jobs
+    and plan.ramp_for(trip.home) == by_home
+    and plan.ramp_for(trip.job) == by_job
+    and by_home != by_job
+}
+
 // The home and job of everyone in the city, and their number among their neighbors.
 fn commuters(plan: Plan) -> List<(Size, Size, Size)> {
+  claim every (home, job, _) in result {
+    plan.uses.get(home) == Use.homes and plan.uses.get(job) == Use.jobs
+  }
+
   var jobs = List<Size>(), found = List<(Size, Size, Size)>()
   for block, use in plan.uses {
+    invariant every job in jobs { plan.uses.get(job) == Use.jobs }
+
     if use == :jobs { jobs.push(block) }
   }
 

@@ -23,6 +23,53 @@ test "the evening's trips are the morning's, the other way" {
   }
 }
 
+// The ticks at which each block's drivers set out.
+fn timetable(scenario: Scenario) -> Set<(Size, Size)> {
+  Set.of(scenario.trips.map(trip => (trip.home, trip.departs)))
+}
+
+fn commutes(scenario: Scenario) -> List<(Size, Size)> {
+  scenario.trips.map(trip => (trip.home, trip.job)).sorted()
+}
+
+test "each day has its own luck and its own times of leaving, and the same commutes" (rush: Rush) {
+  days = [1, 2, 3, 4, 5, 8, 257].map(day => scenario_for(Town.ringtown.plan(), rush, u32(day)))
+  for later, today in days {
+    times = timetable(today)
+    for earlier in days[..later] {
+      expect today.luck != earlier.luck and commutes(today) == commutes(earlier)
+      expect earlier.trips.count(trip => times.has((trip.home, trip.departs))) < times.size / 10
+    }
+  }
+}
+
+test "drivers get on and off by the ramps whose feet are nearest" {
+  plan = Town.ringtown.plan()
+  for trip in scenario_for(plan, :morning, 2).trips {
+    for (block, used) in [(trip.home, trip.entrance), (trip.job, trip.exit)] {
+      center = layout.blocks[block].center()
+      nearest = (plan.ramps[used].foot - center).length()
+      expect plan.ramps.all(ramp => (ramp.foot - center).length() >= nearest)
+    }
+  }
+}
+
+test "the drivers are 7.7 to a block on a usual day, and follow the setting for traffic" {
+  var plan = Town.ringtown.plan()
+  plan.demand = each(50, 100, 140)
+  expected = F64(plan.uses.count(use => use == :homes) * plan.demand) * 0.077
+  expect (F64(commuters(plan).size) - expected).abs() < expected / 50.0
+}
+
+test "each ramp holds as many cars as its own curve has room for" {
+  plan = Town.ringtown.plan()
+  for k, ramp in scenario_for(plan, :evening, 1).ramps {
+    // A cell is 2.18 units long, and cars queue two abreast.
+    expect (F32(ramp.storage) - plan.ramps[k].route().length() / 1.091 + 0.5).abs() < 0.55
+    expect (ramp.side == :inner) == (plan.ramps[k].foot.length() < 100)
+  }
+}
+
 test "changing the meters changes nobody's trip" {
   var plan = Town.ringtown.plan()
   before = scenario_for(plan, :evening, 1)

@@ -52,6 +52,7 @@ pub type Plan {
   pub demand: Demand = 100,
   pub target: Target = 10,
 }
+  claim @uses.size == layout.blocks.size
   claim every later in 0..@ramps.size {
     every earlier in 0..later { are_apart(@ramps[earlier].cell, @ramps[later].cell) }
   }
