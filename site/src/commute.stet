@@ -11,8 +11,10 @@ pub const rush_ticks = 90 * ticks_per_minute
 // On a usual day. Each block rounds its share up or down by chance.
 const drivers_per_ten_blocks = 77
 
-// Each person's job is fixed, and the time that they leave differs from day to day. Both depend on
-// their own block alone, so painting more homes leaves everyone else's trip as it was.
+// The time that a person leaves differs from day to day, and no other block has a say in it. Their
+// job is the same every day, but it's drawn from a list of all the blocks of jobs. So turning a
+// park into homes leaves everyone else's trip as it was, while adding or removing even one block of
+// jobs gives nearly everyone another job.
 pub fn scenario_for(plan: Plan, rush: Rush, day: u32) -> Scenario {
   claim result.rush == rush
     and result.target == plan.target
