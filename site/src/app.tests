@@ -5,7 +5,7 @@ import ./report { Report, effect }
 import ./samples { played }
 import ./towns { Town }
 import ./viewer {
-  brightest_near, choose_town, color_at, draw, open_paused, open_with_gpu, pause_at, shows,
+  brightest_near, choose_town, color_at, draw, go_to_next_rush, open_paused, open_with_gpu, pause_at, shows,
 }
 
 with test_tabs
@@ -139,6 +139,27 @@ test "each slider replays the same moment with its new setting, and can be undon
   expect shows(tab, Town.ringtown.plan(), 55) and tab.is_disabled("Undo")
   tab.click("Redo")
   expect tab.texts(css("output")) == ["120% of usual", "10 cars ahead"]
+}
+
+test "an edit, an undo and another city all stay at the same moment of a later rush" {
+  set_time_limit(2m)
+  tab = open_paused(0)
+  go_to_next_rush(tab)
+  pause_at(tab, 45)
+  var plan = Town.ringtown.plan()
+  plan.demand = 120
+  tab.type("Traffic", "120")
+  tab.press("tab")
+  wait(2s)
+  expect shows(tab, plan, 45, round: 1)
+
+  tab.click("Undo")
+  wait(2s)
+  expect shows(tab, Town.ringtown.plan(), 45, round: 1)
+
+  choose_town(tab, "One office park")
+  expect shows(tab, Town.office_park.plan(), 45, round: 1)
+  expect tab.is_visible("Day 2, morning") and time_on(tab) == "7:15 am"
 }
 
 test "each city on the menu can be started from" {

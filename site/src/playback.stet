@@ -2,11 +2,13 @@
 // changing the plan, is just a matter of running it again.
 import ./commute
 import ./comparison { Comparison }
+import ./dice { Dice }
 import ./fleet { Rush }
 import ./history { History }
 import ./plan { Plan }
 import ./ring { ticks_per_minute }
 import ./route { Route }
+import ./scenario { Scenario }
 
 // A replay is spread over several frames, so that the page never stalls.
 const most_steps_at_once = 50
@@ -31,12 +33,31 @@ pub type Playback {
   goal: F64 = 0.0,
   rested: F64 = 0.0,
 }
+  // What's shown is always this round's rush of this plan, and so is all that it can go back to.
+  claim @comparison.scenario() == scenario_of(@plan, @round)
+  claim every k, mark in @bookmarks {
+    mark.scenario() == @comparison.scenario() and mark.tick() == k * bookmark_ticks
+  }
+  claim @comparison.tick() <= @bookmarks.size * bookmark_ticks
+  // Only the passing of time or a skip leads to another rush, and only an edit to another plan.
+  claim every method except [advance, next_rush] { @round == old @round }
+  claim every method except [replan] { identical(@plan, old @plan) }
 
 pub fn Playback.new(take plan: Plan, round: Size = 0) -> Playback {
-  rush: Rush = if round % 2 == 0 { :evening } else { :morning }
-  scenario = commute.scenario_for(plan, rush, u32.wrap(day_of(round)))
+  claim identical(result.plan, plan) and result.round == round and result.comparison.tick() == 0
+
+  scenario = scenario_of(plan, round)
   routes = plan.ramps.map(ramp => ramp.route())
   Playback { plan, round, comparison: Comparison(scenario), routes }
+}
+
+fn scenario_of(plan: Plan, round: Size) -> Scenario {
+  // Evenings and mornings take turns, and each has the luck of its own day.
+  claim result.rush == if round % 2 == 0 { Rush.evening } else { Rush.morning }
+  claim result.luck == Dice(u32.wrap((round + 3) / 2)).of(Int(result.rush))
+
+  rush: Rush = if round % 2 == 0 { :evening } else { :morning }
+  commute.scenario_for(plan, rush, u32.wrap(day_of(round)))
 }
 
 fn day_of(round: Size) -> Size { (round + 1) / 2 + 1 }
@@ -57,6 +78,8 @@ pub fn Playback.now(self) -> F64 { min(@goal, F64(@comparison.tick())) + @rested
 
 // Lets some seconds pass. The page calls this at every frame, with none if it's paused.
 pub fn Playback.advance(edit self, seconds: F64, ticks_per_second: F64) {
+  claim @round == old @round or (@round == old @round + 1 and @comparison.tick() == 0)
+
   if not @is_catching_up() { @goal += seconds * ticks_per_second }
   for _ in 0..most_steps_at_once {
     if not @is_catching_up() { break }
@@ -73,9 +96,15 @@ fn Playback.step(edit self) {
   @history.note(@comparison)
 }
 
-pub fn Playback.next_rush(edit self) { self = Playback(@plan, @round + 1) }
+pub fn Playback.next_rush(edit self) {
+  claim @round == old @round + 1 and @comparison.tick() == 0
+
+  self = Playback(@plan, @round + 1)
+}
 
 pub fn Playback.seek(edit self, tick: Size) {
+  claim @comparison.tick() <= tick and identical(@goal, F64(tick))
+
   if @bookmarks.last_where(mark => mark.tick() <= tick) is some(mark) { @comparison = mark }
   (@goal, @rested) = (F64(tick), 0.0)
 }
@@ -84,6 +113,9 @@ pub fn Playback.skip_to_end(edit self) { @goal = end_of_time }
 
 // Shows the same moment of the same rush, as it would have been under another plan.
 pub fn Playback.replan(edit self, plan: Plan) {
+  claim identical(@plan, plan) and @comparison.tick() == 0
+  claim identical(@goal, if old @is_over() { end_of_time } else { old @goal })
+
   self = Playback { ..Playback(plan, @round), goal: if @is_over() { end_of_time } else { @goal } }
 }
 

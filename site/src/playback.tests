@@ -1,3 +1,4 @@
+import ./layout
 import ./towns { Town }
 
 fn caught_up(take playback: Playback) -> Playback {
@@ -29,6 +30,85 @@ test "a new plan is shown at the same moment, as if it had been there all along"
   var playback = at_tick(:ringtown, 300)
   playback.replan(Town.sunday.plan())
   expect caught_up(playback).comparison == at_tick(:sunday, 300).comparison
+}
+
+test "an edit stays in the rush that's being watched" {
+  (round, rush, day) = each((1, Rush.morning, 2), (2, Rush.evening, 2), (5, Rush.morning, 4))
+  var playback = Playback(Town.ringtown.plan())
+  for _ in 0..round { playback.next_rush() }
+  playback.seek(120)
+  playback.replan(Town.sunday.plan())
+  playback = caught_up(playback)
+  expect (playback.rush(), playback.day(), playback.comparison.tick()) == (rush, day, 120)
+  expect playback.comparison.scenario() == commute.scenario_for(Town.sunday.plan(), rush, u32(day))
+}
+
+// A few blocks of Ringtown, so that a whole rush is quick to run.
+fn hamlet(is_busy: Bool) -> Plan {
+  var plan = Town.ringtown.plan()
+  plan.paint(layout.point(0, 0), 200, :park)
+  plan.paint(layout.point(0.75, 130), 12, :homes)
+  plan.paint(layout.point(0.25, 50), 12, :jobs)
+  plan.demand = if is_busy { 140 } else { 50 }
+  plan
+}
+
+type Moment = Int where 0 <= it <= 160
+type Move = seek(Moment) | play(is_long: Bool) | replan(is_busy: Bool) | next_rush
+type Moves = List<Move> where it.size <= 8
+
+test "whatever a viewer does, they see what running that rush from its start would" (moves: Moves) {
+  set_time_limit(2m)
+  var playback = Playback(hamlet(true))
+  var plan = hamlet(true), rush = Rush.evening, day: u32 = 1, tick = 0
+  for move in moves {
+    match move {
+      :seek(moment) => {
+        playback.seek(moment)
+        tick = moment
+      }
+      :play(is_long) => {
+        ticks = if is_long { 60 } else { 1 }
+        playback.advance(F64(ticks) / 8.0, 8.0)
+        tick += ticks
+      }
+      :replan(is_busy) => {
+        plan = hamlet(is_busy)
+        playback.replan(plan)
+      }
+      :next_rush => {
+        playback.next_rush()
+        if rush == :evening { day += 1 }
+        (rush, tick) = (if rush == :evening { :morning } else { :evening }, 0)
+      }
+    }
+
+    playback = caught_up(playback)
+    var plain = Comparison(commute.scenario_for(plan, rush, day)), history = History()
+    for _ in 0..tick {
+      plain.step()
+      history.note(plain)
+    }
+
+    expect playback.comparison == plain and playback.day() == day
+    expect playback.history.samples(:metered)[..=tick / 10] == history.samples(:metered)
+    expect playback.routes == plan.ramps.map(ramp => ramp.route())
+  }
+}
+
+test "the next rush never begins while anyone in either city is on their way" {
+  var playback = at_tick(each(Town.ringtown, Town.office_park), 900)
+  while playback.comparison.tick() < 5000 {
+    are_home = [playback.comparison.metered, playback.comparison.unmetered].all(
+      traffic => traffic.fleet.census().at_home == traffic.scenario.trips.size
+    )
+    expect playback.is_over() == are_home
+    if are_home { break }
+    playback.advance(1.0, 1.0)
+    expect playback.round == 0
+  }
+
+  expect playback.is_over()
 }
 
 test "once a rush is over, a new plan is shown at its own end" {

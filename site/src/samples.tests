@@ -24,9 +24,9 @@ pub fn scattered(count: Size, ticks: Size, seed: u32 = 1) -> List<Trip> {
   })
 }
 
-// The first evening of a plan, at a tick or at its end.
-pub fn played(plan: Plan, tick: Size) -> Playback {
-  var playback = Playback(plan)
+// The first evening of a plan or a later round, at a tick or at its end.
+pub fn played(plan: Plan, tick: Size, round: Size = 0) -> Playback {
+  var playback = Playback(plan, round)
   playback.seek(tick)
   while playback.is_catching_up() { playback.advance(0.0, 0.0) }
   playback

@@ -68,11 +68,19 @@ pub fn choose_town(tab: BrowserTab, title: Str) {
   wait(5s)
 }
 
-// Whether the page's figures are those of a plan, at a minute of its first evening.
-pub fn shows(tab: BrowserTab, plan: Plan, minute: Int) -> Bool {
-  report = Report.of(samples.played(plan, minute * 10))
+// Whether the page's figures are those of a plan, at a minute of its first evening or a later round.
+pub fn shows(tab: BrowserTab, plan: Plan, minute: Int, round: Size = 0) -> Bool {
+  report = Report.of(samples.played(plan, minute * 10, round))
   tab.texts(css(".verdict")) == [report.verdict()]
     and tab.texts(css(".freeway b")) == Twin.all.map(twin => "{report.census(twin).on_freeway}")
+}
+
+// Skips to the result, and from there to the start of the next rush.
+pub fn go_to_next_rush(tab: BrowserTab) {
+  tab.click("Skip to the result")
+  wait(5s)
+  tab.click("Next rush")
+  wait(500ms)
 }
 
 pub fn point_at(tab: BrowserTab, twin: Twin, at: Vec2) {
