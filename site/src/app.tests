@@ -5,7 +5,8 @@ import ./report { Report, effect }
 import ./samples { played }
 import ./towns { Town }
 import ./viewer {
-  brightest_near, choose_town, color_at, draw, go_to_next_rush, open_paused, open_with_gpu, pause_at, shows,
+  brightest_near, choose_town, color_at, draw, go_to_next_rush, open_paused, open_with_gpu,
+  pause_at, shows,
 }
 
 with test_tabs

@@ -2,13 +2,11 @@
 // changing the plan, is just a matter of running it again.
 import ./commute
 import ./comparison { Comparison }
-import ./dice { Dice }
 import ./fleet { Rush }
 import ./history { History }
 import ./plan { Plan }
 import ./ring { ticks_per_minute }
 import ./route { Route }
-import ./scenario { Scenario }
 
 // A replay is spread over several frames, so that the page never stalls.
 const most_steps_at_once = 50
@@ -33,8 +31,10 @@ pub type Playback {
   goal: F64 = 0.0,
   rested: F64 = 0.0,
 }
-  // What's shown is always this round's rush of this plan, and so is all that it can go back to.
-  claim @comparison.scenario() == scenario_of(@plan, @round)
+  // Evenings and mornings take turns, and a new day begins with each morning.
+  claim (@rush() == :evening) == (@round % 2 == 0) and @day() == (@round + 3) / 2
+  // What's shown is always that rush of this plan, and so is all that it can go back to.
+  claim @comparison.scenario() == commute.scenario_for(@plan, @rush(), u32.wrap(@day()))
   claim every k, mark in @bookmarks {
     mark.scenario() == @comparison.scenario() and mark.tick() == k * bookmark_ticks
   }
@@ -46,18 +46,10 @@ pub type Playback {
 pub fn Playback.new(take plan: Plan, round: Size = 0) -> Playback {
   claim identical(result.plan, plan) and result.round == round and result.comparison.tick() == 0
 
-  scenario = scenario_of(plan, round)
+  rush: Rush = if round % 2 == 0 { :evening } else { :morning }
+  scenario = commute.scenario_for(plan, rush, u32.wrap(day_of(round)))
   routes = plan.ramps.map(ramp => ramp.route())
   Playback { plan, round, comparison: Comparison(scenario), routes }
-}
-
-fn scenario_of(plan: Plan, round: Size) -> Scenario {
-  // Evenings and mornings take turns, and each has the luck of its own day.
-  claim result.rush == if round % 2 == 0 { Rush.evening } else { Rush.morning }
-  claim result.luck == Dice(u32.wrap((round + 3) / 2)).of(Int(result.rush))
-
-  rush: Rush = if round % 2 == 0 { :evening } else { :morning }
-  commute.scenario_for(plan, rush, u32.wrap(day_of(round)))
 }
 
 fn day_of(round: Size) -> Size { (round + 1) / 2 + 1 }

@@ -1,4 +1,5 @@
 // The figures that the page shows for one moment of a rush, and the words for them.
+import ./commute
 import ./comparison { Comparison, Tally, Twin }
 import ./fleet { Census, Rush }
 import ./layout
@@ -21,6 +22,10 @@ pub data Report {
 }
 
 pub fn Report.of(playback: Playback) -> Report {
+  // Its rush and day are all that it takes to run this very rush again, as the study does.
+  claim playback.comparison.scenario()
+    == commute.scenario_for(playback.plan, result.rush, u32.wrap(result.day))
+
   comparison = playback.comparison
   Report {
     rush: playback.rush(),

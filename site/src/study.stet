@@ -11,10 +11,21 @@ pub const demands: List<Setting> = [60, 70, 80, 90, 100, 110, 120].map(percent =
 pub const targets: List<Setting> = [3, 5, 7, 10, 14, 20, 28].map(cars => :target(cars))
 
 pub fn Setting.apply(self, edit plan: Plan) {
+  claim identical(plan.uses, old plan.uses) and identical(plan.ramps, old plan.ramps)
+  claim (plan.demand, plan.target) == match self {
+    :demand(percent) => (percent, old plan.target)
+    :target(cars) => (old plan.demand, cars)
+  }
+
   match self {
     :demand(percent) => plan.demand = percent
     :target(cars) => plan.target = cars
   }
+}
+
+fn applied(take plan: Plan, setting: Setting) -> Plan {
+  setting.apply(edit plan)
+  plan
 }
 
 pub fn Setting.label(self) -> Text {
@@ -28,12 +39,22 @@ pub fn Setting.label(self) -> Text {
 pub type Trial { comparison: Comparison }
 
 pub fn Trial.new(take plan: Plan, setting: Setting, rush: Rush, day: Size) -> Trial {
-  setting.apply(edit plan)
-  Trial { comparison: Comparison(commute.scenario_for(plan, rush, u32.wrap(day))) }
+  claim result.comparison.tick() == 0
+  claim result.comparison.scenario()
+    == commute.scenario_for(applied(old plan, setting), rush, u32.wrap(day))
+
+  Trial {
+    comparison: Comparison(commute.scenario_for(applied(plan, setting), rush, u32.wrap(day))),
+  }
 }
 
 // Returns the result, once there is one.
 pub fn Trial.advance(edit self) -> Tally? {
+  claim @comparison.scenario() == old @comparison.scenario()
+  claim if result is some(tally) {
+    @comparison.is_over() and tally.drivers == @comparison.scenario().trips.size
+  }
+
   for _ in 0..100 {
     if @comparison.is_over() { return @comparison.tally(_ => true) }
     @comparison.step()

@@ -68,7 +68,8 @@ pub fn choose_town(tab: BrowserTab, title: Str) {
   wait(5s)
 }
 
-// Whether the page's figures are those of a plan, at a minute of its first evening or a later round.
+// Whether the page's figures are those of a plan, at a minute of its first evening or a later
+// round.
 pub fn shows(tab: BrowserTab, plan: Plan, minute: Int, round: Size = 0) -> Bool {
   report = Report.of(samples.played(plan, minute * 10, round))
   tab.texts(css(".verdict")) == [report.verdict()]

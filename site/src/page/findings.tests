@@ -1,8 +1,9 @@
-import test_tabs { css, wait }
+import test_tabs { BrowserTab, css, wait }
+import ../plan { Plan }
 import ../report { Report }
 import ../samples { played }
 import ../towns { Town }
-import ../viewer { open_paused, shows }
+import ../viewer { choose_town, go_to_next_rush, open_paused, shows }
 
 with test_tabs
 
@@ -26,4 +27,48 @@ test "the study fills in each setting's result, and picking one plays it" {
   tab.click(css(".setting", text: "90%"))
   wait(2s)
   expect tab.count(css(".finding")) == 0 and shows(tab, plan, 30)
+}
+
+// Whether a row of the study has the figures that playing a whole round of a plan ends with.
+fn row_shows(tab: BrowserTab, row: Size, plan: Plan, round: Size) -> Bool {
+  city = Report.of(played(plan, 5000, round)).city
+  tab.texts(css(".effect"))[row] == effect(city.minutes_saved())
+    and Twin.all.all(
+      twin => tab.texts(css(".line.{twin.name}"))[row]
+        == city.minutes_each(city.spent(twin).total).to_fixed(1)
+    )
+}
+
+test "the study is of the rush that's on the screen" {
+  set_time_limit(4m)
+  round = each(1, 2)
+  tab = open_paused(0)
+  for _ in 0..round { go_to_next_rush(tab) }
+  tab.click("When do meters help?")
+  wait(30s)
+  expect tab.has_text(
+    css(".findings p"),
+    if round == 1 { "whole morning" } else { "whole evening" },
+  )
+
+  // These two rows are Ringtown's own traffic and its own target.
+  for row in [4, 10] {
+    expect row_shows(tab, row, Town.ringtown.plan(), round)
+    expect not row_shows(tab, row, Town.ringtown.plan(), 0)
+  }
+}
+
+test "the study is of the city that's on the screen, even if someone presses the keys for undo" {
+  set_time_limit(4m)
+  tab = open_paused(0)
+  choose_town(tab, "One office park")
+  tab.click("When do meters help?")
+  wait(10s)
+  tab.press("control+z")
+  wait(60s)
+  expect row_shows(tab, 4, Town.office_park.plan(), 0)
+  expect row_shows(tab, 10, Town.office_park.plan(), 0)
+  tab.click("Done")
+  viewer.pause_at(tab, 30)
+  expect shows(tab, Town.office_park.plan(), 30)
 }
