@@ -70,8 +70,8 @@ pub data Tally { drivers: Size = 0, metered: Spent = Spent {}, unmetered: Spent 
 pub fn Comparison.tally(self, counts: fn(Car) -> Bool) -> Tally {
   spec cars = range_list(0, @metered.fleet.departed).filter(car => counts(car))
   claim result.drivers == cars.size
-  claim result.metered.total == cars.sum(car => stopwatch(@metered, car))
-  claim result.unmetered.total == cars.sum(car => stopwatch(@unmetered, car))
+  claim result.spent(:metered).total == cars.sum(car => stopwatch(@metered, car))
+  claim result.spent(:unmetered).total == cars.sum(car => stopwatch(@unmetered, car))
 
   var tally = Tally {}
   for car in 0..@metered.fleet.departed {

@@ -1,3 +1,5 @@
+import ./dice { Dice }
+import ./fleet { Rush }
 import ./samples { eight_ramps, scattered, scenario_of }
 import ./scenario { Ramp, Trip }
 
@@ -31,6 +33,17 @@ test "with every light switched off, the two cities are the same" (seed: u32) {
   expect comparison.metered == comparison.unmetered
 }
 
+test "drivers have the same luck in both cities, so lights that stop nobody change nothing" (
+  rush: Rush,
+) {
+  trips = List.filled_by(300, k => Trip { departs: 2 * k, entrance: k % 8, exit: (k + 5) % 8 })
+  var comparison = Comparison(Scenario(rush, eight_ramps, trips, 30, Dice(7)))
+  while not comparison.is_over() {
+    comparison.step()
+    expect comparison.metered.fleet == comparison.unmetered.fleet
+  }
+}
+
 test "a tally matches a stopwatch on every car, at each moment" {
   var comparison = Comparison(scenario_of(scattered(600, 100)))
   var metered = 0, unmetered = 0
@@ -42,6 +55,26 @@ test "a tally matches a stopwatch on every car, at each moment" {
     tally = comparison.tally(_ => true)
     expect (tally.metered.total, tally.unmetered.total) == (metered, unmetered)
   }
+}
+
+test "the wait is every tick that a car is still on its ramp after it could have left" (
+  twin: Twin,
+) {
+  var comparison = Comparison(scenario_of(scattered(600, 100))), waited = 0
+  while not comparison.is_over() {
+    comparison.step()
+    for car, place in comparison.traffic(twin).fleet.places {
+      // A car appears in the tick after it's due, and takes six more to drive up.
+      at_light = comparison.scenario().trips[car].departs + 7
+      is_there = place is :ramp(_, _)
+        or comparison.traffic(twin).drivers[car].entered_at == comparison.tick()
+      if is_there and comparison.tick() > at_light { waited += 1 }
+    }
+
+    expect comparison.tally(_ => true).spent(twin).waiting == waited
+  }
+
+  expect waited > 0
 }
 
 test "driving up a ramp isn't waiting, but standing behind another car is" {

@@ -185,6 +185,9 @@ pub data Census { at_home: Size, on_ramps: Size, on_freeway: Size, at_work: Size
 
 pub fn Fleet.census(self) -> Census {
   claim result.at_home + result.on_ramps + result.on_freeway + result.at_work == @places.size
+  claim result.on_freeway == @places.count(place => place is :freeway(_))
+  claim (if @rush == :morning { result.at_work } else { result.at_home }) == @arrived
+  claim result.on_ramps == @places.count(place => place is :ramp(_, _))
 
   Census {
     at_home: @places.count(place => place is :home),

@@ -22,6 +22,10 @@ pub data Report {
 }
 
 pub fn Report.of(playback: Playback) -> Report {
+  claim every twin: Twin {
+    result.census(twin) == playback.comparison.traffic(twin).fleet.census()
+  }
+
   // Its rush and day are all that it takes to run this very rush again, as the study does.
   claim playback.comparison.scenario()
     == commute.scenario_for(playback.plan, result.rush, u32.wrap(result.day))

@@ -20,6 +20,15 @@ test "drivers count for the neighborhood where they live" {
   expect report.city.drivers > 0 and report.neighborhoods[9].drivers == report.city.drivers
 }
 
+test "and in the morning too, when they set out from there" {
+  var plan = Town.ringtown.plan()
+  plan.paint(layout.point(0, 0), 200, :jobs)
+  plan.paint(layout.point(0.75, 130), 12, :homes)
+  report = Report.of(played(plan, 900, round: 1))
+  expect report.rush == :morning and report.city.drivers > 0
+  expect report.neighborhoods[9] == report.city
+}
+
 test "the verdict says who came out ahead, and by how much" {
   quick = Spent { total: 200, waiting: 30 }
   slow = Spent { total: 290, waiting: 4 }
