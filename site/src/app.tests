@@ -110,6 +110,18 @@ test "the timeline goes back and forward, and its charts follow" {
   expect time_on(tab) == "5:45 pm"
 }
 
+test "each city's curve on the timeline is as high as its own count of cars on their way" {
+  tab = open_paused(75)
+  most = tab.texts(css(".timeline .top"))[0].replace(",", "").to_float() else panic("no scale")
+  comparison = played(Town.ringtown.plan(), 750).comparison
+  for twin in Twin.all {
+    fleet = comparison.traffic(twin).fleet
+    height = 100.0 * (most - F64(fleet.departed - fleet.arrived)) / most
+    points = tab.attribute(css(".timeline polygon.{twin.name}"), "points") else ""
+    expect points.ends_with(" 50.0,{height.to_fixed(1)} 50.0,100")
+  }
+}
+
 test "skipping shows the result, and then the next morning" {
   tab = open_tab("/")
   tab.set_frame_rate(10)

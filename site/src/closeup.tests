@@ -37,6 +37,25 @@ test "a driver is followed from work to home, in both cities" {
   expect done.outcome?.ends_with(" {effect(without - with_meters)}.") == true
 }
 
+test "a driver on their way is told their place in the queue, or how far they've come" {
+  playback = played(Town.ringtown.plan(), 600)
+  for twin in Twin.all {
+    (places, scenario) =
+      (playback.comparison.traffic(twin).fleet.places, playback.comparison.scenario())
+    for car, trip in scenario.trips {
+      minutes = (F64(599 - trip.departs) / 10.0).to_fixed(1)
+      if places[car] is :ramp(ramp, _) {
+        ahead = places[..car].count(place => place is :ramp(other, _) and other == ramp)
+        expect progress(playback, twin, car) == "Queued behind {ahead}, {minutes} min"
+      } else if places[car] is :freeway(spot) {
+        (from, to) = (scenario.ramps[trip.entrance].cell, scenario.ramps[trip.exit].cell)
+        percent = 100 * ((spot.cell - from + 288) % 288) / ((to - from + 284) % 288)
+        expect progress(playback, twin, car) == "{percent}% of the way, {minutes} min"
+      }
+    }
+  }
+}
+
 fn minutes_taken(rush: Traffic, car: Car, left_at: Int) -> F64 {
   F64((rush.drivers[car].arrived_at else panic("still driving")) - left_at) / 10.0
 }

@@ -85,10 +85,21 @@ pub fn Plan.add_ramp(edit self, ramp: DrawnRamp) -> ignorable Bool {
 }
 
 pub fn Plan.remove_ramp(edit self, cell: Cell) {
+  claim every ramp in @ramps { ramp.cell != cell }
+  claim @ramps.size
+    == old @ramps.size - (if old @ramps.any(ramp => ramp.cell == cell) { 1 } else { 0 })
+
   if @ramps.find_where(ramp => ramp.cell == cell) is some(k) { _ = @ramps.remove(k) }
 }
 
 pub fn Plan.switch_meter(edit self, cell: Cell, is_on: Bool) {
+  claim @ramps.size == old @ramps.size and every k, before in old @ramps {
+    identical(
+      @ramps[k],
+      if before.cell == cell { DrawnRamp { ..before, has_meter: is_on } } else { before },
+    )
+  }
+
   if @ramps.find_where(ramp => ramp.cell == cell) is some(k) { @ramps[k].has_meter = is_on }
 }
 

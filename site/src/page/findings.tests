@@ -29,6 +29,36 @@ test "the study fills in each setting's result, and picking one plays it" {
   expect tab.count(css(".finding")) == 0 and shows(tab, plan, 30)
 }
 
+test "each bar is as long as its trip, with its wait in amber, and a target can be picked too" {
+  set_time_limit(12m)
+  tab = open_paused(30)
+  tab.click("When do meters help?")
+  wait(30s)
+
+  // Ringtown's own target is the fourth. The slowest trip of its sweep is 80% wide.
+  var plan = Town.ringtown.plan()
+  city = Report.of(played(plan, 5000)).city
+  longest =
+    tab.texts(css(".line")).filter_map(text => text.to_float())[14..].max() else panic("no rows")
+  for twin in Twin.all {
+    bar = ".sweeps section:last-child .finding:nth-of-type(4) .line.{twin.name} > .bar"
+    spent = city.spent(twin)
+    expect (width_of(tab, bar) - 8.0 * F64(spent.total) / F64(city.drivers) / longest).abs() < 0.3
+    expect width_of(tab, "{bar} > .waiting") == F64(100 * spent.waiting / spent.total)
+  }
+
+  tab.click(css(".setting", text: "5 cars"))
+  wait(2s)
+  plan.target = 5
+  expect tab.value("Meter target") == "5" and shows(tab, plan, 30)
+}
+
+// An element's width, as a percentage.
+fn width_of(tab: BrowserTab, selector: Str) -> F64 {
+  style = tab.attribute(css(selector), "style") else panic("it has no style")
+  style.replace("width:", "").cut('%').0.trim().to_float() else panic("it has no width")
+}
+
 // Whether a row of the study has the figures that playing a whole round of a plan ends with.
 fn row_shows(tab: BrowserTab, row: Size, plan: Plan, round: Size) -> Bool {
   city = Report.of(played(plan, 5000, round)).city

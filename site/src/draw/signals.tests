@@ -1,0 +1,16 @@
+import ../samples { played }
+import ../towns { Town }
+
+test "a meter's wires are amber just while there are more cars between them than its target" {
+  comparison = played(Town.ringtown.plan(), 600).comparison
+  traffic = comparison.metered
+  are_over = List.filled_by(10, k => traffic.reading(k).cars_ahead > 10)
+  expect are_over.has(true) and are_over.has(false)
+
+  // Each meter has a stop line, and then two wires.
+  strips = markings(traffic)
+  expect strips.size == 30 and markings(comparison.unmetered).is_empty()
+  for k, is_over in are_over {
+    for wire in strips[3 * k + 1..3 * k + 3] { expect (wire.color.r > wire.color.g) == is_over }
+  }
+}
