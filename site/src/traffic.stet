@@ -116,7 +116,8 @@ pub fn Traffic.step(edit self) {
 spec fn Traffic.has_kept_rules(self, k: Size, old_rate: Int?) -> Bool {
   (some(now), some(before)) = (@meters[k]?.rate, old_rate) else return true
   is_over_target = cars_ahead(@fleet, @scenario.ramps[k]) > @scenario.target
-  is_queue_at_street = @fleet.queues[k].length() >= @scenario.ramps[k].storage
+  queue = @fleet.queues[k]
+  is_queue_at_street = queue.cars.size - queue.served >= @scenario.ramps[k].storage
 
   // It never speeds up while traffic is over its target, unless its queue has reached the street.
   (now <= before or not is_over_target or is_queue_at_street)
@@ -212,6 +213,7 @@ fn cars_ahead(fleet: Fleet, ramp: Ramp) -> Size {
 fn Traffic.luck_of(self, car: Car) -> Dice { @scenario.luck.of(car).of(@tick) }
 
 fn Traffic.change_lanes(edit self) {
+  claim identical(self, Traffic { ..old self, fleet: @fleet, drivers: @drivers })
   claim every car, driver in @drivers {
     driver == Driver { ..(old @drivers)[car], was_at: driver.was_at }
   }
@@ -235,6 +237,13 @@ fn Traffic.change_lanes(edit self) {
 // Cars move from the back of a lane to the front, so each reacts to where its leader was a tick
 // ago. That delay is what lets a jam travel backward.
 fn Traffic.drive(edit self) {
+  claim identical(self, Traffic {
+    ..old self,
+    fleet: @fleet,
+    drivers: @drivers,
+    odometer: @odometer,
+  })
+
   claim every car, driver in @drivers { has_gone_on(driver, (old @drivers)[car], @tick + 1) }
   claim every car, driver in @drivers { driver.entered_at == (old @drivers)[car].entered_at }
   claim identical(@fleet.queues, old @fleet.queues)
@@ -264,6 +273,7 @@ fn Traffic.drive(edit self) {
 
 // The first car on each ramp goes, if it has reached the light, has room, and isn't held.
 fn Traffic.admit_cars(edit self) {
+  claim identical(self, Traffic { ..old self, fleet: @fleet, drivers: @drivers, meters: @meters })
   claim every car, driver in @drivers { has_gone_on(driver, (old @drivers)[car], @tick + 1) }
   claim every car, driver in @drivers {
     driver == Driver { ..(old @drivers)[car], entered_at: driver.entered_at }
@@ -296,6 +306,7 @@ fn Traffic.admit_cars(edit self) {
 
 // The clock moves on, and everyone who's due sets out.
 fn Traffic.pass_time(edit self) {
+  claim identical(self, Traffic { ..old self, fleet: @fleet, tick: old @tick + 1 })
   claim every k in 0..@meters.size { @entered_since(k, old self) == 0 }
   claim every car in 0..old @fleet.departed { @fleet.places[car] == (old @fleet.places)[car] }
   claim every spot: Spot { @fleet.car_at(spot) == old @fleet.car_at(spot) }
