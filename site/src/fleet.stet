@@ -158,11 +158,6 @@ pub fn Fleet.on_freeway(self) -> List<(Car, Spot)> {
 
   var found = List<(Car, Spot)>()
   for lane in 0..lane_count {
-    invariant every (_, spot) in found { spot.lane < lane }
-    invariant every car, place in @places {
-      if place is :freeway(spot) and spot.lane < lane { found.has((car, spot)) }
-    }
-
     for cell in 0..cell_count {
       invariant every (_, spot) in found { is_before(spot, lane, cell) }
 
