@@ -21,33 +21,57 @@ to start once they've stopped. This is a toy, and it exaggerates: real meters ga
 
 ## The rules
 
-These are proved, for any city and at every tick:
+These are proved, for any city and at every tick. Each says where its proof stops.
 
 - **Every car is at home, on a ramp, on the freeway or at work.** Each is in just one of those
   places, the four counts add up to the number of trips, and no two cars share a spot on the freeway.
-  A ramp lets its cars on in the order that they came. (fleet.stet)
+  (fleet.stet)
+- **Every car drives its own trip.** It queues at its own entrance, gets on in the order that it
+  came, and never backs up, breaks the limit or runs off its slip lane. It never passes its exit, and
+  only leaves from within one tick's drive of it. That it gets that far is only tested. (traffic.stet)
 - **A meter never speeds up while traffic ahead is over its target, unless its own queue has reached
   the street.** With a queue in the street it does speed up, and otherwise it slows down whenever
-  traffic is over the target, until it's at its limit. (traffic.stet)
-- **No light stays red.** A meter's rate is never below one car a minute, a red light gets nearer to
-  green at every tick, and each green is good for one car. (meter.stet) That cars on a ramp obey
-  their light is only tested.
+  traffic is over the target, until it's at its limit. How many cars fill a ramp is only tested.
+  (traffic.stet)
+- **No car runs a red light,** and a ramp admits cars no faster than its meter's rate. Each car uses
+  up a whole green, and only the rate earns another. (traffic.stet)
+- **No light stays red.** A meter's rate is never below one car a minute, and a red light gets nearer
+  to green at every tick. The first car at a green light goes, unless a car is in its way. That the
+  way clears is only tested. (meter.stet, traffic.stet)
 - **Comparisons use exactly the same trips.** The two cities have the same trips, ramps and clock,
   and each car sets out at the same tick in both. One has every meter that's switched on, and the
-  other has none. (comparison.stet, traffic.stet)
+  other has none. With all of them off, the two are identical. That a driver has the same luck in
+  both while any is on is only tested. (comparison.stet, traffic.stet)
+- **The time spent is a stopwatch on each car,** which runs while it's on a ramp or the freeway, and
+  both cities add up the same drivers. Averaging that, sharing it among neighborhoods and picking out
+  the wait are only tested. (comparison.stet)
+- **A rush is made from the city as it's drawn.** It has that city's ramps, switches and target, and
+  its luck is drawn from its own day. Each trip joins a block of homes to a block of jobs, by the
+  ramps that were found for them. Finding the nearest ramp, how many drive, when they leave, and that
+  days really differ are only tested. (commute.stet)
+- **An edit or a drag through time stays in the same rush of the same day,** and what's played is
+  always that rush of the latest plan that the playback was given. That the page gives it each edit,
+  and that the replay ends at the same moment, are only tested. (playback.stet)
+- **Each trial of the study runs the city, rush and day that it's given,** with one setting changed,
+  and counts every driver once all have arrived. That the dialog gives it those on the screen is only
+  tested. (study.stet, report.stet)
 
-These are only tested:
+The proofs are about calls that return. They don't rule out a panic: an index, or a `require` such as
+that there's a car to move, is checked at run time wherever it isn't proved.
 
-- How drivers merge and change lanes, that they leave at their own exits, and that every rush ends.
+These are only tested, too:
+
+- How drivers merge and change lanes, that every rush ends, and that the next doesn't begin by itself
+  until then.
 - That a jam carries fewer cars, and that meters save minutes in heavy traffic but not in light.
-- Turning a drawn city into trips, and a ramp's length into the number of cars that it holds.
-- The minutes, the bands, the charts and the words on the page.
+- All that the page shows of the figures: the bands, the charts, the bars and the words.
 - The picture. Tests look in it for blocks, cars, queues, lights, bands and the drawing tools' marks.
   They use a software GPU, so the frame rate on a real one hasn't been measured.
 
 ## What was decided
 
 - The ring is one way, clockwise. Drivers get on and off by the ramp whose foot is nearest.
+- An exit is four cells before its ramp's entrance, and a car takes it from whichever lane it's in.
 - A trip is timed from the foot of the ramp to the exit, since the streets take as long in both
   cities. A car whose queue has backed up into the street counts as on its ramp.
 - Someone who lives and works by the same ramp doesn't use the freeway, and isn't counted.
@@ -57,6 +81,7 @@ These are only tested:
   Turning a park into homes, or changing a meter, leaves everyone else's trip as it was.
 - Minutes go to the neighborhood where a driver lives. While a rush is on, they include trips that
   aren't over, or a city would look better for being stuck.
+- The study keeps to the rush that it was opened on, even if the next one begins behind it.
 - A city isn't saved when the page is closed.
 
 ## The code
