@@ -43,6 +43,11 @@ test "each day has its own luck and its own times of leaving, and the same commu
   }
 }
 
+test "the second morning isn't played again as the third evening" {
+  plan = Town.ringtown.plan()
+  expect timetable(scenario_for(plan, :morning, 2)) != timetable(scenario_for(plan, :evening, 3))
+}
+
 test "drivers get on and off by the ramps whose feet are nearest" {
   plan = Town.ringtown.plan()
   for trip in scenario_for(plan, :morning, 2).trips {
