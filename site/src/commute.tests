@@ -32,11 +32,14 @@ fn commutes(scenario: Scenario) -> List<(Size, Size)> {
   scenario.trips.map(trip => (trip.home, trip.job)).sorted()
 }
 
-test "each day has its own luck and its own times of leaving, and the same commutes" (rush: Rush) {
-  days = [1, 2, 3, 4, 5, 8, 257].map(day => scenario_for(Town.ringtown.plan(), rush, u32(day)))
-  for later, today in days {
+test "each rush has its own luck and its own times of leaving, and the same commutes" {
+  plan = Town.ringtown.plan()
+  rushes = [1, 2, 3, 4, 5, 8, 257].flat_map(
+    day => Rush.all.map(rush => scenario_for(plan, rush, u32(day)))
+  )
+  for later, today in rushes {
     times = timetable(today)
-    for earlier in days[..later] {
+    for earlier in rushes[..later] {
       expect today.luck != earlier.luck and commutes(today) == commutes(earlier)
       expect earlier.trips.count(trip => times.has((trip.home, trip.departs))) < times.size / 10
     }

@@ -26,3 +26,8 @@ pub fn Dice.chance(self, percent: Int) -> Bool { @below(100) < percent }
 test "a chance comes up about as often as it should" {
   expect 2900 < List.filled_by(10_000, k => Dice(1).of(k)).count(dice => dice.chance(30)) < 3100
 }
+
+// Days, rushes, blocks and cars are all small numbers, so those are the ones that mustn't collide.
+test "no two seeds share their dice, whatever the keys" {
+  expect Set.of(List.filled_by(64 * 64, k => Dice(u32(k / 64)).of(k % 64).state)).size == 64 * 64
+}
