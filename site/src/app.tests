@@ -128,7 +128,7 @@ test "skipping shows the result, and then the next morning" {
   tab.click("Skip to the result")
   wait(20s)
   expect tab.texts(css(".verdict"))
-    == ["With meters, the average driver waited 3.8 min on a ramp and got home 14.3 min sooner."]
+    == ["With meters, the average driver waited 3.4 min on a ramp and got home 16.1 min sooner."]
   expect tab.texts(css(".home")) == ["1,834 at home", "1,834 at home"]
   tab.click("Next rush")
   wait(500ms)

@@ -4,7 +4,8 @@
 
 pub data Dice { state: u32 }
 
-pub fn Dice.new(seed: u32) -> Dice { Dice { state: seed } }
+// The seed is spread over all the bits, or a key could cancel the difference between two seeds.
+pub fn Dice.new(seed: u32) -> Dice { Dice { state: seed *% 0x9e3779b1 } }
 
 // Dice of their own for one car, one tick or one purpose.
 pub fn Dice.of(self, key: Int) -> Dice {

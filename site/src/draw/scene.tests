@@ -8,30 +8,56 @@ import ../viewer { color_at, open_with_gpu, pause_at }
 
 with test_tabs
 
+// A lamp is about a pixel wide, so this is the reddest of the four pixels that it may fall in.
 fn redness(tab: BrowserTab, twin: Twin, spot: Spot) -> Int {
   at = point((F32(spot.cell) - 0.35) / 288, 100 + F32(spot.lane - 2) * 3.6)
-  color_at(tab, twin, at).r
+  (x, y) = viewer.pixel_of(tab, twin, at)
+  reds = List.filled_by(
+    4,
+    k => tab.color_at(viewer.canvas(twin), x + F64(k % 2) - 0.5, y + F64(k / 2) - 0.5).r,
+  )
+  reds.max() else panic("there are no pixels")
+}
+
+fn standing_cars(traffic: Traffic) -> List<Spot> {
+  traffic.fleet.on_freeway()
+    .filter(((car, _)) => traffic.drivers[car].speed == 0)
+    .map(((_, spot)) => spot)
+}
+
+fn empty_stretches(traffic: Traffic) -> List<Spot> {
+  List
+    .filled_by(288, cell => Spot { lane: 2, cell })
+    .filter(spot => traffic.fleet.room_ahead(spot.ahead(-3), 11) == 11)
+}
+
+// The first minute of the second hour at which each city has both a jam and some open road.
+fn minute_of_jams() -> Int {
+  for minute in 60..120 {
+    comparison = played(Town.ringtown.plan(), minute * 10).comparison
+    has_both = [comparison.metered, comparison.unmetered].all(
+      traffic => standing_cars(traffic).size > 10 and not empty_stretches(traffic).is_empty()
+    )
+    if has_both { return minute }
+  }
+
+  panic("Ringtown has no such minute")
 }
 
 test "each city's standing cars glow where its own traffic has them, and an empty lane is dark" {
   set_time_limit(12m)
   tab = open_with_gpu()
-  pause_at(tab, 85)
+  minute = minute_of_jams()
+  pause_at(tab, minute)
   viewer.draw(tab)
-  comparison = played(Town.ringtown.plan(), 850).comparison
+  comparison = played(Town.ringtown.plan(), minute * 10).comparison
   for twin in Twin.all {
-    (fleet, drivers) = (comparison.traffic(twin).fleet, comparison.traffic(twin).drivers)
-    standing = fleet.on_freeway().filter(((car, _)) => drivers[car].speed == 0)
-    expect standing.size > 10
+    standing = standing_cars(comparison.traffic(twin))
     for k in 0..10 {
-      expect redness(tab, twin, standing[k * standing.size / 10].1) > 170
+      expect redness(tab, twin, standing[k * standing.size / 10]) > 170
     }
 
-    empty = List
-      .filled_by(288, cell => Spot { lane: 2, cell })
-      .filter(spot => fleet.room_ahead(spot.ahead(-3), 11) == 11)
-    expect not empty.is_empty()
-      and empty.first().map(spot => redness(tab, twin, spot) < 120) == true
+    expect redness(tab, twin, empty_stretches(comparison.traffic(twin))[0]) < 120
   }
 }
 
