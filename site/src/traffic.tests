@@ -69,6 +69,22 @@ test "so do those on the shortest and the longest trips, across the top of the r
   follow_to_exits(trips, ramps, each(false, true))
 }
 
+// The same ramps, some cells farther round the ring.
+fn turned(ramps: [Ramp], cells: Int) -> List<Ramp> {
+  ramps.map(ramp => Ramp { ..ramp, cell: ring.past(ramp.cell, cells) })
+}
+
+test "a busy merge costs as much time at the top of the ring as at its side" {
+  ramps = [12, 52, 100, 160].map(cell => Ramp { cell, side: :outer, storage: 50 })
+  trips = List.filled_by(900, k => Trip { departs: k * 2 / 3, entrance: k % 3, exit: 3 })
+  times = [0, 178].map(cells => {
+    drivers = finished(scenario_of(trips, turned(ramps, cells)), false).drivers
+    drivers.filter_map(driver => driver.arrived_at).sum() - trips.sum(trip => trip.departs)
+  })
+
+  expect times[0] == times[1]
+}
+
 test "a meter spaces out a bunch of cars, and keeps their order" {
   bunch = scenario_of(List.filled(30, Trip { departs: 0, entrance: 0, exit: 4 }))
   times = finished(bunch, true).drivers.filter_map(driver => driver.entered_at)
