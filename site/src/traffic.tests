@@ -1,5 +1,6 @@
 import ./commute
 import ./fleet { Rush }
+import ./ring { Cell }
 import ./samples { eight_ramps, scattered, scenario_of }
 import ./scenario { Trip }
 import ./towns { Town }
@@ -83,6 +84,23 @@ test "a busy merge costs as much time at the top of the ring as at its side" {
   })
 
   expect times[0] == times[1]
+}
+
+test "however a city is turned round the ring, every car does just the same" (
+  cells: Cell,
+  seed: u32,
+  is_metered: Bool,
+) {
+  trips = scattered(200, 20, seed)
+  var here = Traffic(scenario_of(trips), is_metered)
+  var there = Traffic(scenario_of(trips, turned(eight_ramps, cells)), is_metered)
+  run(edit here, 50)
+  run(edit there, 50)
+  expect here.meters == there.meters
+  for car, place in here.fleet.places {
+    expected: Place = if place is :freeway(spot) { :freeway(spot.ahead(cells)) } else { place }
+    expect there.fleet.places[car] == expected
+  }
 }
 
 test "a meter spaces out a bunch of cars, and keeps their order" {
