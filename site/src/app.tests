@@ -128,7 +128,7 @@ test "skipping shows the result, and then the next morning" {
   tab.click("Skip to the result")
   wait(20s)
   expect tab.texts(css(".verdict"))
-    == ["With meters, the average driver waited 3.4 min on a ramp and got home 16.1 min sooner."]
+    == ["With meters, the average driver waited 4.3 min on a ramp and got home 17.7 min sooner."]
   expect tab.texts(css(".home")) == ["1,834 at home", "1,834 at home"]
   tab.click("Next rush")
   wait(500ms)
@@ -187,9 +187,9 @@ test "a band is green where minutes are saved, pink where they're lost, and blan
   set_time_limit(12m)
   tab = open_with_gpu()
   choose_town(tab, "One office park")
-  pause_at(tab, 110)
+  pause_at(tab, 150)
   draw(tab)
-  tallies = Report.of(played(Town.office_park.plan(), 1100)).neighborhoods
+  tallies = Report.of(played(Town.office_park.plan(), 1500)).neighborhoods
   expect tallies.any(tally => tally.minutes_saved() < -1.0)
   for k, tally in tallies {
     band = band_color(tab, :metered, k)

@@ -112,8 +112,11 @@ test "meters save Ringtown minutes on a weekday" (rush: Rush) {
   expect tally.minutes_saved() > 5.0 and tally.minutes_each(tally.metered.waiting) < 5.0
 }
 
-test "they cost a little on a Sunday, and where a few ramps take everyone" {
-  expect -0.5 < outcome(:sunday, :evening, 1).minutes_saved() < 0.0
+test "they make next to no difference on a Sunday" (rush: Rush) {
+  expect outcome(:sunday, rush, u32(each(1..4))).minutes_saved().abs() < 0.5
+}
+
+test "they cost minutes where a few ramps take everyone" {
   expect outcome(:office_park, :evening, 1).minutes_saved() < -1.0
 }
 

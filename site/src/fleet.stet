@@ -145,7 +145,7 @@ pub fn Fleet.room_ahead(self, spot: Spot, sight: Size) -> Size {
   sight
 }
 
-// The cars on the freeway and their spots, from the back of each lane to the front.
+// The cars on the freeway and their spots, in the order that they set out.
 pub fn Fleet.on_freeway(self) -> List<(Car, Spot)> {
   claim every car, place in @places {
     if place is :freeway(spot) { result.has((car, spot)) }
@@ -157,23 +157,11 @@ pub fn Fleet.on_freeway(self) -> List<(Car, Spot)> {
   }
 
   var found = List<(Car, Spot)>()
-  for lane in 0..lane_count {
-    for cell in 0..cell_count {
-      invariant every (_, spot) in found { is_before(spot, lane, cell) }
-
-      invariant every car, place in @places {
-        if place is :freeway(spot) and is_before(spot, lane, cell) { found.has((car, spot)) }
-      }
-
-      if @road[lane][cell] is some(car) { found.push((car, Spot { lane, cell })) }
-    }
+  for car, place in @places {
+    if place is :freeway(spot) { found.push((car, spot)) }
   }
 
   found
-}
-
-spec fn is_before(spot: Spot, lane: Int, cell: Int) -> Bool {
-  spot.lane < lane or (spot.lane == lane and spot.cell < cell)
 }
 
 pub data Census { at_home: Size, on_ramps: Size, on_freeway: Size, at_work: Size }

@@ -3,7 +3,7 @@ import ./dice { Dice }
 import ./driving { Driver, Surroundings }
 import ./fleet { Car, Fleet, Place, Rush }
 import ./meter { Meter, Reading }
-import ./ring { Side, Spot }
+import ./ring { Side, Speed, Spot }
 import ./scenario { Ramp, Scenario }
 
 // A meter watches this stretch of the main lanes, counted in cells from its ramp.
@@ -212,6 +212,8 @@ fn cars_ahead(fleet: Fleet, ramp: Ramp) -> Size {
 
 fn Traffic.luck_of(self, car: Car) -> Dice { @scenario.luck.of(car).of(@tick) }
 
+// Every driver decides before any car moves, since a sweep round the ring would leave a seam where
+// it began. If two want one spot, the one who set out first gets it.
 fn Traffic.change_lanes(edit self) {
   claim identical(self, Traffic { ..old self, fleet: @fleet, drivers: @drivers })
   claim every car, driver in @drivers {
@@ -222,19 +224,20 @@ fn Traffic.change_lanes(edit self) {
 
   look: Side = if @tick % 2 == 0 { :inner } else { :outer }
   cars = @fleet.on_freeway()
+  around = Surroundings { fleet: @fleet, drivers: @drivers }
+  choices =
+    cars.map(((car, spot)) => @drivers[car].next_lane(spot, around, look, @luck_of(car).of(0)))
   for at, (car, spot) in cars {
     invariant every later in at..cars.size {
       @fleet.places[cars[later].0] == Place.freeway(cars[later].1)
     }
 
     @drivers[car].was_at = spot
-    around = Surroundings { fleet: @fleet, drivers: @drivers }
-    choice = @drivers[car].next_lane(spot, around, look, @luck_of(car).of(0))
-    if choice is some(beside) { @fleet.move(spot, beside) }
+    if choices[at] is some(beside) and @fleet.is_free(beside) { @fleet.move(spot, beside) }
   }
 }
 
-// Cars move from the back of a lane to the front, so each reacts to where its leader was a tick
+// Every driver picks a speed before any car moves, so each reacts to where its leader was a tick
 // ago. That delay is what lets a jam travel backward.
 fn Traffic.drive(edit self) {
   claim identical(self, Traffic {
@@ -249,6 +252,7 @@ fn Traffic.drive(edit self) {
   claim identical(@fleet.queues, old @fleet.queues)
 
   cars = @fleet.on_freeway()
+  speeds = cars.map(((car, spot)) => @drivers[car].next_speed(spot, @fleet, @luck_of(car)))
   for at, (car, spot) in cars {
     invariant every later in at..cars.size {
       @fleet.places[cars[later].0] == Place.freeway(cars[later].1)
@@ -258,7 +262,17 @@ fn Traffic.drive(edit self) {
       @drivers[cars[later].0] == (old @drivers)[cars[later].0]
     }
 
-    speed = @drivers[car].next_speed(spot, @fleet, @luck_of(car))
+    invariant every later in at..cars.size {
+      every cells in 1..=speeds[later] { @fleet.is_free(cars[later].1.ahead(cells)) }
+    }
+
+    speed = speeds[at]
+    prove every later in at + 1..cars.size {
+      every cells in 1..=speeds[later] { cars[later].1.ahead(cells) != spot.ahead(speed) }
+    } by {
+      never_meet(@fleet, spot, speed, cars[later].1, cells)
+    }
+
     @odometer += speed
     @drivers[car].speed = speed
     @drivers[car].driven += speed
@@ -269,6 +283,23 @@ fn Traffic.drive(edit self) {
       @fleet.move(spot, spot.ahead(speed))
     }
   }
+}
+
+// Two cars that each have a clear path can't drive to the same spot.
+proof fn never_meet(fleet: Fleet, a: Spot, a_cells: Speed, b: Spot, b_cells: Speed) {
+  require a != b and not fleet.is_free(a) and not fleet.is_free(b)
+  require every cells in 1..=a_cells { fleet.is_free(a.ahead(cells)) }
+  require every cells in 1..=b_cells { fleet.is_free(b.ahead(cells)) }
+  claim a.ahead(a_cells) != b.ahead(b_cells)
+
+  // If they did, whichever had come farther would have driven through the other.
+  if a_cells > b_cells { is_clear_partway(fleet, a, a_cells, a_cells - b_cells) }
+  if b_cells > a_cells { is_clear_partway(fleet, b, b_cells, b_cells - a_cells) }
+}
+
+proof fn is_clear_partway(fleet: Fleet, spot: Spot, speed: Speed, part: Speed) {
+  require 1 <= part <= speed and every cells in 1..=speed { fleet.is_free(spot.ahead(cells)) }
+  claim fleet.is_free(spot.ahead(part))
 }
 
 // The first car on each ramp goes, if it has reached the light, has room, and isn't held.
