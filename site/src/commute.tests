@@ -94,13 +94,13 @@ test "more homes add trips, and leave the others as they were" {
   expect after.size > before.size and before.all(trip => after.has(trip))
 }
 
-test "one more block of jobs gives nearly everyone another job, but not another time to leave" {
+test "one more block of jobs leaves nearly everyone their job, and their time to leave" {
   var plan = Town.ringtown.plan()
   before = scenario_for(plan, :evening, 1)
   plan.paint(layout.blocks[plan.uses.find(:park) else panic("no park")].center(), 1, :jobs)
   after = scenario_for(plan, :evening, 1)
   expect before.trips.size == 1834
-  expect before.trips.count(trip => after.trips.has(trip)) < 30
+  expect before.trips.count(trip => after.trips.has(trip)) > before.trips.size * 97 / 100
 
   // Only those whose old or new job is by their own ramp are missing from one of the two rushes.
   times = timetable(after)
