@@ -107,6 +107,32 @@ test "one more block of jobs leaves nearly everyone their job, and their time to
   expect before.trips.count(trip => times.has((trip.home, trip.departs))) > 1600
 }
 
+type BlockNumber = Int where 0 <= it < layout.blocks.size
+
+test "painting a block changes nobody's job, except to that block or from it" (
+  block: BlockNumber,
+  use: Use,
+) {
+  var plan = Town.ringtown.plan()
+  job_of = Map.of(commuters(plan), ((home, job, person)) => ((home, person), job))
+  plan.paint(layout.blocks[block].center(), 1, use)
+  for (home, job, person) in commuters(plan) {
+    if home == block { continue }
+    expect job_of.get((home, person)) is some(was) and (job == was or job == block or was == block)
+  }
+}
+
+test "every block of jobs gets about its share of the workers" {
+  plan = Town.ringtown.plan()
+  people = commuters(plan)
+  share = people.size / plan.uses.count(use => use == :jobs)
+  for block, use in plan.uses {
+    if use == :jobs {
+      expect share / 3 < people.count(((_, job, _)) => job == block) < share * 2
+    }
+  }
+}
+
 test "meters save Ringtown minutes on a weekday" (rush: Rush) {
   tally = outcome(:ringtown, rush, 1)
   expect tally.minutes_saved() > 5.0 and tally.minutes_each(tally.metered.waiting) < 5.0
