@@ -75,10 +75,8 @@ These are only tested, too:
 - A trip is timed from the foot of the ramp to the exit, since the streets take as long in both
   cities. A car whose queue has backed up into the street counts as on its ramp.
 - Someone who lives and works by the same ramp doesn't use the freeway, and isn't counted.
-- A person has the same job every day, and leaves at another time. Jobs are dealt from all the
-  blocks of jobs, so adding or removing even one of those gives nearly everyone a new job. The two
-  cities still have the same trips as each other, but not the ones that they had before that edit.
-  Turning a park into homes, or changing a meter, leaves everyone else's trip as it was.
+- A person has the same job every day, and leaves at another time. Painting a block only changes
+  the trips of those who live or work there, before or after. Changing a meter changes nobody's.
 - Minutes go to the neighborhood where a driver lives. While a rush is on, they include trips that
   aren't over, or a city would look better for being stuck.
 - The study keeps to the rush that it was opened on, even if the next one begins behind it.

@@ -128,8 +128,8 @@ test "skipping shows the result, and then the next morning" {
   tab.click("Skip to the result")
   wait(20s)
   expect tab.texts(css(".verdict"))
-    == ["With meters, the average driver waited 4.3 min on a ramp and got home 17.7 min sooner."]
-  expect tab.texts(css(".home")) == ["1,834 at home", "1,834 at home"]
+    == ["With meters, the average driver waited 3.2 min on a ramp and got home 12.5 min sooner."]
+  expect tab.texts(css(".home")) == ["1,815 at home", "1,815 at home"]
   tab.click("Next rush")
   wait(500ms)
   expect tab.is_visible("Day 2, morning") and time_on(tab) == "6:30 am"

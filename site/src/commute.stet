@@ -12,9 +12,7 @@ pub const rush_ticks = 90 * ticks_per_minute
 const drivers_per_ten_blocks = 77
 
 // The time that a person leaves differs from day to day, and no other block has a say in it. Their
-// job is the same every day, but it's drawn from a list of all the blocks of jobs. So turning a
-// park into homes leaves everyone else's trip as it was, while adding or removing even one block of
-// jobs gives nearly everyone another job.
+// job is the same every day.
 pub fn scenario_for(plan: Plan, rush: Rush, day: u32) -> Scenario {
   claim result.rush == rush
     and result.target == plan.target
@@ -81,11 +79,19 @@ fn commuters(plan: Plan) -> List<(Size, Size, Size)> {
     if use != :homes or jobs.is_empty() { continue }
     dice = Dice(0).of(home)
     for person in 0..(plan.demand * drivers_per_ten_blocks + dice.below(1000)) / 1000 {
-      found.push((home, jobs[dice.of(person).below(jobs.size)], person))
+      found.push((home, favorite(jobs, dice.of(person)), person))
     }
   }
 
   found
+}
+
+// A person ranks each block by itself, so they only change jobs if theirs goes or a better comes.
+fn favorite(jobs: [Size], taste: Dice) -> Size {
+  require not jobs.is_empty()
+  claim jobs.has(result)
+
+  jobs.min_by(job => taste.of(job).state) else panic("there are no jobs")
 }
 
 fn departure(dice: Dice) -> Size {

@@ -3,8 +3,8 @@ import ./layout
 import ./plan { DrawnRamp }
 import ./towns { Town }
 
-fn outcome(town: Town, rush: Rush, day: u32) -> Tally {
-  var comparison = Comparison(scenario_for(town.plan(), rush, day))
+fn outcome(plan: Plan, rush: Rush, day: u32) -> Tally {
+  var comparison = Comparison(scenario_for(plan, rush, day))
   while not comparison.is_over() { comparison.step() }
   comparison.tally(_ => true)
 }
@@ -99,7 +99,7 @@ test "one more block of jobs leaves nearly everyone their job, and their time to
   before = scenario_for(plan, :evening, 1)
   plan.paint(layout.blocks[plan.uses.find(:park) else panic("no park")].center(), 1, :jobs)
   after = scenario_for(plan, :evening, 1)
-  expect before.trips.size == 1834
+  expect before.trips.size == 1815
   expect before.trips.count(trip => after.trips.has(trip)) > before.trips.size * 97 / 100
 
   // Only those whose old or new job is by their own ramp are missing from one of the two rushes.
@@ -134,16 +134,16 @@ test "every block of jobs gets about its share of the workers" {
 }
 
 test "meters save Ringtown minutes on a weekday" (rush: Rush) {
-  tally = outcome(:ringtown, rush, 1)
+  tally = outcome(Town.ringtown.plan(), rush, 1)
   expect tally.minutes_saved() > 5.0 and tally.minutes_each(tally.metered.waiting) < 5.0
 }
 
 test "they make next to no difference on a Sunday" (rush: Rush) {
-  expect outcome(:sunday, rush, u32(each(1..4))).minutes_saved().abs() < 0.5
+  expect outcome(Town.sunday.plan(), rush, u32(each(1..4))).minutes_saved().abs() < 0.5
 }
 
 test "they cost minutes where a few ramps take everyone" {
-  expect outcome(:office_park, :evening, 1).minutes_saved() < -1.0
+  expect outcome(Town.office_park.plan(), :evening, 1).minutes_saved() < -1.0
 }
 
 test "there are no trips without homes, jobs and two ramps" {
@@ -156,18 +156,18 @@ test "there are no trips without homes, jobs and two ramps" {
 }
 
 test "with ramps in the right places, meters win in the office park too" {
+  set_time_limit(2m)
   var plan = Town.office_park.plan()
   for cell in [36, 72, 97] { plan.remove_ramp(cell) }
   for (cell, bearing, street) in [
-    (24, 0.13, 124), (40, 0.14, 77), (56, 0.19, 135), (72, 0.2, 55), (88, 0.25, 124),
-    (104, 0.26, 77),
+    (24, 0.13, 124), (40, 0.16, 77), (56, 0.19, 135), (72, 0.2, 55), (88, 0.25, 124),
+    (104, 0.24, 77),
   ] {
     plan.add_ramp(DrawnRamp { cell, foot: layout.point(F32(bearing), F32(street)) })
   }
 
-  var comparison = Comparison(scenario_for(plan, :evening, 1))
-  while not comparison.is_over() { comparison.step() }
-  expect comparison.tally(_ => true).minutes_saved() > 1.0
+  saved = List.filled_by(8, day => outcome(plan, :evening, u32(day + 1)).minutes_saved())
+  expect saved[0] > 1.0 and saved.sum() / 8.0 > 1.0
 }
 
 test "the most crowded city that can be drawn still gets to work" {
