@@ -14,3 +14,9 @@ test "a meter's wires are amber just while there are more cars between them than
     for wire in strips[3 * k + 1..3 * k + 3] { expect (wire.color.r > wire.color.g) == is_over }
   }
 }
+
+test "a car that's leaving a queue is shown a green light" {
+  traffic = played(Town.ringtown.plan(), 600).comparison.metered
+  leaving = List.filled_by(10, k => k).filter(k => traffic.has_just_admitted(k))
+  expect not leaving.is_empty() and leaving.all(k => signals(traffic)[k].color == green)
+}
