@@ -1,3 +1,4 @@
+import ../commute
 import ../samples { played }
 import ../towns { Town }
 
@@ -19,4 +20,13 @@ test "a car that's leaving a queue is shown a green light" {
   traffic = played(Town.ringtown.plan(), 600).comparison.metered
   leaving = List.filled_by(10, k => k).filter(k => traffic.has_just_admitted(k))
   expect not leaving.is_empty() and leaving.all(k => signals(traffic)[k].color == green)
+}
+
+test "all through a rush, each light is drawn in the color that its drivers are obeying" {
+  var traffic = Traffic(commute.scenario_for(Town.ringtown.plan(), :morning, 2), true)
+  while not traffic.is_over() {
+    obeyed = traffic.meters.map(meter => if meter?.is_green() == true { green } else { red })
+    traffic.step()
+    expect signals(traffic).map(signal => signal.color) == obeyed
+  }
 }
