@@ -26,7 +26,12 @@ pub type Target = Int where 2 <= it <= 30
 pub data Reading { cars_ahead: Size, is_queue_at_street: Bool }
 
 // A meter can't save up for two cars, so it never lets a bunch through after a quiet spell.
-pub type Meter { pub readonly rate: Rate = fastest, pub readonly credit: Size = 0 }
+// `has_held_green` is whether it was green for the latest tick, and no car took that.
+pub type Meter {
+  pub readonly rate: Rate = fastest,
+  pub readonly credit: Size = 0,
+  pub readonly has_held_green: Bool = false,
+}
   claim @credit < one_car + fastest
 
 pub fn Meter.new() -> Meter { Meter {} }
@@ -54,6 +59,7 @@ pub fn Meter.tick(edit self, reading: Reading, target: Target) {
   correction = gain * (target - reading.cars_ahead)
   change = if reading.is_queue_at_street { max(correction, relief) } else { correction }
   @rate = (@rate + change).clamp(slowest, fastest)
+  @has_held_green = @is_green()
   if not @is_green() { @credit += @rate }
 }
 

@@ -61,12 +61,12 @@ test "each city's standing cars glow where its own traffic has them, and an empt
   }
 }
 
-test "each light shows its meter's color" {
+test "each light shows the color that its meter began the tick with" {
   set_time_limit(12m)
   tab = open_with_gpu()
   pause_at(tab, 60)
   viewer.draw(tab)
-  traffic = played(Town.ringtown.plan(), 600).comparison.metered
+  traffic = played(Town.ringtown.plan(), 599).comparison.metered
   are_green = traffic.meters.map(meter => meter?.is_green() == true)
   expect are_green.has(true) and are_green.has(false)
   for k, ramp in traffic.scenario.ramps {

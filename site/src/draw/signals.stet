@@ -12,11 +12,13 @@ const amber = rgb(1, 0.45, 0.02)
 
 pub data Signal { at: Vec2, color: Rgb }
 
+// Cars are drawn on their way through the latest tick, so a light has the color that it had then.
 pub fn signals(traffic: Traffic) -> List<Signal> {
   var found = List<Signal>()
   for k, ramp in traffic.scenario.ramps {
     meter = traffic.meters[k] else continue
-    found.push(Signal { at: signal_place(ramp), color: if meter.is_green() { green } else { red } })
+    was_green = meter.has_held_green or traffic.has_just_admitted(k)
+    found.push(Signal { at: signal_place(ramp), color: if was_green { green } else { red } })
   }
 
   found
