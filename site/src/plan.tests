@@ -34,3 +34,10 @@ test "a ramp is found by its curve, and serves the blocks near its foot" {
   expect plan.ramp_near(vec2(-52, 0), 6) == 1 and plan.ramp_near(vec2(0, 0), 6) is none
   expect layout.block_at(vec2(130, 5)) is some(block) and plan.ramp_for(block) == 0
 }
+
+test "a long ramp is found by a tap near its foot" {
+  var plan = Plan()
+  plan.add_ramp(DrawnRamp.between(layout.point(0.36, 146), layout.point(0.25, 100)))
+  route = plan.ramps[0].route()
+  expect plan.ramp_near(route.point_at(route.length() - 9), 6) == 0
+}
