@@ -21,3 +21,13 @@ test "a route never crosses the main lanes" (cell: Cell, bearing: u8, is_inner: 
     expect if is_inner { at.length() < 93 } else { at.length() > 107 }
   }
 }
+
+test "every point of a route is on it, and the middle of the lake isn't" (
+  cell: Cell,
+  bearing: u8,
+  part: u8,
+) {
+  route = Route(cell, :inner, layout.point(F32(bearing) / 256, 33))
+  expect route.distance_to(route.point_at(route.length() * F32(part) / 256)) < 0.01
+  expect 32 < route.distance_to(Vec2.zero()) < 33.01
+}
