@@ -1,6 +1,6 @@
 // The curve of an entrance ramp, from a street up to its light.
 import math { tau }
-import shading { Vec2, mix, vec2 }
+import shading { Vec2, clamp, mix, vec2 }
 import ./layout
 import ./ring { Cell, Side }
 
@@ -64,5 +64,12 @@ pub fn Route.heading_at(self, distance: F32) -> Vec2 {
 }
 
 pub fn Route.distance_to(self, at: Vec2) -> F32 {
-  @points.map(point => (point - at).length()).min() else panic("a route has no points")
+  distances = List.filled_by(piece_count, k => distance_to_piece(@points[k], @points[k + 1], at))
+  distances.min() else panic("a route has no pieces")
+}
+
+fn distance_to_piece(start: Vec2, end: Vec2, at: Vec2) -> F32 {
+  heading = (end - start).normalize_or_zero()
+  along = clamp((at - start).dot(heading), 0, (end - start).length())
+  (start + heading * along - at).length()
 }
