@@ -154,6 +154,23 @@ test "each slider replays the same moment with its new setting, and can be undon
   expect tab.texts(css("output")) == ["120% of usual", "10 cars ahead"]
 }
 
+// Drags a slider's thumb from one part of its track, out to its far end, and lets go at another.
+fn drag_thumb(tab: BrowserTab, label: Str, from: F64, to: F64) {
+  box = tab.bounding_box(label)
+  tab.point_at(label, box.width * from, box.height / 2.0)
+  tab.pointer_down()
+  for part in [0.95, to] { tab.point_at(label, box.width * part, box.height / 2.0) }
+  tab.pointer_up()
+}
+
+test "a slider that's dragged away and back still follows the city" {
+  set_time_limit(4m)
+  tab = open_paused(0)
+  drag_thumb(tab, "Traffic", 0.55, 0.55)
+  choose_town(tab, "A quiet Sunday")
+  expect tab.texts(css("output")) == ["65% of usual", "10 cars ahead"]
+}
+
 test "an edit, an undo and another city all stay at the same moment of a later rush" {
   set_time_limit(2m)
   tab = open_paused(0)
