@@ -163,10 +163,11 @@ fn drag_thumb(tab: BrowserTab, label: Str, from: F64, to: F64) {
   tab.pointer_up()
 }
 
-test "a slider that's dragged away and back still follows the city" {
+test "wherever a slider's thumb is let go, it still follows the city" {
   set_time_limit(4m)
   tab = open_paused(0)
-  drag_thumb(tab, "Traffic", 0.55, 0.55)
+  (label, start) = each(("Traffic", 0.55), ("Meter target", 0.3))
+  drag_thumb(tab, label, start, each(start, 0.1))
   choose_town(tab, "A quiet Sunday")
   expect tab.texts(css("output")) == ["65% of usual", "10 cars ahead"]
 }
