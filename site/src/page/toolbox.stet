@@ -62,7 +62,8 @@ table icon_of(tool: Tool) -> icons.Drawing {
   :park  => icons.trees
 }
 
-// Each change replays the rush, so it's only made when the thumb is let go.
+// Each change replays the rush, so it's only made when the thumb is let go. A thumb that's back
+// where it began isn't held, since no change will come to release it.
 view Slider(label: Str, unit: Str, least: Int, most: Int, step: Int, amount: Int, on.settle: Int) {
   var held: Int? = none
   live shown = @held else amount
@@ -76,7 +77,7 @@ view Slider(label: Str, unit: Str, least: Int, most: Int, step: Int, amount: Int
       max={most}
       step={step}
       value={@shown}
-      on.input={@held = value}
+      on.input={@held = if value == amount { none } else { value }}
       on.change={
         @held = none
         on.settle(value)
