@@ -102,3 +102,15 @@ test "the study is of the city that's on the screen, even if someone presses the
   viewer.pause_at(tab, 30)
   expect shows(tab, Town.office_park.plan(), 30)
 }
+
+test "a row that's picked after a long read plays the rush that it measured" {
+  set_time_limit(4m)
+  tab = open_paused(150)
+  tab.click("1×")
+  tab.click("When do meters help?")
+  wait(60s)
+  minutes = tab.texts(css(".line.metered"))[3]
+  tab.click(css(".setting", text: "90%"))
+  wait(5s)
+  expect tab.is_visible("Day 1, evening") and tab.texts(css(".metered .average")) == [minutes]
+}
