@@ -6,15 +6,12 @@ import ../study { Setting, Trial }
 import ./editor
 import ./stage
 
-// It keeps to the rush that it was opened on, even if the next one begins behind it.
 pub view Findings(on.close) {
-  var rush = stage.report.rush
-  var day = stage.report.day
   var found = Map<Setting, Tally>()
 
   task run_trials {
     for setting in study.demands + study.targets {
-      tally = await result_of(Trial(editor.plan, setting, @rush, @day))
+      tally = await result_of(Trial(editor.plan, setting, stage.report.rush, stage.report.day))
       @found[setting] = tally
     }
   }
@@ -27,7 +24,7 @@ pub view Findings(on.close) {
   <dialog.Dialog class="findings" aria-label="When do meters help?" on.close={on.close()}>
     <h2>"When do meters help?"</h2>
     <p class="muted">
-      "Each pair of bars is your city's average trip over the whole {@rush.name} rush, "
+      "Each pair of bars is your city's average trip over the whole {stage.report.rush.name} rush, "
       <b class="unmetered">"without meters"</b> " and " <b class="metered">"with them"</b>
       ". The "
       <b class="waiting">"amber"</b>

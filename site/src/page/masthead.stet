@@ -7,10 +7,8 @@ import ./findings { Findings }
 import ./guide { Guide }
 import ./stage
 
-type Dialog = findings | guide
-
 pub view Masthead() {
-  var open: Dialog? = none
+  var shows_guide = false
 
   <header class="masthead">
     <h1>"Meters on the Ramps"</h1>
@@ -21,19 +19,19 @@ pub view Masthead() {
         "Follow a driver"
       </button>
       <TownMenu/>
-      <button class="small primary" on.click={@open = :findings}>"When do meters help?"</button>
+      <button class="small primary" on.click={stage.open_study()}>"When do meters help?"</button>
     </div>
     <button
       class="icon small ghost"
       aria-label="How it works"
       data-tip="How it works"
-      on.click={@open = :guide}
+      on.click={@shows_guide = true}
     >
       <Icon name={icons.circle_question_mark}/>
     </button>
   </header>
-  if @open == Dialog.findings { <Findings on.close={@open = none}/> }
-  if @open == Dialog.guide { <Guide on.close={@open = none}/> }
+  if stage.is_being_studied { <Findings on.close={stage.close_study()}/> }
+  if @shows_guide { <Guide on.close={@shows_guide = false}/> }
 }
 
 view TownMenu() {

@@ -25,6 +25,7 @@ pub table Pace | label: Str | ticks_per_second: F64 {
 pub type Request = seek(Size) | skip_to_end | next_rush | watch(at: Vec2) | follow_anyone
 
 pub var is_paused = false
+pub var is_being_studied = false
 pub var pace = Pace.usual
 var subject: Subject? = none
 var request: Request? = none
@@ -40,6 +41,11 @@ pub fn show_on(twin: Twin, canvas: HTMLCanvasElement) { @canvases[twin] = canvas
 pub fn toggle_pause() { @is_paused = not @is_paused }
 
 pub fn set_pace(pace: Pace) { (@pace, @is_paused) = (pace, false) }
+
+// The rush waits for the study, so that a row that's picked plays the rush that it measured.
+pub fn open_study() { @is_being_studied = true }
+
+pub fn close_study() { @is_being_studied = false }
 
 pub fn ask(request: Request) { @request = request }
 
@@ -78,7 +84,7 @@ task play {
     now = await Window.next_frame()
 
     // A hidden tab gets no frames, so the gap is limited.
-    seconds = if @is_paused { 0.0 } else { min(now - last_frame, 250.0) / 1000.0 }
+    seconds = if @is_paused or @is_being_studied { 0.0 } else { min(now - last_frame, 250.0) / 1000.0 }
     last_frame = now
     has_jumped = obey(edit playback)
     playback.advance(seconds, @pace.ticks_per_second)
