@@ -47,8 +47,8 @@ These are proved, for any city and at every tick. Each says where its proof stop
   the wait are only tested. (comparison.stet)
 - **A rush is made from the city as it's drawn.** It has that city's ramps, switches and target, and
   its luck is drawn from its own day. Each trip joins a block of homes to a block of jobs, by the
-  ramps that were found for them. Finding the nearest ramp, how many drive, when they leave, and that
-  days really differ are only tested. (commute.stet)
+  ramps that were found for them. Each ramp's side and length, finding the nearest one, how many
+  drive, when they leave, and that rushes really differ are only tested. (commute.stet)
 - **An edit or a drag through time stays in the same rush of the same day,** and what's played is
   always that rush of the latest plan that the playback was given. That the page gives it each edit,
   and that the replay ends at the same moment, are only tested. (playback.stet)
@@ -63,6 +63,7 @@ These are only tested, too:
 
 - How drivers merge and change lanes, that every rush ends, and that the next doesn't begin by itself
   until then.
+- That traffic behaves the same all round the ring, and that painting a block moves only its own jobs.
 - That a jam carries fewer cars, and that meters save minutes in heavy traffic but not in light.
 - All that the page shows of the figures: the bands, the charts, the bars and the words.
 - The picture. Tests look in it for blocks, cars, queues, lights, bands and the drawing tools' marks.
@@ -79,7 +80,7 @@ These are only tested, too:
   the trips of those who live or work there, before or after. Changing a meter changes nobody's.
 - Minutes go to the neighborhood where a driver lives. While a rush is on, they include trips that
   aren't over, or a city would look better for being stuck.
-- The study keeps to the rush that it was opened on, even if the next one begins behind it.
+- The rush waits while the study is open.
 - A city isn't saved when the page is closed.
 
 ## The code

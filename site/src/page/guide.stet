@@ -22,7 +22,9 @@ pub view Guide(on.close) {
         <ul>
           <li>"Follow a driver who's stuck at a red light, and see who gets home first."</li>
           <li>"Switch off the meter on one busy ramp."</li>
-          <li>"Meters lose in “One office park”. Can you draw ramps so that they win?"</li>
+          <li>
+            "Meters lose most evenings in “One office park”. Can you draw ramps so that they win?"
+          </li>
         </ul>
         <p class="muted">"It's a toy, which exaggerates. Real meters gain far less."</p>
       </div>

@@ -84,7 +84,12 @@ task play {
     now = await Window.next_frame()
 
     // A hidden tab gets no frames, so the gap is limited.
-    seconds = if @is_paused or @is_being_studied { 0.0 } else { min(now - last_frame, 250.0) / 1000.0 }
+    seconds = if @is_paused or @is_being_studied {
+      0.0
+    } else {
+      min(now - last_frame, 250.0) / 1000.0
+    }
+
     last_frame = now
     has_jumped = obey(edit playback)
     playback.advance(seconds, @pace.ticks_per_second)
