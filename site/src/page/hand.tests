@@ -38,6 +38,17 @@ test "a ramp that there's no room for is refused, with a word of why" {
   expect tab.is_visible("There's no room for another ramp here.")
 }
 
+test "an undo in the middle of a stroke isn't wiped out when the stroke ends" {
+  set_time_limit(4m)
+  tab = open_paused(5)
+  choose_town(tab, "A quiet Sunday")
+  tab.click("Park")
+  begin_drag(tab, :metered, point(0.6, 140), point(0.6, 100))
+  tab.press("control+z")
+  tab.pointer_up()
+  expect tab.value("Traffic") == "100"
+}
+
 test "paint and a new ramp show in both cities while they're being drawn" {
   set_time_limit(12m)
   tab = open_with_gpu()
