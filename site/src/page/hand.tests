@@ -49,6 +49,24 @@ test "an undo in the middle of a stroke isn't wiped out when the stroke ends" {
   expect tab.value("Traffic") == "100"
 }
 
+test "any tool's stroke is made on the city as it is when the stroke ends" {
+  set_time_limit(8m)
+  (from, to) = (point(0.62, 140), point(0.58, 100))
+  tab = open_paused(40)
+  choose_town(tab, "Empty meadow")
+  tab.click(each("Ramp", "Homes", "Jobs", "Park"))
+  begin_drag(tab, :metered, from, to)
+  tab.press("control+z")
+  tab.pointer_up()
+  wait(2s)
+  interrupted = tab.texts(css(".neighborhood"))
+
+  choose_town(tab, "Ringtown")
+  expect tab.texts(css(".neighborhood")) != interrupted
+  drag(tab, :metered, from, to)
+  expect tab.texts(css(".neighborhood")) == interrupted
+}
+
 test "paint and a new ramp show in both cities while they're being drawn" {
   set_time_limit(12m)
   tab = open_with_gpu()
