@@ -94,6 +94,16 @@ fn lay_out_blocks() -> List<Block> {
 
 pub fn Block.center(self) -> Vec2 { point(@bearing, @radius) }
 
+// The blocks whose centers are within reach of a point.
+pub fn blocks_near(at: Vec2, reach: F32) -> List<Size> {
+  var found = List<Size>()
+  for k, block in blocks {
+    if (block.center() - at).length() <= reach { found.push(k) }
+  }
+
+  found
+}
+
 pub fn block_at(at: Vec2) -> Size? {
   blocks.find_where(
     block => (at.length() - block.radius).abs() <= tier_depth / 2

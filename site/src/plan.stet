@@ -103,11 +103,11 @@ pub fn Plan.switch_meter(edit self, cell: Cell, is_on: Bool) {
   if @ramps.find_where(ramp => ramp.cell == cell) is some(k) { @ramps[k].has_meter = is_on }
 }
 
+pub fn Plan.set_use(edit self, block: Size, use: Use) { @uses[block] = use }
+
 // Gives a use to each block whose center is within reach of the brush.
 pub fn Plan.paint(edit self, at: Vec2, reach: F32, use: Use) {
-  for k, block in layout.blocks {
-    if (block.center() - at).length() <= reach { @uses[k] = use }
-  }
+  for block in layout.blocks_near(at, reach) { @set_use(block, use) }
 }
 
 // The ramp whose curve passes nearest to a point, if that's within reach.

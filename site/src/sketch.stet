@@ -10,21 +10,22 @@ const shortest_drag: F32 = 8
 
 pub type Pen = ramp | brush(Use)
 
-// `draft` is the plan with the paint so far.
-pub type Stroke { pen: Pen, start: Vec2, end: Vec2, pub readonly draft: Plan }
+// It holds no plan, since that can change while it's being drawn.
+pub type Stroke { pen: Pen, start: Vec2, end: Vec2, painted_blocks: Set<Size> = Set() }
 
-pub fn Stroke.new(pen: Pen, at: Vec2, plan: Plan) -> Stroke {
-  var stroke = Stroke { pen, start: at, end: at, draft: plan }
+pub fn Stroke.new(pen: Pen, at: Vec2) -> Stroke {
+  var stroke = Stroke { pen, start: at, end: at }
   stroke.extend(at)
   stroke
 }
 
 // A quick pointer moves a long way between events, so the brush is dabbed all along the way.
 pub fn Stroke.extend(edit self, to: Vec2) {
-  if @pen is :brush(use) {
+  if @pen is :brush(_) {
     dabs = ((to - @end).length() / 3).to_int_clamped(1, 200)
     for k in 1..=dabs {
-      @draft.paint(@end.mix(to, F32(k) / F32(dabs)), brush_reach, use)
+      dab = @end.mix(to, F32(k) / F32(dabs))
+      for block in layout.blocks_near(dab, brush_reach) { @painted_blocks.add(block) }
     }
   }
 
@@ -32,7 +33,7 @@ pub fn Stroke.extend(edit self, to: Vec2) {
 }
 
 // The ramp that's being drawn, nudged along the ring if it's too near another.
-pub fn Stroke.ramp(self) -> DrawnRamp? {
+pub fn Stroke.ramp(self, plan: Plan) -> DrawnRamp? {
   if @pen != :ramp { return none }
 
   // A tap makes a ramp that runs forward from the nearest street.
@@ -44,12 +45,21 @@ pub fn Stroke.ramp(self) -> DrawnRamp? {
   }
 
   wanted = DrawnRamp.between(@start, end)
-  DrawnRamp { ..wanted, cell: @draft.room_near(wanted.cell) else wanted.cell }
+  DrawnRamp { ..wanted, cell: plan.room_near(wanted.cell) else wanted.cell }
+}
+
+// The plan with the paint so far.
+pub fn Stroke.painted(self, take plan: Plan) -> Plan {
+  if @pen is :brush(use) {
+    for block in @painted_blocks { plan.set_use(block, use) }
+  }
+
+  plan
 }
 
 // The plan after this stroke, or none if it draws a ramp that there's no room for.
-pub fn Stroke.finish(self) -> Plan? {
-  var plan = @draft
-  if @ramp() is some(ramp) and not plan.add_ramp(ramp) { return none }
+pub fn Stroke.finish(self, before: Plan) -> Plan? {
+  var plan = @painted(before)
+  if @ramp(plan) is some(ramp) and not plan.add_ramp(ramp) { return none }
   plan
 }

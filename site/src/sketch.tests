@@ -3,9 +3,9 @@ import ./ring { Cell }
 import ./towns { Town }
 
 fn drawn(pen: Pen, from: Vec2, to: Vec2, plan: Plan = Plan()) -> Plan? {
-  var stroke = Stroke(pen, from, plan)
+  var stroke = Stroke(pen, from)
   stroke.extend(to)
-  stroke.finish()
+  stroke.finish(plan)
 }
 
 test "a quick stroke of the brush leaves no gaps, and draws no ramp" {

@@ -39,9 +39,7 @@ pub fn press(event: PointerEvent) {
   if event.button != 0 { return }
   @pointers.press(event)
   @stroke = none
-  if @pointers.count() == 1 and @tool.pen is some(pen) {
-    @stroke = Stroke(pen, point_under(event), editor.plan)
-  }
+  if @pointers.count() == 1 and @tool.pen is some(pen) { @stroke = Stroke(pen, point_under(event)) }
 }
 
 pub fn move(event: PointerEvent) {
@@ -57,7 +55,7 @@ pub fn move(event: PointerEvent) {
 pub fn lift(event: PointerEvent) {
   if @pointers.lift(event) and @tool == :look { stage.ask(:watch(point_under(event))) }
   ended = @stroke.take() else return
-  if ended.finish() is some(drawn) {
+  if ended.finish(editor.plan) is some(drawn) {
     editor.change((edit plan) => { plan = drawn })
   } else {
     toasts.show("There's no room for another ramp here.", kind: :warning)
@@ -82,12 +80,14 @@ fn follow(motion: Motion, event: PointerEvent) {
 }
 
 // Wet paint shows at once, though the rush isn't replayed until the stroke ends.
-pub fn uses_to_show() -> List<Use> { @stroke?.draft.uses else editor.plan.uses }
+pub fn uses_to_show() -> List<Use> {
+  if @stroke is some(stroke) { stroke.painted(editor.plan).uses } else { editor.plan.uses }
+}
 
 // What the tool is doing, or would do if it were pressed here.
 pub fn mark() -> Mark? {
   at = try @hovering_at
   if (try @tool.pen) is :brush(_) { return :brush(at, brush_reach) }
-  ramp = try (@stroke else Stroke(:ramp, at, editor.plan)).ramp()
+  ramp = try (@stroke else Stroke(:ramp, at)).ramp(editor.plan)
   :new_ramp(ramp, editor.plan.has_room_at(ramp.cell))
 }
