@@ -23,14 +23,20 @@ test "both cities have warm homes, blue offices, green parks and a lake" {
   tab = open_with_gpu()
   draw(tab)
   for twin in Twin.all {
-    homes = brightest_near(tab, twin, point(0.66, 71.5))
     offices = brightest_near(tab, twin, point(0.215, 118.5))
     park = brightest_near(tab, twin, point(0.69, 140.5))
     lake = color_at(tab, twin, point(0.5, 28))
-    expect homes.r > homes.b + 40 and homes.r > 110
     expect offices.b > offices.r + 40 and offices.b > 110
     expect park.g > park.r + 10 and park.g > park.b
     expect lake.b > lake.r + 10
+  }
+
+  // Which porches are lit is a matter of luck until everyone is home.
+  pause_at(tab, 150)
+  draw(tab)
+  for twin in Twin.all {
+    homes = brightest_near(tab, twin, point(0.66, 71.5))
+    expect homes.r > homes.b + 40 and homes.r > 110
   }
 }
 
