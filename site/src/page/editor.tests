@@ -11,3 +11,53 @@ test "the city is still there after a reload" {
   pause_at(tab, 40)
   expect shows(tab, Town.office_park.plan(), 40)
 }
+
+type Edit = paint | ramp | meter | target | undo | redo
+
+fn make_edit(tab: BrowserTab, kind: Edit) {
+  match kind {
+    :paint | :ramp => {
+      tab.click(if kind == :paint { "Jobs" } else { "Ramp" })
+      drag(tab, :metered, point(0.62, 140), point(0.58, 100))
+    }
+    :meter => {
+      on_ramp = Town.getaway.plan().ramps[1].route().point_at(20)
+      drag(tab, :metered, on_ramp, on_ramp)
+      tab.click("Meter")
+    }
+    :target => {
+      tab.type("Meter target", "4")
+      tab.press("tab")
+    }
+    :undo => tab.click("Undo")
+    :redo => tab.click("Redo")
+  }
+
+  wait(2s)
+}
+
+test "every kind of edit outlasts a reload" {
+  set_time_limit(12m)
+  tab = open_paused(30)
+  choose_town(tab, "Getaway Friday")
+  choose_town(tab, "A quiet Sunday")
+  make_edit(tab, :undo)
+  before = tab.texts(css(".neighborhood"))
+  make_edit(tab, each(Edit.all))
+  edited = tab.texts(css(".neighborhood"))
+  tab.reload()
+  pause_at(tab, 30)
+  expect edited != before and tab.texts(css(".neighborhood")) == edited
+}
+
+test "two tabs work on one city, and neither can undo the other's work" {
+  set_time_limit(2m)
+  (first, second) = (open_paused(0), open_paused(0))
+  choose_town(first, "A quiet Sunday")
+  make_edit(second, :target)
+  for tab in [first, second] {
+    expect tab.texts(css("output")) == ["65% of usual", "4 cars ahead"]
+  }
+
+  expect first.is_disabled("Undo") and not second.is_disabled("Undo")
+}
