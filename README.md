@@ -18,6 +18,7 @@ as long as you watch.
 
 Nothing in the code says that a jammed road carries fewer cars. It follows from drivers being slow
 to start once they've stopped. This is a toy, and it exaggerates: real meters gain far less.
+A rush is one roll of the dice, so even a tiny edit can move its result by several minutes.
 
 ## The rules
 
@@ -65,6 +66,7 @@ These are only tested, too:
   until then.
 - That traffic behaves the same all round the ring, and that painting a block moves only its own jobs.
 - That a jam carries fewer cars, and that meters save minutes in heavy traffic but not in light.
+- That a city outlasts a reload.
 - All that the page shows of the figures: the bands, the charts, the bars and the words.
 - The picture. Tests look in it for blocks, cars, queues, lights, bands and the drawing tools' marks.
   They use a software GPU, so the frame rate on a real one hasn't been measured.
@@ -81,7 +83,9 @@ These are only tested, too:
 - Minutes go to the neighborhood where a driver lives. While a rush is on, they include trips that
   aren't over, or a city would look better for being stuck.
 - The rush waits while the study is open.
-- A city isn't saved when the page is closed.
+- The browser keeps one city, which all its tabs share. Undo goes back 100 steps, but not past a
+  reload or a change in another tab.
+- Drawing, picking a ramp or a block, and zooming all need a pointer. The keyboard does the rest.
 
 ## The code
 

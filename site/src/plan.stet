@@ -1,4 +1,5 @@
 // The city as a person has drawn it.
+import json { Json }
 import shading { Vec2, clamp }
 import ./layout
 import ./meter { Target }
@@ -53,9 +54,12 @@ pub type Plan {
   pub target: Target = 10,
 }
   claim @uses.size == layout.blocks.size
+  // allow(slow-guard): Only 24 ramps fit, so a longer list fails by its 25th.
   claim every later in 0..@ramps.size {
     every earlier in 0..later { are_apart(@ramps[earlier].cell, @ramps[later].cell) }
   }
+
+pub Plan is Json
 
 pub fn Plan.new() -> Plan { Plan { uses: List.filled(layout.blocks.size, Use.park) } }
 

@@ -1,9 +1,13 @@
-// The plan that a person is working on, and its undo history.
+// The plan that a person is working on, which the browser keeps, and its undo history.
+import storage
 import extra/undo
 import ../plan { Plan }
 import ../towns { Town }
 
-pub var plan = Town.ringtown.plan()
+live saved = storage.slot("city", Town.ringtown.plan(), on.outside_change: follow_other_tab())
+
+// This is apart from what's saved, so that a city can be edited even if saving fails.
+pub var plan = @saved.value
 var edits = undo.History<Plan>.new(100)
 
 pub live can_undo = @edits.can_undo()
@@ -13,13 +17,25 @@ pub live can_redo = @edits.can_redo()
 pub fn change(make: fn(edit Plan)) {
   var changed = @plan
   make(edit changed)
-  if changed != @plan { @edits.record(replace(edit @plan, changed)) }
+  if changed == @plan { return }
+  @edits.record(replace(edit @plan, changed))
+  @saved.set(@plan)
 }
 
 pub fn start_from(town: Town) {
   change((edit draft) => { draft = town.plan() })
 }
 
-pub fn go_back() { @edits.undo(edit @plan) }
+pub fn go_back() {
+  if @edits.undo(edit @plan) { @saved.set(@plan) }
+}
 
-pub fn go_forward() { @edits.redo(edit @plan) }
+pub fn go_forward() {
+  if @edits.redo(edit @plan) { @saved.set(@plan) }
+}
+
+// The history goes, since an undo here would erase what was done there.
+fn follow_other_tab() {
+  @plan = @saved.value
+  @edits.clear()
+}

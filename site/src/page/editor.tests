@@ -61,3 +61,22 @@ test "two tabs work on one city, and neither can undo the other's work" {
 
   expect first.is_disabled("Undo") and not second.is_disabled("Undo")
 }
+
+test "a saved city that breaks the rules gives way to Ringtown" {
+  tab = open_paused(0)
+  tab.store(
+    :local,
+    "city",
+    each("rubbish", `{"uses":["homes"],"ramps":[],"demand":70,"target":10}`),
+  )
+  tab.reload()
+  pause_at(tab, 20)
+  expect shows(tab, Town.ringtown.plan(), 20)
+}
+
+test "a city can still be edited when it can't be saved" {
+  tab = open_paused(20)
+  tab.set_storage_full(true)
+  choose_town(tab, "A quiet Sunday")
+  expect shows(tab, Town.sunday.plan(), 20)
+}

@@ -9,7 +9,11 @@ import ./stage
 pub view Findings(on.close) {
   var found = Map<Setting, Tally>()
 
+  // Another tab may change the city.
   task run_trials {
+    restart on editor.plan
+
+    @found = Map()
     for setting in study.demands + study.targets {
       tally = await result_of(Trial(editor.plan, setting, stage.report.rush, stage.report.day))
       @found[setting] = tally

@@ -127,3 +127,13 @@ test "at any speed, the rush waits while the study is open, and then goes on" {
   wait(8s)
   expect tab.texts(css(".clock")) != opened_at
 }
+
+test "the study starts again if another tab changes the city" {
+  set_time_limit(4m)
+  (tab, other) = (open_paused(0), open_paused(0))
+  tab.click("When do meters help?")
+  wait(10s)
+  choose_town(other, "One office park")
+  wait(30s)
+  expect row_shows(tab, 4, Town.office_park.plan(), 0)
+}
