@@ -4,7 +4,9 @@ import test_tabs { BrowserTab, TestColor, css, open_blank_tab, open_tab, wait }
 import ./comparison { Twin }
 import ./plan { Plan }
 import ./report { Report }
+import ./ring { Cell }
 import ./samples
+import ./towns { Town }
 
 // The GPU is drawn in software, so it only draws when a test asks to look.
 pub fn open_with_gpu() -> BrowserTab {
@@ -76,10 +78,14 @@ pub fn shows(tab: BrowserTab, plan: Plan, minute: Int, round: Size = 0) -> Bool 
     and tab.texts(css(".freeway b")) == Twin.all.map(twin => "{report.census(twin).on_freeway}")
 }
 
-// Skips to the result, and from there to the start of the next rush.
-pub fn go_to_next_rush(tab: BrowserTab) {
+pub fn skip_to_result(tab: BrowserTab) {
   tab.click("Skip to the result")
   wait(5s)
+}
+
+// Skips to the result, and from there to the start of the next rush.
+pub fn go_to_next_rush(tab: BrowserTab) {
+  skip_to_result(tab)
   tab.click("Next rush")
   wait(500ms)
 }
@@ -100,4 +106,26 @@ pub fn drag(tab: BrowserTab, twin: Twin, from: Vec2, to: Vec2) {
   begin_drag(tab, twin, from, to)
   tab.pointer_up()
   wait(2s)
+}
+
+// Two of Ringtown's ramps.
+pub const northgate: Cell = 8
+pub const tannery: Cell = 97
+
+// Opens the card of one of the ramps that the ready-made cities have.
+pub fn tap_ramp(tab: BrowserTab, cell: Cell) {
+  ramp = Town.ringtown.plan().ramps.first_where(ramp => ramp.cell == cell) else panic("no ramp")
+  drag(tab, :metered, ramp.route().point_at(20), ramp.route().point_at(20))
+}
+
+pub fn remove_ramp(tab: BrowserTab, cell: Cell) {
+  tap_ramp(tab, cell)
+  tab.click("Remove ramp")
+  wait(2s)
+}
+
+pub fn set_slider(tab: BrowserTab, label: Str, amount: Int) {
+  tab.type(label, "{amount}")
+  tab.press("tab")
+  wait(5s)
 }

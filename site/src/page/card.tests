@@ -5,7 +5,10 @@ import ../draw/cars
 import ../layout { point }
 import ../samples { played }
 import ../towns { Town }
-import ../viewer { color_at, drag, draw, open_paused, open_with_gpu, pause_at, shows }
+import ../viewer {
+  color_at, drag, draw, open_paused, open_with_gpu, pause_at, remove_ramp, set_slider, shows,
+  skip_to_result, tannery,
+}
 
 with test_tabs
 
@@ -58,4 +61,50 @@ test "a driver who's followed is circled in each city, just where their car is" 
 
   tab.click("Close")
   expect tab.count(css(".closeup")) == 0
+}
+
+// Returns the title of their card.
+fn follow_a_driver(tab: BrowserTab) -> Text {
+  tab.click("Follow a driver")
+  wait(200ms)
+  tab.texts(css(".closeup h3"))[0]
+}
+
+fn shows_trip(tab: BrowserTab, title: Text, unmetered: Str, metered: Str) -> Bool {
+  tab.texts(css(".closeup h3, .fact"))
+    == [title, "No meters: {unmetered}", "With meters: {metered}"]
+}
+
+test "a driver is followed into the next rush, and isn't taken for a neighbor with the same job" {
+  set_time_limit(2m)
+  tab = open_paused(60)
+  title = follow_a_driver(tab)
+  expect title.ends_with(", of Kingsmead")
+  expect shows_trip(tab, title, "Leaves at 5:30 pm", "Leaves at 5:30 pm")
+  skip_to_result(tab)
+  expect shows_trip(tab, title, "Home in 51.2 min", "Home in 17.1 min")
+
+  tab.click("Next rush")
+  wait(500ms)
+  expect shows_trip(tab, title, "Leaves at 6:36 am", "Leaves at 6:36 am")
+  skip_to_result(tab)
+  expect shows_trip(tab, title, "At work in 2.7 min", "At work in 2.7 min")
+}
+
+test "a driver is followed through a redo, and through a day when they don't drive" {
+  set_time_limit(4m)
+  tab = open_paused(60)
+  remove_ramp(tab, tannery)
+  tab.click("Undo")
+  wait(2s)
+  title = follow_a_driver(tab)
+  tab.click("Redo")
+  skip_to_result(tab)
+  expect shows_trip(tab, title, "Home in 37.7 min", "Home in 13.5 min")
+
+  set_slider(tab, "Traffic", 50)
+  expect tab.texts(css(".closeup h3, .closeup p")) == [title, "They aren't driving in this city."]
+  tab.click("Undo")
+  wait(5s)
+  expect shows_trip(tab, title, "Home in 37.7 min", "Home in 13.5 min")
 }
