@@ -32,6 +32,8 @@ pub type Closeup = ramp(RampCloseup) | driver(DriverCloseup)
 
 // This is none if the subject is no longer in the plan, or in this rush.
 pub fn Subject.closeup(self, playback: Playback) -> Closeup? {
+  claim if self is :driver(_) { result is not none }
+
   scenario = playback.comparison.scenario()
   match self {
     :ramp(cell) =>

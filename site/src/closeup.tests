@@ -1,3 +1,4 @@
+import ./plan { Demand, DrawnRamp, Plan, Use }
 import ./samples { played }
 import ./towns { Town }
 import ./traffic { Traffic }
@@ -74,4 +75,79 @@ test "a meter says why it's doing what it is" {
   expect meter_status(Meter(), full, 12) == "Opening up: the road has room"
   expect meter_status(Meter(), Reading { ..full, is_queue_at_street: true }, 10)
     == "Opening up: the queue is in the street"
+}
+
+type Round = Int where 0 <= it <= 5
+type Moment = Int where 0 <= it <= 900
+
+type Change =
+  | paint_home(Use)
+  | paint_job(Use)
+  | paint_anywhere(bearing: u8, use: Use)
+  | draw_ramp(Cell)
+  | remove_ramp(u8)
+  | traffic(Demand)
+  | town(Town)
+
+type Changes = List<Change> where it.size <= 5
+
+// Paint often misses one person, so some of it is aimed at the ends of their trip.
+fn Change.make(self, edit plan: Plan, trip: Trip) {
+  match self {
+    :paint_home(use) => plan.set_use(trip.home, use)
+    :paint_job(use) => plan.set_use(trip.job, use)
+    :paint_anywhere(bearing, use) => plan.paint(layout.point(F32(bearing) / 256, 100), 50, use)
+    :draw_ramp(cell) => plan.add_ramp(DrawnRamp { cell, foot: layout.blocks[trip.home].center() })
+    :remove_ramp(k) => if not plan.ramps.is_empty() {
+      plan.remove_ramp(plan.ramps[Int(k) % plan.ramps.size].cell)
+    }
+    :traffic(demand) => plan.demand = demand
+    :town(town) => plan = town.plan()
+  }
+}
+
+// The card's title, and the trip that it shows.
+fn card_of(subject: Subject, playback: Playback) -> (Text, Trip?) {
+  match subject.closeup(playback) {
+    some(:driver(driver)) => (driver.title, playback.comparison.scenario().trips[driver.car])
+    else => panic("the driver has no card")
+  }
+}
+
+// No change to a city moves a person's home, or the time that they leave in a given rush.
+test "in any rush and after any changes, the card is of the person who was picked" (
+  moment: Moment,
+  round: Round,
+  changes: Changes,
+) {
+  set_time_limit(2m)
+  var plan = Town.ringtown.plan()
+  first = Playback(plan)
+  subject = next_driver(first, trip => trip.departs >= moment) else return
+  (title, some(picked)) = card_of(subject, first) else panic("no trip")
+  (later_title, some(usual)) = card_of(subject, Playback(plan, round)) else panic("no trip")
+  expect later_title == title and (usual.home, usual.job) == (picked.home, picked.job)
+
+  for change in changes {
+    change.make(edit plan, picked)
+    (name, shown) = card_of(subject, Playback(plan, round))
+    expect name == title
+    if shown is some(trip) {
+      expect (trip.home, trip.departs) == (usual.home, usual.departs)
+    }
+  }
+}
+
+test "no two drivers are ever taken for each other, even if they share a block and a job" {
+  set_time_limit(2m)
+  plan = Town.office_park.plan()
+  (first, later) = (Playback(plan), Playback(plan, each(0, 1, 2)))
+  trips = first.comparison.scenario().trips
+  var cars = Set<Car>()
+  for trip in trips {
+    subject = next_driver(first, other => other == trip) else panic("nobody")
+    if subject.closeup(later) is some(:driver(driver)) { cars.add(driver.car) }
+  }
+
+  expect cars.size == trips.size
 }
