@@ -12,7 +12,8 @@ as long as you watch.
   replays the rush up to the moment that you were watching, and can be undone.
 - **Set the traffic and the meters' target,** or start from one of five cities. In some, meters lose.
 - **Tap a ramp** to see what its meter is doing, switch it off or remove it. **Tap a block** to
-  follow one driver through both cities. Scroll or pinch to zoom.
+  follow one driver through both cities, from rush to rush and through any edit. Scroll or pinch
+  to zoom.
 - **Drag the timeline,** or skip to the result.
 - **Ask "When do meters help?"** to run your city at seven levels of traffic and seven targets.
 
@@ -53,6 +54,10 @@ These are proved, for any city and at every tick. Each says where its proof stop
 - **An edit or a drag through time stays in the same rush of the same day,** and what's played is
   always that rush of the latest plan that the playback was given. That the page gives it each edit,
   and that the replay ends at the same moment, are only tested. (playback.stet)
+- **The card of a driver who's followed stays with that person.** In any rush and city it has their
+  name, and shows a trip of theirs whenever they have one. That a trip is labeled with the right
+  person, the card's figures, its reason when there's no trip, and their marks are only tested.
+  (closeup.stet)
 - **Each trial of the study runs the city, rush and day that it's given,** with one setting changed,
   and counts every driver once all have arrived. That the dialog gives it those on the screen is only
   tested. (study.stet, report.stet)
@@ -80,6 +85,9 @@ These are only tested, too:
 - Someone who lives and works by the same ramp doesn't use the freeway, and isn't counted.
 - A person has the same job every day, and leaves at another time. Painting a block only changes
   the trips of those who live or work there, before or after. Changing a meter changes nobody's.
+- A person belongs to a block, and is the same person in every city. They aren't driving if that
+  block has no homes, the traffic is set too low to include them, or there are no jobs or no ramps.
+  Their block is circled even then.
 - Minutes go to the neighborhood where a driver lives. While a rush is on, they include trips that
   aren't over, or a city would look better for being stuck.
 - The rush waits while the study is open.

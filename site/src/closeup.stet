@@ -1,17 +1,19 @@
 // One ramp or one driver, singled out to be watched.
 import shading { Vec2 }
+import ./commute
 import ./comparison { Twin }
 import ./dice { Dice }
 import ./fleet { Car }
 import ./layout
 import ./meter { Meter, Reading }
+import ./plan { Plan }
 import ./playback { Playback, clock }
 import ./report { effect }
 import ./ring { Cell, ticks_per_minute }
-import ./scenario { Trip }
+import ./scenario { Person, Trip }
 
 // A subject isn't known by its number, which could come to mean another when the plan changes.
-pub type Subject = ramp(Cell) | driver(Trip)
+pub type Subject = ramp(Cell) | driver(Person)
 
 // What a tap picks: a ramp, or else someone who lives or works in that block.
 pub fn subject_at(playback: Playback, at: Vec2) -> Subject? {
@@ -23,22 +25,40 @@ pub fn subject_at(playback: Playback, at: Vec2) -> Subject? {
 // The next to set out, of those that `counts` accepts, or the last one if they've all gone.
 pub fn next_driver(playback: Playback, counts: fn(Trip) -> Bool) -> Subject? {
   trips = playback.comparison.scenario().trips.filter(trip => counts(trip))
-  :driver(
-    try (trips.first_where(trip => trip.departs >= playback.comparison.tick()) else trips.last())
-  )
+  next = trips.first_where(trip => trip.departs >= playback.comparison.tick()) else trips.last()
+  :driver((try next).driver())
 }
 
-pub type Closeup = ramp(RampCloseup) | driver(DriverCloseup)
+pub type Closeup =
+  | ramp(RampCloseup)
+  | driver(DriverCloseup)
+  | off_freeway(title: Text, reason: Text)
 
-// This is none if the subject is no longer in the plan, or in this rush.
+// This is none for a ramp that's no longer in the plan.
 pub fn Subject.closeup(self, playback: Playback) -> Closeup? {
-  claim if self is :driver(_) { result is not none }
+  claim if self is :driver(person) {
+    result is some(card) and is_about(card, person, playback.comparison.scenario().trips)
+  }
 
   scenario = playback.comparison.scenario()
   match self {
     :ramp(cell) =>
       :ramp(ramp_closeup(playback, try scenario.ramps.find_where(ramp => ramp.cell == cell)))
-    :driver(trip) => :driver(driver_closeup(playback, try scenario.trips.find(trip)))
+    :driver(person) => match scenario.car_of(person) {
+      some(car) => :driver(driver_closeup(playback, car))
+      none => :off_freeway(title_of(person), why_off_freeway(playback.plan, person))
+    }
+  }
+}
+
+// A person's card has their name, and shows their own trip whenever they have one.
+spec fn is_about(card: Closeup, person: Person, trips: [Trip]) -> Bool {
+  match card {
+    :driver(driver) =>
+      driver.title == title_of(person) and trips.get(driver.car)?.driver() == person
+    :off_freeway(title, _) => title == title_of(person)
+      and every trip in trips { trip.driver() != person }
+    :ramp(_) => false
   }
 }
 
@@ -80,18 +100,34 @@ pub data DriverCloseup { car: Car, title: Text, metered: Text, unmetered: Text, 
 
 const first_names: List<Text> = ["Ada", "Ben", "Cleo", "Dev", "Femi", "Gus", "Hana", "Kai", "Noor"]
 
+fn name_of(person: Person) -> Str {
+  first_names[Dice(0).of(person.home).of(person.number).below(first_names.size)]
+}
+
+fn title_of(person: Person) -> Text {
+  "{name_of(person)}, of {layout.neighborhoods[layout.blocks[person.home].neighborhood]}"
+}
+
+// In a city with no ramps, nobody drives.
+fn why_off_freeway(plan: Plan, person: Person) -> Str {
+  if commute.job_of(plan, person) is none or plan.ramps.is_empty() {
+    "They aren't driving in this city."
+  } else {
+    "They live and work by the same ramp, so they don't take the freeway."
+  }
+}
+
 fn driver_closeup(playback: Playback, car: Car) -> DriverCloseup {
   comparison = playback.comparison
-  trip = comparison.scenario().trips[car]
-  name = first_names[Dice(0).of(trip.home).of(trip.job).below(first_names.size)]
+  person = comparison.scenario().trips[car].driver()
   is_over = Twin.all.all(twin => comparison.traffic(twin).drivers[car].arrived_at is not none)
   saved = comparison.tally(other => other == car).minutes_saved()
   DriverCloseup {
     car,
-    title: "{name}, of {layout.neighborhoods[layout.blocks[trip.home].neighborhood]}",
+    title: title_of(person),
     metered: progress(playback, :metered, car),
     unmetered: progress(playback, :unmetered, car),
-    outcome: if is_over { "With meters, {name} {verdict(saved)}." } else { none },
+    outcome: if is_over { "With meters, {name_of(person)} {verdict(saved)}." } else { none },
   }
 }
 

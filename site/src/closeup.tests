@@ -13,7 +13,8 @@ test "a tap picks a ramp, or someone from that block, and nothing in the lake or
   playback = played(Town.ringtown.plan(), 100)
   expect subject_at(playback, playback.routes[2].point_at(20)) == Subject.ramp(72)
   at = layout.point(0.66, 71.5)
-  expect subject_at(playback, at) is some(:driver(trip))
+  expect subject_at(playback, at) is some(subject)
+    and card_of(subject, playback).1 is some(trip)
     and trip.home == layout.block_at(at)
     and trip.departs >= 100
   expect subject_at(playback, Vec2.zero()) is none
@@ -61,11 +62,34 @@ fn minutes_taken(rush: Traffic, car: Car, left_at: Int) -> F64 {
   F64((rush.drivers[car].arrived_at else panic("still driving")) - left_at) / 10.0
 }
 
-test "a subject that has left the plan has no closeup" {
-  subject = next_driver(played(Town.ringtown.plan(), 10), _ => true) else panic("nobody")
+test "a ramp that has left the plan has no closeup, and an empty city has nobody to pick" {
   meadow = played(Town.meadow.plan(), 10)
-  expect subject.closeup(meadow) is none and Subject.ramp(72).closeup(meadow) is none
-  expect next_driver(meadow, _ => true) is none
+  expect Subject.ramp(72).closeup(meadow) is none and next_driver(meadow, _ => true) is none
+}
+
+fn reason_for(person: Person, plan: Plan) -> Text? {
+  some(:off_freeway(_, reason)) = Subject.driver(person).closeup(Playback(plan)) else return none
+  reason
+}
+
+test "someone who makes no freeway trip is told why" {
+  ringtown = Town.ringtown.plan()
+  trip = Playback(ringtown).comparison.scenario().trips[0]
+  var next_door = copy ringtown, no_home = copy ringtown
+  var no_jobs = copy ringtown, no_ramps = copy ringtown
+  no_home.set_use(trip.home, :park)
+  no_jobs.paint(Vec2.zero(), 200, :homes)
+  for k, ramp in ringtown.ramps {
+    no_ramps.remove_ramp(ramp.cell)
+    if k != trip.exit { next_door.remove_ramp(ramp.cell) }
+  }
+
+  expect reason_for(trip.driver(), ringtown) is none
+  expect reason_for(trip.driver(), next_door)
+    == "They live and work by the same ramp, so they don't take the freeway."
+  for plan in [no_home, no_jobs, no_ramps, Town.meadow.plan()] {
+    expect reason_for(trip.driver(), plan) == "They aren't driving in this city."
+  }
 }
 
 test "a meter says why it's doing what it is" {
@@ -110,6 +134,7 @@ fn Change.make(self, edit plan: Plan, trip: Trip) {
 fn card_of(subject: Subject, playback: Playback) -> (Text, Trip?) {
   match subject.closeup(playback) {
     some(:driver(driver)) => (driver.title, playback.comparison.scenario().trips[driver.car])
+    some(:off_freeway(title, _)) => (title, none)
     else => panic("the driver has no card")
   }
 }

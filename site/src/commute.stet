@@ -3,7 +3,7 @@ import ./dice { Dice }
 import ./fleet { Rush }
 import ./plan { Plan, Use }
 import ./ring { ticks_per_minute }
-import ./scenario { Ramp, Scenario, Trip }
+import ./scenario { Person, Ramp, Scenario, Trip }
 
 // Drivers set out over this long, and most of them near the middle of it.
 pub const rush_ticks = 90 * ticks_per_minute
@@ -34,7 +34,8 @@ pub fn scenario_for(plan: Plan, rush: Rush, day: u32) -> Scenario {
 
     // Someone who lives and works by the same ramp has no use for the freeway.
     if entrance == exit { continue }
-    trips.push(Trip { departs: departure(luck.of(home).of(person)), entrance, exit, home, job })
+    departs = departure(luck.of(home).of(person))
+    trips.push(Trip { departs, entrance, exit, home, job, resident: person })
   }
 
   ramps = plan.ramps.map(ramp => Ramp {
@@ -68,29 +69,47 @@ fn commuters(plan: Plan) -> List<(Size, Size, Size)> {
     plan.uses.get(home) == Use.homes and plan.uses.get(job) == Use.jobs
   }
 
-  var jobs = List<Size>(), found = List<(Size, Size, Size)>()
-  for block, use in plan.uses {
-    invariant every job in jobs { plan.uses.get(job) == Use.jobs }
-
-    if use == :jobs { jobs.push(block) }
-  }
-
-  for home, use in plan.uses {
-    if use != :homes or jobs.is_empty() { continue }
-    dice = Dice(0).of(home)
-    for person in 0..(plan.demand * drivers_per_ten_blocks + dice.below(1000)) / 1000 {
-      found.push((home, favorite(jobs, dice.of(person)), person))
+  jobs = job_blocks(plan)
+  var found = List<(Size, Size, Size)>()
+  if jobs.is_empty() { return found }
+  for home in 0..plan.uses.size {
+    for number in 0..drivers_from(plan, home) {
+      found.push((home, favorite(jobs, Person { home, number }), number))
     }
   }
 
   found
 }
 
+// Where a person works, if they're one of this city's commuters.
+pub fn job_of(plan: Plan, person: Person) -> Size? {
+  jobs = job_blocks(plan)
+  if jobs.is_empty() or person.number >= drivers_from(plan, person.home) { return none }
+  favorite(jobs, person)
+}
+
+fn job_blocks(plan: Plan) -> List<Size> {
+  claim every job in result { plan.uses.get(job) == Use.jobs }
+
+  var jobs = List<Size>()
+  for block, use in plan.uses {
+    if use == :jobs { jobs.push(block) }
+  }
+
+  jobs
+}
+
+fn drivers_from(plan: Plan, home: Size) -> Size {
+  if plan.uses[home] != :homes { return 0 }
+  (plan.demand * drivers_per_ten_blocks + Dice(0).of(home).below(1000)) / 1000
+}
+
 // A person ranks each block by itself, so they only change jobs if theirs goes or a better comes.
-fn favorite(jobs: [Size], taste: Dice) -> Size {
+fn favorite(jobs: [Size], person: Person) -> Size {
   require not jobs.is_empty()
   claim jobs.has(result)
 
+  taste = Dice(0).of(person.home).of(person.number)
   jobs.min_by(job => taste.of(job).state) else panic("there are no jobs")
 }
 

@@ -1,6 +1,6 @@
 import ./comparison { Comparison, Tally }
 import ./layout
-import ./plan { DrawnRamp }
+import ./plan { Demand, DrawnRamp }
 import ./towns { Town }
 
 fn outcome(plan: Plan, rush: Rush, day: u32) -> Tally {
@@ -114,11 +114,32 @@ test "painting a block changes nobody's job, except to that block or from it" (
   use: Use,
 ) {
   var plan = Town.ringtown.plan()
-  job_of = Map.of(commuters(plan), ((home, job, person)) => ((home, person), job))
+  old_jobs = Map.of(commuters(plan), ((home, job, person)) => ((home, person), job))
   plan.paint(layout.blocks[block].center(), 1, use)
   for (home, job, person) in commuters(plan) {
     if home == block { continue }
-    expect job_of.get((home, person)) is some(was) and (job == was or job == block or was == block)
+    expect old_jobs.get((home, person)) is some(was)
+      and (job == was or job == block or was == block)
+  }
+}
+
+test "a commuter has one trip to their own job, unless that's by their own ramp" (
+  town: Town,
+  demand: Demand,
+) {
+  set_time_limit(2m)
+  var city = town.plan()
+  city.demand = demand
+  trips = scenario_for(city, :morning, 2).trips
+  job_driven_to = Map.of(trips, trip => (trip.driver(), trip.job))
+  expect job_driven_to.size == trips.size
+  for home in 0..layout.blocks.size by 7 {
+    for number in 0..12 {
+      person = Person { home, number }
+      job = job_of(city, person)
+      is_far = job is some(block) and city.ramp_for(block) != city.ramp_for(home)
+      expect job_driven_to.get(person) == if is_far { job } else { none }
+    }
   }
 }
 

@@ -1,6 +1,6 @@
 // All that's settled before a rush begins: the ramps, and who drives where and when.
 import ./dice { Dice }
-import ./fleet { Rush }
+import ./fleet { Car, Rush }
 import ./meter { Target }
 import ./ring { Cell, Side }
 
@@ -15,8 +15,22 @@ pub fn Ramp.exit_cell(self) -> Cell { ring.past(@cell, -exit_lead) }
 // How long it takes to drive up the ramp when it's empty. Its cars queue two abreast.
 pub fn Ramp.ticks_to_light(self) -> Size { @storage / (2 * ring.top_speed) }
 
-// `entrance` and `exit` are ramps, and `home` and `job` are blocks of the city.
-pub data Trip { departs: Size, entrance: Size, exit: Size, home: Size = 0, job: Size = 0 }
+// A person is known by their block, and their number among those who live there. Nothing else about
+// them is the same in every rush and every city.
+pub data Person { home: Size, number: Size }
+
+// `entrance` and `exit` are ramps, `home` and `job` are blocks of the city, and `resident` is the
+// driver's number at home.
+pub data Trip {
+  departs: Size,
+  entrance: Size,
+  exit: Size,
+  home: Size = 0,
+  job: Size = 0,
+  resident: Size = 0,
+}
+
+pub fn Trip.driver(self) -> Person { Person { home: @home, number: @resident } }
 
 // Car number n makes trip number n.
 pub type Scenario {
@@ -49,6 +63,11 @@ pub fn Scenario.new(
   claim is_permutation(result.trips, trips)
 
   Scenario { rush, ramps, trips: trips.sorted_by(trip => trip.departs), target, luck }
+}
+
+// The car that a person drives in this rush, if they take the freeway.
+pub fn Scenario.car_of(self, person: Person) -> Car? {
+  @trips.find_where(trip => trip.driver() == person)
 }
 
 // How many cells a trip covers on the freeway.

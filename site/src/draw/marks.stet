@@ -2,12 +2,13 @@
 import math { tau }
 import shading { Rgb, Vec2, direction, mix, rgb }
 import ../closeup { Subject }
+import ../commute
 import ../comparison { Twin }
 import ../layout
 import ../plan { DrawnRamp, Plan }
 import ../playback { Playback }
 import ../ring { Cell }
-import ../scenario { Trip }
+import ../scenario { Person }
 import ../traffic { watch_from, watch_to }
 import ./blocks
 import ./cars
@@ -31,7 +32,7 @@ pub fn strips(marks: [Mark], playback: Playback, twin: Twin, shot: Shot) -> List
       :new_ramp(ramp, has_room) =>
         add_new_ramp(edit found, ramp, if has_room { allowed } else { refused })
       :watched(:ramp(cell)) => add_watched_ramp(edit found, playback.plan, cell)
-      :watched(:driver(trip)) => add_watched_driver(edit found, playback, twin, trip)
+      :watched(:driver(person)) => add_watched_driver(edit found, playback, twin, person)
     }
   }
 
@@ -62,14 +63,16 @@ fn watched_edge(cell: Cell, lane: F32) -> List<Vec2> {
   })
 }
 
-// A circle round each end of the trip, and a brighter one round the car.
-fn add_watched_driver(edit strips: List<Strip>, playback: Playback, twin: Twin, trip: Trip) {
-  traffic = playback.comparison.traffic(twin)
-  car = traffic.scenario.trips.find(trip) else return
-  (home, job) = (layout.blocks[trip.home].center(), layout.blocks[trip.job].center())
+// A circle round their home and their job, and a brighter one round their car if it has a trip.
+fn add_watched_driver(edit strips: List<Strip>, playback: Playback, twin: Twin, person: Person) {
+  home = layout.blocks[person.home].center()
   add_circle(edit strips, home, 6.5, 0.45, blocks.home_light)
+  workplace = commute.job_of(playback.plan, person) else return
+  job = layout.blocks[workplace].center()
   add_circle(edit strips, job, 6.5, 0.45, blocks.office_light)
 
+  traffic = playback.comparison.traffic(twin)
+  car = traffic.scenario.car_of(person) else return
   parked_at = if traffic.fleet.places[car] is :home { home } else { job }
   at = cars.sight(traffic, playback.routes, car, F32(playback.now()))?.at else parked_at
   add_circle(edit strips, at, 4, 0.6, chalk * 1.8)

@@ -13,6 +13,10 @@ pub view Card(closeup: Closeup) {
     match closeup {
       :ramp(ramp) => <RampFacts ramp={ramp}/>
       :driver(driver) => <DriverFacts driver={driver}/>
+      :off_freeway(title, reason) => {
+        <h3>{title}</h3>
+        <p class="lead">{reason}</p>
+      }
     }
   </aside>
 }
