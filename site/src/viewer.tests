@@ -1,4 +1,5 @@
 // Helpers for tests that open the page and look at its pictures.
+import json
 import shading { Vec2 }
 import test_tabs { BrowserTab, TestColor, css, open_blank_tab, open_tab, wait }
 import ./comparison { Twin }
@@ -128,4 +129,10 @@ pub fn set_slider(tab: BrowserTab, label: Str, amount: Int) {
   tab.type(label, "{amount}")
   tab.press("tab")
   wait(5s)
+}
+
+// The city that a reload would open.
+pub fn saved_city(tab: BrowserTab) -> Plan {
+  text = tab.stored(:local, "city") else return Town.ringtown.plan()
+  json.try_decode<Plan>(text) else panic("the saved city can't be read")
 }

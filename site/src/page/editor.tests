@@ -1,6 +1,9 @@
 import test_tabs { BrowserTab, css, wait }
 import ../layout { point }
-import ../viewer { choose_town, drag, open_paused, pause_at, shows }
+import ../viewer {
+  choose_town, drag, northgate, open_paused, pause_at, remove_ramp, set_slider, shows,
+  skip_to_result, tannery, tap_ramp,
+}
 
 with test_tabs
 
@@ -79,4 +82,33 @@ test "a city can still be edited when it can't be saved" {
   tab.set_storage_full(true)
   choose_town(tab, "A quiet Sunday")
   expect shows(tab, Town.sunday.plan(), 20)
+}
+
+fn lists_my_city(tab: BrowserTab) -> Bool {
+  tab.click("Cities")
+  is_listed = tab.is_visible("My city")
+  tab.press("escape")
+  is_listed
+}
+
+test "a drawing is still there after a look at other cities, and a reload" {
+  set_time_limit(4m)
+  tab = open_paused(0)
+  expect not lists_my_city(tab)
+  remove_ramp(tab, tannery)
+  choose_town(tab, "A quiet Sunday")
+  set_slider(tab, "Meter target", 4)
+  tap_ramp(tab, northgate)
+  tab.click("Meter")
+  choose_town(tab, "Getaway Friday")
+  tab.reload()
+  pause_at(tab, 0)
+  expect lists_my_city(tab)
+
+  choose_town(tab, "My city")
+  skip_to_result(tab)
+  expect viewer.saved_city(tab).ramps.size == 9
+  expect tab.texts(css("output")) == ["100% of usual", "10 cars ahead"]
+  expect tab.texts(css(".home")) == ["1,789 at home", "1,789 at home"]
+  expect tab.texts(css(".average")) == ["18.3", "9.3"]
 }
