@@ -1,7 +1,9 @@
+import json
 import test_tabs { BrowserTab, css, wait }
 import ../layout { point }
+import ../plan { DrawnRamp }
 import ../viewer {
-  choose_town, drag, northgate, open_paused, pause_at, remove_ramp, set_slider, shows,
+  choose_town, drag, northgate, open_paused, pause_at, remove_ramp, saved_city, set_slider, shows,
   skip_to_result, tannery, tap_ramp,
 }
 
@@ -107,8 +109,96 @@ test "a drawing is still there after a look at other cities, and a reload" {
 
   choose_town(tab, "My city")
   skip_to_result(tab)
-  expect viewer.saved_city(tab).ramps.size == 9
+  expect saved_city(tab).ramps.size == 9
   expect tab.texts(css("output")) == ["100% of usual", "10 cars ahead"]
   expect tab.texts(css(".home")) == ["1,789 at home", "1,789 at home"]
   expect tab.texts(css(".average")) == ["18.3", "9.3"]
+}
+
+// Ways to alter a ready-made city, and whether they make a drawing of it.
+table Alteration  | is_drawing: Bool {
+  switched        | false
+  reordered       | false
+  painted         | true
+  one_ramp_more   | true
+  one_ramp_moved  | true
+  one_ramp_longer | true
+  no_ramps        | true
+}
+
+fn Alteration.of(self, town: Town) -> Plan {
+  var city = town.plan()
+  ramp = copy city.ramps[0]
+  (city.demand, city.target) = (80, 5 + Int(self))
+  city.switch_meter(tannery, false)
+  match self {
+    :switched => {}
+    :painted => city.set_use(0, if city.uses[0] == :park { :homes } else { :park })
+    :one_ramp_more => city.add_ramp(DrawnRamp { cell: 54, foot: point(0.17, 146) })
+    :no_ramps => for other in town.plan().ramps { city.remove_ramp(other.cell) }
+    :reordered | :one_ramp_moved | :one_ramp_longer => {
+      city.remove_ramp(ramp.cell)
+      city.add_ramp(DrawnRamp {
+        cell: if self == :one_ramp_moved { ramp.cell + 1 } else { ramp.cell },
+        foot: if self == :one_ramp_longer { point(0.95, 146) } else { ramp.foot },
+      })
+    }
+  }
+
+  city
+}
+
+type Step = alter(Alteration, is_office_park: Bool) | pick(Town) | pick_mine | undo | reload
+type Steps = List<(Step, Bool)> where it.size <= 10
+
+// A city, and whether it's a drawing, which the model knows by how it was made.
+data Known { plan: Plan, is_drawing: Bool }
+
+test "in either tab, My city is always the latest drawing that a pick replaced" (steps: Steps) {
+  set_time_limit(8m)
+  tabs = [open_paused(0), open_paused(0)]
+  var city = Known { plan: Town.ringtown.plan(), is_drawing: false }, aside: Known? = none
+  var earlier = List<Known>(), editing_tab = 0
+  for (step, is_second) in steps + [(:pick(:sunday), false), (:pick_mine, true)] {
+    k = if is_second { 1 } else { 0 }
+    match step {
+      :alter(how, is_office_park) => {
+        town: Town = if is_office_park { :office_park } else { :ringtown }
+        city = Known { plan: how.of(town), is_drawing: how.is_drawing }
+        for tab in tabs { tab.store(:local, "city", json.encode(city.plan)) }
+        tabs[0].reload()
+        tabs[1].reload()
+        earlier.clear()
+      }
+      :pick(_) | :pick_mine => {
+        (title, picked) = if step is :pick(town) {
+          (Text(town.title), Known { plan: town.plan(), is_drawing: false })
+        } else {
+          ("My city", aside else continue)
+        }
+
+        tabs[k].click("Cities")
+        tabs[k].click(title)
+        if picked == city { continue }
+        if k != editing_tab { earlier.clear() }
+        if city.is_drawing { aside = city }
+        earlier.push(replace(edit city, picked))
+        editing_tab = k
+      }
+      :undo => {
+        city = earlier.pop() else continue
+        tabs[editing_tab].click("Undo")
+      }
+      :reload => {
+        tabs[k].reload()
+        if k == editing_tab { earlier.clear() }
+      }
+    }
+
+    wait(100ms)
+    for tab in tabs {
+      expect saved_city(tab) == city.plan and tab.value("Meter target") == "{city.plan.target}"
+      expect lists_my_city(tab) == (aside is not none)
+    }
+  }
 }
