@@ -11,6 +11,7 @@ as long as you watch.
 - **Draw ramps, and paint homes, jobs and parks.** A longer ramp holds a longer queue. Each change
   replays the rush up to the moment that you were watching, and can be undone.
 - **Set the traffic and the meters' target,** or start from one of five cities. In some, meters lose.
+  A drawing that you leave for one of them stays under Cities as "My city". Only the latest is kept.
 - **Tap a ramp** to see what its meter is doing, switch it off or remove it. **Tap a block** to
   follow one driver through both cities, from rush to rush and through any edit. Scroll or pinch
   to zoom.
@@ -71,7 +72,7 @@ These are only tested, too:
   until then.
 - That traffic behaves the same all round the ring, and that painting a block moves only its own jobs.
 - That a jam carries fewer cars, and that meters save minutes in heavy traffic but not in light.
-- That a city outlasts a reload.
+- That a city outlasts a reload, and that a drawing is set aside as "My city".
 - All that the page shows of the figures: the bands, the charts, the bars and the words.
 - The picture. Tests look in it for blocks, cars, queues, lights, bands and the drawing tools' marks.
   They use a software GPU, so the frame rate on a real one hasn't been measured.
@@ -91,8 +92,11 @@ These are only tested, too:
 - Minutes go to the neighborhood where a driver lives. While a rush is on, they include trips that
   aren't over, or a city would look better for being stuck.
 - The rush waits while the study is open.
-- The browser keeps one city, which all its tabs share. Undo goes back 100 steps, but not past a
-  reload or a change in another tab.
+- The browser keeps the city on the screen and "My city", and all its tabs share both. Undo goes
+  back 100 steps, but not past a reload or a change in another tab.
+- A city is a drawing unless one ready-made city has both its blocks and its ramps, whatever the
+  switches and sliders say. Any pick from Cities sets a drawing aside whole, so picking "My city"
+  trades the two. Undo brings back the city that was on the screen, and leaves "My city" as it is.
 - Drawing, picking a ramp or a block, and zooming all need a pointer. The keyboard does the rest.
 
 ## The code

@@ -29,6 +29,16 @@ pub fn Town.plan(self) -> Plan {
   plan
 }
 
+// Whether a city's blocks and ramps are someone's own work. Switches and sliders don't count, and
+// nor does the order that its ramps were drawn in.
+pub fn is_drawing(plan: Plan) -> Bool { not Town.all.any(town => looks_alike(plan, town.plan())) }
+
+fn looks_alike(a: Plan, b: Plan) -> Bool {
+  a.uses == b.uses
+    and a.ramps.size == b.ramps.size
+    and a.ramps.all(ramp => b.ramps.any(other => (other.cell, other.foot) == (ramp.cell, ramp.foot)))
+}
+
 // Patches of paint, each with a bearing, a radius and a reach.
 const parks: List<(F32, F32, F32)> = [
   (0.11, 142, 20),

@@ -1,13 +1,16 @@
-// The plan that a person is working on, which the browser keeps, and its undo history.
+// The plan that a person is working on and the one that they set aside, which the browser keeps,
+// and the undo history.
 import storage
 import extra/undo
 import ../plan { Plan }
 import ../towns { Town }
 
 live saved = storage.slot("city", Town.ringtown.plan(), on.outside_change: follow_other_tab())
+live saved_aside = storage.slot("my-city", Plan(), on.outside_change: follow_other_tabs_aside())
 
-// This is apart from what's saved, so that a city can be edited even if saving fails.
+// These are apart from what's saved, so that they last until a reload even if saving fails.
 pub var plan = @saved.value
+pub var my_city = @saved_aside.found
 var edits = undo.History<Plan>.new(100)
 
 pub live can_undo = @edits.can_undo()
@@ -22,8 +25,14 @@ pub fn change(make: fn(edit Plan)) {
   @saved.set(@plan)
 }
 
-pub fn start_from(town: Town) {
-  change((edit draft) => { draft = town.plan() })
+// A drawing is set aside before it's saved over.
+pub fn start_from(picked: Plan) {
+  if towns.is_drawing(@plan) {
+    @my_city = @plan
+    @saved_aside.set(@plan)
+  }
+
+  change((edit draft) => { draft = picked })
 }
 
 pub fn go_back() {
@@ -39,3 +48,5 @@ fn follow_other_tab() {
   @plan = @saved.value
   @edits.clear()
 }
+
+fn follow_other_tabs_aside() { @my_city = @saved_aside.found }

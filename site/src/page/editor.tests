@@ -1,5 +1,6 @@
 import json
 import test_tabs { BrowserTab, css, wait }
+import ../dice { Dice }
 import ../layout { point }
 import ../plan { DrawnRamp }
 import ../viewer {
@@ -149,26 +150,40 @@ fn Alteration.of(self, town: Town) -> Plan {
 }
 
 type Step = alter(Alteration, is_office_park: Bool) | pick(Town) | pick_mine | undo | reload
-type Steps = List<(Step, Bool)> where it.size <= 10
+
+fn any_step(dice: Dice) -> Step {
+  match dice.below(9) {
+    0 | 1 => :alter(Alteration.all[dice.of(0).below(Alteration.all.size)], dice.of(1).chance(50))
+    2 | 3 => :pick(Town.all[dice.of(0).below(Town.all.size)])
+    4 | 5 => :pick_mine
+    6 | 7 => :undo
+    else => :reload
+  }
+}
 
 // A city, and whether it's a drawing, which the model knows by how it was made.
 data Known { plan: Plan, is_drawing: Bool }
 
-test "in either tab, My city is always the latest drawing that a pick replaced" (steps: Steps) {
-  set_time_limit(8m)
+test "in either tab, My city is always the latest drawing that a pick replaced" {
+  set_time_limit(4m)
+  first = each(Alteration.all)
+  dice = Dice(u32(Int(first)))
+  var steps: List<Step> = [:alter(first, false), :pick(:sunday)]
+  steps.extend(List.filled_by(20, k => any_step(dice.of(k))))
+  steps.push(:pick_mine)
+
   tabs = [open_paused(0), open_paused(0)]
   var city = Known { plan: Town.ringtown.plan(), is_drawing: false }, aside: Known? = none
   var earlier = List<Known>(), editing_tab = 0
-  for (step, is_second) in steps + [(:pick(:sunday), false), (:pick_mine, true)] {
-    k = if is_second { 1 } else { 0 }
+  for at, step in steps {
+    k = dice.of(at).of(2).below(2)
     match step {
       :alter(how, is_office_park) => {
         town: Town = if is_office_park { :office_park } else { :ringtown }
-        city = Known { plan: how.of(town), is_drawing: how.is_drawing }
-        for tab in tabs { tab.store(:local, "city", json.encode(city.plan)) }
-        tabs[0].reload()
-        tabs[1].reload()
-        earlier.clear()
+        altered = Known { plan: how.of(town), is_drawing: how.is_drawing }
+        for tab in tabs { tab.store(:local, "city", json.encode(altered.plan)) }
+        if altered != city { earlier.clear() }
+        city = altered
       }
       :pick(_) | :pick_mine => {
         (title, picked) = if step is :pick(town) {
@@ -201,4 +216,22 @@ test "in either tab, My city is always the latest drawing that a pick replaced" 
       expect lists_my_city(tab) == (aside is not none)
     }
   }
+}
+
+test "picking My city trades it for the drawing on the screen, even when neither can be saved" {
+  set_time_limit(4m)
+  tab = open_paused(20)
+  (first, second) = (Alteration.painted.of(:ringtown), Alteration.one_ramp_more.of(:office_park))
+  tab.store(:local, "city", json.encode(first))
+  choose_town(tab, "Empty meadow")
+  tab.store(:local, "city", json.encode(second))
+  tab.set_storage_full(each(false, true))
+  for expected in [first, second, first] {
+    choose_town(tab, "My city")
+    expect shows(tab, expected, 20)
+  }
+
+  tab.click("Undo")
+  wait(2s)
+  expect shows(tab, second, 20)
 }

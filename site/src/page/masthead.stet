@@ -38,7 +38,10 @@ view TownMenu() {
   <menus.Menu class="small ghost">
     view label() { <Icon name={icons.map}/> "Cities" }
     for town in Town.all {
-      <menus.MenuItem on.click={editor.start_from(town)}>{town.title}</menus.MenuItem>
+      <menus.MenuItem on.click={editor.start_from(town.plan())}>{town.title}</menus.MenuItem>
+    }
+    if editor.my_city is some(plan) {
+      <menus.MenuItem on.click={editor.start_from(plan)}>"My city"</menus.MenuItem>
     }
   </menus.Menu>
 }
