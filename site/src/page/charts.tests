@@ -1,7 +1,7 @@
 import test_tabs { BrowserTab, css }
 import ../samples { played }
 import ../towns { Town }
-import ../viewer { choose_town, open_paused, skip_to_result }
+import ../viewer { choose_town, go_to_next_rush, open_paused, set_slider, skip_to_result }
 
 with test_tabs
 
@@ -30,4 +30,34 @@ test "the dot for Getaway Friday's worst jam is inside the flow chart, and right
   expect samples.max() == 797 and worst < 100.0
   for minute, cars in samples { expect (places[minute].0 < worst) == (cars < 797) }
   expect dots_on(tab, :metered).all(((across, _)) => across < worst)
+}
+
+test "in any city, every dot is at its true place, on one scale for both" {
+  set_time_limit(4m)
+  (town, demand, round) = (each(Town.ringtown, Town.office_park), each(60, 100, 140), each(0, 1))
+  tab = open_paused(0)
+  if round == 1 { go_to_next_rush(tab) }
+  choose_town(tab, town.title)
+  set_slider(tab, "Traffic", demand)
+  skip_to_result(tab)
+  var plan = town.plan()
+  plan.demand = demand
+  history = played(plan, 9000, round).history
+
+  // The chart doesn't say how wide it is, but every dot has to allow the same width.
+  top = tab.texts(css(".flow-chart .top"))[0].to_float() else panic("no scale")
+  var least_per_car = 0.0, most_per_car = 1.0
+  for twin in Twin.all {
+    places = dots_on(tab, twin)
+    expect places.size == history.samples(twin).size
+    for minute, sample in history.samples(twin) {
+      (across, down) = places[minute]
+      expect 0.0 <= across < 100.0 and 0.0 < down <= 100.0
+      expect (100.0 - down - 100.0 * sample.flow / top).abs() < 0.051
+      least_per_car = max(least_per_car, (across - 0.051) / max(F64(sample.on_freeway), 1e-9))
+      most_per_car = min(most_per_car, (across + 0.051) / max(F64(sample.on_freeway), 1e-9))
+    }
+  }
+
+  expect 0.0 < least_per_car <= most_per_car
 }
