@@ -91,6 +91,7 @@ These are only tested, too:
   Their block is circled even then.
 - Minutes go to the neighborhood where a driver lives. While a rush is on, they include trips that
   aren't over, or a city would look better for being stuck.
+- The flow chart has one scale for both cities, which grows if a minute wouldn't fit.
 - The rush waits while the study is open.
 - The browser keeps the city on the screen and "My city", and all its tabs share both. Undo goes
   back 100 steps, but not past a reload or a change in another tab.

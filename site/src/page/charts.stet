@@ -58,13 +58,24 @@ fn area(samples: [Sample], minutes: Int, most: Int) -> Text {
   points + "{percent(F64(samples.size - 1), F64(minutes))},100"
 }
 
-const most_on_freeway = 750.0
-const most_flow = 17.0
+// The figures at the flow chart's right edge and at its top.
+data Scale { cars: F64, flow: F64 }
+
+// It has room for a usual rush, and grows by round numbers to hold both cities' worst.
+fn Scale.of(history: History) -> Scale {
+  Scale {
+    cars: max(750.0, round_past(peak(history, sample => F64(sample.on_freeway)), 50.0)),
+    flow: max(17.0, round_past(peak(history, sample => sample.flow), 1.0)),
+  }
+}
+
+fn round_past(figure: F64, step: F64) -> F64 { ((figure / step).floor() + 1.0) * step }
 
 // What the road carries against how full it is, with a dot for each minute so far. Past the top of
 // the hump, each car that's let on makes the road carry fewer.
 pub view FlowChart(history: History, report: Report) {
   live minute = min(report.tick / ticks_per_minute, history.minutes())
+  live scale = Scale.of(history)
 
   <figure class="flow-chart">
     <figcaption>"Cars passing a minute"</figcaption>
@@ -76,28 +87,28 @@ pub view FlowChart(history: History, report: Report) {
         aria-label="The flow of cars rises as the freeway fills, and then falls as it jams."
       >
         for twin in Twin.all {
-          <path class="dots {twin.name}" d={dots(history.samples(twin)[..@minute])}/>
-          <path class="latest {twin.name}" d={dots([history.samples(twin)[@minute]])}/>
+          <path class="dots {twin.name}" d={dots(history.samples(twin)[..@minute], @scale)}/>
+          <path class="latest {twin.name}" d={dots([history.samples(twin)[@minute]], @scale)}/>
         }
       </svg>
-      <span class="top">{most_flow.to_fixed(0)}</span>
+      <span class="top">{@scale.flow.to_fixed(0)}</span>
     </div>
     <div class="axis"><span>"empty road"</span><span>"jammed"</span></div>
   </figure>
 }
 
 // A dot is a line with no length, which stays round however the chart is stretched.
-fn dots(samples: [Sample]) -> Text {
+fn dots(samples: [Sample], scale: Scale) -> Text {
   samples
     .map(
-      sample => "M{percent(F64(sample.on_freeway), most_on_freeway)} {height(sample.flow, most_flow)}h0"
+      sample => "M{percent(F64(sample.on_freeway), scale.cars)} {height(sample.flow, scale.flow)}h0"
     )
     .join("")
 }
 
-fn percent(part: F64, whole: F64) -> Text { min(100.0 * part / whole, 100.0).to_fixed(1) }
+fn percent(part: F64, whole: F64) -> Text { (100.0 * part / whole).to_fixed(1) }
 
-fn height(part: F64, whole: F64) -> Text { percent(max(whole - part, 0.0), whole) }
+fn height(part: F64, whole: F64) -> Text { percent(whole - part, whole) }
 
 expect area([Sample {}, Sample { on_the_way: 50 }], 10, 200) == "0.0,100.0 10.0,75.0 10.0,100"
-expect dots([Sample { on_freeway: 150, flow: 8.5 }]) == "M20.0 50.0h0"
+expect dots([Sample { on_freeway: 150, flow: 8.5 }], Scale.of(History())) == "M20.0 50.0h0"

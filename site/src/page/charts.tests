@@ -1,4 +1,4 @@
-import test_tabs { BrowserTab, css }
+import test_tabs { BrowserTab, becomes_true, css }
 import ../samples { played }
 import ../towns { Town }
 import ../viewer { choose_town, go_to_next_rush, open_paused, set_slider, skip_to_result }
@@ -40,6 +40,7 @@ test "in any city, every dot is at its true place, on one scale for both" {
   choose_town(tab, town.title)
   set_slider(tab, "Traffic", demand)
   skip_to_result(tab)
+  expect becomes_true(20s, () => tab.is_visible("Next rush"))
   var plan = town.plan()
   plan.demand = demand
   history = played(plan, 9000, round).history
@@ -60,4 +61,16 @@ test "in any city, every dot is at its true place, on one scale for both" {
   }
 
   expect 0.0 < least_per_car <= most_per_car
+}
+
+// No ready-made city carries over 17 cars a minute, though the road can.
+test "the scale has room for any minute of either city" (history: History) {
+  // A flow is a count of cells over the ring's length, so it's always a number.
+  if Twin.all.any(twin => history.samples(twin).any(sample => sample.flow.is_nan())) { return }
+  scale = Scale.of(history)
+  for sample in history.samples(each(Twin.all)) {
+    // A minute can't have more cars than spots, or take any of them past top speed.
+    if sample.on_freeway <= 5 * 288 { expect F64(sample.on_freeway) < scale.cars }
+    if sample.flow <= 5.0 * 40.0 { expect sample.flow < scale.flow }
+  }
 }
