@@ -4,7 +4,7 @@ import ../layout { point }
 import ../ring { Spot }
 import ../samples { played }
 import ../towns { Town }
-import ../viewer { color_at, open_with_gpu, pause_at }
+import ../viewer { choose_town, color_at, open_with_gpu, pause_at, skip_to_result }
 
 with test_tabs
 
@@ -58,6 +58,26 @@ test "each city's standing cars glow where its own traffic has them, and an empt
     }
 
     expect redness(tab, twin, empty_stretches(comparison.traffic(twin))[0]) < 120
+  }
+}
+
+test "a rush that's skipped to its result has no taillight where its last car left the road" {
+  set_time_limit(12m)
+  tab = open_with_gpu()
+  town = each(Town.ringtown, Town.getaway)
+  choose_town(tab, town.title)
+  skip_to_result(tab)
+  viewer.draw(tab)
+  expect tab.texts(css(".freeway b")) == ["0", "0"]
+  comparison = played(town.plan(), 5000).comparison
+  for twin in Twin.all {
+    last = comparison.traffic(twin).drivers.max_by(driver => driver.arrived_at else 0)
+    spot = last?.was_at else panic("nobody drove")
+    for cells in 0..8 {
+      for lane in 1..=3 {
+        expect redness(tab, twin, Spot { ..spot.ahead(cells), lane }) < 120
+      }
+    }
   }
 }
 
