@@ -40,6 +40,8 @@ pub data Sighting {
 
 // Every car that can be seen at a moment within the latest tick.
 pub fn sightings(traffic: Traffic, routes: [Route], now: F32) -> List<Sighting> {
+  claim if traffic.is_over() { result.is_empty() }
+
   var found = List<Sighting>()
   for car in 0..traffic.fleet.departed {
     if sight(traffic, routes, car, now) is some(sighting) {

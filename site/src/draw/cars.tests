@@ -1,4 +1,6 @@
-import ../samples { scattered, scenario_of }
+import ../comparison { Twin }
+import ../samples { played, scattered, scenario_of }
+import ../towns { Town }
 
 const routes: List<Route> = samples.eight_ramps.map(
   ramp => Route(
@@ -20,6 +22,19 @@ test "no car jumps from one tick to the next, and every car that's on its way is
       if (before[car], after) is (some(was), some(is_now)) {
         expect (was.at - is_now.at).length() < 0.1
       }
+    }
+  }
+}
+
+test "any rush that's over shows no car, however long its result has been up" {
+  set_time_limit(2m)
+  var playback = played(each(Town.all).plan(), 9000, round: each(0, 1))
+  for seconds in [0.0, 0.1, 0.3, 5.0] {
+    playback.advance(seconds, 8.0)
+    expect playback.is_over()
+    for twin in Twin.all {
+      traffic = playback.comparison.traffic(twin)
+      expect sightings(traffic, playback.routes, F32(playback.now())).is_empty()
     }
   }
 }
