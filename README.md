@@ -59,6 +59,8 @@ These are proved, for any city and at every tick. Each says where its proof stop
   name, and shows a trip of theirs whenever they have one. That a trip is labeled with the right
   person, the card's figures, its reason when there's no trip, and their marks are only tested.
   (closeup.stet)
+- **Once everyone in a city has arrived, it has no car to draw,** at any moment. That the picture
+  shows just those cars is only tested. (draw/cars.stet)
 - **Each trial of the study runs the city, rush and day that it's given,** with one setting changed,
   and counts every driver once all have arrived. That the dialog gives it those on the screen is only
   tested. (study.stet, report.stet)

@@ -53,6 +53,9 @@ pub fn sightings(traffic: Traffic, routes: [Route], now: F32) -> List<Sighting> 
 }
 
 pub fn sight(traffic: Traffic, routes: [Route], car: Car, now: F32) -> Sighting? {
+  // The clock may stop with the last arrival, so the last cars can't be left to fade.
+  if traffic.is_over() { return none }
+
   (ramp, was_at) = (traffic.scenario.trips[car].entrance, traffic.drivers[car].was_at)
   match (traffic.fleet.places[car], was_at) {
     (:ramp(_, ticket), _) => on_ramp(traffic, routes[ramp], car, ticket, now)
