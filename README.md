@@ -52,6 +52,11 @@ These are proved, for any city and at every tick. Each says where its proof stop
   its luck is drawn from its own day. Each trip joins a block of homes to a block of jobs, by the
   ramps that were found for them. Each ramp's side and length, finding the nearest one, how many
   drive, when they leave, and that rushes really differ are only tested. (commute.stet)
+- **An edit changes only what it's aimed at.** Drawing a ramp adds that ramp with its meter on, if
+  there's room. Removing one takes just that one, a switch changes just its own meter, and a stroke
+  of paint just its own blocks. All the other ramps, blocks and settings stay as they were. Which
+  ramp or blocks a stroke means, and that the page makes just that edit, are only tested.
+  (plan.stet, sketch.stet)
 - **An edit or a drag through time stays in the same rush of the same day,** and what's played is
   always that rush of the latest plan that the playback was given. That the page gives it each edit,
   and that the replay ends at the same moment, are only tested. (playback.stet)

@@ -81,7 +81,8 @@ pub fn Plan.room_near(self, cell: Cell) -> Cell? {
 // Returns false if it's too near another ramp.
 pub fn Plan.add_ramp(edit self, ramp: DrawnRamp) -> ignorable Bool {
   claim result == old @has_room_at(ramp.cell)
-  claim @ramps.size == old @ramps.size + (if result { 1 } else { 0 })
+  claim identical(@ramps, if result { old @ramps + [ramp] } else { old @ramps })
+  claim identical(self, Plan { ..old self, ramps: @ramps })
 
   if not @has_room_at(ramp.cell) { return false }
   @ramps.push(ramp)
@@ -89,9 +90,8 @@ pub fn Plan.add_ramp(edit self, ramp: DrawnRamp) -> ignorable Bool {
 }
 
 pub fn Plan.remove_ramp(edit self, cell: Cell) {
-  claim every ramp in @ramps { ramp.cell != cell }
-  claim @ramps.size
-    == old @ramps.size - (if old @ramps.any(ramp => ramp.cell == cell) { 1 } else { 0 })
+  claim identical(@ramps, old @ramps.filter(ramp => ramp.cell != cell))
+  claim identical(self, Plan { ..old self, ramps: @ramps })
 
   if @ramps.find_where(ramp => ramp.cell == cell) is some(k) { _ = @ramps.remove(k) }
 }
@@ -104,10 +104,17 @@ pub fn Plan.switch_meter(edit self, cell: Cell, is_on: Bool) {
     )
   }
 
+  claim identical(self, Plan { ..old self, ramps: @ramps })
+
   if @ramps.find_where(ramp => ramp.cell == cell) is some(k) { @ramps[k].has_meter = is_on }
 }
 
-pub fn Plan.set_use(edit self, block: Size, use: Use) { @uses[block] = use }
+pub fn Plan.set_use(edit self, block: Size, use: Use) {
+  claim every k, now in @uses { now == if k == block { use } else { (old @uses)[k] } }
+  claim identical(self, Plan { ..old self, uses: @uses })
+
+  @uses[block] = use
+}
 
 // Gives a use to each block whose center is within reach of the brush.
 pub fn Plan.paint(edit self, at: Vec2, reach: F32, use: Use) {

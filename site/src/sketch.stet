@@ -34,6 +34,8 @@ pub fn Stroke.extend(edit self, to: Vec2) {
 
 // The ramp that's being drawn, nudged along the ring if it's too near another.
 pub fn Stroke.ramp(self, plan: Plan) -> DrawnRamp? {
+  claim if result is some(ramp) { ramp.has_meter }
+
   if @pen != :ramp { return none }
 
   // A tap makes a ramp that runs forward from the nearest street.
@@ -51,7 +53,13 @@ pub fn Stroke.ramp(self, plan: Plan) -> DrawnRamp? {
 // The plan with the paint so far.
 pub fn Stroke.painted(self, take plan: Plan) -> Plan {
   if @pen is :brush(use) {
-    for block in @painted_blocks { plan.set_use(block, use) }
+    for block in @painted_blocks {
+      invariant every k, now in plan.uses {
+        now == if @painted_blocks.has(k) and not _rest.has(k) { use } else { (old plan.uses)[k] }
+      }
+
+      plan.set_use(block, use)
+    }
   }
 
   plan
@@ -59,7 +67,22 @@ pub fn Stroke.painted(self, take plan: Plan) -> Plan {
 
 // The plan after this stroke, or none if it draws a ramp that there's no room for.
 pub fn Stroke.finish(self, before: Plan) -> Plan? {
+  claim (result is none) == (@ramp(before) is some(ramp) and not before.has_room_at(ramp.cell))
+  claim if result is some(after) { @has_made(after, before) }
+
   var plan = @painted(before)
   if @ramp(plan) is some(ramp) and not plan.add_ramp(ramp) { return none }
   plan
+}
+
+// A stroke adds its ramp or paints its blocks, and leaves all else as it was.
+spec fn Stroke.has_made(self, after: Plan, before: Plan) -> Bool {
+  (after.demand, after.target) == (before.demand, before.target) and match @pen {
+    :ramp => @ramp(before) is some(ramp)
+      and identical(after.ramps, before.ramps + [ramp])
+      and identical(after.uses, before.uses)
+    :brush(use) => identical(after.ramps, before.ramps) and every block, now in after.uses {
+      now == if @painted_blocks.has(block) { use } else { before.uses[block] }
+    }
+  }
 }

@@ -87,6 +87,45 @@ test "a city can still be edited when it can't be saved" {
   expect shows(tab, Town.sunday.plan(), 20)
 }
 
+// Northgate's meter is off, and in one run both sliders have moved, so that an edit which reset
+// anything would show.
+fn open_altered_city() -> (BrowserTab, Plan) {
+  tab = open_paused(0)
+  if each(false, true) {
+    set_slider(tab, "Traffic", 125)
+    set_slider(tab, "Meter target", 7)
+  }
+
+  tap_ramp(tab, northgate)
+  tab.click("Meter")
+  tab.click("Close")
+  city = saved_city(tab)
+  expect city.ramps.filter(ramp => not ramp.has_meter).map(ramp => ramp.cell) == [northgate]
+  (tab, city)
+}
+
+fn differs_only_in_ramps(a: Plan, b: Plan) -> Bool {
+  (a.uses, a.demand, a.target) == (b.uses, b.demand, b.target)
+}
+
+test "a new ramp has its meter on, and leaves the rest of the city as it was" {
+  set_time_limit(4m)
+  (tab, before) = open_altered_city()
+  make_edit(tab, :ramp)
+  after = saved_city(tab)
+  expect after.ramps.size == 11 and after.ramps[10].has_meter
+  expect after.ramps[..10] == before.ramps and differs_only_in_ramps(after, before)
+}
+
+test "removing a ramp leaves the rest of the city as it was" {
+  set_time_limit(4m)
+  (tab, before) = open_altered_city()
+  remove_ramp(tab, tannery)
+  after = saved_city(tab)
+  expect after.ramps.size == 9 and differs_only_in_ramps(after, before)
+  expect after.ramps == before.ramps.filter(ramp => ramp.cell != tannery)
+}
+
 fn lists_my_city(tab: BrowserTab) -> Bool {
   tab.click("Cities")
   is_listed = tab.is_visible("My city")
