@@ -1,14 +1,16 @@
 // These use no pointer, except where they say so.
 import shading { Vec2, vec2 }
 import test_tabs { BrowserTab, css, open_tab, wait }
+import ../comparison { Twin }
+import ../dice { Dice }
 import ../layout { point }
 import ../towns { Town }
-import ../viewer { canvas, northgate, saved_city }
+import ../viewer { canvas, drag, northgate, point_at, saved_city }
 
 with test_tabs
 
-fn open_by_keys() -> BrowserTab {
-  tab = open_tab("/")
+fn open_by_keys(browser: Str = "tab") -> BrowserTab {
+  tab = open_tab("/", browser)
   tab.set_frame_rate(10)
   tab.press("p")
   tab
@@ -112,4 +114,155 @@ test "the keyboard builds a city in the meadow, and Escape drops a ramp that's b
   tab_to(tab, "Undo")
   tab.press("enter")
   expect saved_city(tab) == one_ramp
+}
+
+// All that a tap can change.
+fn effects_on(tab: BrowserTab) -> Text {
+  city = saved_city(tab)
+  uses = city.uses.map(use => use.name).join(" ")
+  ramps = city.ramps.map(ramp => "{ramp.cell} {ramp.route().storage()} {ramp.has_meter}").join(" ")
+  "{uses} {ramps} {tab.texts(css(".closeup")).join("")}"
+}
+
+test "with every tool, Enter does what the pointer does at the same place" {
+  set_time_limit(8m)
+  (by_keys, by_pointer, tool) = (open_by_keys(), open_by_keys("other"), each(Tool.all))
+  untouched = effects_on(by_keys)
+  tab_to(by_keys, canvas(:unmetered))
+  for tab in [by_keys, by_pointer] { tab.press("{Int(tool) + 1}") }
+
+  // These are in the lake, on a ramp, in a park and among homes.
+  for at in [vec2(4, 8), vec2(116, -20), vec2(-132, 52), vec2(-60, -36)] {
+    enter_at(by_keys, at)
+    if tool == :ramp { by_keys.press("enter") }
+    drag(by_pointer, :unmetered, at, at)
+    expect effects_on(by_keys) == effects_on(by_pointer)
+  }
+
+  if tool == :ramp {
+    for at in [vec2(-24, 140), vec2(-48, 88)] { enter_at(by_keys, at) }
+    drag(by_pointer, :unmetered, vec2(-24, 140), vec2(-48, 88))
+  }
+
+  expect effects_on(by_keys) != untouched and effects_on(by_keys) == effects_on(by_pointer)
+}
+
+// The top left corner of the square that's sure to be in view, and its width.
+fn view_of(tab: BrowserTab) -> (Vec2, F32) {
+  box = numbers_in(tab.attribute(css(".metered .captions"), "viewBox"))
+  (vec2(box[0], box[1]), box[2])
+}
+
+fn is_cursor_in_sight(tab: BrowserTab) -> Bool {
+  (corner, width) = view_of(tab)
+  offset = (cursor_of(tab) - corner) / width
+  0.04 < offset.x < 0.96 and 0.04 < offset.y < 0.96
+}
+
+test "plus and minus zoom, and no run of arrows or zooms loses sight of the cursor or edits" {
+  set_time_limit(4m)
+  tab = open_by_keys()
+  tab_to(tab, canvas(:metered))
+  tab.press("3")
+  for (key, width) in [("+", 166), ("=", 83), ("-", 166), ("-", 332), ("-", 332)] {
+    tab.press(key)
+    expect view_of(tab).1 == F32(width)
+  }
+
+  dice = Dice(u32(each(0..4)))
+  for k in 0..20 {
+    key = ["+", "+", "-", "0", "left", "right", "up", "down"][dice.of(k).below(8)]
+    for _ in 0..(if key.size == 1 { 1 } else { 45 }) {
+      tab.press(key)
+      expect is_cursor_in_sight(tab)
+    }
+  }
+
+  expect tab.is_disabled("Undo")
+}
+
+test "the picture's keys keep their usual jobs on a slider, a button, a menu and a dialog" {
+  set_time_limit(2m)
+  tab = open_by_keys()
+  tab_to(tab, canvas(:metered))
+  tab.press("4")
+  steer(tab, vec2(-60, -36))
+
+  tab_to(tab, "Meter target")
+  for key in ["right", "up", "up", "left", "+"] { tab.press(key) }
+  expect tab.value("Meter target") == "12" and tab.count(css(".cursor")) == 0 and line_of(tab) == ""
+
+  tab_to(tab, "Play")
+  tab.press("enter")
+  expect tab.is_visible("Pause")
+
+  tab_to(tab, "How it works")
+  tab.press("enter")
+  for job in ["Move the cursor up", "Use the tool", "Drop the ramp", "Zoom in", "Zoom out"] {
+    expect tab.has_text(css(".guide"), job)
+  }
+
+  for key in ["down", "+", "escape"] { tab.press(key) }
+  expect tab.count(css(".guide")) == 0 and saved_city(tab).uses == Town.ringtown.plan().uses
+
+  tab_to(tab, "Cities")
+  for key in ["enter", "down", "enter"] { tab.press(key) }
+  expect saved_city(tab) == Town.sunday.plan()
+
+  tab_to(tab, canvas(:metered))
+  expect cursor_of(tab) == vec2(-60, -36) and view_of(tab).1 == 332
+}
+
+test "a ramp that's begun is dropped by Escape, another tool, leaving the picture or a press" {
+  set_time_limit(4m)
+  tab = open_by_keys()
+  tab_to(tab, canvas(:unmetered))
+  tab.press("2")
+  enter_at(tab, vec2(-24, 140))
+  steer(tab, vec2(-48, 88))
+  expect line_of(tab).contains("Enter ends")
+  match each(0..4) {
+    0 => tab.press("escape")
+    1 => for key in ["1", "2"] { tab.press(key) }
+    2 => tab.press("tab")
+    else => {
+      point_at(tab, :unmetered, vec2(0, -130))
+      tab.pointer_down()
+      tab.press("up")
+    }
+  }
+
+  expect not line_of(tab).contains("Enter ends")
+  tab.press("enter")
+  expect saved_city(tab) == Town.ringtown.plan()
+}
+
+test "a pointer that passes by, or an Enter that's held, doesn't change the ramp that's being drawn" {
+  set_time_limit(4m)
+  tab = open_by_keys()
+  tab_to(tab, canvas(:metered))
+  tab.press("2")
+  steer(tab, vec2(-24, 140))
+  tab.key_down("enter")
+  for _ in 0..3 { tab.key_repeat("enter") }
+  tab.key_up("enter")
+  steer(tab, vec2(-48, 88))
+  point_at(tab, :metered, vec2(90, -40))
+  tab.press("enter")
+  expect saved_city(tab).ramps[10..].map(ramp => ramp.cell) == [167]
+}
+
+test "a click shows no cursor, so Enter only brings it back, and the wheel keeps it in sight" {
+  set_time_limit(4m)
+  tab = open_by_keys()
+  tab_to(tab, canvas(:metered))
+  steer(tab, vec2(-60, -36))
+  drag(tab, each(Twin.all), vec2(4, 8), vec2(4, 8))
+  expect tab.count(css(".cursor")) == 0 and line_of(tab) == ""
+
+  for key in ["4", "enter"] { tab.press(key) }
+  expect line_of(tab) == "Homes in Kingsmead" and tab.is_disabled("Undo")
+
+  for _ in 0..8 { tab.scroll_by(canvas(:metered), 0.0, -300.0) }
+  expect view_of(tab).1 == 44 and is_cursor_in_sight(tab)
 }
