@@ -15,6 +15,8 @@ as long as you watch.
 - **Tap a ramp** to see what its meter is doing, switch it off or remove it. **Tap a block** to
   follow one driver through both cities, from rush to rush and through any edit. Scroll or pinch
   to zoom.
+- **Or do it all by keyboard.** Tab to a picture, move its cursor with the arrow keys, and press
+  Enter to use the tool. Plus and minus zoom. "How it works" lists the keys.
 - **Drag the timeline,** or skip to the result.
 - **Ask "When do meters help?"** to run your city at seven levels of traffic and seven targets.
 
@@ -80,6 +82,8 @@ These are only tested, too:
 - That traffic behaves the same all round the ring, and that painting a block moves only its own jobs.
 - That a jam carries fewer cars, and that meters save minutes in heavy traffic but not in light.
 - That a city outlasts a reload, and that a drawing is set aside as "My city".
+- The keyboard: that its cursor reaches every block and ramp and stays in sight, and that Enter does
+  what a tap does. Its line of text is marked for screen readers, but hasn't been tried with one.
 - All that the page shows of the figures: the bands, the charts, the bars and the words.
 - The picture. Tests look in it for blocks, cars, queues, lights, bands and the drawing tools' marks.
   They use a software GPU, so the frame rate on a real one hasn't been measured.
@@ -105,14 +109,18 @@ These are only tested, too:
 - A city is a drawing unless one ready-made city has both its blocks and its ramps, whatever the
   switches and sliders say. Any pick from Cities sets a drawing aside whole, so picking "My city"
   trades the two. Undo brings back the city that was on the screen, and leaves "My city" as it is.
-- Drawing, picking a ramp or a block, and zooming all need a pointer. The keyboard does the rest.
+- Both pictures share one cursor, which shows while either has the keyboard's focus. A click hides
+  it, and Enter then only brings it back. Its steps are finer when the view is zoomed in.
+- A ramp that the keyboard has begun is dropped by Escape, and also by a click, by picking a tool or
+  by leaving the picture.
 
 ## The code
 
 It's all in site/src. The rules are in whole numbers: start with fleet.stet, meter.stet,
 driving.stet, traffic.stet and comparison.stet. plan.stet is the city as it's drawn, commute.stet
 turns that into trips, and playback.stet runs them. draw/ has the shaders, from scene.stet down, and
-page/ has the controls, with the frame loop in stage.stet.
+page/ has the controls, with the frame loop in stage.stet. sketch.stet is what a stroke does, and
+cursor.stet is how the keyboard makes one.
 
 The page uses Stet's look, icons, dialogs, menus, toasts, tooltips, shortcuts, gestures and undo. It
 leaves extra/zoomable, which scales markup, where the two cities need one camera that redraws both

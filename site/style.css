@@ -22,8 +22,10 @@ main { display: flex; flex-direction: column; height: 100dvh; background: var(--
 .lost { color: var(--lost); }
 
 .panes { position: relative; flex: 1; min-height: 0; display: grid; grid-template-columns: 1fr 1fr; }
-.hint, .zoom-out { position: absolute; left: 50%; translate: -50%; }
+.hint, .zoom-out, .under-cursor { position: absolute; left: 50%; translate: -50%; }
 .hint { top: 0.5rem; width: 15rem; margin: 0; text-align: center; font-size: 0.85rem; color: var(--faint); pointer-events: none; }
+.under-cursor { top: 3.2rem; width: max-content; max-width: 13rem; margin: 0; padding: 0.2rem 0.6rem; border-radius: 0.5rem; background: var(--plate); text-align: center; pointer-events: none; }
+.under-cursor:empty { padding: 0; }
 .zoomed { gap: 4px; }
 .zoom-out { top: 0.5rem; background: var(--night); }
 .toasts { --toasts-inset: auto 1rem 8rem auto; }
@@ -40,12 +42,14 @@ dialog { background: #141a32; }
 @media (orientation: portrait) {
   .panes { grid-template-columns: 1fr; grid-template-rows: 1fr 1fr; }
   .hint { display: none; }
+  .under-cursor { top: 50%; translate: -50% -50%; }
 }
 
 /* A phone has no room for it all at once, so the cities scroll behind the controls. */
 @media (width < 600px) {
   main { height: auto; }
   .panes { flex: none; grid-template-rows: 130vw 130vw; }
+  .under-cursor { position: fixed; top: 0.3rem; translate: -50%; max-width: 90vw; }
   .console { position: sticky; bottom: 0; grid-template-columns: auto 1fr; gap: 0.4rem 0.8rem; padding: 0.5rem; }
   .console .toolbox { grid-column: 1 / -1; }
   .console .flow-chart, .console figcaption span { display: none; }

@@ -17,10 +17,12 @@ pub type Subject = ramp(Cell) | driver(Person)
 
 // What a tap picks: a ramp, or else someone who lives or works in that block.
 pub fn subject_at(playback: Playback, at: Vec2) -> Subject? {
-  if playback.plan.ramp_near(at, 6) is some(k) { return :ramp(playback.plan.ramps[k].cell) }
+  if ramp_at(playback.plan, at) is some(cell) { return :ramp(cell) }
   block = try layout.block_at(at)
   next_driver(playback, trip => trip.home == block or trip.job == block)
 }
+
+pub fn ramp_at(plan: Plan, at: Vec2) -> Cell? { plan.ramps[try plan.ramp_near(at, 6)].cell }
 
 // The next to set out, of those that `counts` accepts, or the last one if they've all gone.
 pub fn next_driver(playback: Playback, counts: fn(Trip) -> Bool) -> Subject? {
@@ -78,14 +80,17 @@ fn ramp_closeup(playback: Playback, k: Size) -> RampCloseup {
     )
   }
 
-  neighborhood = layout.neighborhood_at(layout.cell_bearing(F32(ramp.cell)))
   RampCloseup {
     cell: ramp.cell,
-    title: "{layout.neighborhoods[neighborhood]} ramp",
+    title: ramp_title(ramp.cell),
     has_meter: ramp.has_meter,
     status: meter_status(traffic.meters[k], reading, target),
     facts,
   }
+}
+
+pub fn ramp_title(cell: Cell) -> Text {
+  "{layout.neighborhoods[layout.neighborhood_at(layout.cell_bearing(F32(cell)))]} ramp"
 }
 
 fn meter_status(light: Meter?, reading: Reading, target: Int) -> Str {

@@ -104,9 +104,10 @@ pub fn blocks_near(at: Vec2, reach: F32) -> List<Size> {
   found
 }
 
+// Blocks overlap by a hair, or rounding would leave a point on a boundary in neither.
 pub fn block_at(at: Vec2) -> Size? {
   blocks.find_where(
     block => (at.length() - block.radius).abs() <= tier_depth / 2
-      and turn_between(block.bearing, bearing_of(at)).abs() <= block.sweep / 2
+      and turn_between(block.bearing, bearing_of(at)).abs() <= block.sweep / 2 + 1e-6
   )
 }

@@ -25,9 +25,24 @@ pub fn Lens.point_under(self, pixel: Vec2, size: Vec2) -> Vec2 {
 pub fn Lens.follow(edit self, pixel: Vec2, shift: Vec2, scale: F32, size: Vec2) {
   held = @point_under(pixel, size)
   @reach = clamp(@reach / scale, closest, whole_city)
-  moved = @center + held - @point_under(pixel + shift, size)
-  @center = moved.map(offset => clamp(offset, @reach - whole_city, whole_city - @reach))
+  @center_on(@center + held - @point_under(pixel + shift, size))
 }
+
+pub fn Lens.zoom_on(edit self, at: Vec2, scale: F32) {
+  @reach = clamp(@reach / scale, closest, whole_city)
+  @center_on(at)
+}
+
+// Pans just enough to have a point in the middle half of the view, where nothing covers it.
+pub fn Lens.bring_into_sight(edit self, at: Vec2) { @center_on(within(@center, @reach / 2, at)) }
+
+// The nearest point that's clear of the view's edges, whatever a picture's shape.
+pub fn Lens.nearest_in_sight(self, at: Vec2) -> Vec2 { within(at, @reach * 0.9, @center) }
+
+fn Lens.center_on(edit self, at: Vec2) { @center = within(at, whole_city - @reach, Vec2.zero()) }
+
+// The nearest point to `at` that's no more than `reach` across or down from `center`.
+fn within(at: Vec2, reach: F32, center: Vec2) -> Vec2 { at.max(center - reach).min(center + reach) }
 
 test "zooming keeps a point under the pointer, and zooming out shows the whole city again" {
   (size, pixel) = (vec2(600, 400), vec2(380, 120))

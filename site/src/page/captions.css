@@ -4,3 +4,5 @@ text { fill: #eef2ff; text-anchor: middle; dominant-baseline: central; font-vari
 .neighborhood tspan { font-weight: 700; fill: white; }
 .average { font-size: 21px; font-weight: 700; }
 .unit { font-size: 6.4px; fill: #b4bfdc; }
+.cursor { stroke: white; stroke-width: 0.8; stroke-linecap: round; }
+.cursor .outline { stroke: black; stroke-width: 1.8; }

@@ -1,11 +1,14 @@
-// The words that lie on a city's picture: its neighborhoods' names, and its average trip.
+// What lies on a city's picture: its neighborhoods' names, its average trip and the cursor.
+import shading { Vec2 }
 import ../comparison { Tally, Twin }
 import ../draw/bands
 import ../draw/lens { Lens }
 import ../layout
 import ../report { Report, effect }
 
-pub view Captions(twin: Twin, report: Report, lens: Lens) {
+const crosshair = "M-4 0h2.8M4 0h-2.8M0-4v2.8M0 4v-2.8"
+
+pub view Captions(twin: Twin, report: Report, lens: Lens, cursor: Vec2?) {
   live corner = lens.center - lens.reach
   live spent = report.city.spent(twin)
 
@@ -22,6 +25,12 @@ pub view Captions(twin: Twin, report: Report, lens: Lens) {
       <text class="average" y="-3">{report.city.minutes_each(@spent.total).to_fixed(1)}</text>
       <text class="unit" y="11">"minutes a trip"</text>
       if not report.is_over { <text class="unit" y="18">"so far"</text> }
+    }
+    if cursor is some(at) {
+      <g class="cursor" transform="translate({at.x} {at.y}) scale({lens.reach / 100})">
+        <path class="outline" d={crosshair}/>
+        <path d={crosshair}/>
+      </g>
     }
   </svg>
 }

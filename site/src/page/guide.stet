@@ -29,6 +29,10 @@ pub view Guide(on.close) {
         <p class="muted">"It's a toy, which exaggerates. Real meters gain far less."</p>
       </div>
       <shortcuts.Sheet commands={keys.commands}/>
+      <section>
+        <h3>"In a picture, which Tab reaches"</h3>
+        <shortcuts.Sheet commands={keys.picture_commands}/>
+      </section>
     </div>
     <footer><button autofocus on.click={on.close()}>"Done"</button></footer>
   </dialog.Dialog>

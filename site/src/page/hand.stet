@@ -1,7 +1,8 @@
-// What the pointer does on either picture, with the tool that's in hand.
+// What the pointer and the keyboard do on either picture, with the tool that's in hand.
 import shading { Vec2, vec2 }
 import extra/gestures { Motion }
 import widgets/toasts
+import ../cursor { Cursor }
 import ../draw/lens { Lens }
 import ../draw/marks { Mark }
 import ../plan { Use }
@@ -24,7 +25,16 @@ var pointers = gestures.Pointers.new()
 var stroke: Stroke? = none
 var hovering_at: Vec2? = none
 
-pub fn pick_up(tool: Tool) { (@tool, @stroke) = (tool, none) }
+// The cursor keeps its place while it's hidden. Its ramp is apart from the pointer's stroke, so that
+// neither can move the other's.
+pub var cursor = Cursor()
+pub var shows_cursor = false
+pub live under_cursor = if @shows_cursor { @cursor.describe(editor.plan) } else { "" }
+
+pub fn pick_up(tool: Tool) {
+  (@tool, @stroke) = (tool, none)
+  @cursor.drop_ramp()
+}
 
 pub fn show_whole_city() { @lens = Lens() }
 
@@ -37,6 +47,7 @@ fn point_under(event: PointerEvent) -> Vec2 {
 // A second finger means a pinch, so it drops the stroke that the first began.
 pub fn press(event: PointerEvent) {
   if event.button != 0 { return }
+  hide_cursor()
   @pointers.press(event)
   @stroke = none
   if @pointers.count() == 1 and @tool.pen is some(pen) { @stroke = Stroke(pen, point_under(event)) }
@@ -54,7 +65,10 @@ pub fn move(event: PointerEvent) {
 
 pub fn lift(event: PointerEvent) {
   if @pointers.lift(event) and @tool == :look { stage.ask(:watch(point_under(event))) }
-  ended = @stroke.take() else return
+  if @stroke.take() is some(ended) { finish(ended) }
+}
+
+fn finish(ended: Stroke) {
   if ended.finish(editor.plan) is some(drawn) {
     editor.change((edit plan) => { plan = drawn })
   } else {
@@ -77,6 +91,25 @@ pub fn turn_wheel(event: PointerEvent) {
 fn follow(motion: Motion, event: PointerEvent) {
   at = vec2(F32(motion.x), F32(motion.y))
   @lens.follow(at, vec2(F32(motion.dx), F32(motion.dy)), F32(motion.scale), size_of(event))
+  @cursor.stay_in_sight(@lens)
+}
+
+pub fn show_cursor() { @shows_cursor = true }
+
+pub fn hide_cursor() {
+  @shows_cursor = false
+  @cursor.drop_ramp()
+}
+
+pub fn step_cursor(heading: Vec2) { @cursor.step(heading, edit @lens) }
+
+pub fn zoom_on_cursor(scale: F32) { @lens.zoom_on(@cursor.at, scale) }
+
+pub fn drop_ramp() { @cursor.drop_ramp() }
+
+pub fn use_at_cursor() {
+  pen = @tool.pen else return stage.ask(:watch(@cursor.at))
+  if @cursor.enter(pen) is some(ended) { finish(ended) }
 }
 
 // Wet paint shows at once, though the rush isn't replayed until the stroke ends.
@@ -84,10 +117,17 @@ pub fn uses_to_show() -> List<Use> {
   if @stroke is some(stroke) { stroke.painted(editor.plan).uses } else { editor.plan.uses }
 }
 
-// What the tool is doing, or would do if it were pressed here.
-pub fn mark() -> Mark? {
-  at = try @hovering_at
-  if (try @tool.pen) is :brush(_) { return :brush(at, brush_reach) }
-  ramp = try (@stroke else Stroke(:ramp, at)).ramp(editor.plan)
+// What the tool is doing, or would do if it were used at the pointer or at the cursor.
+pub fn marks() -> List<Mark> {
+  pen = @tool.pen else return []
+  var aims = List<(Vec2, Stroke)>()
+  if @hovering_at is some(at) { aims.push((at, @stroke else Stroke(pen, at))) }
+  if @shows_cursor { aims.push((@cursor.at, @cursor.stroke(pen))) }
+  aims.filter_map(((at, stroke)) => mark_for(pen, at, stroke))
+}
+
+fn mark_for(pen: Pen, at: Vec2, stroke: Stroke) -> Mark? {
+  if pen is :brush(_) { return :brush(at, brush_reach) }
+  ramp = try stroke.ramp(editor.plan)
   :new_ramp(ramp, editor.plan.has_room_at(ramp.cell))
 }

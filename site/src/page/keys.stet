@@ -1,4 +1,5 @@
 // The keyboard's shortcuts.
+import shading { Vec2, vec2 }
 import widgets/shortcuts { Command }
 import ./editor
 import ./hand { Tool }
@@ -33,4 +34,42 @@ pub fn press(event: KeyEvent) {
     :undo => editor.go_back()
     :redo => editor.go_forward()
   }
+}
+
+pub type PictureAction = step(Vec2) | use_tool | drop_ramp | zoom(F32)
+
+// These only work while a picture has the focus, since the other controls have uses for them.
+pub const picture_commands: List<Command<PictureAction>> = [
+  Command { id: PictureAction.step(vec2(0, -1)), label: "Move the cursor up", keys: "up" },
+  Command { id: PictureAction.step(vec2(0, 1)), label: "Move it down", keys: "down" },
+  Command { id: PictureAction.step(vec2(-1, 0)), label: "Move it left", keys: "left" },
+  Command { id: PictureAction.step(vec2(1, 0)), label: "Move it right", keys: "right" },
+  Command {
+    id: PictureAction.use_tool,
+    label: "Use the tool, or begin or end a ramp",
+    keys: "enter",
+  },
+  Command { id: PictureAction.drop_ramp, label: "Drop the ramp that's begun", keys: "escape" },
+  Command { id: PictureAction.zoom(2), label: "Zoom in", keys: "plus" },
+  Command { id: PictureAction.zoom(0.5), label: "Zoom out", keys: "-" },
+]
+
+// Many keyboards type plus with Shift, and an equals sign without it.
+const other_pluses: List<Command<PictureAction>> = [
+  Command { id: PictureAction.zoom(2), label: "Zoom in", keys: "shift+plus" },
+  Command { id: PictureAction.zoom(2), label: "Zoom in", keys: "=" },
+]
+
+pub fn press_on_picture(event: KeyEvent) {
+  chosen = @listener.press(event, picture_commands + other_pluses) else return
+  match chosen {
+    :step(heading) => hand.step_cursor(heading)
+    :zoom(scale) => hand.zoom_on_cursor(scale)
+    :drop_ramp => return hand.drop_ramp()
+
+    // A click gives a picture the focus with no cursor, and nothing is drawn at one that's hidden.
+    :use_tool => if hand.shows_cursor and not event.repeat { hand.use_at_cursor() }
+  }
+
+  hand.show_cursor()
 }

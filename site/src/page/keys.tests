@@ -1,11 +1,12 @@
 // These use no pointer, except where they say so.
 import shading { Vec2, vec2 }
-import test_tabs { BrowserTab, css, open_tab, wait }
+import test_tabs { BrowserTab, css, open_tab, role, wait }
 import ../comparison { Twin }
 import ../dice { Dice }
 import ../layout { point }
+import ../plan { DrawnRamp }
 import ../towns { Town }
-import ../viewer { canvas, drag, northgate, point_at, saved_city }
+import ../viewer { canvas, color_at, drag, draw, northgate, open_with_gpu, point_at, saved_city }
 
 with test_tabs
 
@@ -111,7 +112,7 @@ test "the keyboard builds a city in the meadow, and Escape drops a ramp that's b
 
   // This would end the stroke if it were still there.
   tab.press("enter")
-  tab_to(tab, "Undo")
+  tab_to(tab, role(:button, "Undo"))
   tab.press("enter")
   expect saved_city(tab) == one_ramp
 }
@@ -132,7 +133,7 @@ test "with every tool, Enter does what the pointer does at the same place" {
   for tab in [by_keys, by_pointer] { tab.press("{Int(tool) + 1}") }
 
   // These are in the lake, on a ramp, in a park and among homes.
-  for at in [vec2(4, 8), vec2(116, -20), vec2(-132, 52), vec2(-60, -36)] {
+  for at in [vec2(-4, -8), vec2(-36, -44), vec2(-76, -24), vec2(-60, -36)] {
     enter_at(by_keys, at)
     if tool == :ramp { by_keys.press("enter") }
     drag(by_pointer, :unmetered, at, at)
@@ -140,8 +141,8 @@ test "with every tool, Enter does what the pointer does at the same place" {
   }
 
   if tool == :ramp {
-    for at in [vec2(-24, 140), vec2(-48, 88)] { enter_at(by_keys, at) }
-    drag(by_pointer, :unmetered, vec2(-24, 140), vec2(-48, 88))
+    for at in [vec2(-60, 36), vec2(-88, 48)] { enter_at(by_keys, at) }
+    drag(by_pointer, :unmetered, vec2(-60, 36), vec2(-88, 48))
   }
 
   expect effects_on(by_keys) != untouched and effects_on(by_keys) == effects_on(by_pointer)
@@ -192,11 +193,11 @@ test "the picture's keys keep their usual jobs on a slider, a button, a menu and
   for key in ["right", "up", "up", "left", "+"] { tab.press(key) }
   expect tab.value("Meter target") == "12" and tab.count(css(".cursor")) == 0 and line_of(tab) == ""
 
-  tab_to(tab, "Play")
+  tab_to(tab, role(:button, "Play"))
   tab.press("enter")
   expect tab.is_visible("Pause")
 
-  tab_to(tab, "How it works")
+  tab_to(tab, role(:button, "How it works"))
   tab.press("enter")
   for job in ["Move the cursor up", "Use the tool", "Drop the ramp", "Zoom in", "Zoom out"] {
     expect tab.has_text(css(".guide"), job)
@@ -265,4 +266,20 @@ test "a click shows no cursor, so Enter only brings it back, and the wheel keeps
 
   for _ in 0..8 { tab.scroll_by(canvas(:metered), 0.0, -300.0) }
   expect view_of(tab).1 == 44 and is_cursor_in_sight(tab)
+}
+
+test "a ramp shows in both cities while the keyboard is drawing it, and not once it's dropped" {
+  set_time_limit(12m)
+  tab = open_with_gpu()
+  tab_to(tab, canvas(:unmetered))
+  for key in ["p", "2"] { tab.press(key) }
+  (foot, top) = (vec2(-28, 20), vec2(-88, 48))
+  middle = DrawnRamp.between(foot, top).route().point_at(50)
+  enter_at(tab, foot)
+  steer(tab, top)
+  draw(tab)
+  for twin in Twin.all { expect color_at(tab, twin, middle).g > 200 }
+  tab.press("escape")
+  draw(tab)
+  for twin in Twin.all { expect color_at(tab, twin, middle).g < 150 }
 }

@@ -1,6 +1,7 @@
 .pane { position: relative; overflow: hidden; }
 canvas { position: absolute; inset: 0; width: 100%; height: 100%; touch-action: none; cursor: pointer; }
 canvas.drawing { cursor: crosshair; }
+canvas:focus-visible { outline-offset: -2px; }
 
 hgroup, .census { position: absolute; left: 0.5rem; margin: 0; padding: 0.2rem 0.5rem; border-radius: 0.5rem; pointer-events: none; }
 .zoomed hgroup, .zoomed .census { background: var(--plate); }

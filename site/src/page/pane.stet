@@ -4,14 +4,26 @@ import ../comparison { Twin }
 import ../fleet { Census }
 import ./captions { Captions }
 import ./hand
+import ./keys
 import ./stage
 
 pub view Pane(twin: Twin) {
+  var picture: HTMLCanvasElement? = none
+
+  // The browser knows whether the focus came by the keyboard or by a click.
+  fn take_focus() {
+    if @picture is some(canvas) and canvas.matches(":focus-visible") { hand.show_cursor() }
+  }
+
   <section class="pane {twin.name}" class.zoomed={hand.is_zoomed} aria-label={twin.title}>
     <canvas
-      role="img"
-      aria-label="A city at dusk with a ring freeway, seen from above. {twin.title}."
-      on.mount={stage.show_on(twin, element)}
+      role="application"
+      tabindex="0"
+      aria-label="A city at dusk with a ring freeway, seen from above. {twin.title}. The arrow keys move a cursor, and Enter uses the tool."
+      on.mount={
+        @picture = element
+        stage.show_on(twin, element)
+      }
       class.drawing={hand.tool != :look}
       on.pointerdown={hand.press(event)}
       on.pointermove={hand.move(event)}
@@ -19,8 +31,11 @@ pub view Pane(twin: Twin) {
       on.pointercancel={hand.cancel(event)}
       on.pointerleave={hand.leave()}
       on.wheel={hand.turn_wheel(event)}
+      on.focus={take_focus()}
+      on.blur={hand.hide_cursor()}
+      on.keydown={keys.press_on_picture(event)}
     ></canvas>
-    <Captions twin={twin} report={stage.report} lens={hand.lens}/>
+    <Captions twin={twin} report={stage.report} lens={hand.lens} cursor={if hand.shows_cursor { hand.cursor.at } else { none }}/>
     <hgroup>
       <h2>{twin.title}</h2>
       if twin == :metered {

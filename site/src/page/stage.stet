@@ -4,7 +4,6 @@ import gpu
 import shading { Vec2 }
 import ../closeup { Closeup, Subject }
 import ../comparison { Twin }
-import ../draw/marks { Mark }
 import ../draw/scene { Overlay }
 import ../playback { Playback }
 import ../history { History }
@@ -121,8 +120,7 @@ fn publish(playback: Playback) {
 }
 
 fn draw(playback: Playback) {
-  var marks = List<Mark>()
-  if hand.mark() is some(mark) { marks.push(mark) }
+  var marks = hand.marks()
   if @subject is some(subject) { marks.push(:watched(subject)) }
   overlay = Overlay {
     lens: hand.lens,
