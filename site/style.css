@@ -25,6 +25,7 @@ main { display: flex; flex-direction: column; height: 100dvh; background: var(--
 .hint, .zoom-out, .under-cursor { position: absolute; left: 50%; translate: -50%; }
 .hint { top: 0.5rem; width: 15rem; margin: 0; text-align: center; font-size: 0.85rem; color: var(--faint); pointer-events: none; }
 .under-cursor { top: 3.2rem; width: max-content; max-width: 13rem; margin: 0; padding: 0.2rem 0.6rem; border-radius: 0.5rem; background: var(--plate); text-align: center; pointer-events: none; }
+.panes:has(canvas:focus-visible) .hint { background: var(--plate); }
 .under-cursor:empty { padding: 0; }
 .zoomed { gap: 4px; }
 .zoom-out { top: 0.5rem; background: var(--night); }
@@ -47,8 +48,10 @@ dialog { background: #141a32; }
 
 /* A phone has no room for it all at once, so the cities scroll behind the controls. */
 @media (width < 600px) {
+  html { scroll-padding: 3.5rem 0 min(25rem, 60vh); }
   main { height: auto; }
   .panes { flex: none; grid-template-rows: 130vw 130vw; }
+  .panes:has(canvas:focus-visible) { padding-bottom: 10rem; }
   .under-cursor { position: fixed; top: 0.3rem; translate: -50%; max-width: 90vw; }
   .console { position: sticky; bottom: 0; grid-template-columns: auto 1fr; gap: 0.4rem 0.8rem; padding: 0.5rem; }
   .console .toolbox { grid-column: 1 / -1; }

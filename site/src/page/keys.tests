@@ -283,3 +283,20 @@ test "a ramp shows in both cities while the keyboard is drawing it, and not once
   draw(tab)
   for twin in Twin.all { expect color_at(tab, twin, middle).g < 150 }
 }
+
+test "in a small window, the page scrolls to keep the cursor clear of the card and the controls" {
+  set_time_limit(8m)
+  tab = open_by_keys()
+  tab.resize(390, 700)
+  twin = each(Twin.all)
+  tab_to(tab, canvas(twin))
+  tab.press("f")
+  for y in [140, -140] {
+    steer(tab, vec2(0, F32(y)))
+    wait(200ms)
+    cursor = tab.bounding_box(css(".{twin.name} .cursor"))
+    line = tab.bounding_box(css(".under-cursor"))
+    expect line.y + line.height < cursor.y
+    expect cursor.y + cursor.height < tab.bounding_box(css(".closeup")).y
+  }
+}

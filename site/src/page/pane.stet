@@ -9,9 +9,20 @@ import ./stage
 
 pub view Pane(twin: Twin) {
   var picture: HTMLCanvasElement? = none
+  var has_focus = false
+
+  // In a small window, the page has to scroll as well as the lens.
+  task keep_cursor_in_window {
+    run while @has_focus and hand.shows_cursor
+    restart on hand.cursor, hand.lens
+
+    await next_draw()
+    Window.scroll_into_view("cursor-{twin.name}")
+  }
 
   // The browser knows whether the focus came by the keyboard or by a click.
   fn take_focus() {
+    @has_focus = true
     if @picture is some(canvas) and canvas.matches(":focus-visible") { hand.show_cursor() }
   }
 
@@ -32,7 +43,10 @@ pub view Pane(twin: Twin) {
       on.pointerleave={hand.leave()}
       on.wheel={hand.turn_wheel(event)}
       on.focus={take_focus()}
-      on.blur={hand.hide_cursor()}
+      on.blur={
+        @has_focus = false
+        hand.hide_cursor()
+      }
       on.keydown={keys.press_on_picture(event)}
     ></canvas>
     <Captions twin={twin} report={stage.report} lens={hand.lens} cursor={if hand.shows_cursor { hand.cursor.at } else { none }}/>
