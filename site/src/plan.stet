@@ -110,7 +110,10 @@ pub fn Plan.switch_meter(edit self, cell: Cell, is_on: Bool) {
 }
 
 pub fn Plan.set_use(edit self, block: Size, use: Use) {
-  claim every k, now in @uses { now == if k == block { use } else { (old @uses)[k] } }
+  claim every k, now in @uses {
+    now == if k == block { use } else { (old @uses)[k] }
+  }
+
   claim identical(self, Plan { ..old self, uses: @uses })
 
   @uses[block] = use

@@ -36,7 +36,9 @@ pub fn is_drawing(plan: Plan) -> Bool { not Town.all.any(town => looks_alike(pla
 fn looks_alike(a: Plan, b: Plan) -> Bool {
   a.uses == b.uses
     and a.ramps.size == b.ramps.size
-    and a.ramps.all(ramp => b.ramps.any(other => (other.cell, other.foot) == (ramp.cell, ramp.foot)))
+    and a.ramps.all(
+      ramp => b.ramps.any(other => (other.cell, other.foot) == (ramp.cell, ramp.foot))
+    )
 }
 
 // Patches of paint, each with a bearing, a radius and a reach.

@@ -27,7 +27,11 @@ pub view Captions(twin: Twin, report: Report, lens: Lens, cursor: Vec2?) {
       if not report.is_over { <text class="unit" y="18">"so far"</text> }
     }
     if cursor is some(at) {
-      <g id="cursor-{twin.name}" class="cursor" transform="translate({at.x} {at.y}) scale({lens.reach / 100})">
+      <g
+        id="cursor-{twin.name}"
+        class="cursor"
+        transform="translate({at.x} {at.y}) scale({lens.reach / 100})"
+      >
         <path class="outline" d={crosshair}/>
         <path d={crosshair}/>
       </g>

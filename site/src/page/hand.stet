@@ -25,8 +25,8 @@ var pointers = gestures.Pointers.new()
 var stroke: Stroke? = none
 var hovering_at: Vec2? = none
 
-// The cursor keeps its place while it's hidden. Its ramp is apart from the pointer's stroke, so that
-// neither can move the other's.
+// The cursor keeps its place while it's hidden. Its ramp is apart from the pointer's stroke, so
+// that neither can move the other's.
 pub var cursor = Cursor()
 pub var shows_cursor = false
 pub live under_cursor = if @shows_cursor { @cursor.describe(editor.plan) } else { "" }

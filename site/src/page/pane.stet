@@ -49,7 +49,12 @@ pub view Pane(twin: Twin) {
       }
       on.keydown={keys.press_on_picture(event)}
     ></canvas>
-    <Captions twin={twin} report={stage.report} lens={hand.lens} cursor={if hand.shows_cursor { hand.cursor.at } else { none }}/>
+    <Captions
+      twin={twin}
+      report={stage.report}
+      lens={hand.lens}
+      cursor={if hand.shows_cursor { hand.cursor.at } else { none }}
+    />
     <hgroup>
       <h2>{twin.title}</h2>
       if twin == :metered {
