@@ -208,3 +208,22 @@ test "the most crowded city that can be drawn still gets to work" {
   while not comparison.is_over() and comparison.tick() < 20_000 { comparison.step() }
   expect plan.ramps.size == 24 and comparison.scenario().trips.size > 3500 and comparison.is_over()
 }
+
+// Each has a city's trips, and the ticks that they take without meters and with them, added up over
+// its first evening and morning.
+test "the ready-made cities' trips and minutes haven't changed" {
+  set_time_limit(2m)
+  figures = Town.all.map(town => {
+    tallies = [outcome(town.plan(), :evening, 1), outcome(town.plan(), :morning, 2)]
+    (
+      tallies.sum(tally => tally.drivers),
+      tallies.sum(tally => tally.unmetered.total),
+      tallies.sum(tally => tally.metered.total),
+    )
+  })
+
+  expect figures == [
+    (3630, 1085570, 382970), (2346, 110151, 109858), (4542, 3429853, 1086041),
+    (4254, 1661350, 1756280), (0, 0, 0),
+  ]
+}
