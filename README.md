@@ -19,6 +19,10 @@ as long as you watch.
   Enter to use the tool. Plus and minus zoom. "How it works" lists the keys.
 - **Drag the timeline,** or skip to the result.
 - **Ask "When do meters help?"** to run your city at seven levels of traffic and seven targets.
+- **Open "The whole week"** to run it through the first ten rushes, from Day 1 evening to Day 6
+  morning, and see who comes out ahead. Pick a rush to watch it.
+- **Press "Keep as before" there,** and the week tells you whether your later edits helped. Streets
+  aren't timed here either, so a ramp that's removed costs nothing for the longer drive to the next.
 
 Nothing in the code says that a jammed road carries fewer cars. It follows from drivers being slow
 to start once they've stopped. This is a toy, and it exaggerates: real meters gain far less.
@@ -103,9 +107,9 @@ These are only tested, too:
 - Minutes go to the neighborhood where a driver lives. While a rush is on, they include trips that
   aren't over, or a city would look better for being stuck.
 - The flow chart has one scale for both cities, which grows if a minute wouldn't fit.
-- The rush waits while the study is open.
-- The browser keeps the city on the screen and "My city", and all its tabs share both. Undo goes
-  back 100 steps, but not past a reload or a change in another tab.
+- The rush waits while the study or the week is open.
+- The browser keeps the city on the screen, "My city" and the before, and all its tabs share them.
+  Undo goes back 100 steps, but not past a reload or a change in another tab.
 - A city is a drawing unless one ready-made city has both its blocks and its ramps, whatever the
   switches and sliders say. Any pick from Cities sets a drawing aside whole, so picking "My city"
   trades the two. Undo brings back the city that was on the screen, and leaves "My city" as it is.
@@ -113,6 +117,26 @@ These are only tested, too:
   it, and Enter then only brings it back. Its steps are finer when the view is zoomed in.
 - A ramp that the keyboard has begun is dropped by Escape, and also by a click, by picking a tool or
   by leaving the picture.
+- A card has a strip of its own above the controls, so the cities shrink a little while it's open.
+- On a phone, both cities' minutes a trip are at the top of the page, and the pictures still scroll.
+
+In the week:
+
+- Every figure is what watching those ten rushes to their ends would give. Looking at it changes
+  neither the city nor the moment. Picking a rush plays it, even if the page was paused.
+- Wins and losses are counted before rounding, so a rush that reads "no change" can still be a win.
+- Of people who lose equally, it names the one whose block comes first, from the lake outward and
+  clockwise from Northgate, and then the first in that block. Of equal waits, it gives the one in the
+  earliest rush, and then that of the driver who set out first.
+- A wait "with meters" is any wait in that city, even on a ramp whose meter is switched off.
+- Before and after counts exactly the same people on both sides: those who take the freeway in both
+  cities, between the same home and job blocks. Everyone else still drives.
+- It judges by their minutes with meters: "Quicker" or "Slower" if at least nine rushes are, "No
+  change" if all ten are exactly equal, and otherwise "Too close to call". With nobody to count,
+  there's no verdict.
+- Only "Keep as before" and "Forget" change the before. "Go back to before" is a pick, as from
+  Cities, and leaves the week open. If that city is already on the screen it does nothing, so
+  "My city" stays.
 
 ## The code
 
