@@ -89,6 +89,18 @@ pub fn Comparison.tally(self, counts: fn(Car) -> Bool) -> Tally {
   tally
 }
 
+// The tally of one car, which takes no search through the rest.
+pub fn Comparison.tally_of(self, car: Car) -> Tally {
+  require car < @metered.fleet.departed
+  claim result.drivers == 1
+  claim every twin: Twin { result.spent(twin).total == stopwatch(@traffic(twin), car) }
+
+  var tally = Tally { drivers: 1 }
+  tally.metered.add_trip(@metered, car)
+  tally.unmetered.add_trip(@unmetered, car)
+  tally
+}
+
 fn Spent.add_trip(edit self, traffic: Traffic, car: Car) {
   require car < traffic.fleet.departed
   claim @total == old @total + stopwatch(traffic, car)

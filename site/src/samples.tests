@@ -1,8 +1,11 @@
 // Scenarios for the tests of other modules.
 import ./dice { Dice }
-import ./plan { Plan }
+import ./layout
+import ./plan { Demand, Plan }
 import ./playback { Playback }
 import ./scenario { Ramp, Scenario, Trip }
+import ./towns { Town }
+import ./week { Week }
 
 // Evenly spaced, and from alternate sides. Each takes six ticks to drive up.
 pub const eight_ramps: List<Ramp> = List.filled_by(8, k => Ramp {
@@ -30,4 +33,29 @@ pub fn played(plan: Plan, tick: Size, round: Size = 0) -> Playback {
   playback.seek(tick)
   while playback.is_catching_up() { playback.advance(0.0, 0.0) }
   playback
+}
+
+pub fn whole_week(plan: Plan) -> Week {
+  var week = Week(plan)
+  while not week.is_whole() {
+    var playback = week.next_rush()
+    while not playback.is_over() { playback.advance(0.0, 0.0) }
+    week.record(playback)
+  }
+
+  week
+}
+
+// Ringtown's ramps, with a patch of homes and two of jobs wherever the seed puts them, so that a
+// whole week is quick to run. Its meters are strict, so that people wait.
+pub fn village(seed: u32, demand: Demand = 100) -> Plan {
+  var plan = Town.ringtown.plan()
+  plan.paint(layout.point(0, 0), 200, :park)
+  for k in 0..3 {
+    at = layout.point(F32(Dice(seed).of(k).below(100)) / 100, 128)
+    if k == 0 { plan.paint(at, 40, :homes) } else { plan.paint(at, 12, :jobs) }
+  }
+
+  (plan.demand, plan.target) = (demand, 2)
+  plan
 }

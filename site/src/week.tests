@@ -1,0 +1,37 @@
+import ./samples { village, whole_week }
+import ./towns { Town }
+
+test "a week runs from Day 1 evening to Day 6 morning" {
+  expect whole_week(Town.meadow.plan()).rushes.map(rush => rush.title()) == [
+    "Day 1 evening",
+    "Day 2 morning",
+    "Day 2 evening",
+    "Day 3 morning",
+    "Day 3 evening",
+    "Day 4 morning",
+    "Day 4 evening",
+    "Day 5 morning",
+    "Day 5 evening",
+    "Day 6 morning",
+  ]
+}
+
+test "each rush ends as it does for someone who just sits and watches" {
+  set_time_limit(2m)
+  plan = village(each(1, 2, 3))
+  var playback = Playback(plan)
+  for round, rush in whole_week(plan).rushes {
+    while playback.round < round or not playback.is_over() { playback.advance(0.25, 32.0) }
+    expect rush.report == Report.of(playback) and rush.trips.size == rush.report.trips > 0
+
+    scenario = playback.comparison.scenario()
+    expect rush.trips.keys() == scenario.trips.map(trip => trip.driver())
+    for car, trip in scenario.trips {
+      expect rush.trips.get(trip.driver()) == TimedTrip {
+        job: trip.job,
+        entrance: plan.ramps[trip.entrance].cell,
+        tally: playback.comparison.tally(other => other == car),
+      }
+    }
+  }
+}
