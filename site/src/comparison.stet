@@ -122,4 +122,22 @@ pub fn Tally.minutes_each(self, ticks: Int) -> F64 {
 }
 
 // The minutes that the meters have saved each driver, which is negative if they've cost time.
-pub fn Tally.minutes_saved(self) -> F64 { @minutes_each(@unmetered.total - @metered.total) }
+pub fn Tally.minutes_saved(self) -> F64 { @minutes_each(@ticks_saved()) }
+
+// What the meters have saved all of its drivers together, with nothing rounded.
+pub fn Tally.ticks_saved(self) -> Int { @unmetered.total - @metered.total }
+
+// Someone who's in several of the tallies counts as a driver each time, so averages are for a trip.
+pub fn Tally.sum_of(tallies: [Tally]) -> Tally {
+  Tally {
+    drivers: tallies.sum(tally => tally.drivers),
+    metered: Spent {
+      total: tallies.sum(tally => tally.metered.total),
+      waiting: tallies.sum(tally => tally.metered.waiting),
+    },
+    unmetered: Spent {
+      total: tallies.sum(tally => tally.unmetered.total),
+      waiting: tallies.sum(tally => tally.unmetered.waiting),
+    },
+  }
+}

@@ -71,6 +71,21 @@ pub fn Week.is_whole(self) -> Bool {
   @rushes.size == rush_count
 }
 
+// Everyone who takes the freeway.
+pub fn Week.people(self) -> List<Person> {
+  var people = Set<Person>()
+  for rush in @rushes {
+    for person, _ in rush.trips { people.add(person) }
+  }
+
+  people.keys()
+}
+
+// All of a person's trips, added up.
+pub fn Week.tally_of(self, person: Person) -> Tally {
+  Tally.sum_of(@rushes.map(rush => rush.trips.get(person)?.tally else Tally {}))
+}
+
 // The first rush that isn't finished, set to run straight to its end.
 pub fn Week.next_rush(self) -> Playback {
   claim identical(result.plan, @plan) and result.round == @rushes.size
