@@ -121,6 +121,8 @@ pub fn Tally.minutes_each(self, ticks: Int) -> F64 {
   F64(ticks) / F64(max(@drivers, 1) * ring.ticks_per_minute)
 }
 
+pub fn Tally.minutes_a_trip(self, twin: Twin) -> F64 { @minutes_each(@spent(twin).total) }
+
 // The minutes that the meters have saved each driver, which is negative if they've cost time.
 pub fn Tally.minutes_saved(self) -> F64 { @minutes_each(@ticks_saved()) }
 

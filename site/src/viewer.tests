@@ -136,3 +136,19 @@ pub fn saved_city(tab: BrowserTab) -> Plan {
   text = tab.stored(:local, "city") else return Town.ringtown.plan()
   json.try_decode<Plan>(text) else panic("the saved city can't be read")
 }
+
+// Opens the week, and waits for all of it to run.
+pub fn open_week(tab: BrowserTab) {
+  tab.click("The whole week")
+  wait(2s)
+}
+
+pub fn close_week(tab: BrowserTab) {
+  tab.click("Done")
+  wait(200ms)
+}
+
+// The week's minutes a trip without meters and with, its saving and its wait.
+pub fn week_totals(tab: BrowserTab) -> List<Text> { tab.texts(css(".totals dd")) }
+
+pub const ringtown_totals: List<Text> = ["25.0 min", "10.5 min", "saves 14.5 min", "3.7 min"]

@@ -49,6 +49,9 @@ fn timed_trip(comparison: Comparison, car: Car) -> TimedTrip {
 
 pub fn Outcome.title(self) -> Text { "Day {@report.day} {@report.rush.name}" }
 
+// The same people drive in every rush, so the first tells whether anyone takes the freeway.
+pub fn has_drivers(plan: Plan) -> Bool { not Playback(plan).comparison.scenario().trips.is_empty() }
+
 // `rushes` has those that are finished so far, by round.
 pub type Week { pub readonly plan: Plan, pub readonly rushes: List<Outcome> = [] }
   claim @rushes.size <= rush_count

@@ -3,10 +3,15 @@ h1 { margin: 0; font-size: 1.15rem; white-space: nowrap; }
 .row { --gap: 0.2rem; flex-wrap: nowrap; }
 
 /* It has room for two lines, so that the cities keep their size as its words change. */
-.verdict { flex: 1; display: grid; place-items: center; min-height: 2.4em; margin: 0; text-align: center; font-size: 1.02rem; line-height: 1.2; font-variant-numeric: tabular-nums; }
+.verdict { flex: 1; display: grid; place-items: center; min-height: 2.4em; margin: 0; text-align: center; text-wrap: balance; font-size: 1.02rem; line-height: 1.2; font-variant-numeric: tabular-nums; }
+
+@media (900px <= width < 1100px) {
+  .row :global(svg) { display: none; }
+  .verdict { min-height: 2.448rem; font-size: 0.85rem; }
+}
 
 @media (width < 900px) {
   .masthead { flex-wrap: wrap; justify-content: space-between; }
-  .row { order: 1; flex-basis: 100%; justify-content: center; }
+  .row { order: 1; flex-basis: 100%; flex-wrap: wrap; justify-content: center; }
   .verdict { order: 2; flex-basis: 100%; margin-top: 0.3rem; }
 }

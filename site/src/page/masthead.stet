@@ -6,6 +6,7 @@ import ./editor
 import ./findings { Findings }
 import ./guide { Guide }
 import ./stage
+import ./week_dialog { WeekDialog }
 
 pub view Masthead() {
   var shows_guide = false
@@ -19,7 +20,8 @@ pub view Masthead() {
         "Follow a driver"
       </button>
       <TownMenu/>
-      <button class="small primary" on.click={stage.open_study()}>"When do meters help?"</button>
+      <button class="small" on.click={stage.open_study()}>"When do meters help?"</button>
+      <button class="small primary" on.click={stage.open_week()}>"The whole week"</button>
     </div>
     <button
       class="icon small ghost"
@@ -31,6 +33,7 @@ pub view Masthead() {
     </button>
   </header>
   if stage.is_being_studied { <Findings on.close={stage.close_study()}/> }
+  if stage.shows_week { <WeekDialog on.close={stage.close_week()}/> }
   if @shows_guide { <Guide on.close={@shows_guide = false}/> }
 }
 

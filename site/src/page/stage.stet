@@ -21,10 +21,17 @@ pub table Pace | label: Str | ticks_per_second: F64 {
   fast         | "4×"       | 32.0
 }
 
-pub type Request = seek(Size) | skip_to_end | next_rush | watch(at: Vec2) | follow_anyone
+pub type Request =
+  | seek(Size)
+  | skip_to_end
+  | next_rush
+  | start(round: Size)
+  | watch(at: Vec2)
+  | follow_anyone
 
 pub var is_paused = false
 pub var is_being_studied = false
+pub var shows_week = false
 pub var pace = Pace.usual
 var subject: Subject? = none
 var request: Request? = none
@@ -45,6 +52,12 @@ pub fn set_pace(pace: Pace) { (@pace, @is_paused) = (pace, false) }
 pub fn open_study() { @is_being_studied = true }
 
 pub fn close_study() { @is_being_studied = false }
+
+pub fn open_week() { @shows_week = true }
+
+pub fn close_week() { @shows_week = false }
+
+pub fn play_from_start(round: Size) { (@request, @is_paused) = (:start(round), false) }
 
 pub fn ask(request: Request) { @request = request }
 
@@ -83,7 +96,7 @@ task play {
     now = await Window.next_frame()
 
     // A hidden tab gets no frames, so the gap is limited.
-    seconds = if @is_paused or @is_being_studied {
+    seconds = if @is_paused or @is_being_studied or @shows_week {
       0.0
     } else {
       min(now - last_frame, 250.0) / 1000.0
@@ -106,6 +119,7 @@ fn obey(edit playback: Playback) -> Bool {
     :seek(tick) => playback.seek(tick)
     :skip_to_end => playback.skip_to_end()
     :next_rush => playback.next_rush()
+    :start(round) => playback = Playback(editor.plan, round)
     :watch(at) => @subject = closeup.subject_at(playback, at)
     :follow_anyone => @subject = closeup.next_driver(playback, _ => true)
   }

@@ -1,0 +1,35 @@
+// Runs the week of the city on the screen, for as long as its dialog is open.
+import ../plan { Plan }
+import ../week { Week }
+import ./editor
+import ./stage
+
+// A week is fixed by its plan, so the rushes that are finished never have to be run again.
+var known: List<Week> = []
+
+pub live on_screen = week_of(editor.plan)
+
+fn week_of(plan: Plan) -> Week { @known.first_where(week => week.plan == plan) else Week(plan) }
+
+task run {
+  run while stage.shows_week
+  restart on editor.plan
+
+  @known.retain(week => week.plan == editor.plan)
+  await finish(week_of(editor.plan))
+}
+
+// It pauses for a timer and not for a frame, so that a slow GPU doesn't hold it up.
+fn finish(take week: Week) {
+  while not week.is_whole() {
+    var playback = week.next_rush()
+    while not playback.is_over() {
+      await sleep(1ms)
+      playback.advance(0.0, 0.0)
+    }
+
+    week.record(playback)
+    @known.retain(other => other.plan != week.plan)
+    @known.push(copy week)
+  }
+}
