@@ -105,16 +105,16 @@ pub data DriverCloseup { car: Car, title: Text, metered: Text, unmetered: Text, 
 
 const first_names: List<Text> = ["Ada", "Ben", "Cleo", "Dev", "Femi", "Gus", "Hana", "Kai", "Noor"]
 
-fn name_of(person: Person) -> Str {
+pub fn name_of(person: Person) -> Str {
   first_names[Dice(0).of(person.home).of(person.number).below(first_names.size)]
 }
 
-fn title_of(person: Person) -> Text {
+pub fn title_of(person: Person) -> Text {
   "{name_of(person)}, of {layout.neighborhoods[layout.blocks[person.home].neighborhood]}"
 }
 
 // In a city with no ramps, nobody drives.
-fn why_off_freeway(plan: Plan, person: Person) -> Str {
+pub fn why_off_freeway(plan: Plan, person: Person) -> Str {
   if commute.job_of(plan, person) is none or plan.ramps.is_empty() {
     "They aren't driving in this city."
   } else {

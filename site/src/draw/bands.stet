@@ -23,10 +23,12 @@ pub fn bands(neighborhoods: [Tally], twin: Twin) -> List<Band> {
     Band {
       bearing: layout.neighborhood_bearing(k),
       color: if minutes < 0 { lost } else { gained },
-      strength: abs(minutes) / (abs(minutes) + 4),
+      strength: strength_of(minutes),
     }
   })
 }
+
+pub fn strength_of(minutes: F32) -> F32 { abs(minutes) / (abs(minutes) + 4) }
 
 pub fn Band.quad(self) -> Quad {
   Quad.rectangle(layout.point(@bearing, radius - 2), vec2(88, 28), @bearing * tau)

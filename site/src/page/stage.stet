@@ -9,6 +9,7 @@ import ../playback { Playback }
 import ../history { History }
 import ../plan { Plan }
 import ../report { Report }
+import ../scenario { Person }
 import ./editor
 import ./hand
 
@@ -34,6 +35,7 @@ pub var is_being_studied = false
 pub var shows_week = false
 pub var pace = Pace.usual
 var subject: Subject? = none
+pub live followed: Person? = if @subject is some(:driver(person)) { person } else { none }
 var request: Request? = none
 
 pub var has_gpu: Bool? = none
@@ -60,6 +62,8 @@ pub fn close_week() { @shows_week = false }
 pub fn play_from_start(round: Size) { (@request, @is_paused) = (:start(round), false) }
 
 pub fn ask(request: Request) { @request = request }
+
+pub fn follow(person: Person) { @subject = :driver(person) }
 
 pub fn stop_watching() { (@subject, @watched) = (none, none) }
 
@@ -92,6 +96,7 @@ task play {
   publish(playback)
 
   var last_frame = await Window.next_frame()
+  var last_subject = @subject
   loop {
     now = await Window.next_frame()
 
@@ -103,7 +108,8 @@ task play {
     }
 
     last_frame = now
-    has_jumped = obey(edit playback)
+    has_jumped = obey(edit playback) or @subject != last_subject
+    last_subject = @subject
     playback.advance(seconds, @pace.ticks_per_second)
     if has_jumped or playback.comparison.tick() != @report.tick { publish(playback) }
     if @has_gpu == true { draw(playback) }

@@ -3,8 +3,10 @@ import icons { Icon }
 import widgets/dialog
 import ../comparison { Twin }
 import ../report { effect }
+import ../scenario { Person }
 import ../summary { Summary }
 import ../week { rush_count }
+import ./details { Details, FollowedDriver }
 import ./editor
 import ./rushes { RushTable, tone_of }
 import ./stage
@@ -17,6 +19,11 @@ pub view WeekDialog(on.close) {
 
   fn play(round: Size) {
     stage.play_from_start(round)
+    on.close()
+  }
+
+  fn follow(person: Person) {
+    stage.follow(person)
     on.close()
   }
 
@@ -49,9 +56,15 @@ pub view WeekDialog(on.close) {
         </div>
         <div class="parts">
           <RushTable rushes={weeks.on_screen.rushes} on.pick={play(value)}/>
+          if @summary is some(summary) {
+            <Details week={weeks.on_screen} summary={summary} on.follow={follow(value)}/>
+          } else {
+            <p class="muted">"Neighborhoods and people are added up once every rush is over."</p>
+          }
         </div>
       } else {
         <p class="muted">"Paint homes and jobs, and draw a ramp near each."</p>
+        if stage.followed is not none { <FollowedDriver week={weeks.on_screen}/> }
       }
     </div>
   </dialog.Dialog>

@@ -15,6 +15,14 @@ fn row(tab: BrowserTab, round: Size) -> List<Text> {
   tab.texts(css(".rushes tbody td"))[round * 4..][..4]
 }
 
+fn neighborhood(tab: BrowserTab, k: Size) -> Text {
+  tab.texts(css(".neighborhoods li > :is(span, b)"))[k * 2..][..2].join(" ")
+}
+
+fn line(tab: BrowserTab, part: Str) -> Text { tab.texts(css(".{part} p")).join("") }
+
+fn people(tab: BrowserTab) -> List<Text> { tab.texts(css(".people li")) }
+
 fn clock_on(tab: BrowserTab) -> Text { tab.texts(css(".clock > *")).join(", ") }
 
 fn open_village(minute: Int) -> BrowserTab {
@@ -36,10 +44,96 @@ test "Ringtown's week has each rush and the totals, and leaves the page as it wa
   expect row(tab, 9)[..3] == ["Day 6 morning", "24.6", "12.7"]
   expect week_totals(tab) == ringtown_totals
   expect status(tab) == "Meters save time in 10 of 10 rushes."
+  expect neighborhood(tab, 1) == "Larkfield saves 16.3 min"
+  expect neighborhood(tab, 4) == "Tannery saves 12.8 min"
+  expect line(tab, "longest-wait") == "24.7 min, at the Kingsmead ramp on Day 6 morning."
+  expect line(tab, "followed")
+    == "Ada, of Kingsmead, spends 221.1 min without meters and 89.2 min with."
 
   close_week(tab)
   expect tab.screen() == page and clock_on(tab) == "5:30 pm, Day 1, evening"
   expect tab.texts(css(".closeup h3")) == ["Ada, of Kingsmead"] and tab.is_disabled("Undo")
+}
+
+test "whoever loses most can be followed, and stays followed in a rush that's picked" {
+  set_time_limit(4m)
+  tab = open_paused(0)
+  open_week(tab)
+  expect people(tab) == ["1,814 save time", "0 come out even", "1 loses time"]
+  expect line(tab, "people").starts_with("Femi, of Tannery, loses most: 2.1 min, with ")
+  tab.click("Follow Femi")
+  wait(200ms)
+  expect tab.count(css(".week")) == 0 and tab.texts(css(".closeup h3")) == ["Femi, of Tannery"]
+  expect clock_on(tab) == "4:30 pm, Day 1, evening" and tab.is_visible("Play")
+
+  open_week(tab)
+  tab.click("Day 2 morning")
+  wait(200ms)
+  expect clock_on(tab) == "6:30 am, Day 2, morning"
+  expect tab.texts(css(".fact"))
+    == ["No meters: Leaves at 7:18 am", "With meters: Leaves at 7:18 am"]
+  skip_to_result(tab)
+  expect tab.texts(css(".fact"))
+    == ["No meters: At work in 3.0 min", "With meters: At work in 15.0 min"]
+  expect tab.texts(css(".average")) == ["37.1", "10.9"]
+
+  open_week(tab)
+  expect week_totals(tab) == ringtown_totals
+  close_week(tab)
+  tab.click("Next rush")
+  wait(500ms)
+  expect tab.is_visible("Day 2, evening")
+}
+
+test "meters can win most rushes and still lose the week" {
+  set_time_limit(4m)
+  tab = open_paused(0)
+  choose_town(tab, "One office park")
+  open_week(tab)
+  expect week_totals(tab)[..3] == ["40.1 min", "40.8 min", "loses 0.7 min"]
+  expect status(tab) == "Meters save time in 6 of 10 rushes."
+  expect neighborhood(tab, 3) == "Eastwick saves 4.6 min"
+  expect neighborhood(tab, 11) == "Juniper loses 4.8 min"
+  expect tab.texts(css(".neighborhoods .gained span")).has("Eastwick")
+  expect tab.texts(css(".neighborhoods .lost span")).has("Juniper")
+  expect people(tab) == ["874 save time", "0 come out even", "1,253 lose time"]
+  expect line(tab, "people").starts_with("Femi, of Kingsmead, loses most: 145.4 min, with ")
+  expect line(tab, "longest-wait") == "110.0 min, at the Eastwick ramp on Day 1 evening."
+
+  close_week(tab)
+  choose_town(tab, "A quiet Sunday")
+  open_week(tab)
+  expect people(tab) == ["565 save time", "18 come out even", "590 lose time"]
+}
+
+test "the week says why the driver who's followed has no trips" {
+  set_time_limit(4m)
+  tab = open_paused(60)
+  tab.click("Follow a driver")
+  wait(200ms)
+
+  // With one ramp, everyone lives and works by it.
+  var one_ramp = Town.ringtown.plan()
+  for ramp in Town.ringtown.plan().ramps[1..] { one_ramp.remove_ramp(ramp.cell) }
+  (plan, reason) = each(
+    (village(1, demand: 50), "They aren't driving in this city."),
+    (one_ramp, "They live and work by the same ramp, so they don't take the freeway."),
+  )
+  tab.store(:local, "city", json.encode(plan))
+  open_week(tab)
+  expect line(tab, "followed") == "Ada, of Kingsmead, has no trips. {reason}"
+}
+
+test "with no meter on, nobody is named, and a neighborhood with no drivers has no figure" {
+  set_time_limit(4m)
+  var plan = village(1)
+  for ramp in Town.ringtown.plan().ramps { plan.switch_meter(ramp.cell, false) }
+  tab = open_paused(0)
+  tab.store(:local, "city", json.encode(plan))
+  open_week(tab)
+  expect line(tab, "people") == "Nobody loses time." and tab.count(css(".people button")) == 0
+  expect Set.of(tab.texts(css(".neighborhoods b"))) == Set.of([Text("no change"), "no trips"])
+  expect line(tab, "followed") == "Follow a driver, and their week shows here."
 }
 
 test "rows come in one by one, and the totals only with the last" {
