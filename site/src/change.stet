@@ -1,0 +1,119 @@
+// Before and after: the weeks of two cities, for just those people whose commute is in both.
+import ./comparison { Tally }
+import ./scenario { Person }
+import ./week { Outcome, Week, rush_count }
+
+// One city's part. `rushes` adds up the people who count, and `left_out` is how many others take
+// its freeway.
+pub data Side { rushes: List<Tally>, left_out: Size }
+
+pub data Change { counted: List<Person>, before: Side, now: Side }
+
+// This is none until both weeks are whole.
+pub fn Change.between(before: Week, now: Week) -> Change? {
+  claim (result is none) == (before.rushes.size < 10 or now.rushes.size < 10)
+
+  // Everyone counts who has the same commute in both cities, and nobody else does.
+  claim if result is some(change) {
+    every person: Person {
+      change.counted.has(person) == has_same_commute(before, now, person)
+    }
+  }
+
+  // Both sides add up just those people's own trips, in every rush.
+  claim if result is some(change) {
+    adds_up(change.before, before, change.counted) and adds_up(change.now, now, change.counted)
+  }
+
+  if not before.is_whole() or not now.is_whole() { return none }
+  counted = now.people().filter(person => counts(before, now, person))
+  Change { counted, before: Side.of(before, counted), now: Side.of(now, counted) }
+}
+
+// A person's home block is part of who they are, so only their job can differ.
+spec fn has_same_commute(before: Week, now: Week, person: Person) -> Bool {
+  every round in 0..10 {
+    before.rushes[round].trips.get(person) is some(earlier)
+      and now.rushes[round].trips.get(person) is some(later)
+      and earlier.job == later.job
+  }
+}
+
+spec fn adds_up(side: Side, week: Week, people: [Person]) -> Bool {
+  side.rushes.size == 10 and every round, tally in side.rushes {
+    trips = week.rushes[round].trips
+    tally.drivers == people.size
+      and tally.metered.total == people.sum(person => trips[person].tally.metered.total)
+      and tally.unmetered.total == people.sum(person => trips[person].tally.unmetered.total)
+  }
+}
+
+fn counts(before: Week, now: Week, person: Person) -> Bool {
+  for round in 0..rush_count {
+    job = before.rushes[round].trips.get(person)?.job else return false
+    if now.rushes[round].trips.get(person)?.job != job { return false }
+  }
+
+  true
+}
+
+fn Side.of(week: Week, counted: [Person]) -> Side {
+  Side {
+    rushes: week.rushes.map(rush => tally_of(rush, counted)),
+    left_out: week.people().size - counted.size,
+  }
+}
+
+fn tally_of(rush: Outcome, people: [Person]) -> Tally {
+  Tally.sum_of(people.map(person => rush.trips[person].tally))
+}
+
+// How many rushes are quicker and slower now, with meters.
+pub data Score { quicker: Size, slower: Size }
+
+pub fn Change.score(self) -> Score {
+  spec rounds = range_list(0, 10)
+  claim result.quicker
+    == rounds.count(k => @now.rushes[k].metered.total < @before.rushes[k].metered.total)
+  claim result.slower
+    == rounds.count(k => @now.rushes[k].metered.total > @before.rushes[k].metered.total)
+
+  var score = Score { quicker: 0, slower: 0 }
+  for round in 0..rush_count {
+    gain = @before.rushes[round].metered.total - @now.rushes[round].metered.total
+    if gain > 0 { score.quicker += 1 }
+    if gain < 0 { score.slower += 1 }
+  }
+
+  score
+}
+
+pub table Verdict | title: Str {
+  quicker         | "Quicker"
+  slower          | "Slower"
+  no_change       | "No change"
+  too_close       | "Too close to call"
+}
+
+// One rush is largely luck, so it takes this many to be sure.
+pub const convincing_rushes = 9
+
+pub fn Change.verdict(self) -> Verdict? {
+  claim (result is none) == @counted.is_empty()
+  claim if result is some(verdict) {
+    (verdict == :quicker) == (@score().quicker >= 9)
+      and (verdict == :slower) == (@score().slower >= 9)
+  }
+
+  claim if result is some(verdict) {
+    (verdict == :no_change) == every k in 0..10 {
+      @now.rushes[k].metered.total == @before.rushes[k].metered.total
+    }
+  }
+
+  if @counted.is_empty() { return none }
+  score = @score()
+  if score.quicker >= convincing_rushes { return :quicker }
+  if score.slower >= convincing_rushes { return :slower }
+  if score.quicker + score.slower == 0 { :no_change } else { :too_close }
+}
