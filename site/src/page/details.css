@@ -1,6 +1,7 @@
 .details { display: grid; align-content: space-between; gap: 0.7rem; font-variant-numeric: tabular-nums; }
 .pair { display: grid; grid-template-columns: repeat(auto-fit, minmax(13rem, 1fr)); gap: 0.7rem 1rem; }
 p, ul, li { margin: 0; padding: 0; list-style: none; line-height: 1.3; }
+p b { white-space: nowrap; }
 .even { color: var(--faint); }
 .longest-wait b { color: #ffc233; }
 

@@ -1,11 +1,13 @@
 // A dialog with the whole week of the city that's on the screen.
 import icons { Icon }
 import widgets/dialog
+import ../change { Change }
 import ../comparison { Twin }
 import ../report { effect }
 import ../scenario { Person }
 import ../summary { Summary }
 import ../week { rush_count }
+import ./before_after { BeforeAndAfter }
 import ./details { Details, FollowedDriver }
 import ./editor
 import ./rushes { RushTable, tone_of }
@@ -16,6 +18,7 @@ pub view WeekDialog(on.close) {
   live has_drivers = week.has_drivers(editor.plan)
   live summary = Summary.of(weeks.on_screen)
   live finished = weeks.on_screen.rushes.size
+  live change = if weeks.before is some(before) { Change.between(before, weeks.on_screen) } else { none }
 
   fn play(round: Size) {
     stage.play_from_start(round)
@@ -37,6 +40,9 @@ pub view WeekDialog(on.close) {
           "Meters save time in {summary.rushes_won} of {rush_count} rushes."
         } else {
           "Running the week…"
+        }
+        if @change?.verdict() is some(verdict) {
+          " Against before: " <b class={verdict.name}>{verdict.title}</b> "."
         }
       </p>
       <button class="small" autofocus on.click={on.close()}><Icon name={icons.x}/> "Done"</button>
@@ -66,6 +72,7 @@ pub view WeekDialog(on.close) {
         <p class="muted">"Paint homes and jobs, and draw a ramp near each."</p>
         if stage.followed is not none { <FollowedDriver week={weeks.on_screen}/> }
       }
+      <BeforeAndAfter change={@change}/>
     </div>
   </dialog.Dialog>
 }

@@ -1,4 +1,4 @@
-// Runs the week of the city on the screen, for as long as its dialog is open.
+// Runs the week of the city on the screen and then the before's, for as long as the dialog is open.
 import ../plan { Plan }
 import ../week { Week }
 import ./editor
@@ -8,15 +8,17 @@ import ./stage
 var known: List<Week> = []
 
 pub live on_screen = week_of(editor.plan)
+pub live before = editor.before_city.map(plan => week_of(plan))
 
 fn week_of(plan: Plan) -> Week { @known.first_where(week => week.plan == plan) else Week(plan) }
 
 task run {
   run while stage.shows_week
-  restart on editor.plan
+  restart on editor.plan, editor.before_city
 
-  @known.retain(week => week.plan == editor.plan)
+  @known.retain(week => week.plan == editor.plan or editor.before_city == week.plan)
   await finish(week_of(editor.plan))
+  if editor.before_city is some(plan) { await finish(week_of(plan)) }
 }
 
 // It pauses for a timer and not for a frame, so that a slow GPU doesn't hold it up.
