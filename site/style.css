@@ -29,7 +29,7 @@ main { display: flex; flex-direction: column; height: 100dvh; background: var(--
 .under-cursor:empty { padding: 0; }
 .zoomed { gap: 4px; }
 .zoom-out { top: 0.5rem; background: var(--night); }
-.toasts { --toasts-inset: auto 1rem 8rem auto; }
+.toasts { --toasts-inset: auto 1rem 10.5rem auto; }
 .no-gpu { position: absolute; top: 30%; left: 50%; translate: -50%; }
 
 .console { display: grid; grid-template-columns: auto auto 1fr 10rem; gap: 0.6rem 1.4rem; padding: 0.55rem 1rem; border-top: 1px solid var(--rule); background: #10152a; }
@@ -51,7 +51,6 @@ dialog { background: #141a32; }
   html { scroll-padding: 3.5rem 0 min(25rem, 60vh); }
   main { height: auto; }
   .panes { flex: none; grid-template-rows: 130vw 130vw; }
-  .panes:has(canvas:focus-visible) { padding-bottom: 10rem; }
   .under-cursor { position: fixed; top: 0.3rem; translate: -50%; max-width: 90vw; }
   .console { position: sticky; bottom: 0; grid-template-columns: auto 1fr; gap: 0.4rem 0.8rem; padding: 0.5rem; }
   .console .toolbox { grid-column: 1 / -1; }
@@ -60,4 +59,5 @@ dialog { background: #141a32; }
 
 @media (height < 500px) {
   main { height: 500px; }
+  main:has(.closeup) { height: 554px; }
 }

@@ -23,12 +23,12 @@ view Page() {
         <p class="hint">{hand.tool.hint}</p>
       }
       <p class="under-cursor" role="status">{hand.under_cursor}</p>
-      if stage.watched is some(closeup) { <Card closeup={closeup}/> }
       if stage.has_gpu == false {
         <p class="alert no-gpu" role="alert">"This page needs WebGPU to draw the city."</p>
       }
     </div>
     <footer class="console">
+      if stage.watched is some(closeup) { <Card closeup={closeup}/> }
       <Toolbox/>
       <Transport/>
       <Timeline history={stage.history} report={stage.report}/>

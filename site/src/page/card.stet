@@ -29,7 +29,9 @@ view RampFacts(ramp: RampCloseup) {
 
   <h3>{ramp.title}</h3>
   <p class="lead">{ramp.status}</p>
-  for k, fact in ramp.facts key k { <p class="fact">{fact}</p> }
+  <div class="facts">
+    for k, fact in ramp.facts key k { <p class="fact">{fact}</p> }
+  </div>
   <div class="row">
     <label>
       <input
@@ -46,7 +48,9 @@ view RampFacts(ramp: RampCloseup) {
 
 view DriverFacts(driver: DriverCloseup) {
   <h3>{driver.title}</h3>
-  <p class="fact unmetered"><b>"{Twin.unmetered.title}: "</b> {driver.unmetered}</p>
-  <p class="fact metered"><b>"{Twin.metered.title}: "</b> {driver.metered}</p>
+  <div class="facts">
+    <p class="fact unmetered"><b>"{Twin.unmetered.title}: "</b> {driver.unmetered}</p>
+    <p class="fact metered"><b>"{Twin.metered.title}: "</b> {driver.metered}</p>
+  </div>
   if driver.outcome is some(outcome) { <p class="lead">{outcome}</p> }
 }

@@ -7,7 +7,7 @@ import ../samples { played }
 import ../towns { Town }
 import ../viewer {
   color_at, drag, draw, open_paused, open_with_gpu, pause_at, remove_ramp, set_slider, shows,
-  skip_to_result, tannery,
+  skip_to_result, tannery, tap_ramp,
 }
 
 with test_tabs
@@ -107,4 +107,23 @@ test "a driver is followed through a redo, and through a day when they don't dri
   tab.click("Undo")
   wait(5s)
   expect shows_trip(tab, title, "Home in 37.7 min", "Home in 13.5 min")
+}
+
+test "with the whole city in view, no card hides a neighborhood's figure" {
+  set_time_limit(4m)
+  tab = open_paused(60)
+  (width, height) = each((1280, 800), (1000, 640), (600, 900))
+  tab.resize(width, height)
+  if each(true, false) { tap_ramp(tab, tannery) } else { _ = follow_a_driver(tab) }
+
+  // The cities keep their size as the card's words change.
+  picture = tab.bounding_box(css(".metered canvas"))
+  for minute in [64, 150] {
+    pause_at(tab, minute)
+    (card, figures) = (tab.bounding_box(css(".closeup")), tab.bounding_boxes(css(".neighborhood")))
+    expect figures.size == 24 and not figures.any(figure => figure.overlaps(card))
+    expect card.x + card.width <= F64(width)
+      and card.y + card.height <= F64(height)
+      and tab.bounding_box(css(".metered canvas")) == picture
+  }
 }

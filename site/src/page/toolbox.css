@@ -5,6 +5,6 @@
 .slider input { min-width: 0; width: 100%; height: 1.3rem; min-height: 0; margin: 0; }
 .slider output { color: var(--faint); font-variant-numeric: tabular-nums; }
 
-@media (width < 600px) {
+@media (width < 660px) {
   .segmented :global(svg) { display: none; }
 }
