@@ -256,6 +256,27 @@ test "the page fits a phone" {
   expect tab.bounding_box(css(".metered canvas")).width == 390.0
 }
 
+test "a phone's first screen has both cities' minutes a trip, even with a card open" {
+  set_time_limit(4m)
+  tab = open_paused(0)
+  expect tab.texts(css(".both-averages dd")).is_empty()
+  tab.resize(390, 844)
+  expect tab.texts(css(".both-averages b")) == ["–", "–"]
+
+  // It skips by the key, since a test's click on the controls scrolls the page first.
+  tab.click("Follow a driver")
+  wait(200ms)
+  tab.press("s")
+  wait(5s)
+  expect tab.count(css(".closeup")) == 1
+  expect tab.texts(css(".both-averages :is(dt, dd)"))
+    == ["No meters", "22.7 min a trip", "With meters", "10.2 min a trip"]
+  controls = tab.bounding_box(css(".console"))
+  for figure in tab.bounding_boxes(css(".both-averages dd")) {
+    expect figure.y >= 0.0 and figure.y + figure.height <= min(controls.y, 844.0)
+  }
+}
+
 test "a very wide window is the color of night right out to its edges" {
   set_time_limit(12m)
   tab = open_with_gpu()

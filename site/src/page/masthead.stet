@@ -1,6 +1,7 @@
 // The top of the page: the title, the verdict, and the buttons that open things.
 import icons { Icon }
 import widgets/menus
+import ../comparison { Twin }
 import ../towns { Town }
 import ./editor
 import ./findings { Findings }
@@ -14,6 +15,7 @@ pub view Masthead() {
   <header class="masthead">
     <h1>"Meters on the Ramps"</h1>
     <p class="verdict">{stage.report.verdict()}</p>
+    <BothAverages/>
     <div class="row">
       <button class="small ghost" on.click={stage.ask(:follow_anyone)}>
         <Icon name={icons.car_front}/>
@@ -35,6 +37,23 @@ pub view Masthead() {
   if stage.is_being_studied { <Findings on.close={stage.close_study()}/> }
   if stage.shows_week { <WeekDialog on.close={stage.close_week()}/> }
   if @shows_guide { <Guide on.close={@shows_guide = false}/> }
+}
+
+// A phone's first screen has room for just one of the pictures.
+view BothAverages() {
+  live city = stage.report.city
+
+  <dl class="both-averages">
+    for twin in Twin.all {
+      <div class={twin.name}>
+        <dt>{twin.title}</dt>
+        <dd>
+          <b>if @city.drivers == 0 { "–" } else { "{@city.minutes_a_trip(twin).to_fixed(1)}" }</b>
+          if stage.report.is_over { " min a trip" } else { " min a trip so far" }
+        </dd>
+      </div>
+    }
+  </dl>
 }
 
 view TownMenu() {
