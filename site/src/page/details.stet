@@ -43,7 +43,9 @@ view Neighborhoods(tallies: [Tally]) {
         <li class={tone_of(tally)}>
           <i class="tint" style.opacity={F64(bands.strength_of(F32(tally.minutes_saved())))}></i>
           <span>{layout.neighborhoods[k]}</span>
-          <b>if tally.drivers == 0 { "no trips" } else { "{effect(tally.minutes_saved())}" }</b>
+          <b>
+            if tally.drivers == 0 { "no trips" } else { "{effect(tally.minutes_saved())}" }
+          </b>
         </li>
       }
     </ul>

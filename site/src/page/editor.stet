@@ -1,5 +1,5 @@
-// The plan that a person is working on, the one that they set aside and the one that they compare it
-// with, which the browser keeps, and the undo history.
+// The plan that a person is working on, the one that they set aside and the one that they compare
+// it with, which the browser keeps, and the undo history.
 import storage
 import extra/undo
 import ../plan { Plan }
@@ -7,7 +7,9 @@ import ../towns { Town }
 
 live saved = storage.slot("city", Town.ringtown.plan(), on.outside_change: follow_other_tab())
 live saved_aside = storage.slot("my-city", Plan(), on.outside_change: follow_other_tabs_aside())
-live saved_before = storage.slot<Plan?>("before", none, on.outside_change: follow_other_tabs_before())
+
+live saved_before =
+  storage.slot<Plan?>("before", none, on.outside_change: follow_other_tabs_before())
 
 // These are apart from what's saved, so that they last until a reload even if saving fails.
 pub var plan = @saved.value

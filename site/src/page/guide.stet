@@ -18,6 +18,10 @@ pub view Guide(on.close) {
           "Both cities have the same drivers, who leave at the same moments. Whatever you change, "
           "the rush is replayed from its start with your change in place."
         </p>
+        <p>
+          "One rush is largely luck, so “The whole week” runs ten and adds them up. Press “Keep as "
+          "before” there, change the city, and the week tells you whether that helped."
+        </p>
         <h3>"Things to try"</h3>
         <ul>
           <li>"Follow a driver who's stuck at a red light, and see who gets home first."</li>

@@ -48,7 +48,9 @@ view BothAverages() {
       <div class={twin.name}>
         <dt>{twin.title}</dt>
         <dd>
-          <b>if @city.drivers == 0 { "–" } else { "{@city.minutes_a_trip(twin).to_fixed(1)}" }</b>
+          <b>
+            if @city.drivers == 0 { "–" } else { "{@city.minutes_a_trip(twin).to_fixed(1)}" }
+          </b>
           if stage.report.is_over { " min a trip" } else { " min a trip so far" }
         </dd>
       </div>

@@ -25,7 +25,9 @@ pub view RushTable(rushes: [Outcome], on.pick: Size) {
     <data_table.Table table={@table} label="Each rush" empty="None has finished yet." cards={false}>
       view cell(row, field) {
         match field {
-          "title" => <button class="link row-link" on.click={on.pick(row.round)}>{row.title}</button>
+          "title" => <button class="link row-link" on.click={on.pick(row.round)}>
+            {row.title}
+          </button>
           "saving" => if rushes.get(row.round) is some(rush) {
             <span class={tone_of(rush.report.city)}>{row.saving}</span>
           }

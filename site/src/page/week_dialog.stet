@@ -18,7 +18,11 @@ pub view WeekDialog(on.close) {
   live has_drivers = week.has_drivers(editor.plan)
   live summary = Summary.of(weeks.on_screen)
   live finished = weeks.on_screen.rushes.size
-  live change = if weeks.before is some(before) { Change.between(before, weeks.on_screen) } else { none }
+  live change = if weeks.before is some(before) {
+    Change.between(before, weeks.on_screen)
+  } else {
+    none
+  }
 
   fn play(round: Size) {
     stage.play_from_start(round)

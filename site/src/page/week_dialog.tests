@@ -4,7 +4,7 @@ import ../samples { village }
 import ../towns { Town }
 import ../viewer {
   choose_town, close_week, go_to_next_rush, open_paused, open_week, pause_at, ringtown_totals,
-  saved_city, shows, skip_to_result, week_totals,
+  saved_city, set_slider, shows, skip_to_result, week_totals,
 }
 
 with test_tabs
@@ -222,4 +222,53 @@ test "if nobody takes the freeway, the week says so at once, and has no figures"
     expect status(tab) == "Nobody takes the freeway." and tab.count(css(".week td, .week dd")) == 0
     wait(2s)
   }
+}
+
+test "the guide tells of the week" {
+  tab = open_paused(0)
+  tab.click("How it works")
+  expect tab.has_text(css(".guide p"), "“The whole week”")
+}
+
+// Presses Tab until a control has the focus, and then Enter.
+fn press_by_keys(tab: BrowserTab, target: Str) {
+  for _ in 0..40 {
+    if not tab.is_focused(target) { tab.press("tab") }
+  }
+
+  expect tab.is_focused(target)
+  tab.press("enter")
+  wait(2s)
+}
+
+test "the keyboard works all of the week, and no shortcut changes the city or the moment" {
+  set_time_limit(4m)
+  tab = open_village(30)
+  set_slider(tab, "Meter target", 3)
+  city = saved_city(tab)
+  for control in ["The whole week", "Keep as before", "Go back to before", "Forget"] {
+    press_by_keys(tab, control)
+    for key in ["control+z", "s", "p"] { tab.press(key) }
+  }
+
+  press_by_keys(tab, "Done")
+  expect saved_city(tab) == city and shows(tab, city, 30) and tab.is_focused("The whole week")
+  for control in ["The whole week", "Day 3 evening"] { press_by_keys(tab, control) }
+  expect clock_on(tab).ends_with("Day 3, evening")
+}
+
+test "the week fits a phone, and the way out is in sight however far it's scrolled" {
+  set_time_limit(6m)
+  tab = open_paused(0)
+  tab.resize(each(390, 360), 844)
+  choose_town(tab, "Getaway Friday")
+  open_week(tab)
+  tab.click("Keep as before")
+  expect not tab.overflows_horizontally(css(".week")) and tab.bounding_box(css(".totals")).y < 0.0
+  dialog = tab.bounding_box(css(".week"))
+  for box in tab.bounding_boxes(css(".week :is(td, dd, li, button)")) {
+    expect dialog.x <= box.x and box.x + box.width <= dialog.x + dialog.width
+  }
+
+  expect 0.0 < tab.bounding_box("Done").y < 50.0
 }

@@ -10,7 +10,9 @@ var known: List<Week> = []
 pub live on_screen = week_of(editor.plan)
 pub live before = editor.before_city.map(plan => week_of(plan))
 
-fn week_of(plan: Plan) -> Week { @known.first_where(week => week.plan == plan) else Week(plan) }
+fn week_of(plan: Plan) -> Week {
+  @known.first_where(week => week.plan == plan) else Week(plan)
+}
 
 task run {
   run while stage.shows_week
