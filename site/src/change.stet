@@ -1,7 +1,7 @@
 // Before and after: the weeks of two cities, for just those people whose commute is in both.
 import ./comparison { Tally }
 import ./scenario { Person }
-import ./week { Outcome, Week, rush_count }
+import ./week { Outcome, Week, has_no_repeats, rush_count }
 
 // One city's part. `rushes` adds up the people who count, and `left_out` is how many others take
 // its freeway.
@@ -19,6 +19,8 @@ pub fn Change.between(before: Week, now: Week) -> Change? {
       change.counted.has(person) == has_same_commute(before, now, person)
     }
   }
+
+  claim if result is some(change) { has_no_repeats(change.counted) }
 
   // Both sides add up just those people's own trips, in every rush.
   claim if result is some(change) {
@@ -40,15 +42,21 @@ spec fn has_same_commute(before: Week, now: Week, person: Person) -> Bool {
 }
 
 spec fn adds_up(side: Side, week: Week, people: [Person]) -> Bool {
-  side.rushes.size == 10 and every round, tally in side.rushes {
-    trips = week.rushes[round].trips
-    tally.drivers == people.size
-      and tally.metered.total == people.sum(person => trips[person].tally.metered.total)
-      and tally.unmetered.total == people.sum(person => trips[person].tally.unmetered.total)
-  }
+  side.left_out + people.size == week.people().size
+    and side.rushes.size == 10
+    and every round, tally in side.rushes { is_sum(tally, week.rushes[round], people) }
+}
+
+spec fn is_sum(tally: Tally, rush: Outcome, people: [Person]) -> Bool {
+  tally.drivers == people.size
+    and tally.metered.total == people.sum(person => rush.trips[person].tally.metered.total)
+    and tally.unmetered.total == people.sum(person => rush.trips[person].tally.unmetered.total)
 }
 
 fn counts(before: Week, now: Week, person: Person) -> Bool {
+  require before.is_whole() and now.is_whole()
+  claim result == has_same_commute(before, now, person)
+
   for round in 0..rush_count {
     job = before.rushes[round].trips.get(person)?.job else return false
     if now.rushes[round].trips.get(person)?.job != job { return false }
@@ -58,6 +66,9 @@ fn counts(before: Week, now: Week, person: Person) -> Bool {
 }
 
 fn Side.of(week: Week, counted: [Person]) -> Side {
+  require week.is_whole()
+  claim adds_up(result, week, counted)
+
   Side {
     rushes: week.rushes.map(rush => tally_of(rush, counted)),
     left_out: week.people().size - counted.size,
@@ -65,6 +76,8 @@ fn Side.of(week: Week, counted: [Person]) -> Side {
 }
 
 fn tally_of(rush: Outcome, people: [Person]) -> Tally {
+  claim is_sum(result, rush, people)
+
   Tally.sum_of(people.map(person => rush.trips[person].tally))
 }
 

@@ -73,13 +73,17 @@ pub fn Playback.advance(edit self, seconds: F64, ticks_per_second: F64) {
   claim @round == old @round or (@round == old @round + 1 and @comparison.tick() == 0)
 
   if not @is_catching_up() { @goal += seconds * ticks_per_second }
+  @catch_up()
+  if @is_over() { @rested += seconds }
+  if @rested > resting_seconds { @next_rush() }
+}
+
+// Goes some of the way to the moment that's to be shown.
+pub fn Playback.catch_up(edit self) {
   for _ in 0..most_steps_at_once {
     if not @is_catching_up() { break }
     @step()
   }
-
-  if @is_over() { @rested += seconds }
-  if @rested > resting_seconds { @next_rush() }
 }
 
 fn Playback.step(edit self) {

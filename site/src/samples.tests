@@ -39,7 +39,7 @@ pub fn whole_week(plan: Plan) -> Week {
   var week = Week(plan)
   while not week.is_whole() {
     var playback = week.next_rush()
-    while not playback.is_over() { playback.advance(0.0, 0.0) }
+    while not playback.is_over() { playback.catch_up() }
     week.record(playback)
   }
 

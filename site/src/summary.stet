@@ -36,6 +36,22 @@ pub fn Summary.of(week: Week) -> Summary? {
     )
   }
 
+  claim if result is some(summary) {
+    summary.neighborhoods.size == 12 and every k, tally in summary.neighborhoods {
+      tally.drivers == week.rushes.sum(rush => rush.report.neighborhoods[k].drivers)
+        and tally.metered.total
+          == week.rushes.sum(rush => rush.report.neighborhoods[k].metered.total)
+        and tally.unmetered.total
+          == week.rushes.sum(rush => rush.report.neighborhoods[k].unmetered.total)
+    }
+  }
+
+  claim if result is some(summary) {
+    summary.people.saving == week.people().count(person => week.tally_of(person).ticks_saved() > 0)
+      and summary.people.losing
+        == week.people().count(person => week.tally_of(person).ticks_saved() < 0)
+  }
+
   if not week.is_whole() { return none }
   Summary {
     city: Tally.sum_of(week.rushes.map(rush => rush.report.city)),

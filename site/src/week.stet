@@ -1,6 +1,6 @@
 // The first ten rushes of one city. Each is played to its end just as it is on the screen, and then
 // only its figures are kept.
-import ./comparison { Comparison, Tally }
+import ./comparison { Comparison, Tally, Twin }
 import ./fleet { Car }
 import ./plan { Plan }
 import ./playback { Playback }
@@ -11,7 +11,7 @@ import ./scenario { Person }
 pub const rush_count = 10
 
 // One person's trip, in both cities. `entrance` is the ramp that they got on by.
-pub data TimedTrip { job: Size, entrance: Cell, tally: Tally }
+pub data TimedTrip { job: Size, entrance: Cell, tally: Tally } where tally.drivers == 1
 
 // How a rush ended. Its trips are in the order that they set out.
 pub data Outcome { report: Report, trips: Map<Person, TimedTrip> }
@@ -76,6 +76,12 @@ pub fn Week.is_whole(self) -> Bool {
 
 // Everyone who takes the freeway.
 pub fn Week.people(self) -> List<Person> {
+  claim every person: Person {
+    result.has(person) == @rushes.any(rush => rush.trips.has(person))
+  }
+
+  claim has_no_repeats(result)
+
   var people = Set<Person>()
   for rush in @rushes {
     for person, _ in rush.trips { people.add(person) }
@@ -84,8 +90,22 @@ pub fn Week.people(self) -> List<Person> {
   people.keys()
 }
 
+pub spec fn has_no_repeats(people: [Person]) -> Bool {
+  every later in 0..people.size {
+    every earlier in 0..later { people[earlier] != people[later] }
+  }
+}
+
 // All of a person's trips, added up.
 pub fn Week.tally_of(self, person: Person) -> Tally {
+  claim every twin: Twin {
+    result.spent(twin).total == @rushes.sum(rush => if rush.trips.get(person) is some(trip) {
+      trip.tally.spent(twin).total
+    } else {
+      0
+    })
+  }
+
   Tally.sum_of(@rushes.map(rush => rush.trips.get(person)?.tally else Tally {}))
 }
 

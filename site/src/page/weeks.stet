@@ -29,7 +29,7 @@ fn finish(take week: Week) {
     var playback = week.next_rush()
     while not playback.is_over() {
       await sleep(1ms)
-      playback.advance(0.0, 0.0)
+      playback.catch_up()
     }
 
     week.record(playback)
