@@ -7,6 +7,7 @@ import ./history { History }
 import ./plan { Plan }
 import ./ring { ticks_per_minute }
 import ./route { Route }
+import ./scenario { Scenario }
 
 // A replay is spread over several frames, so that the page never stalls.
 const most_steps_at_once = 50
@@ -39,9 +40,37 @@ pub type Playback {
     mark.scenario() == @comparison.scenario() and mark.tick() == k * bookmark_ticks
   }
   claim @comparison.tick() <= @bookmarks.size * bookmark_ticks
+  // However it came to this tick, it's just as running straight there from the start would be.
+  claim is_true_replay(@comparison) and every mark in @bookmarks { is_true_replay(mark) }
   // Only the passing of time or a skip leads to another rush, and only an edit to another plan.
   claim every method except [advance, next_rush] { @round == old @round }
   claim every method except [replan] { identical(@plan, old @plan) }
+
+// A rush as it is some ticks from its start.
+spec fn after(scenario: Scenario, ticks: Int) -> Comparison {
+  if ticks <= 0 { Comparison(scenario) } else { stepped(after(scenario, ticks - 1)) }
+}
+
+fn stepped(take comparison: Comparison) -> Comparison {
+  comparison.step()
+  comparison
+}
+
+spec fn has_ended(comparison: Comparison) -> Bool {
+  comparison.is_over() and comparison.tick() >= commute.rush_ticks
+}
+
+// It also never runs on past its end.
+spec fn is_true_replay(comparison: Comparison) -> Bool {
+  identical(comparison, after(comparison.scenario(), comparison.tick()))
+    and every tick in 0..comparison.tick() { not has_ended(after(comparison.scenario(), tick)) }
+}
+
+// So a rush has just one ending, whether it's watched, skipped through or run for the week.
+pub proof fn ends_alike(a: Playback, b: Playback) {
+  require identical(a.plan, b.plan) and a.round == b.round and a.is_over() and b.is_over()
+  claim identical(a.comparison, b.comparison)
+}
 
 pub fn Playback.new(take plan: Plan, round: Size = 0) -> Playback {
   claim identical(result.plan, plan) and result.round == round and result.comparison.tick() == 0
@@ -87,6 +116,8 @@ pub fn Playback.catch_up(edit self) {
 }
 
 fn Playback.step(edit self) {
+  proved require not @is_over()
+
   if @comparison.tick() == @bookmarks.size * bookmark_ticks { @bookmarks.push(copy @comparison) }
   @comparison.step()
   @history.note(@comparison)

@@ -52,6 +52,10 @@ pub fn Summary.of(week: Week) -> Summary? {
         == week.people().count(person => week.tally_of(person).ticks_saved() < 0)
   }
 
+  claim if result is some(summary) {
+    summary.longest_wait == longest_wait(week) and summary.people == People.of(personal_weeks(week))
+  }
+
   if not week.is_whole() { return none }
   Summary {
     city: Tally.sum_of(week.rushes.map(rush => rush.report.city)),
@@ -60,10 +64,17 @@ pub fn Summary.of(week: Week) -> Summary? {
       layout.neighborhoods.size,
       k => Tally.sum_of(week.rushes.map(rush => rush.report.neighborhoods[k])),
     ),
-    people: People.of(week.people()
-      .map(person => PersonalWeek { person, tally: week.tally_of(person) })),
+    people: People.of(personal_weeks(week)),
     longest_wait: longest_wait(week),
   }
+}
+
+fn personal_weeks(week: Week) -> List<PersonalWeek> {
+  claim result.size == week.people().size and every k, one in result {
+    one.person == week.people()[k] and one.tally == week.tally_of(one.person)
+  }
+
+  week.people().map(person => PersonalWeek { person, tally: week.tally_of(person) })
 }
 
 fn People.of(everyone: [PersonalWeek]) -> People {
