@@ -75,6 +75,18 @@ These are proved, for any city and at every tick. Each says where its proof stop
 - **Each trial of the study runs the city, rush and day that it's given,** with one setting changed,
   and counts every driver once all have arrived. That the dialog gives it those on the screen is only
   tested. (study.stet, report.stet)
+- **A rush has just one ending.** However it's paused, dragged through or skipped, the same rush of
+  the same city ends with every car's times the same. (playback.stet)
+- **The week is those ten rushes, each played to its end.** Each row is the report that the screen
+  would end with, and each person's trip is their own car's stopwatch. There are no totals until all
+  ten are over, and then the city's, each neighborhood's and each person's are the sums of those.
+  Wins and losses are counted unrounded, nobody loses more than whoever is named, and no trip's wait
+  is longer than the longest. A trip's wait, job and ramp, how ties go, and that the dialog shows the
+  week of the city on the screen are only tested. (week.stet, summary.stet)
+- **Before and after counts exactly the same people on both sides.** They're just those who have a
+  trip to the same job in every rush of both weeks. Each is counted once, and both sides add up their
+  own trips. The verdict follows its rule, and there's none if nobody counts. That the page gives it
+  the right two cities is only tested. (change.stet)
 
 The proofs are about calls that return. They don't rule out a panic: an index, or a `require` such as
 that there's a car to move, is checked at run time wherever it isn't proved.
@@ -86,6 +98,9 @@ These are only tested, too:
 - That traffic behaves the same all round the ring, and that painting a block moves only its own jobs.
 - That a jam carries fewer cars, and that meters save minutes in heavy traffic but not in light.
 - That a city outlasts a reload, and that a drawing is set aside as "My city".
+- That looking at the week changes neither the city nor the moment, and that the before outlasts
+  edits, Undo, Cities and reloads, and is shared by tabs.
+- That the card hides no figure, and that the week and both cities' minutes fit a phone.
 - The keyboard: that its cursor reaches every block and ramp and stays in sight, and that Enter does
   what a tap does. Its line of text is marked for screen readers, but hasn't been tried with one.
 - All that the page shows of the figures: the bands, the charts, the bars and the words.
@@ -117,7 +132,8 @@ These are only tested, too:
   it, and Enter then only brings it back. Its steps are finer when the view is zoomed in.
 - A ramp that the keyboard has begun is dropped by Escape, and also by a click, by picking a tool or
   by leaving the picture.
-- A card has a strip of its own above the controls, so the cities shrink a little while it's open.
+- A card has a strip of its own above the controls. The cities shrink a little while it's open, except
+  on a phone, where they scroll behind it.
 - On a phone, both cities' minutes a trip are at the top of the page, and the pictures still scroll.
 
 In the week:
@@ -144,9 +160,10 @@ It's all in site/src. The rules are in whole numbers: start with fleet.stet, met
 driving.stet, traffic.stet and comparison.stet. plan.stet is the city as it's drawn, commute.stet
 turns that into trips, and playback.stet runs them. draw/ has the shaders, from scene.stet down, and
 page/ has the controls, with the frame loop in stage.stet. sketch.stet is what a stroke does, and
-cursor.stet is how the keyboard makes one.
+cursor.stet is how the keyboard makes one. week.stet holds ten rushes, summary.stet adds them up, and
+change.stet compares two weeks. page/weeks.stet runs them, and keeps the two that are in use.
 
-The page uses Stet's look, icons, dialogs, menus, toasts, tooltips, shortcuts, gestures and undo. It
-leaves extra/zoomable, which scales markup, where the two cities need one camera that redraws both
-sharply. It leaves extra/panes, since the cities have to stay the same size, and extra/data_table,
-since the study's results are bar charts and there's no table.
+The page uses Stet's look, icons, dialogs, menus, toasts, tooltips, shortcuts, gestures and undo,
+and extra/data_table for the week's tables. The study's results are bar charts, so they don't use
+that. It leaves extra/zoomable, which scales markup, where the two cities need one camera that redraws
+both sharply, and extra/panes, since the two have to be the same size.

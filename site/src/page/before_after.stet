@@ -70,7 +70,8 @@ view Comparison(change: Change) {
         "{change.before.left_out.with_commas()} of before and {change.now.left_out.with_commas()} of now."
       </p>
       <p class="muted">
-        "They count if they take the freeway in both, between the same home and job."
+        "They count if they take the freeway in both, between the same home and job. Streets "
+        "aren't timed."
       </p>
     </div>
     if not change.counted.is_empty() { <Minutes change={change}/> }
