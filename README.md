@@ -28,6 +28,14 @@ Nothing in the code says that a jammed road carries fewer cars. It follows from 
 to start once they've stopped. This is a toy, and it exaggerates: real meters gain far less.
 A rush is one roll of the dice, so even a tiny edit can move its result by several minutes.
 
+## A question for the owner
+
+**Should the wait limit open a meter into a road that's over its target?** SPEC.md says that a meter
+never speeds up then, unless its queue has reached the street, and the limit's ticket doesn't lift
+that rule. So the rule stands, and the limit gives way to it. That makes the limit much weaker. In
+Ringtown's week, a limit of 5 takes the longest wait from 24.7 min to 24.3, and a trip with meters
+from 10.5 min to 11.0. In a trial where the limit overrode the rule, those were 14.1 and 13.6.
+
 ## The rules
 
 These are proved, for any city and at every tick. Each says where its proof stops.
@@ -135,6 +143,21 @@ These are only tested, too:
 - A card has a strip of its own above the controls. The cities shrink a little while it's open, except
   on a phone, where they scroll behind it.
 - On a phone, both cities' minutes a trip are at the top of the page, and the pictures still scroll.
+
+The wait limit:
+
+- It's Off, or 1 to 15 whole minutes, and serves every meter that's switched on.
+- At each tick, a meter whose first car has waited that long goes straight to six cars a minute.
+  The wait leaves out the drive up to the light. Otherwise it adjusts as usual, from the rate that it
+  has reached.
+- While traffic ahead is over the target and the queue isn't in the street, the limit does nothing.
+  The meter slows as usual, even from its top rate, and its card says that it's holding back.
+- A card gives the first car's wait as its reason just while the limit has that meter at its top rate.
+- With the limit Off, every figure is what it was before there was a limit.
+- It changes nobody's trip, and nothing in the city with no meters.
+- It makes no difference to a rush until some car has waited that long.
+- It belongs to the city, like the target. It's Off in the ready-made cities, and in any that was
+  saved without one.
 
 In the week:
 
