@@ -107,9 +107,8 @@ fn Spent.add_trip(edit self, traffic: Traffic, car: Car) {
 
   (trip, driver) = (traffic.scenario.trips[car], traffic.drivers[car])
   left_at = trip.departs + 1
-  at_light = left_at + traffic.scenario.ramps[trip.entrance].ticks_to_light()
   @total += (driver.arrived_at else traffic.tick) - left_at
-  @waiting += max((driver.entered_at else traffic.tick) - at_light, 0)
+  @waiting += traffic.wait_of(car)
 }
 
 pub fn Tally.spent(self, twin: Twin) -> Spent {

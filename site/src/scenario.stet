@@ -1,7 +1,7 @@
 // All that's settled before a rush begins: the ramps, and who drives where and when.
 import ./dice { Dice }
 import ./fleet { Car, Rush }
-import ./meter { Target }
+import ./meter { Target, WaitLimit }
 import ./ring { Cell, Side }
 
 // Each exit is this far upstream of its entrance, so cars leave before others crowd in.
@@ -38,6 +38,7 @@ pub type Scenario {
   pub readonly ramps: List<Ramp>,
   pub readonly trips: List<Trip>,
   pub readonly target: Target,
+  pub readonly wait_limit: WaitLimit?,
   pub readonly luck: Dice,
 }
   claim every later in 0..@trips.size {
@@ -58,11 +59,12 @@ pub fn Scenario.new(
   trips: [Trip],
   target: Target,
   luck: Dice,
+  wait_limit: WaitLimit? = none,
 ) -> Scenario {
   proved require every trip in trips { is_drivable(trip, ramps) }
   claim is_permutation(result.trips, trips)
 
-  Scenario { rush, ramps, trips: trips.sorted_by(trip => trip.departs), target, luck }
+  Scenario { rush, ramps, trips: trips.sorted_by(trip => trip.departs), target, wait_limit, luck }
 }
 
 // The car that a person drives in this rush, if they take the freeway.

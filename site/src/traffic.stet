@@ -186,7 +186,15 @@ pub fn Traffic.reading(self, k: Size) -> Reading {
   Reading {
     cars_ahead: cars_ahead(@fleet, ramp),
     is_queue_at_street: @fleet.queues[k].length() >= ramp.storage,
+    first_wait: if @fleet.queues[k].head() is some(car) { @wait_of(car) } else { 0 },
   }
+}
+
+// The ticks that a car has stood on its ramp so far, which leaves out the drive up to the light.
+pub fn Traffic.wait_of(self, car: Car) -> Size {
+  trip = @scenario.trips[car]
+  at_light = trip.departs + 1 + @scenario.ramps[trip.entrance].ticks_to_light()
+  max((@drivers[car].entered_at else @tick) - at_light, 0)
 }
 
 // Whether a car left a ramp for the freeway in the latest tick.
@@ -361,6 +369,8 @@ fn Traffic.adjust_meters(edit self) {
 
   for k in 0..@meters.size {
     reading = @reading(k)
-    if edit @meters[k] is some(meter) { meter.tick(reading, @scenario.target) }
+    if edit @meters[k] is some(meter) {
+      meter.tick(reading, @scenario.target, @scenario.wait_limit)
+    }
   }
 }

@@ -174,3 +174,44 @@ test "even if everyone leaves at once, everyone gets home" (is_metered: Bool) {
   run(edit traffic, 3000)
   expect traffic.fleet.census().at_home == 1500
 }
+
+// The slow way, which keeps its own stopwatch on each car and works out each rate from the last.
+test "at every tick, each meter has the rate that the road and its first car's wait call for" {
+  limit = each(1, 3, 6)
+  ramps = eight_ramps.map(ramp => Ramp {
+    ..ramp,
+    storage: 20 + ramp.cell / 4,
+    has_meter: ramp.cell != 72,
+  })
+
+  var traffic =
+    Traffic(Scenario(:evening, ramps, scattered(1200, 300), 6, Dice(1), wait_limit: limit), true)
+  var ticks_on_ramp = List.filled(1200, -1), rates = List.filled(8, 600)
+  var jumps = 0, refusals = 0
+  while not traffic.is_over() {
+    traffic.step()
+    var queues = List.filled(8, List<Car>())
+    for car, place in traffic.fleet.places {
+      :ramp(k, _) = place else continue
+      ticks_on_ramp[car] += 1
+      queues[k].push(car)
+    }
+
+    for k, ramp in ramps {
+      if not ramp.has_meter {
+        expect traffic.meters[k] is none
+        continue
+      }
+
+      (room, is_in_street) = (6 - traffic.reading(k).cars_ahead, queues[k].size >= ramp.storage)
+      is_overdue =
+        queues[k].first() is some(car) and ticks_on_ramp[car] - ramp.storage / 8 >= limit * 10
+      usual = (rates[k] + if is_in_street { max(10 * room, 5) } else { 10 * room }).clamp(100, 600)
+      rates[k] = if is_overdue and (room >= 0 or is_in_street) { 600 } else { usual }
+      expect traffic.meters[k]?.rate == rates[k]
+      if rates[k] > usual { jumps += 1 } else if is_overdue and rates[k] < 600 { refusals += 1 }
+    }
+  }
+
+  expect jumps > 10 and refusals > 10
+}
