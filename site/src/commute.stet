@@ -16,6 +16,7 @@ const drivers_per_ten_blocks = 77
 pub fn scenario_for(plan: Plan, rush: Rush, day: u32) -> Scenario {
   claim result.rush == rush
     and result.target == plan.target
+    and result.wait_limit == plan.wait_limit
     and result.luck == Dice(day).of(Int(rush))
   claim result.ramps.size == plan.ramps.size and every k, ramp in result.ramps {
     ramp.cell == plan.ramps[k].cell and ramp.has_meter == plan.ramps[k].has_meter
@@ -45,7 +46,7 @@ pub fn scenario_for(plan: Plan, rush: Rush, day: u32) -> Scenario {
     has_meter: ramp.has_meter,
   })
 
-  Scenario(rush, ramps, trips, plan.target, luck)
+  Scenario(rush, ramps, trips, plan.target, luck, wait_limit: plan.wait_limit)
 }
 
 // A trip goes from a home to a job in the morning, and back in the evening, by those blocks' ramps.

@@ -2,7 +2,7 @@
 import json { Json }
 import shading { Vec2, clamp }
 import ./layout
-import ./meter { Target }
+import ./meter { Target, WaitLimit }
 import ./ring { Cell, Side }
 import ./route { Route }
 
@@ -46,12 +46,13 @@ pub fn are_apart(a: Cell, b: Cell) -> Bool {
   min(ring.distance(a, b), ring.distance(b, a)) >= ramp_spacing
 }
 
-// `uses` has an entry for each of the layout's blocks.
+// `uses` has an entry for each of the layout's blocks, and `wait_limit` is none if it's Off.
 pub type Plan {
   pub readonly uses: List<Use>,
   pub readonly ramps: List<DrawnRamp> = [],
   pub demand: Demand = 100,
   pub target: Target = 10,
+  pub wait_limit: WaitLimit? = none,
 }
   claim @uses.size == layout.blocks.size
   // allow(slow-guard): Only 24 ramps fit, so a longer list fails by its 25th.

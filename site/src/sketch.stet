@@ -77,7 +77,9 @@ pub fn Stroke.finish(self, before: Plan) -> Plan? {
 
 // A stroke adds its ramp or paints its blocks, and leaves all else as it was.
 spec fn Stroke.has_made(self, after: Plan, before: Plan) -> Bool {
-  (after.demand, after.target) == (before.demand, before.target) and match @pen {
+  keeps_settings = (after.demand, after.target, after.wait_limit)
+    == (before.demand, before.target, before.wait_limit)
+  keeps_settings and match @pen {
     :ramp => @ramp(before) is some(ramp)
       and identical(after.ramps, before.ramps + [ramp])
       and identical(after.uses, before.uses)

@@ -12,6 +12,7 @@ pub const targets: List<Setting> = [3, 5, 7, 10, 14, 20, 28].map(cars => :target
 
 pub fn Setting.apply(self, edit plan: Plan) {
   claim identical(plan.uses, old plan.uses) and identical(plan.ramps, old plan.ramps)
+  claim plan.wait_limit == old plan.wait_limit
   claim (plan.demand, plan.target) == match self {
     :demand(percent) => (percent, old plan.target)
     :target(cars) => (old plan.demand, cars)

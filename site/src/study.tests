@@ -2,8 +2,8 @@ import ./report { Report }
 import ./samples { played }
 import ./towns { Town }
 
-fn result_of(setting: Setting) -> Tally {
-  var trial = Trial(Town.ringtown.plan(), setting, :evening, 1)
+fn result_of(setting: Setting, plan: Plan = Town.ringtown.plan()) -> Tally {
+  var trial = Trial(plan, setting, :evening, 1)
   loop {
     if trial.advance() is some(tally) { return tally }
   }
@@ -18,4 +18,12 @@ test "a middling target beats a strict one and a lax one, and the yardstick neve
   expect middling.metered.total < strict.metered.total
     and middling.metered.total < lax.metered.total
   expect strict.unmetered == middling.unmetered and lax.unmetered == middling.unmetered
+}
+
+test "a trial keeps the city's wait limit" {
+  var plan = Town.ringtown.plan()
+  plan.wait_limit = 2
+  setting = each(Setting.demand(100), Setting.target(10))
+  expect result_of(setting, plan) == Report.of(played(plan, 5000)).city
+  expect result_of(setting, plan) != result_of(setting)
 }
