@@ -149,7 +149,7 @@ test "each slider replays the same moment with its new setting, and can be undon
   tab.press("tab")
   wait(2s)
   (plan.demand, plan.target) = (120, 6)
-  expect tab.texts(css("output")) == ["120% of usual", "6 cars ahead"]
+  expect tab.texts(css("output")) == ["120% of usual", "6 cars ahead", "Off"]
   expect shows(tab, plan, 55)
 
   tab.click("Undo")
@@ -157,7 +157,7 @@ test "each slider replays the same moment with its new setting, and can be undon
   wait(2s)
   expect shows(tab, Town.ringtown.plan(), 55) and tab.is_disabled("Undo")
   tab.click("Redo")
-  expect tab.texts(css("output")) == ["120% of usual", "10 cars ahead"]
+  expect tab.texts(css("output")) == ["120% of usual", "10 cars ahead", "Off"]
 }
 
 // Drags a slider's thumb from one part of its track, out to its far end, and lets go at another.
@@ -172,10 +172,10 @@ fn drag_thumb(tab: BrowserTab, label: Str, from: F64, to: F64) {
 test "wherever a slider's thumb is let go, it still follows the city" {
   set_time_limit(4m)
   tab = open_paused(0)
-  (label, start) = each(("Traffic", 0.55), ("Meter target", 0.3))
+  (label, start) = each(("Traffic", 0.55), ("Meter target", 0.3), ("Wait limit", 0.02))
   drag_thumb(tab, label, start, each(start, 0.1))
   choose_town(tab, "A quiet Sunday")
-  expect tab.texts(css("output")) == ["65% of usual", "10 cars ahead"]
+  expect tab.texts(css("output")) == ["65% of usual", "10 cars ahead", "Off"]
 }
 
 test "an edit, an undo and another city all stay at the same moment of a later rush" {

@@ -62,7 +62,7 @@ test "two tabs work on one city, and neither can undo the other's work" {
   choose_town(first, "A quiet Sunday")
   make_edit(second, :target)
   for tab in [first, second] {
-    expect tab.texts(css("output")) == ["65% of usual", "4 cars ahead"]
+    expect tab.texts(css("output")) == ["65% of usual", "4 cars ahead", "Off"]
   }
 
   expect first.is_disabled("Undo") and not second.is_disabled("Undo")
@@ -87,13 +87,14 @@ test "a city can still be edited when it can't be saved" {
   expect shows(tab, Town.sunday.plan(), 20)
 }
 
-// Northgate's meter is off, and in one run both sliders have moved, so that an edit which reset
+// Northgate's meter is off, and in one run all the sliders have moved, so that an edit which reset
 // anything would show.
 fn open_altered_city() -> (BrowserTab, Plan) {
   tab = open_paused(0)
   if each(false, true) {
     set_slider(tab, "Traffic", 125)
     set_slider(tab, "Meter target", 7)
+    set_slider(tab, "Wait limit", 6)
   }
 
   tap_ramp(tab, northgate)
@@ -105,7 +106,7 @@ fn open_altered_city() -> (BrowserTab, Plan) {
 }
 
 fn differs_only_in_ramps(a: Plan, b: Plan) -> Bool {
-  (a.uses, a.demand, a.target) == (b.uses, b.demand, b.target)
+  (a.uses, a.demand, a.target, a.wait_limit) == (b.uses, b.demand, b.target, b.wait_limit)
 }
 
 test "a new ramp has its meter on, and leaves the rest of the city as it was" {
@@ -150,7 +151,7 @@ test "a drawing is still there after a look at other cities, and a reload" {
   choose_town(tab, "My city")
   skip_to_result(tab)
   expect saved_city(tab).ramps.size == 9
-  expect tab.texts(css("output")) == ["100% of usual", "10 cars ahead"]
+  expect tab.texts(css("output")) == ["100% of usual", "10 cars ahead", "Off"]
   expect tab.texts(css(".home")) == ["1,789 at home", "1,789 at home"]
   expect tab.texts(css(".average")) == ["18.3", "9.3"]
 }

@@ -1,7 +1,11 @@
 // The controls that change the plan.
 import icons { Icon }
+import ../meter { WaitLimit }
 import ./editor
 import ./hand { Tool }
+
+// A slider that goes this low reads "Off" there.
+const off = 0
 
 pub view Toolbox() {
   <div class="toolbox">
@@ -51,6 +55,15 @@ pub view Toolbox() {
       amount={editor.plan.target}
       on.settle={editor.change((edit plan) => { plan.target = value })}
     />
+    <Slider
+      label="Wait limit"
+      unit=" min"
+      least={off}
+      most={15}
+      step={1}
+      amount={editor.plan.wait_limit else off}
+      on.settle={editor.change((edit plan) => { plan.wait_limit = WaitLimit.of(value) })}
+    />
   </div>
 }
 
@@ -67,12 +80,14 @@ table icon_of(tool: Tool) -> icons.Drawing {
 view Slider(label: Str, unit: Str, least: Int, most: Int, step: Int, amount: Int, on.settle: Int) {
   var held: Int? = none
   live shown = @held else amount
+  live reading: Text = if @shown == off { "Off" } else { "{@shown}{unit}" }
 
   <div class="slider">
     <span>{label}</span>
     <input
       type="range"
       aria-label={label}
+      aria-valuetext={@reading}
       min={least}
       max={most}
       step={step}
@@ -83,6 +98,6 @@ view Slider(label: Str, unit: Str, least: Int, most: Int, step: Int, amount: Int
         on.settle(value)
       }
     />
-    <output>"{@shown}{unit}"</output>
+    <output>{@reading}</output>
   </div>
 }

@@ -1,12 +1,29 @@
 // The wait limit, as someone at the page meets it.
-import test_tabs { css }
-import ../viewer { close_week, northgate, open_paused, open_week, tap_ramp, week_totals }
+import test_tabs { BrowserTab, css, open_blank_tab, wait }
+import ../closeup { ramp_title }
+import ../plan { Plan }
+import ../towns { Town }
+import ../viewer {
+  choose_town, close_week, northgate, open_paused, open_week, open_with_gpu, pause_at, remove_ramp,
+  saved_city, set_slider, shows, skip_to_result, tannery, tap_ramp, week_totals,
+}
 
 with test_tabs
+
+fn set_limit(tab: BrowserTab, minutes: Int) { set_slider(tab, "Wait limit", minutes) }
+
+fn limit_on(tab: BrowserTab) -> Text { tab.texts(css("output"))[2] }
+
+fn ringtown_with(minutes: Int) -> Plan {
+  var plan = Town.ringtown.plan()
+  plan.wait_limit = minutes
+  plan
+}
 
 test "with the limit Off, the week and the verdict on an edit are what they were" {
   set_time_limit(6m)
   tab = open_paused(0)
+  expect limit_on(tab) == "Off"
   open_week(tab)
   expect week_totals(tab)[..2] == ["25.0 min", "10.5 min"]
   tab.click("Keep as before")
@@ -17,4 +34,118 @@ test "with the limit Off, the week and the verdict on an edit are what they were
   open_week(tab)
   expect week_totals(tab)[..2] == ["25.0 min", "10.8 min"]
   expect tab.has_text(css(".judgment"), "With meters, 2 rushes are quicker and 8 slower.")
+}
+
+test "a new limit replays the same moment, in every tab, and can be undone and redone" {
+  set_time_limit(2m)
+  (tab, other) = (open_paused(55), open_paused(55))
+  set_limit(tab, 2)
+  for each_tab in [tab, other] {
+    expect limit_on(each_tab) == "2 min" and shows(each_tab, ringtown_with(2), 55)
+    expect not shows(each_tab, Town.ringtown.plan(), 55)
+  }
+
+  tab.click("Undo")
+  wait(2s)
+  expect limit_on(tab) == "Off" and shows(tab, Town.ringtown.plan(), 55)
+  tab.click("Redo")
+  expect limit_on(tab) == "2 min"
+}
+
+test "the keyboard takes the limit from Off to 15 whole minutes, and back" {
+  set_time_limit(2m)
+  tab = open_paused(0)
+  tab.focus("Meter target")
+  tab.press("tab")
+  expect tab.is_focused("Wait limit")
+  for minutes in 1..=16 {
+    tab.press("right")
+    expect limit_on(tab) == "{min(minutes, 15)} min"
+      and saved_city(tab) == ringtown_with(min(minutes, 15))
+  }
+
+  tab.press("home")
+  expect limit_on(tab) == "Off" and tab.attribute("Wait limit", "aria-valuetext") == "Off"
+  expect saved_city(tab) == Town.ringtown.plan()
+}
+
+test "on a phone, the limit is on the first screen, and a finger sets it" {
+  set_time_limit(4m)
+  tab = open_blank_tab()
+  tab.add_touch_screen()
+  tab.resize(390, 700)
+  tab.visit("/")
+  track = tab.bounding_box("Wait limit")
+  expect track.width > 150.0 and track.y + track.height <= 700.0
+  tab.finger_down("Wait limit", 8.0, track.height / 2.0)
+  for part in [0.3, 0.6, 0.99] {
+    tab.finger_move("Wait limit", track.width * part, track.height / 2.0)
+  }
+
+  tab.finger_up()
+  expect limit_on(tab) == "15 min" and saved_city(tab) == ringtown_with(15)
+  expect not tab.overflows_horizontally(css("html"))
+}
+
+fn minutes_in_row(tab: BrowserTab, round: Size) -> List<Text> {
+  tab.texts(css(".rushes tbody td"))[round * 4..][..3]
+}
+
+test "the week uses the limit, and so does a rush that's picked from it" {
+  set_time_limit(6m)
+  tab = open_paused(0)
+  choose_town(tab, "One office park")
+  open_week(tab)
+  expect minutes_in_row(tab, 6) == ["Day 4 evening", "43.5", "43.5"]
+  close_week(tab)
+
+  set_limit(tab, 4)
+  open_week(tab)
+  expect minutes_in_row(tab, 6) == ["Day 4 evening", "43.5", "43.3"]
+  tab.click("Day 4 evening")
+  wait(200ms)
+  skip_to_result(tab)
+  expect tab.texts(css(".average")) == ["43.5", "43.3"]
+  expect tab.has_text(css(".verdict"), "the average driver waited 38.0 min on a ramp")
+}
+
+test "a meter that's switched off stays off, whatever the limit" {
+  set_time_limit(12m)
+  tab = open_with_gpu()
+  pause_at(tab, 0)
+  ramps = Town.ringtown.plan().ramps
+  for ramp in ramps {
+    tap_ramp(tab, ramp.cell)
+    tab.click("Meter")
+  }
+
+  set_limit(tab, 1)
+  skip_to_result(tab)
+  expect tab.texts(css(".average")) == ["22.7", "22.7"]
+  for ramp in ramps {
+    tap_ramp(tab, ramp.cell)
+    expect tab.texts(css(".closeup :is(h3, .lead)"))
+      == [ramp_title(ramp.cell), "Letting everyone on"]
+  }
+}
+
+test "a limit doesn't make a drawing, but a reload and My city keep a drawing's limit" {
+  set_time_limit(4m)
+  tab = open_paused(0)
+  set_limit(tab, 4)
+  choose_town(tab, "A quiet Sunday")
+  tab.click("Cities")
+  expect limit_on(tab) == "Off" and not tab.is_visible("My city")
+  tab.press("escape")
+
+  choose_town(tab, "Ringtown")
+  set_limit(tab, 4)
+  remove_ramp(tab, tannery)
+  tab.reload()
+  pause_at(tab, 0)
+  expect limit_on(tab) == "4 min"
+  choose_town(tab, "A quiet Sunday")
+  expect limit_on(tab) == "Off"
+  choose_town(tab, "My city")
+  expect limit_on(tab) == "4 min" and saved_city(tab).ramps.size == 9
 }
