@@ -5,7 +5,7 @@ import ./comparison { Twin }
 import ./dice { Dice }
 import ./fleet { Car }
 import ./layout
-import ./meter { Meter, Reading }
+import ./meter { Meter, Reading, Target, WaitLimit }
 import ./plan { Plan }
 import ./playback { Playback, clock }
 import ./report { effect }
@@ -84,7 +84,7 @@ fn ramp_closeup(playback: Playback, k: Size) -> RampCloseup {
     cell: ramp.cell,
     title: ramp_title(ramp.cell),
     has_meter: ramp.has_meter,
-    status: meter_status(traffic.meters[k], reading, target),
+    status: meter_status(traffic.meters[k], reading, target, traffic.scenario.wait_limit),
     facts,
   }
 }
@@ -93,8 +93,13 @@ pub fn ramp_title(cell: Cell) -> Text {
   "{layout.neighborhoods[layout.neighborhood_at(layout.cell_bearing(F32(cell)))]} ramp"
 }
 
-fn meter_status(light: Meter?, reading: Reading, target: Int) -> Str {
+fn meter_status(light: Meter?, reading: Reading, target: Target, wait_limit: WaitLimit?) -> Text {
   if light is none { return "Letting everyone on" }
+  if reading.is_opened_by(wait_limit, target) {
+    minutes = F64(reading.first_wait) / F64(ticks_per_minute)
+    return "Opening up: the first car has waited {minutes.to_fixed(1)} min"
+  }
+
   if reading.is_queue_at_street { return "Opening up: the queue is in the street" }
   if reading.cars_ahead > target { return "Holding back: the road is too full" }
   if reading.cars_ahead < target { "Opening up: the road has room" } else { "Right on target" }

@@ -94,11 +94,58 @@ test "someone who makes no freeway trip is told why" {
 
 test "a meter says why it's doing what it is" {
   full = Reading { cars_ahead: 11, is_queue_at_street: false }
-  expect meter_status(Meter(), full, 10) == "Holding back: the road is too full"
-  expect meter_status(Meter(), full, 11) == "Right on target"
-  expect meter_status(Meter(), full, 12) == "Opening up: the road has room"
-  expect meter_status(Meter(), Reading { ..full, is_queue_at_street: true }, 10)
+  expect meter_status(Meter(), full, 10, none) == "Holding back: the road is too full"
+  expect meter_status(Meter(), full, 11, none) == "Right on target"
+  expect meter_status(Meter(), full, 12, none) == "Opening up: the road has room"
+  expect meter_status(Meter(), Reading { ..full, is_queue_at_street: true }, 10, none)
     == "Opening up: the queue is in the street"
+}
+
+test "a long wait comes before any other reason, but only where it has opened the meter" {
+  late = Reading { cars_ahead: 11, is_queue_at_street: false, first_wait: 123 }
+  for (reading, target) in [
+    (late, 11),
+    (late, 12),
+    (Reading { ..late, is_queue_at_street: true }, 10),
+  ] {
+    expect meter_status(Meter(), reading, target, 12)
+      == "Opening up: the first car has waited 12.3 min"
+    expect meter_status(Meter(), reading, target, 13)
+      == meter_status(Meter(), reading, target, none)
+    expect meter_status(none, reading, target, 12) == "Letting everyone on"
+  }
+
+  expect meter_status(Meter(), late, 10, 12) == "Holding back: the road is too full"
+}
+
+test "all through a rush, a card that gives a wait has its first car's, and the top rate" {
+  var plan = Town.ringtown.plan()
+  plan.wait_limit = 3
+  var playback = Playback(plan), opened = 0, held_back = 0
+  while not playback.is_over() {
+    playback.advance(1.0, 1.0)
+    for k, queue in playback.comparison.metered.fleet.queues {
+      card = ramp_closeup(playback, k)
+      wait = if queue.head() is some(car) {
+        playback.comparison.tally_of(car).metered.waiting
+      } else {
+        0
+      }
+
+      if wait < 30 {
+        expect not card.status.contains("waited")
+      } else if card.status == "Holding back: the road is too full" {
+        expect card.facts[2] != "Admits 6.0 cars a minute"
+        held_back += 1
+      } else {
+        expect card.status == "Opening up: the first car has waited {wait / 10}.{wait % 10} min"
+        expect card.facts[2] == "Admits 6.0 cars a minute"
+        opened += 1
+      }
+    }
+  }
+
+  expect opened > 100 and held_back > 100
 }
 
 type Round = Int where 0 <= it <= 5

@@ -4,8 +4,9 @@ import ../closeup { ramp_title }
 import ../plan { Plan }
 import ../towns { Town }
 import ../viewer {
-  choose_town, close_week, northgate, open_paused, open_week, open_with_gpu, pause_at, remove_ramp,
-  saved_city, set_slider, shows, skip_to_result, tannery, tap_ramp, week_totals,
+  choose_town, close_week, go_to_next_rush, northgate, open_paused, open_week, open_with_gpu,
+  pause_at, remove_ramp, saved_city, set_slider, shows, skip_to_result, tannery, tap_ramp,
+  week_totals,
 }
 
 with test_tabs
@@ -85,6 +86,55 @@ test "on a phone, the limit is on the first screen, and a finger sets it" {
   tab.finger_up()
   expect limit_on(tab) == "15 min" and saved_city(tab) == ringtown_with(15)
   expect not tab.overflows_horizontally(css("html"))
+}
+
+fn card_of(tab: BrowserTab) -> List<Text> { tab.texts(css(".closeup :is(h3, p)")) }
+
+test "a card tells of the wait that has opened its meter, until the limit is longer" {
+  set_time_limit(6m)
+  tab = open_paused(0)
+  choose_town(tab, "A quiet Sunday")
+  set_limit(tab, 2)
+  for _ in 0..7 { go_to_next_rush(tab) }
+  pause_at(tab, 63)
+  tap_ramp(tab, 210)
+  opened: List<Text> = [
+    "Westmere ramp",
+    "Opening up: the first car has waited 2.0 min",
+    "3 cars just ahead, for a target of 10",
+    "8 on the ramp, which holds 42",
+    "Admits 6.0 cars a minute",
+  ]
+
+  expect card_of(tab) == opened
+
+  set_limit(tab, 3)
+  expect tab.texts(css(".clock > *")) == ["7:33 am", "Day 5, morning"]
+  expect card_of(tab)[1] == "Opening up: the road has room"
+  expect card_of(tab)[4] == "Admits 3.0 cars a minute"
+
+  tab.click("Undo")
+  wait(5s)
+  expect limit_on(tab) == "2 min" and card_of(tab) == opened
+}
+
+test "a long wait opens a meter faster than a queue in the street does" {
+  set_time_limit(4m)
+  tab = open_paused(0)
+  set_limit(tab, 9)
+  for minute in [30, 50] { pause_at(tab, minute) }
+  tap_ramp(tab, 152)
+  expect card_of(tab) == [
+    "Southbank ramp",
+    "Opening up: the first car has waited 9.0 min",
+    "12 cars just ahead, for a target of 10",
+    "52 on the ramp, which holds 43",
+    "Admits 6.0 cars a minute",
+  ]
+
+  set_limit(tab, 10)
+  expect card_of(tab)[1] == "Opening up: the queue is in the street"
+  expect card_of(tab)[4] == "Admits 2.5 cars a minute"
 }
 
 fn minutes_in_row(tab: BrowserTab, round: Size) -> List<Text> {
