@@ -48,7 +48,7 @@ dialog { background: #141a32; }
 
 /* A phone has no room for it all at once, so the cities scroll behind the controls. */
 @media (width < 600px) {
-  html { scroll-padding: 3.5rem 0 min(25rem, 60vh); }
+  html { scroll-padding: 3.5rem 0 min(26.5rem, 64vh); }
   main { height: auto; }
   .panes { flex: none; grid-template-rows: 130vw 130vw; }
   .under-cursor { position: fixed; top: 0.3rem; translate: -50%; max-width: 90vw; }
@@ -58,6 +58,6 @@ dialog { background: #141a32; }
 }
 
 @media (height < 500px) {
-  main { height: 500px; }
-  main:has(.closeup) { height: 554px; }
+  main { height: 515px; }
+  main:has(.closeup) { height: 569px; }
 }

@@ -16,6 +16,13 @@ p { margin: 0; line-height: 1.35; }
   .facts { gap: 0 0.8rem; }
 }
 
+/* Here a ramp's longest reason needs a line of its own. */
+@media (600px <= width < 700px) {
+  .closeup:has(.row) { grid-template: "title controls" 1.3rem "lead lead" 1.15rem "facts facts" 1.15rem / minmax(0, 1fr) auto; padding-right: 0.3rem; }
+  .closeup:has(.row) .close { top: 0.15rem; }
+  .row { margin-right: 2.3rem; }
+}
+
 @media (width < 600px) {
   .closeup { display: block; min-height: 4.8rem; padding-right: 0.8rem; }
   .close { top: 0.15rem; right: 0.15rem; }

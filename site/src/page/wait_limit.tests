@@ -137,6 +137,23 @@ test "a long wait opens a meter faster than a queue in the street does" {
   expect card_of(tab)[4] == "Admits 2.5 cars a minute"
 }
 
+test "the card has room to tell of a long wait, at any width" {
+  set_time_limit(4m)
+  tab = open_paused(0)
+  choose_town(tab, "One office park")
+  set_limit(tab, 1)
+  tap_ramp(tab, 72)
+  pause_at(tab, 90)
+  expect card_of(tab)[1].starts_with("Opening up: the first car has waited")
+  for width in [320, 390, 600, 650, 700, 900, 1280] {
+    tab.resize(width, 900)
+    card = tab.bounding_box(css(".closeup"))
+    for words in tab.bounding_boxes(css(".closeup p")) {
+      expect words.height < 20.0 and words.x + words.width <= card.x + card.width
+    }
+  }
+}
+
 fn minutes_in_row(tab: BrowserTab, round: Size) -> List<Text> {
   tab.texts(css(".rushes tbody td"))[round * 4..][..3]
 }
