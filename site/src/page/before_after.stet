@@ -19,8 +19,12 @@ pub view BeforeAndAfter(change: Change?) {
         <h3>
           "Before and after "
           <small>
-            "Before has {before.ramps.size.with_noun("ramp", "ramps")}, {before.demand}% traffic "
-            "and a target of {before.target}."
+            "Before has {before.ramps.size.with_noun("ramp", "ramps")}, {before.demand}% traffic"
+            if before.wait_limit is some(minutes) {
+              ", a target of {before.target} and a wait limit of {minutes} min."
+            } else {
+              " and a target of {before.target}."
+            }
           </small>
         </h3>
       } else {

@@ -15,6 +15,12 @@ pub view Guide(on.close) {
           "has to open up anyway."
         </p>
         <p>
+          "Set a “Wait limit”, and a meter whose first car has waited that long goes straight to "
+          "its top rate of six cars a minute. Some cars will still wait longer. A long queue takes "
+          "time to clear, and while the road ahead is over the target, a meter holds back unless "
+          "its queue is in the street."
+        </p>
+        <p>
           "Both cities have the same drivers, who leave at the same moments. Whatever you change, "
           "the rush is replayed from its start with your change in place."
         </p>

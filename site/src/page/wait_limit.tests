@@ -1,6 +1,8 @@
 // The wait limit, as someone at the page meets it.
+import json
 import test_tabs { BrowserTab, css, open_blank_tab, wait }
 import ../closeup { ramp_title }
+import ../layout
 import ../plan { Plan }
 import ../towns { Town }
 import ../viewer {
@@ -215,4 +217,90 @@ test "a limit doesn't make a drawing, but a reload and My city keep a drawing's 
   expect limit_on(tab) == "Off"
   choose_town(tab, "My city")
   expect limit_on(tab) == "4 min" and saved_city(tab).ramps.size == 9
+}
+
+fn about_before(tab: BrowserTab) -> List<Text> { tab.texts(css(".before-after h3 small")) }
+
+test "a limit that nobody reaches is no change, and the before keeps it" {
+  set_time_limit(6m)
+  tab = open_paused(0)
+  choose_town(tab, "A quiet Sunday")
+  open_week(tab)
+  expect tab.texts(css(".longest-wait b")) == ["4.0 min"]
+  close_week(tab)
+
+  set_limit(tab, 5)
+  open_week(tab)
+  tab.click("Keep as before")
+  close_week(tab)
+  set_limit(tab, 0)
+  if each(false, true) { tab.reload() }
+  open_week(tab)
+  expect limit_on(tab) == "Off"
+  expect about_before(tab)
+    == ["Before has 10 ramps, 65% traffic, a target of 10 and a wait limit of 5 min."]
+  expect tab.texts(css(".counted"))[0].starts_with("1,173 people count,")
+  expect tab.texts(css(".judgment b")) == ["No change"]
+
+  tab.click("Go back to before")
+  close_week(tab)
+  expect limit_on(tab) == "5 min"
+}
+
+// A city as the page saved it before there was a limit. Its jobs are in every so many blocks.
+fn old_text(job_spacing: Int, has_meter: Bool, demand: Int, target: Int) -> Text {
+  uses =
+    List.filled_by(layout.blocks.size, k => if k % job_spacing == 0 { `"jobs"` } else { `"homes"` })
+  ramps = [
+    `{"cell":8,"foot":{"x":-15.767917,"y":-145.14604},"has_meter":true}`,
+    `{"cell":152,"foot":{"x":7.654521,"y":54.464745},"has_meter":` + "{has_meter}}",
+  ]
+
+  `{"uses":[`
+    + uses.join(",")
+    + `],"ramps":[`
+    + ramps.join(",")
+    + `],"demand":`
+    + "{demand}"
+    + `,"target":`
+    + "{target}}"
+}
+
+test "a city, a My city and a before that were saved without a limit open whole, with it Off" {
+  set_time_limit(4m)
+  (city, mine, before) =
+    (old_text(2, true, 55, 4), old_text(3, false, 60, 12), old_text(4, false, 50, 21))
+  tab = open_paused(0)
+  for (key, text) in [("city", city), ("my-city", mine), ("before", before)] {
+    tab.store(:local, key, text)
+  }
+
+  tab.reload()
+  pause_at(tab, 40)
+  expect tab.texts(css("output")) == ["55% of usual", "4 cars ahead", "Off"] and is_open(tab, city)
+
+  choose_town(tab, "My city")
+  expect tab.texts(css("output")) == ["60% of usual", "12 cars ahead", "Off"] and is_open(tab, mine)
+
+  tab.click("The whole week")
+  expect about_before(tab) == ["Before has 2 ramps, 50% traffic and a target of 21."]
+  tab.click("Go back to before")
+  close_week(tab)
+  wait(2s)
+  expect tab.texts(css("output")) == ["50% of usual", "21 cars ahead", "Off"]
+    and is_open(tab, before)
+}
+
+// Whether the page is playing a city that has all that an old text says.
+fn is_open(tab: BrowserTab, text: Str) -> Bool {
+  plan = saved_city(tab)
+  json.encode(plan).replace(`,"wait_limit":null`, "") == text and shows(tab, plan, 40)
+}
+
+test "the guide explains the limit, and says that some will wait longer" {
+  tab = open_paused(0)
+  tab.click("How it works")
+  for words in ["“Wait limit”", "six cars a minute", "Some cars will still wait longer."] {
+    expect tab.has_text(css(".guide"), words)
+  }
 }
