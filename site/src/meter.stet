@@ -86,7 +86,7 @@ pub fn Meter.tick(edit self, reading: Reading, target: Target, wait_limit: WaitL
 }
 
 // The usual adjustment, which takes no notice of any wait.
-fn nudged(rate: Rate, reading: Reading, target: Target) -> Rate {
+pub fn nudged(rate: Rate, reading: Reading, target: Target) -> Rate {
   correction = gain * (target - reading.cars_ahead)
   change = if reading.is_queue_at_street { max(correction, relief) } else { correction }
   (rate + change).clamp(slowest, fastest)

@@ -2,7 +2,7 @@
 import ./dice { Dice }
 import ./driving { Driver, Surroundings }
 import ./fleet { Car, Fleet, Place, Rush }
-import ./meter { Meter, Reading }
+import ./meter { Meter, Rate, Reading }
 import ./ring { Side, Speed, Spot }
 import ./scenario { Ramp, Scenario }
 
@@ -100,6 +100,7 @@ pub fn Traffic.step(edit self) {
   claim @scenario == old @scenario and @tick == old @tick + 1
   claim every k, meter in @meters { (meter is none) == ((old @meters)[k] is none) }
   claim every k in 0..@meters.size { @has_kept_rules(k, (old @meters)[k]?.rate) }
+  claim every k in 0..@meters.size { @has_heeded_limit(k, (old @meters)[k]?.rate) }
 
   // Nobody is held for good, since every red light gets nearer to green.
   claim every k, before in old @meters { is_nearer_green(@meters[k], before) }
@@ -124,6 +125,27 @@ spec fn Traffic.has_kept_rules(self, k: Size, old_rate: Int?) -> Bool {
     // It never leaves a street blocked without opening up, and otherwise it does slow for a crowd.
     and (not is_queue_at_street or now > before or now == meter.fastest)
     and (is_queue_at_street or not is_over_target or now < before or now == meter.slowest)
+}
+
+// A meter is at its top rate if its first car has waited as long as the limit, and it may speed up.
+// Otherwise it has the rate that it would have if there were no limit and nobody had waited.
+spec fn Traffic.has_heeded_limit(self, k: Size, old_rate: Rate?) -> Bool {
+  (some(now), some(before)) = (@meters[k]?.rate, old_rate) else return true
+  (ramp, queue) = (@scenario.ramps[k], @fleet.queues[k])
+  road = Reading {
+    cars_ahead: cars_ahead(@fleet, ramp),
+    is_queue_at_street: queue.cars.size - queue.served >= ramp.storage,
+  }
+
+  is_overdue = (@scenario.wait_limit, queue.head()) is (some(minutes), some(car))
+    and @tick - (@scenario.trips[car].departs + 1) - ramp.ticks_to_light() >= minutes * 10
+  may_speed_up = road.cars_ahead <= @scenario.target or road.is_queue_at_street
+  now
+    == if is_overdue and may_speed_up {
+      meter.fastest
+    } else {
+      meter.nudged(before, road, @scenario.target)
+    }
 }
 
 spec fn is_nearer_green(now: Meter?, before: Meter?) -> Bool {
@@ -360,6 +382,7 @@ fn Traffic.adjust_meters(edit self) {
   claim identical(self, Traffic { ..old self, meters: @meters })
   claim every k, meter in @meters { (meter is none) == ((old @meters)[k] is none) }
   claim every k in 0..@meters.size { @has_kept_rules(k, (old @meters)[k]?.rate) }
+  claim every k in 0..@meters.size { @has_heeded_limit(k, (old @meters)[k]?.rate) }
   claim every k, before in old @meters { is_nearer_green(@meters[k], before) }
   claim every k, before in old @meters {
     if (@meters[k], before) is (some(now), some(was)) {
