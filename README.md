@@ -12,6 +12,8 @@ as long as you watch.
   replays the rush up to the moment that you were watching, and can be undone.
 - **Set the traffic and the meters' target,** or start from one of five cities. In some, meters lose.
   A drawing that you leave for one of them stays under Cities as "My city". Only the latest is kept.
+- **Set a wait limit,** and a meter opens right up when its first car has waited that long. Some
+  cars will still wait longer.
 - **Tap a ramp** to see what its meter is doing, switch it off or remove it. **Tap a block** to
   follow one driver through both cities, from rush to rush and through any edit. Scroll or pinch
   to zoom.
@@ -50,6 +52,10 @@ These are proved, for any city and at every tick. Each says where its proof stop
   the street.** With a queue in the street it does speed up, and otherwise it slows down whenever
   traffic is over the target, until it's at its limit. How many cars fill a ramp is only tested.
   (traffic.stet)
+- **A meter whose first car has waited as long as the limit is at six cars a minute,** wherever the
+  rule above lets it speed up. That wait leaves out the drive up to the light. At any other tick, and
+  always with the limit Off, the meter makes its usual adjustment, which no wait has a part in. The
+  size of that adjustment, and the card's reason, are only tested. (meter.stet, traffic.stet)
 - **No car runs a red light,** and a ramp admits cars no faster than its meter's rate. Each car uses
   up a whole green, and only the rate earns another. (traffic.stet)
 - **No light stays red.** A meter's rate is never below one car a minute, and a red light gets nearer
@@ -62,10 +68,10 @@ These are proved, for any city and at every tick. Each says where its proof stop
 - **The time spent is a stopwatch on each car,** which runs while it's on a ramp or the freeway, and
   both cities add up the same drivers. Averaging that, sharing it among neighborhoods and picking out
   the wait are only tested. (comparison.stet)
-- **A rush is made from the city as it's drawn.** It has that city's ramps, switches and target, and
-  its luck is drawn from its own day. Each trip joins a block of homes to a block of jobs, by the
-  ramps that were found for them. Each ramp's side and length, finding the nearest one, how many
-  drive, when they leave, and that rushes really differ are only tested. (commute.stet)
+- **A rush is made from the city as it's drawn.** It has that city's ramps, switches, target and
+  wait limit, and its luck is drawn from its own day. Each trip joins a block of homes to a block of
+  jobs, by the ramps that were found for them. Each ramp's side and length, finding the nearest one,
+  how many drive, when they leave, and that rushes really differ are only tested. (commute.stet)
 - **An edit changes only what it's aimed at.** Drawing a ramp adds that ramp with its meter on, if
   there's room. Removing one takes just that one, a switch changes just its own meter, and a stroke
   of paint just its own blocks. All the other ramps, blocks and settings stay as they were. Which
@@ -105,7 +111,12 @@ These are only tested, too:
   until then.
 - That traffic behaves the same all round the ring, and that painting a block moves only its own jobs.
 - That a jam carries fewer cars, and that meters save minutes in heavy traffic but not in light.
-- That a city outlasts a reload, and that a drawing is set aside as "My city".
+- That with the wait limit Off, every trip of the ready-made cities' weeks is what it was before
+  there was a limit.
+- That a limit changes nobody's trip, nothing in the city with no meters, and nothing at all until
+  some car has waited that long. Tests run rushes with it and without, and compare them at every tick.
+- That a city outlasts a reload, and that a drawing is set aside as "My city". One that was saved
+  without a limit still opens.
 - That looking at the week changes neither the city nor the moment, and that the before outlasts
   edits, Undo, Cities and reloads, and is shared by tabs.
 - That the card hides no figure, and that the week and both cities' minutes fit a phone.
@@ -146,7 +157,7 @@ These are only tested, too:
 
 The wait limit:
 
-- It's Off, or 1 to 15 whole minutes, and serves every meter that's switched on.
+- It's Off, at the slider's left end, or 1 to 15 whole minutes. It serves every meter that's on.
 - At each tick, a meter whose first car has waited that long goes straight to six cars a minute.
   The wait leaves out the drive up to the light. Otherwise it adjusts as usual, from the rate that it
   has reached.

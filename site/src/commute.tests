@@ -204,6 +204,7 @@ test "the most crowded city that can be drawn still gets to work" {
   }
 
   plan.demand = 140
+  plan.wait_limit = each(none, some(1), some(15))
   var comparison = Comparison(scenario_for(plan, :morning, 1))
   while not comparison.is_over() and comparison.tick() < 20_000 { comparison.step() }
   expect plan.ramps.size == 24 and comparison.scenario().trips.size > 3500 and comparison.is_over()
