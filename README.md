@@ -50,8 +50,8 @@ These are proved, for any city and at every tick. Each says where its proof stop
   only leaves from within one tick's drive of it. That it gets that far is only tested. (traffic.stet)
 - **A meter never speeds up while traffic ahead is over its target, unless its own queue has reached
   the street.** With a queue in the street it does speed up, and otherwise it slows down whenever
-  traffic is over the target, until it's at its limit. How many cars fill a ramp is only tested.
-  (traffic.stet)
+  traffic is over the target, until it's at its fastest or slowest. How many cars fill a ramp is
+  only tested. (traffic.stet)
 - **A meter whose first car has waited as long as the limit is at six cars a minute,** wherever the
   rule above lets it speed up. That wait leaves out the drive up to the light. At any other tick, and
   always with the limit Off, the meter makes its usual adjustment, which no wait has a part in. The
