@@ -40,70 +40,82 @@ from 10.5 min to 11.0. In a trial where the limit overrode the rule, those were 
 
 ## The rules
 
-These are proved, for any city and at every tick. Each says where its proof stops.
+These are proved, for any city and at every tick, which is a tenth of a minute. Each says where its
+proof stops, and two gaps run through several of them:
+
+- The proofs stop short of the page. That it hands them the right city, rush and edit, and shows
+  their answers, is only tested.
+- How many cars fill a ramp, and how long it takes to drive up to its light, are only tested.
+
+The cars and the meters:
 
 - **Every car is at home, on a ramp, on the freeway or at work.** Each is in just one of those
   places, the four counts add up to the number of trips, and no two cars share a spot on the freeway.
   (fleet.stet)
 - **Every car drives its own trip.** It queues at its own entrance, gets on in the order that it
-  came, and never backs up, breaks the limit or runs off its slip lane. It never passes its exit, and
-  only leaves from within one tick's drive of it. That it gets that far is only tested. (traffic.stet)
+  came, and never backs up, breaks the speed limit or runs off the end of its merging lane. It only
+  leaves at its exit, and never passes it. That it gets that far is only tested. (traffic.stet)
 - **A meter never speeds up while traffic ahead is over its target, unless its own queue has reached
   the street.** With a queue in the street it does speed up, and otherwise it slows down whenever
-  traffic is over the target, until it's at its fastest or slowest. How many cars fill a ramp is
-  only tested. (traffic.stet)
-- **A meter whose first car has waited as long as the limit is at six cars a minute,** wherever the
-  rule above lets it speed up. That wait leaves out the drive up to the light. At any other tick, and
-  always with the limit Off, the meter makes its usual adjustment, which no wait has a part in. The
-  size of that adjustment, and the card's reason, are only tested. (meter.stet, traffic.stet)
-- **No car runs a red light,** and a ramp admits cars no faster than its meter's rate. Each car uses
-  up a whole green, and only the rate earns another. (traffic.stet)
+  traffic is over the target, until it's at its fastest or slowest. (traffic.stet)
+- **A meter whose first car has waited as long as the wait limit is at six cars a minute,** if the
+  rule above lets it speed up. That wait leaves out the drive up to the light. At any other time, the
+  meter adjusts as usual, however long anyone has waited. The size of that adjustment, and the reason
+  that its card gives, are only tested. (meter.stet, traffic.stet)
+- **No car runs a red light,** and a ramp admits cars no faster than its meter's rate. Each green
+  lets just one car through. (traffic.stet)
 - **No light stays red.** A meter's rate is never below one car a minute, and a red light gets nearer
   to green at every tick. The first car at a green light goes, unless a car is in its way. That the
   way clears is only tested. (meter.stet, traffic.stet)
+
+A rush:
+
 - **Comparisons use exactly the same trips.** The two cities have the same trips, ramps and clock,
   and each car sets out at the same tick in both. One has every meter that's switched on, and the
-  other has none. With all of them off, the two are identical. That a driver has the same luck in
-  both while any is on is only tested. (comparison.stet, traffic.stet)
-- **The time spent is a stopwatch on each car,** which runs while it's on a ramp or the freeway, and
-  both cities add up the same drivers. Averaging that, sharing it among neighborhoods and picking out
-  the wait are only tested. (comparison.stet)
+  other has none. With all of them off, the two are identical. With any on, that a driver has the
+  same luck in both is only tested. (comparison.stet, traffic.stet)
+- **The time spent is a stopwatch on each car,** which runs while it's on a ramp or the freeway. When
+  times are added up, both cities count the same drivers. That the city's average takes in everyone
+  who has set out is only tested, and so are each neighborhood's share and the part that's spent
+  waiting. (comparison.stet)
 - **A rush is made from the city as it's drawn.** It has that city's ramps, switches, target and
-  wait limit, and its luck is drawn from its own day. Each trip joins a block of homes to a block of
-  jobs, by the ramps that were found for them. Each ramp's side and length, finding the nearest one,
-  how many drive, when they leave, and that rushes really differ are only tested. (commute.stet)
-- **An edit changes only what it's aimed at.** Drawing a ramp adds that ramp with its meter on, if
-  there's room. Removing one takes just that one, a switch changes just its own meter, and a stroke
-  of paint just its own blocks. All the other ramps, blocks and settings stay as they were. Which
-  ramp or blocks a stroke means, and that the page makes just that edit, are only tested.
-  (plan.stet, sketch.stet)
-- **An edit or a drag through time stays in the same rush of the same day,** and what's played is
-  always that rush of the latest plan that the playback was given. That the page gives it each edit,
-  and that the replay ends at the same moment, are only tested. (playback.stet)
-- **The card of a driver who's followed stays with that person.** In any rush and city it has their
-  name, and shows a trip of theirs whenever they have one. That a trip is labeled with the right
-  person, the card's figures, its reason when there's no trip, and their marks are only tested.
-  (closeup.stet)
-- **Once everyone in a city has arrived, it has no car to draw,** at any moment. That the picture
-  shows just those cars is only tested. (draw/cars.stet)
-- **Each trial of the study runs the city, rush and day that it's given,** with one setting changed,
-  and counts every driver once all have arrived. That the dialog gives it those on the screen is only
-  tested. (study.stet, report.stet)
+  wait limit, and its own day's luck. Each trip joins a block of homes to a block of jobs, by those
+  blocks' ramps. That those are the nearest ramps is only tested, and so are each ramp's side, how
+  many drive, when they leave, and that rushes really differ. (commute.stet)
 - **A rush has just one ending.** However it's paused, dragged through or skipped, the same rush of
   the same city ends with every car's times the same. (playback.stet)
-- **The week is those ten rushes, each played to its end.** Each row is the report that the screen
-  would end with, and each person's trip is their own car's stopwatch. There are no totals until all
-  ten are over, and then the city's, each neighborhood's and each person's are the sums of those.
-  Wins and losses are counted unrounded, nobody loses more than whoever is named, and no trip's wait
-  is longer than the longest. A trip's wait, job and ramp, how ties go, and that the dialog shows the
-  week of the city on the screen are only tested. (week.stet, summary.stet)
-- **Before and after counts exactly the same people on both sides.** They're just those who have a
-  trip to the same job in every rush of both weeks. Each is counted once, and both sides add up their
-  own trips. The verdict follows its rule, and there's none if nobody counts. That the page gives it
-  the right two cities is only tested. (change.stet)
+- **An edit changes only what it's aimed at.** Drawing a ramp adds that ramp with its meter on, if
+  there's room. Removing one takes just that one, a switch changes just its own meter, and a stroke
+  of paint just its own blocks. Which ramp or blocks a stroke means is only tested. (plan.stet,
+  sketch.stet)
+- **An edit or a drag through time stays in the same rush of the same day,** and what's played is
+  always the city as it was last edited. That the replay ends at the same moment is only tested.
+  (playback.stet)
+- **The card of a driver who's followed stays with that person.** In any rush and city it has their
+  name, and shows a trip of theirs whenever they have one. That a trip is labeled with the right
+  person is only tested, and so are the rest of the card and the circles in the picture.
+  (closeup.stet)
+- **Once everyone in a city has arrived, it has no car to draw.** (draw/cars.stet)
 
-The proofs are about calls that return. They don't rule out a panic: an index, or a `require` such as
-that there's a car to move, is checked at run time wherever it isn't proved.
+The study and the week:
+
+- **Each trial of the study keeps to one rush of one day,** and has no result until every driver has
+  arrived. That it changes just one setting, and that its minutes are those drivers' times, are only
+  tested. (study.stet, report.stet)
+- **The week is the first ten rushes, each played to its end.** Each row has the figures that
+  watching that rush would end with. There are no totals until all ten are over, and then the city's,
+  each neighborhood's and each person's add up those ten. Wins and losses are counted before
+  rounding, nobody loses more than the person who's named, and no wait is longer than the one that's
+  given as the longest. That each person's trip is recorded with the right time, wait, job and ramp
+  is only tested, and so is how ties go. (week.stet, summary.stet)
+- **Before and after counts exactly the same people on both sides.** Going by the trips that the two
+  weeks recorded, they're just those who take the freeway to the same job in both cities, in every
+  rush. Each is counted once, and both sides add up their own trips. "Quicker" or "Slower" means at
+  least nine rushes of the ten, "No change" means that all ten are equal, and there's no verdict if
+  nobody counts. (change.stet)
+
+The proofs don't rule out an error that stops the rush, or a rush that never ends. Some conditions,
+such as that there's a car to move, are checked as the page runs.
 
 These are only tested, too:
 
