@@ -63,3 +63,67 @@ README.md allows each of these, but they could hurt someone.
 - **Should a verdict be given when people's ramps have changed?** Keep Ringtown as before, remove its
   five inner ramps, and the week says "Quicker", at 9.3 min against 10.5. The longer drive to the
   remaining ramps isn't timed, and 259 people are left out. The dialog says both in small print.
+
+## 2027-01-09, of 53c2c3f (a second look)
+
+Tried what the review above didn't, in headless Chromium: double clicks, held keys, the same ramp
+drawn twice, taps on the pictures, pinches and swipes, the guide and the study on phones, tablets, a
+lost GPU, and tabs that were frozen or left and gone back to. 40 random drawings gave the same counts
+and verdict in the browser as outside it, at three moments each. One driver was followed to Day 24,
+with no growth in memory. No figure was wrong for the city on the screen, and nothing panicked.
+Not tried: a real phone, a real GPU, a screen reader or another browser. The bugs above still stand,
+since the code hasn't changed.
+
+### Bugs, worst first
+
+1. **With a drawing tool in hand, double-clicking a row or a city also edits the city behind it.**
+   - Input: a fresh browser at 1280 by 800. Pause, pick the Ramp tool, and open "The whole week".
+     Double-click "Day 2 morning", whose row has 37.1 and 10.9, and skip to the result.
+   - Right: the rush ends at 37.1 and 10.9, as it does after one click. README.md says that looking
+     at the week doesn't change the city, and that a row has what watching its rush would end with.
+   - Seen: it ends at 34.8 and 12.7. The city has an eleventh ramp, which is saved, and nothing says
+     so. With the Park tool, double-clicking the study's "100%" row paints over two blocks of homes,
+     and the rush ends at 21.6 and 10.3, where the row said 22.7 and 10.2. At 390 by 750, a double
+     tap on "Day 3 morning" paints over a block of jobs.
+   - It can lose a drawing. Draw a city, pick the Ramp tool, and double-click "Ringtown" under
+     Cities. Pick "A quiet Sunday", and reload. "My city" is now Ringtown with a stray ramp, and the
+     drawing is gone for good.
+
+2. **On a phone, the guide and the study open scrolled to their ends.**
+   - Input: a touch screen at 390 by 750, or 844 by 390. Tap "How it works", or "When do meters
+     help?".
+   - Right: each opens at its title, so that it can be read from the start.
+   - Seen: at 390, the guide shows only keyboard shortcuts and "Done". Its title is 925 px above the
+     screen, and none of the explanation is in sight. The study opens below its title, the heading
+     "As traffic grows" and the only words that say what the bars' colors mean.
+
+3. **On a tablet held sideways, the timeline is squeezed, and its caption runs over the next one.**
+   - Input: open the page on a touch screen at 1024 by 768.
+   - Right: both charts' captions can be read, and the timeline is wide enough to drag, as it is at
+     768 by 1024, where it has 509 px.
+   - Seen: "drag to any time" is printed over "Cars passing a minute", and neither can be read. The
+     timeline has 95 px for its 150 minutes.
+
+4. **Tapping the outer edge of a meter's light follows a driver.**
+   - Input: pause Ringtown at 1280 by 800. With Look, click the Northgate light 3 or 4 px from its
+     middle, on the side away from the freeway. That's still on the light.
+   - Right: the Northgate ramp's card, as for the middle of the light. The hint says "Tap a ramp to
+     read its meter".
+   - Seen: the card of "Gus, of Northgate".
+
+### For the owner to decide
+
+- **Should a second ramp from the same spot take a share of its cars?** In "One office park", where
+  the guide suggests drawing ramps, make the same stroke twice, from an outer street among the
+  offices to the freeway. Both ramps are drawn, side by side. In the first evening, one gets 398
+  cars and backs up into the street, and the other gets none. Nothing says why.
+- **Should Undo bring back the moment too?** Pause Getaway Friday at 6:10 pm, and pick "A quiet
+  Sunday", which is over at 6:06. Undo goes to 7:58 pm, the result, and not to the jam that was being
+  watched. In Ringtown at 6:20 pm, setting Traffic to 60% and undoing it goes to 6:36.
+- **Should a car in a queue be something to tap?** The guide's first thing to try is "Follow a driver
+  who's stuck at a red light", but no control aims at one. A tap on a queue opens its ramp's card,
+  and a block or "Follow a driver" gives the next person to set out. At 5:20 pm, with 169 cars on
+  Ringtown's ramps, one of 288 taps spread over the city found a driver in a queue.
+- **Should a swipe that scrolls a phone leave the sliders alone?** At 390 by 750, swipe up from the
+  right of the Traffic slider's track. The page scrolls, and Traffic is also saved as 130%. It's how
+  Chromium's sliders behave, but these three lie where a thumb scrolls to reach the second city.
