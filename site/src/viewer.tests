@@ -65,6 +65,17 @@ pub fn open_paused(minute: Int) -> BrowserTab {
   tab
 }
 
+// The same with a touch screen, paused where the page opens.
+pub fn open_on_phone(width: Int, height: Int) -> BrowserTab {
+  tab = open_blank_tab()
+  tab.add_touch_screen()
+  tab.resize(width, height)
+  tab.set_frame_rate(10)
+  tab.visit("/")
+  tab.press("p")
+  tab
+}
+
 pub fn choose_town(tab: BrowserTab, title: Str) {
   tab.click("Cities")
   tab.click(title)
