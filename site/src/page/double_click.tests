@@ -1,9 +1,11 @@
+import json
 import test_tabs { BrowserTab, css, wait }
 import ../layout { point }
+import ../samples { village }
 import ../towns { Town }
 import ../viewer {
-  choose_town, drag, open_on_phone, open_paused, open_week, remove_ramp, saved_city, skip_to_result,
-  tannery,
+  canvas, choose_town, drag, open_on_phone, open_paused, open_week, remove_ramp, saved_city,
+  set_slider, skip_to_result, tannery, tap_ramp,
 }
 
 with test_tabs
@@ -83,4 +85,90 @@ test "a double click under Cities costs no drawing" {
   choose_town(tab, "My city")
   skip_to_result(tab)
   expect saved_city(tab).ramps.size == 9 and tab.texts(css(".average")) == ["18.3", "9.3"]
+}
+
+// Every way that a click makes something go, and so uncovers what was behind it.
+type Closer =
+  | week_row
+  | week_follow
+  | week_done
+  | study_row
+  | study_done
+  | guide_done
+  | backdrop_over_picture
+  | backdrop_over_slider
+  | backdrop_over_undo
+  | backdrop_over_timeline
+  | menu_item
+  | beside_menu
+  | menu_button
+  | card_close
+  | card_remove
+  | whole_city
+
+// Opens the thing with a tool in hand, and returns where to click and what's there.
+fn Closer.open(self, tab: BrowserTab) -> ((F64, F64), Text) {
+  target: Text = match self {
+    :week_row => "Day 2 morning"
+    :week_follow => css(".worst-off button")
+    :week_done | :study_done | :guide_done => "Done"
+    :study_row => css(".setting", text: "90%")
+    :backdrop_over_picture | :beside_menu => css(".unmetered h2")
+    :backdrop_over_slider => "Wait limit"
+    :backdrop_over_undo => "Undo"
+    :backdrop_over_timeline => "Time"
+    :menu_item => "Getaway Friday"
+    :menu_button => "Cities"
+    :card_close => "Close"
+    :card_remove => "Remove ramp"
+    :whole_city => "Whole city"
+  }
+
+  if self is :card_close | :card_remove { tap_ramp(tab, tannery) }
+  tab.click(if self == :week_follow { "Look" } else { "Ramp" })
+  match self {
+    :week_row | :week_follow | :week_done => open_week(tab)
+    :study_row | :study_done => tab.click("When do meters help?")
+    :menu_item | :beside_menu | :menu_button => tab.click("Cities")
+    :card_close | :card_remove => {}
+    :whole_city => tab.scroll_by(canvas(:metered), 0.0, -100.0)
+    else => tab.click("How it works")
+  }
+
+  wait(1s)
+  (middle_of(tab, target), if tab.count(css("dialog")) > 0 { css("dialog") } else { css("main") })
+}
+
+// All that a stray press could change, but for the moment, which a rush that's picked moves on.
+fn state_of(tab: BrowserTab) -> List<Text> {
+  moment = if tab.is_visible("Play") { tab.texts(css(".clock")) } else { [] }
+  ["city", "my-city"].map(key => tab.stored(:local, key) else "")
+    + tab.texts(css("output, [aria-pressed=true], .closeup h3, dialog h2, [role=menu]"))
+    + tab.texts(css("button:focus"))
+    + moment
+}
+
+test "wherever a click closes something, the rest of a double or triple click does nothing" {
+  set_time_limit(6m)
+  (closer, by_touch) = (each(Closer.all), each(false, true))
+  tab = open_paused(10)
+  tab.store(:local, "city", json.encode(village(1)))
+  set_slider(tab, "Meter target", 3)
+  (at, within) = closer.open(tab)
+  press_at(tab, at, within, by_touch: by_touch)
+  wait(200ms)
+  after_one = state_of(tab)
+
+  // A hand doesn't come back to quite the same spot.
+  for drift in [0.0, if by_touch { 10.0 } else { 2.0 }] {
+    press_at(tab, (at.0 + drift, at.1), by_touch: by_touch)
+    wait(250ms)
+    expect state_of(tab) == after_one
+  }
+
+  // There is something behind, and it works again once a second has passed.
+  wait(300ms)
+  press_at(tab, at, by_touch: by_touch)
+  wait(200ms)
+  expect state_of(tab) != after_one
 }
