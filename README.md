@@ -131,6 +131,7 @@ These are only tested, too:
   without a limit still opens.
 - That looking at the week changes neither the city nor the moment, and that the before outlasts
   edits, Undo, Cities and reloads, and is shared by tabs.
+- That a double click or tap on anything that closes does just what one does.
 - That the card hides no figure, and that the week and both cities' minutes fit a phone.
 - The keyboard: that its cursor reaches every block and ramp and stays in sight, and that Enter does
   what a tap does. Its line of text is marked for screen readers, but hasn't been tried with one.
@@ -154,6 +155,9 @@ These are only tested, too:
   aren't over, or a city would look better for being stuck.
 - The flow chart has one scale for both cities, which grows if a minute wouldn't fit.
 - The rush waits while the study or the week is open.
+- **For 0.8 seconds after a click or a tap closes something, any press within 40 pixels of it is
+  ignored,** as the rest of a double click. That goes for a dialog, the menu, a card, and any button
+  that goes away when it's pressed. Presses that are later or further off work as usual, as do keys.
 - The browser keeps the city on the screen, "My city" and the before, and all its tabs share them.
   Undo goes back 100 steps, but not past a reload or a change in another tab.
 - A city is a drawing unless one ready-made city has both its blocks and its ramps, whatever the
@@ -208,8 +212,10 @@ turns that into trips, and playback.stet runs them. draw/ has the shaders, from 
 page/ has the controls, with the frame loop in stage.stet. sketch.stet is what a stroke does, and
 cursor.stet is how the keyboard makes one. week.stet holds ten rushes, summary.stet adds them up, and
 change.stet compares two weeks. page/weeks.stet runs them, and keeps the two that are in use.
+page/double_click.stet stops a double click from reaching what its first half uncovered.
 
 The page uses Stet's look, icons, dialogs, menus, toasts, tooltips, shortcuts, gestures and undo,
 and extra/data_table for the week's tables. The study's results are bar charts, so they don't use
 that. It leaves extra/zoomable, which scales markup, where the two cities need one camera that redraws
-both sharply, and extra/panes, since the two have to be the same size.
+both sharply, and extra/panes, since the two have to be the same size. The gestures' `Taps` only knows
+a double tap once the finger has lifted, which is too late for a slider, so that's left too.

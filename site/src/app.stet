@@ -4,6 +4,7 @@ import widgets/tooltips
 import ./comparison { Twin }
 import ./page/card { Card }
 import ./page/charts { FlowChart, Timeline }
+import ./page/double_click
 import ./page/hand
 import ./page/keys
 import ./page/masthead { Masthead }
@@ -13,7 +14,7 @@ import ./page/toolbox { Toolbox }
 import ./page/transport { Transport }
 
 view Page() {
-  <main class="dark" on.keydown={keys.press(event)}>
+  <main class="dark" on.mount={double_click.listen()} on.keydown={keys.press(event)}>
     <Masthead/>
     <div class="panes" class.zoomed={hand.is_zoomed}>
       for twin in Twin.all { <Pane twin={twin}/> }
