@@ -148,6 +148,10 @@ pub fn saved_city(tab: BrowserTab) -> Plan {
   json.try_decode<Plan>(text) else panic("the saved city can't be read")
 }
 
+pub fn saved_my_city(tab: BrowserTab) -> Plan? {
+  json.try_decode<Plan>(try tab.stored(:local, "my-city"))
+}
+
 // Opens the week, and waits for all of it to run.
 pub fn open_week(tab: BrowserTab) {
   tab.click("The whole week")

@@ -4,8 +4,8 @@ import ../dice { Dice }
 import ../layout { point }
 import ../plan { DrawnRamp }
 import ../viewer {
-  choose_town, drag, northgate, open_paused, pause_at, remove_ramp, saved_city, set_slider, shows,
-  skip_to_result, tannery, tap_ramp,
+  choose_town, close_week, drag, northgate, open_paused, open_week, pause_at, remove_ramp,
+  saved_city, saved_my_city, set_slider, shows, skip_to_result, tannery, tap_ramp,
 }
 
 with test_tabs
@@ -274,4 +274,55 @@ test "picking My city trades it for the drawing on the screen, even when neither
   tab.click("Undo")
   wait(2s)
   expect shows(tab, second, 20)
+}
+
+test "undoing a pick of My city loses neither drawing" {
+  set_time_limit(4m)
+  tab = open_paused(50)
+  remove_ramp(tab, tannery)
+  nine_ramps = saved_city(tab)
+  choose_town(tab, "Ringtown")
+  tab.reload()
+  pause_at(tab, 50)
+  tab.click("Park")
+  drag(tab, :metered, point(0.66, 71.5), point(0.66, 71.5))
+  with_park = saved_city(tab)
+  expect with_park.ramps.size == 10 and with_park.uses != nine_ramps.uses
+
+  choose_town(tab, "My city")
+  for (button, expected) in [("Undo", with_park), ("Redo", nine_ramps), ("Undo", with_park)] {
+    expect saved_city(tab) != expected
+    tab.click(button)
+    expect saved_city(tab) == expected
+  }
+
+  tab.reload()
+  choose_town(tab, "My city")
+  expect saved_city(tab) == nine_ramps and nine_ramps.ramps.size == 9
+}
+
+test "undoing a pick can leave no My city, and going back to before is a pick too" {
+  set_time_limit(4m)
+  tab = open_paused(50)
+  remove_ramp(tab, tannery)
+  choose_town(tab, "A quiet Sunday")
+  tab.click("Undo")
+  expect saved_city(tab).ramps.size == 9 and not lists_my_city(tab)
+
+  tab.click("Redo")
+  choose_town(tab, "Ringtown")
+  open_week(tab)
+  tab.click("Keep as before")
+  close_week(tab)
+  make_edit(tab, :ramp)
+  open_week(tab)
+  tab.click("Go back to before")
+  close_week(tab)
+  expect saved_city(tab).ramps.size == 10 and saved_my_city(tab)?.ramps.size == 11
+
+  tab.click("Undo")
+  if each(false, true) { tab.reload() }
+  expect saved_city(tab).ramps.size == 11
+  choose_town(tab, "My city")
+  expect saved_city(tab).ramps.size == 9
 }
