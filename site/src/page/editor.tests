@@ -2,7 +2,9 @@ import json
 import test_tabs { BrowserTab, css, wait }
 import ../dice { Dice }
 import ../layout { point }
+import ../meter { Target }
 import ../plan { DrawnRamp }
+import ../samples { village }
 import ../viewer {
   choose_town, close_week, drag, northgate, open_paused, open_week, pause_at, remove_ramp,
   saved_city, saved_my_city, set_slider, shows, skip_to_result, tannery, tap_ramp,
@@ -189,14 +191,25 @@ fn Alteration.of(self, town: Town) -> Plan {
   city
 }
 
-type Step = alter(Alteration, is_office_park: Bool) | pick(Town) | pick_mine | undo | reload
+type Step =
+  | alter(Alteration, is_office_park: Bool)
+  | set_target(Target)
+  | pick(Town)
+  | pick_mine
+  | pick_before
+  | undo
+  | redo
+  | reload
 
 fn any_step(dice: Dice) -> Step {
-  match dice.below(9) {
+  match dice.below(14) {
     0 | 1 => :alter(Alteration.all[dice.of(0).below(Alteration.all.size)], dice.of(1).chance(50))
-    2 | 3 => :pick(Town.all[dice.of(0).below(Town.all.size)])
-    4 | 5 => :pick_mine
-    6 | 7 => :undo
+    2 => :set_target(20 + dice.of(0).below(10))
+    3 | 4 => :pick(Town.all[dice.of(0).below(Town.all.size)])
+    5 | 6 => :pick_mine
+    7 => :pick_before
+    8..=10 => :undo
+    11 | 12 => :redo
     else => :reload
   }
 }
@@ -204,17 +217,56 @@ fn any_step(dice: Dice) -> Step {
 // A city, and whether it's a drawing, which the model knows by how it was made.
 data Known { plan: Plan, is_drawing: Bool }
 
-test "in either tab, My city is always the latest drawing that a pick replaced" {
+// A step that can be undone, with the screen before and after it. Only a pick has My city's too.
+data Done { screen: (Known, Known), aside: (Known?, Known?)? = none }
+
+// `done` and `undone` are the steps of the tab that changed the city last.
+data Model {
+  city: Known = Known { plan: Town.ringtown.plan(), is_drawing: false },
+  aside: Known? = none,
+  done: List<Done> = [],
+  undone: List<Done> = [],
+  editing_tab: Int = 0,
+}
+
+fn Model.forget_steps(edit self) { (@done, @undone) = ([], []) }
+
+fn Model.change(edit self, tab: Int, city: Known, is_pick: Bool) {
+  if city == @city { return }
+  if tab != @editing_tab { @forget_steps() }
+  var step = Done { screen: (@city, city) }
+  if is_pick {
+    step.aside = (@aside, if @city.is_drawing { some(@city) } else { @aside })
+  }
+
+  @redo(step)
+  (@undone, @editing_tab) = ([], tab)
+}
+
+fn Model.undo(edit self, step: Done) {
+  @city = step.screen.0
+  if step.aside is some((before, _)) { @aside = before }
+  @undone.push(step)
+}
+
+fn Model.redo(edit self, step: Done) {
+  @city = step.screen.1
+  if step.aside is some((_, after)) { @aside = after }
+  @done.push(step)
+}
+
+test "in either tab, My city is the latest drawing that a pick replaced, unless that's undone" {
   set_time_limit(4m)
   first = each(Alteration.all)
   dice = Dice(u32(Int(first)))
   var steps: List<Step> = [:alter(first, false), :pick(:sunday)]
-  steps.extend(List.filled_by(20, k => any_step(dice.of(k))))
+  steps.extend(List.filled_by(40, k => any_step(dice.of(k))))
   steps.push(:pick_mine)
 
   tabs = [open_paused(0), open_paused(0)]
-  var city = Known { plan: Town.ringtown.plan(), is_drawing: false }, aside: Known? = none
-  var earlier = List<Known>(), editing_tab = 0
+  before = Known { plan: village(1), is_drawing: true }
+  for tab in tabs { tab.store(:local, "before", json.encode(before.plan)) }
+  var model = Model {}
   for at, step in steps {
     k = dice.of(at).of(2).below(2)
     match step {
@@ -222,40 +274,76 @@ test "in either tab, My city is always the latest drawing that a pick replaced" 
         town: Town = if is_office_park { :office_park } else { :ringtown }
         altered = Known { plan: how.of(town), is_drawing: how.is_drawing }
         for tab in tabs { tab.store(:local, "city", json.encode(altered.plan)) }
-        if altered != city { earlier.clear() }
-        city = altered
+        if altered != model.city { model.forget_steps() }
+        model.city = altered
+      }
+      :set_target(target) => {
+        tabs[k].type("Meter target", "{target}")
+        tabs[k].press("tab")
+        var edited = copy model.city
+        edited.plan.target = target
+        model.change(k, edited, false)
       }
       :pick(_) | :pick_mine => {
         (title, picked) = if step is :pick(town) {
           (Text(town.title), Known { plan: town.plan(), is_drawing: false })
         } else {
-          ("My city", aside else continue)
+          ("My city", model.aside else continue)
         }
 
-        tabs[k].click("Cities")
-        tabs[k].click(title)
-        if picked == city { continue }
-        if k != editing_tab { earlier.clear() }
-        if city.is_drawing { aside = city }
-        earlier.push(replace(edit city, picked))
-        editing_tab = k
+        for control in ["Cities", title] { tabs[k].click(control) }
+        model.change(k, picked, true)
+      }
+      :pick_before => {
+        for control in ["The whole week", "Go back to before", "Done"] { tabs[k].click(control) }
+        model.change(k, before, true)
       }
       :undo => {
-        city = earlier.pop() else continue
-        tabs[editing_tab].click("Undo")
+        model.undo(model.done.pop() else continue)
+        tabs[model.editing_tab].click("Undo")
+      }
+      :redo => {
+        model.redo(model.undone.pop() else continue)
+        tabs[model.editing_tab].click("Redo")
       }
       :reload => {
         tabs[k].reload()
-        if k == editing_tab { earlier.clear() }
+        pause_at(tabs[k], 0)
+        if k == model.editing_tab { model.forget_steps() }
       }
     }
 
-    wait(100ms)
+    wait(1s)
     for tab in tabs {
-      expect saved_city(tab) == city.plan and tab.value("Meter target") == "{city.plan.target}"
-      expect lists_my_city(tab) == (aside is not none)
+      expect saved_city(tab) == model.city.plan and saved_my_city(tab) == model.aside?.plan
+      expect tab.value("Meter target") == "{model.city.plan.target}"
+      expect lists_my_city(tab) == (model.aside is not none)
     }
   }
+}
+
+test "Undo doesn't erase a My city that another tab has set aside" {
+  tab = open_paused(0)
+  tab.store(:local, "city", json.encode(village(1)))
+  choose_town(tab, "A quiet Sunday")
+  tab.store(:local, "my-city", json.encode(village(2)))
+  tab.press("control+z")
+  expect saved_my_city(tab) == village(2)
+}
+
+test "a drawing is still saved when there's no room to save the undoing of its pick" {
+  tab = open_paused(0)
+  tab.store(:local, "city", json.encode(village(1)))
+  choose_town(tab, "Empty meadow")
+  tab.set_storage_full(true)
+  tab.click("Undo")
+  expect tab.value("Meter target") == "2" and not lists_my_city(tab)
+  expect saved_my_city(tab) == village(1)
+
+  // Once there's room, the next edit saves both.
+  tab.set_storage_full(false)
+  set_slider(tab, "Meter target", 3)
+  expect saved_city(tab).uses == village(1).uses and saved_my_city(tab) is none
 }
 
 test "picking My city trades it for the drawing on the screen, even when neither can be saved" {
