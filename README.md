@@ -127,8 +127,8 @@ These are only tested, too:
   there was a limit.
 - That a limit changes nobody's trip, nothing in the city with no meters, and nothing at all until
   some car has waited that long. Tests run rushes with it and without, and compare them at every tick.
-- That a city outlasts a reload, and that a drawing is set aside as "My city". One that was saved
-  without a limit still opens.
+- That a city outlasts a reload, that a drawing is set aside as "My city", and that a pick which is
+  undone costs no drawing. A city that was saved without a limit still opens.
 - That looking at the week changes neither the city nor the moment, and that the before outlasts
   edits, Undo, Cities and reloads, and is shared by tabs.
 - That a double click or tap on anything that closes does just what one does.
@@ -162,7 +162,10 @@ These are only tested, too:
   Undo goes back 100 steps, but not past a reload or a change in another tab.
 - A city is a drawing unless one ready-made city has both its blocks and its ramps, whatever the
   switches and sliders say. Any pick from Cities sets a drawing aside whole, so picking "My city"
-  trades the two. Undo brings back the city that was on the screen, and leaves "My city" as it is.
+  trades the two.
+- Undoing a pick puts both the screen and "My city" back as they were just before it, even if there
+  was no "My city" then, and Redo makes both as they were just after it. Undoing anything else
+  leaves "My city" alone.
 - Both pictures share one cursor, which shows while either has the keyboard's focus. A click hides
   it, and Enter then only brings it back. Its steps are finer when the view is zoomed in.
 - A ramp that the keyboard has begun is dropped by Escape, and also by a click, by picking a tool or
