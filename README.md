@@ -132,6 +132,7 @@ These are only tested, too:
 - That looking at the week changes neither the city nor the moment, and that the before outlasts
   edits, Undo, Cities and reloads, and is shared by tabs.
 - That a double click or tap on anything that closes does just what one does.
+- That a slider which isn't held shows the city's setting.
 - That the card hides no figure, and that the week and both cities' minutes fit a phone.
 - The keyboard: that its cursor reaches every block and ramp and stays in sight, and that Enter does
   what a tap does. Its line of text is marked for screen readers, but hasn't been tried with one.
@@ -158,6 +159,8 @@ These are only tested, too:
 - **For 0.8 seconds after a click or a tap closes something, any press within 40 pixels of it is
   ignored,** as the rest of a double click. That goes for a dialog, the menu, a card, and any button
   that goes away when it's pressed. Presses that are later or further off work as usual, as do keys.
+- A slider changes the city when it's let go. If the touch is canceled instead, it goes back to the
+  city's own setting, and there's nothing to undo.
 - The browser keeps the city on the screen, "My city" and the before, and all its tabs share them.
   Undo goes back 100 steps, but not past a reload or a change in another tab.
 - A city is a drawing unless one ready-made city has both its blocks and its ramps, whatever the

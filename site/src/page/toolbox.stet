@@ -75,8 +75,9 @@ table icon_of(tool: Tool) -> icons.Drawing {
   :park  => icons.trees
 }
 
-// Each change replays the rush, so it's only made when the thumb is let go. A thumb that's back
-// where it began isn't held, since no change will come to release it.
+// Each change replays the rush, so it's only made when the thumb is let go. The browser sends no
+// change for a thumb that's back where it began, or for a touch that's canceled. A finger's
+// pointercancel won't do to tell that, since it also comes when the finger goes on to scroll.
 view Slider(label: Str, unit: Str, least: Int, most: Int, step: Int, amount: Int, on.settle: Int) {
   var held: Int? = none
   live shown = @held else amount
@@ -97,6 +98,9 @@ view Slider(label: Str, unit: Str, least: Int, most: Int, step: Int, amount: Int
         @held = none
         on.settle(value)
       }
+      on.pointerup={if @held.take() is some(setting) { on.settle(setting) }}
+      on.touchcancel={@held = none}
+      on.pointercancel={if not event.touch { @held = none }}
     />
     <output>{@reading}</output>
   </div>
