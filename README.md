@@ -133,7 +133,8 @@ These are only tested, too:
   edits, Undo, Cities and reloads, and is shared by tabs.
 - That a double click or tap on anything that closes does just what one does.
 - That a slider which isn't held shows the city's setting.
-- That the card hides no figure, and that the week and both cities' minutes fit a phone.
+- That the card hides no figure, that dialogs open at their titles, and that the week and both
+  cities' minutes fit a phone.
 - The keyboard: that its cursor reaches every block and ramp and stays in sight, and that Enter does
   what a tap does. Its line of text is marked for screen readers, but hasn't been tried with one.
 - All that the page shows of the figures: the bands, the charts, the bars and the words.
@@ -156,6 +157,7 @@ These are only tested, too:
   aren't over, or a city would look better for being stuck.
 - The flow chart has one scale for both cities, which grows if a minute wouldn't fit.
 - The rush waits while the study or the week is open.
+- Every dialog opens at its title. Escape closes it, and Tab reaches "Done".
 - **For 0.8 seconds after a click or a tap closes something, any press within 40 pixels of it is
   ignored,** as the rest of a double click. That goes for a dialog, the menu, a card, and any button
   that goes away when it's pressed. Presses that are later or further off work as usual, as do keys.

@@ -36,6 +36,9 @@ main { display: flex; flex-direction: column; height: 100dvh; background: var(--
 
 dialog { background: #141a32; }
 
+/* A dialog opens wherever its focus is, so a title takes it, though it's no control. */
+dialog h2:focus { outline: none; }
+
 @media (width < 1000px) {
   .console { grid-template-columns: 1fr auto; }
 }

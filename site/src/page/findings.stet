@@ -26,7 +26,7 @@ pub view Findings(on.close) {
   }
 
   <dialog.Dialog class="findings" aria-label="When do meters help?" on.close={on.close()}>
-    <h2>"When do meters help?"</h2>
+    <h2 tabindex="-1" autofocus>"When do meters help?"</h2>
     <p class="muted">
       "Each pair of bars is your city's average trip over the whole {stage.report.rush.name} rush, "
       <b class="unmetered">"without meters"</b> " and " <b class="metered">"with them"</b>
@@ -48,7 +48,7 @@ pub view Findings(on.close) {
         on.pick={adopt(value)}
       />
     </div>
-    <footer><button autofocus on.click={on.close()}>"Done"</button></footer>
+    <footer><button on.click={on.close()}>"Done"</button></footer>
   </dialog.Dialog>
 }
 

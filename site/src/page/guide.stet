@@ -5,7 +5,7 @@ import ./keys
 
 pub view Guide(on.close) {
   <dialog.Dialog class="guide" aria-label="How it works" on.close={on.close()}>
-    <h2>"How it works"</h2>
+    <h2 tabindex="-1" autofocus>"How it works"</h2>
     <div class="sides">
       <div>
         <p>
@@ -44,6 +44,6 @@ pub view Guide(on.close) {
         <shortcuts.Sheet commands={keys.picture_commands}/>
       </section>
     </div>
-    <footer><button autofocus on.click={on.close()}>"Done"</button></footer>
+    <footer><button on.click={on.close()}>"Done"</button></footer>
   </dialog.Dialog>
 }
