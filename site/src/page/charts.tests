@@ -1,7 +1,7 @@
-import test_tabs { BrowserTab, becomes_true, css }
+import test_tabs { BrowserTab, becomes_true, css, wait }
 import ../samples { played }
 import ../towns { Town }
-import ../viewer { choose_town, go_to_next_rush, open_paused, set_slider, skip_to_result }
+import ../viewer { choose_town, go_to_next_rush, open_paused, pause_at, set_slider, skip_to_result }
 
 with test_tabs
 
@@ -73,4 +73,58 @@ test "the scale has room for any minute of either city" (history: History) {
     if sample.on_freeway <= 5 * 288 { expect F64(sample.on_freeway) < scale.cars }
     if sample.flow <= 5.0 * 40.0 { expect sample.flow < scale.flow }
   }
+}
+
+fn time_on(tab: BrowserTab) -> Text { tab.texts(css(".clock b")).join("") }
+
+fn averages(tab: BrowserTab) -> List<Text> { tab.texts(css(".average")) }
+
+fn press_on_timeline(tab: BrowserTab, key: Str) {
+  tab.press_in("Time", key)
+  wait(4s)
+}
+
+// Does something over and over, until the clock stops changing.
+fn go_as_far_as(tab: BrowserTab, step: fn()) {
+  for _ in 0..10 {
+    before = time_on(tab)
+    step()
+    if time_on(tab) == before { return }
+  }
+
+  panic("the clock never stops")
+}
+
+test "while paused, End reaches the end of Getaway Friday, and the way back is open" {
+  set_time_limit(4m)
+  tab = open_paused(50)
+  choose_town(tab, "Getaway Friday")
+  go_as_far_as(tab, () => press_on_timeline(tab, "end"))
+  expect time_on(tab) == "7:58 pm" and averages(tab) == ["64.8", "23.2"] and tab.is_visible("Play")
+
+  pause_at(tab, 180)
+  expect time_on(tab) == "7:30 pm" and averages(tab) == ["61.0", "23.2"]
+  expect tab.texts(css(".unmetered .freeway")) == ["526 on the freeway"]
+}
+
+test "dragging alone reaches the end of One office park" {
+  set_time_limit(4m)
+  tab = open_paused(50)
+  choose_town(tab, "One office park")
+  track = tab.bounding_box("Time")
+  go_as_far_as(tab, () => {
+    tab.point_at("Time", track.width / 2.0, track.height / 2.0)
+    tab.pointer_down()
+    tab.point_at("Time", track.width + 5.0, track.height / 2.0)
+    tab.pointer_up()
+    wait(4s)
+  })
+
+  expect time_on(tab) == "7:47 pm" and averages(tab) == ["39.8", "45.0"]
+}
+
+test "one press of End still reaches the end of Ringtown" {
+  tab = open_paused(50)
+  press_on_timeline(tab, "end")
+  expect time_on(tab) == "6:36 pm" and averages(tab) == ["22.7", "10.2"]
 }
