@@ -9,7 +9,7 @@ import ./stage
 // How many cars are on their way at each minute. The gap between the curves is the time saved, and
 // the chart is also a slider that picks the moment to show.
 pub view Timeline(history: History, report: Report) {
-  live minutes = max(150, history.minutes().ceil_div(30) * 30)
+  live minutes = minutes_to_show(history.minutes())
   live most = max(200, peak(history, sample => F64(sample.on_the_way)).to_int_clamped())
   live minute = report.tick / ticks_per_minute
 
@@ -38,6 +38,14 @@ pub view Timeline(history: History, report: Report) {
       }
     </div>
   </figure>
+}
+
+// Nobody knows when a rush ends until it's been played that far, so the timeline grows as it goes.
+fn minutes_to_show(played: Int) -> Int {
+  // There's always somewhere further to go.
+  claim result > played
+
+  max(150, played.ceil_div(30) * 30)
 }
 
 fn peak(history: History, height: fn(Sample) -> F64) -> F64 {

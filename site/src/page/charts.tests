@@ -128,3 +128,19 @@ test "one press of End still reaches the end of Ringtown" {
   press_on_timeline(tab, "end")
   expect time_on(tab) == "6:36 pm" and averages(tab) == ["22.7", "10.2"]
 }
+
+test "the arrow keys stop at every minute of a long rush, right up to its end" {
+  set_time_limit(4m)
+  town = each(Town.getaway, Town.office_park)
+  tab = open_paused(0)
+  choose_town(tab, town.title)
+  pause_at(tab, 140)
+  end = played(town.plan(), 9000).comparison.tick()
+  for minute in 141..=end / ticks_per_minute + 1 {
+    tab.press_in("Time", "right")
+    wait(200ms)
+    expect time_on(tab) == clock(:evening, min(minute * ticks_per_minute, end))
+  }
+
+  expect tab.is_visible("Next rush") and tab.value("Time") == "{end / ticks_per_minute}"
+}
