@@ -95,6 +95,8 @@ A rush:
   name, and shows a trip of theirs whenever they have one. That a trip is labeled with the right
   person is only tested, and so are the rest of the card and the circles in the picture.
   (closeup.stet)
+- **The timeline always goes past the latest minute that's been played.** That a drag or a key then
+  takes the rush there, and so on to its end, is only tested. (page/charts.stet)
 - **Once everyone in a city has arrived, it has no car to draw.** (draw/cars.stet)
 
 The study and the week:
@@ -155,6 +157,8 @@ These are only tested, too:
   Their block is circled even then.
 - Minutes go to the neighborhood where a driver lives. While a rush is on, they include trips that
   aren't over, or a city would look better for being stuck.
+- The timeline has 150 minutes, and grows by half an hour whenever a rush reaches its right end. So
+  the end of a long rush takes more than one drag or press of End.
 - The flow chart has one scale for both cities, which grows if a minute wouldn't fit.
 - The rush waits while the study or the week is open.
 - Every dialog opens at its title. Escape closes it, and Tab reaches "Done".

@@ -45,7 +45,7 @@ fn minutes_to_show(played: Int) -> Int {
   // There's always somewhere further to go.
   claim result > played
 
-  max(150, played.ceil_div(30) * 30)
+  max(150, (played / 30 + 1) * 30)
 }
 
 fn peak(history: History, height: fn(Sample) -> F64) -> F64 {
