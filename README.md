@@ -30,13 +30,13 @@ Nothing in the code says that a jammed road carries fewer cars. It follows from 
 to start once they've stopped. This is a toy, and it exaggerates: real meters gain far less.
 A rush is one roll of the dice, so even a tiny edit can move its result by several minutes.
 
-## A question for the owner
+## The wait limit gives way to the target
 
-**Should the wait limit open a meter into a road that's over its target?** SPEC.md says that a meter
-never speeds up then, unless its queue has reached the street, and the limit's ticket doesn't lift
-that rule. So the rule stands, and the limit gives way to it. That makes the limit much weaker. In
-Ringtown's week, a limit of 5 takes the longest wait from 24.7 min to 24.3, and a trip with meters
-from 10.5 min to 11.0. In a trial where the limit overrode the rule, those were 14.1 and 13.6.
+**The owner has decided that the wait limit never opens a meter into a road that's over its target,**
+unless that meter's queue has reached the street. That's the rule in SPEC.md, and it makes the limit
+weak. In Ringtown's week, a limit of 5 takes the longest wait from 24.7 min to 24.3, and a trip with
+meters from 10.5 min to 11.0. **A limit can even lengthen the longest wait.** In Getaway Friday's
+week, that's 46.0 min with the limit Off, and 52.3 with a limit of 5.
 
 ## The rules
 

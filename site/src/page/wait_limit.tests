@@ -139,6 +139,35 @@ test "a long wait opens a meter faster than a queue in the street does" {
   expect card_of(tab)[4] == "Admits 2.5 cars a minute"
 }
 
+test "a meter holds back from a road that's over its target, whatever the limit" {
+  set_time_limit(4m)
+  tab = open_paused(0)
+  set_limit(tab, 4)
+  pause_at(tab, 43)
+  tap_ramp(tab, 152)
+  expect tab.is_visible("5:13 pm")
+    and card_of(tab) == [
+      "Southbank ramp",
+      "Holding back: the road is too full",
+      "15 cars just ahead, for a target of 10",
+      "21 on the ramp, which holds 43",
+      "Admits 1.0 cars a minute",
+    ]
+
+  skip_to_result(tab)
+  expect tab.texts(css(".average")) == ["22.7", "10.7"]
+}
+
+test "a limit can lengthen the longest wait" {
+  set_time_limit(6m)
+  (minutes, longest) = each((0, "46.0 min"), (5, "52.3 min"))
+  tab = open_paused(0)
+  choose_town(tab, "Getaway Friday")
+  set_limit(tab, minutes)
+  open_week(tab)
+  expect tab.texts(css(".longest-wait b")) == [longest]
+}
+
 test "the card has room to tell of a long wait, at any width" {
   set_time_limit(4m)
   tab = open_paused(0)
