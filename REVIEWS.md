@@ -127,3 +127,9 @@ since the code hasn't changed.
 - **Should a swipe that scrolls a phone leave the sliders alone?** At 390 by 750, swipe up from the
   right of the Traffic slider's track. The page scrolls, and Traffic is also saved as 130%. It's how
   Chromium's sliders behave, but these three lie where a thumb scrolls to reach the second city.
+
+## Since these reviews
+
+Bugs 1 and 2 of each review are fixed, and undoing a pick now puts "My city" back, even after "Go
+back to before". Bugs 3 and 4 of each are still open. On the other questions, the owner has decided
+that the page stays as it is.
