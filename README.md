@@ -229,5 +229,5 @@ page/double_click.stet stops a double click from reaching what its first half un
 The page uses Stet's look, icons, dialogs, menus, toasts, tooltips, shortcuts, gestures and undo,
 and extra/data_table for the week's tables. The study's results are bar charts, so they don't use
 that. It leaves extra/zoomable, which scales markup, where the two cities need one camera that redraws
-both sharply, and extra/panes, since the two have to be the same size. The gestures' `Taps` only knows
-a double tap once the finger has lifted, which is too late for a slider, so that's left too.
+both sharply, and extra/panes, since the two have to be the same size. It also leaves the
+gestures' `Taps`, which only knows a double tap once the finger has lifted, too late for a slider.

@@ -91,8 +91,15 @@ test "however a touch ends, and whatever happened under it, the sliders show the
 
       // A browser may keep a change back until the focus leaves.
       tab.focus("Look")
-      if ending == :lifted { expect saved_city(tab) != city }
-      if ending == :canceled { expect saved_city(tab) == city and tab.is_disabled("Undo") }
+      if ending == :lifted {
+        expect saved_city(tab) != city
+        tab.press("control+z")
+      }
+
+      if ending is :lifted | :canceled {
+        expect saved_city(tab) == city and tab.is_disabled("Undo")
+      }
+
       tab.store(:local, "city", json.encode(Town.getaway.plan()))
       expect_sliders_to_match_city(tab)
     }
