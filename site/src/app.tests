@@ -4,10 +4,9 @@ import ./layout { point }
 import ./report { Report, effect }
 import ./samples { played }
 import ./towns { Town }
-import ./viewer {
-  brightest_near, choose_town, color_at, draw, go_to_next_rush, open_paused, open_with_gpu,
-  pause_at, shows,
-}
+import ./viewer/pixels { brightest_near, canvas, color_at, draw, open_with_gpu }
+import ./viewer/readings { shows }
+import ./viewer/steps { choose_town, go_to_next_rush, open_paused, pause_at }
 
 with test_tabs
 
@@ -282,7 +281,7 @@ test "a very wide window is the color of night right out to its edges" {
   tab = open_with_gpu()
   tab.resize(2000, 500)
   draw(tab)
-  edge = tab.color_at(viewer.canvas(:unmetered), 2.0, 100.0)
+  edge = tab.color_at(canvas(:unmetered), 2.0, 100.0)
   expect 8 < edge.r < edge.g < edge.b < 32
 }
 

@@ -4,18 +4,17 @@ import ../layout { point }
 import ../ring { Spot }
 import ../samples { played }
 import ../towns { Town }
-import ../viewer { choose_town, color_at, open_with_gpu, pause_at, skip_to_result }
+import ../viewer/pixels { canvas, color_at, open_with_gpu, pixel_of }
+import ../viewer/steps { choose_town, pause_at, skip_to_result }
 
 with test_tabs
 
 // A lamp is about a pixel wide, so this is the reddest of the four pixels that it may fall in.
 fn redness(tab: BrowserTab, twin: Twin, spot: Spot) -> Int {
   at = point((F32(spot.cell) - 0.35) / 288, 100 + F32(spot.lane - 2) * 3.6)
-  (x, y) = viewer.pixel_of(tab, twin, at)
-  reds = List.filled_by(
-    4,
-    k => tab.color_at(viewer.canvas(twin), x + F64(k % 2) - 0.5, y + F64(k / 2) - 0.5).r,
-  )
+  (x, y) = pixel_of(tab, twin, at)
+  reds =
+    List.filled_by(4, k => tab.color_at(canvas(twin), x + F64(k % 2) - 0.5, y + F64(k / 2) - 0.5).r)
   reds.max() else panic("there are no pixels")
 }
 
@@ -49,7 +48,7 @@ test "each city's standing cars glow where its own traffic has them, and an empt
   tab = open_with_gpu()
   minute = minute_of_jams()
   pause_at(tab, minute)
-  viewer.draw(tab)
+  pixels.draw(tab)
   comparison = played(Town.ringtown.plan(), minute * 10).comparison
   for twin in Twin.all {
     standing = standing_cars(comparison.traffic(twin))
@@ -67,7 +66,7 @@ test "a rush that's skipped to its result has no taillight where its last car le
   town = each(Town.ringtown, Town.getaway)
   choose_town(tab, town.title)
   skip_to_result(tab)
-  viewer.draw(tab)
+  pixels.draw(tab)
   expect tab.texts(css(".freeway b")) == ["0", "0"]
   comparison = played(town.plan(), 5000).comparison
   for twin in Twin.all {
@@ -85,7 +84,7 @@ test "each light shows the color that its meter began the tick with" {
   set_time_limit(12m)
   tab = open_with_gpu()
   pause_at(tab, 60)
-  viewer.draw(tab)
+  pixels.draw(tab)
   traffic = played(Town.ringtown.plan(), 599).comparison.metered
   are_green = traffic.meters.map(meter => meter?.is_green() == true)
   expect are_green.has(true) and are_green.has(false)
@@ -106,11 +105,11 @@ test "homes light up as people get back, even after the GPU has been lost" {
   set_time_limit(12m)
   tab = open_with_gpu()
   pause_at(tab, 0)
-  viewer.draw(tab)
+  pixels.draw(tab)
   before = warmth(tab)
   tab.lose_gpu(missing_for: 1s)
   pause_at(tab, 100)
   wait(2s)
-  viewer.draw(tab)
+  pixels.draw(tab)
   expect warmth(tab) > before + 15
 }

@@ -3,9 +3,11 @@ import test_tabs { BrowserTab, css, wait }
 import ../plan { Plan }
 import ../samples { village }
 import ../towns { Town }
-import ../viewer {
-  choose_town, close_week, open_paused, open_week, pause_at, remove_ramp, ringtown_totals,
-  saved_city, set_slider, tannery, week_totals,
+import ../viewer/readings { week_totals }
+import ../viewer/ringtown { ringtown_totals, tannery }
+import ../viewer/saves { saved_city }
+import ../viewer/steps {
+  choose_town, close_week, open_paused, open_week, pause_at, remove_ramp, set_slider,
 }
 
 with test_tabs

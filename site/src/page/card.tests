@@ -5,9 +5,11 @@ import ../draw/cars
 import ../layout { point }
 import ../samples { played }
 import ../towns { Town }
-import ../viewer {
-  color_at, drag, draw, open_paused, open_with_gpu, pause_at, remove_ramp, set_slider, shows,
-  skip_to_result, tannery, tap_ramp,
+import ../viewer/pixels { color_at, draw, open_with_gpu }
+import ../viewer/readings { shows }
+import ../viewer/ringtown { tannery }
+import ../viewer/steps {
+  drag, open_paused, pause_at, remove_ramp, set_slider, skip_to_result, tap_ramp,
 }
 
 with test_tabs

@@ -1,7 +1,9 @@
 import test_tabs { BrowserTab, becomes_true, css, wait }
 import ../samples { played }
 import ../towns { Town }
-import ../viewer { choose_town, go_to_next_rush, open_paused, pause_at, set_slider, skip_to_result }
+import ../viewer/steps {
+  choose_town, go_to_next_rush, open_paused, pause_at, set_slider, skip_to_result,
+}
 
 with test_tabs
 

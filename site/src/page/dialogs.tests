@@ -2,7 +2,7 @@
 import json
 import test_tabs { BrowserTab, becomes_true, css, wait }
 import ../samples { village }
-import ../viewer { open_on_phone }
+import ../viewer/steps { open_on_phone }
 
 with test_tabs
 

@@ -3,9 +3,12 @@ import test_tabs { BrowserTab, css, wait }
 import ../layout { point }
 import ../samples { village }
 import ../towns { Town }
-import ../viewer {
-  canvas, choose_town, drag, open_on_phone, open_paused, open_week, remove_ramp, saved_city,
-  set_slider, skip_to_result, tannery, tap_ramp,
+import ../viewer/pixels { canvas }
+import ../viewer/ringtown { tannery }
+import ../viewer/saves { saved_city }
+import ../viewer/steps {
+  choose_town, drag, open_on_phone, open_paused, open_week, remove_ramp, set_slider, skip_to_result,
+  tap_ramp,
 }
 
 with test_tabs

@@ -5,9 +5,12 @@ import ../layout { point }
 import ../meter { Target }
 import ../plan { DrawnRamp }
 import ../samples { village }
-import ../viewer {
-  choose_town, close_week, drag, northgate, open_paused, open_week, pause_at, remove_ramp,
-  saved_city, saved_my_city, set_slider, shows, skip_to_result, tannery, tap_ramp,
+import ../viewer/readings { shows }
+import ../viewer/ringtown { northgate, tannery }
+import ../viewer/saves { saved_city, saved_my_city }
+import ../viewer/steps {
+  choose_town, close_week, drag, open_paused, open_week, pause_at, remove_ramp, set_slider,
+  skip_to_result, tap_ramp,
 }
 
 with test_tabs

@@ -3,7 +3,8 @@ import ../plan { Plan }
 import ../report { Report }
 import ../samples { played }
 import ../towns { Town }
-import ../viewer { choose_town, go_to_next_rush, open_paused, shows }
+import ../viewer/readings { shows }
+import ../viewer/steps { choose_town, go_to_next_rush, open_paused, pause_at }
 
 with test_tabs
 
@@ -99,7 +100,7 @@ test "the study is of the city that's on the screen, even if someone presses the
   expect row_shows(tab, 4, Town.office_park.plan(), 0)
   expect row_shows(tab, 10, Town.office_park.plan(), 0)
   tab.click("Done")
-  viewer.pause_at(tab, 30)
+  pause_at(tab, 30)
   expect shows(tab, Town.office_park.plan(), 30)
 }
 

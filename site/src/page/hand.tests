@@ -2,10 +2,8 @@ import test_tabs { css, wait }
 import ../comparison { Twin }
 import ../layout { point }
 import ../plan { DrawnRamp }
-import ../viewer {
-  begin_drag, brightest_near, canvas, choose_town, color_at, drag, draw, open_paused, open_with_gpu,
-  pause_at, pixel_of,
-}
+import ../viewer/pixels { brightest_near, canvas, color_at, draw, open_with_gpu }
+import ../viewer/steps { begin_drag, choose_town, drag, open_paused, pause_at }
 
 with test_tabs
 

@@ -6,7 +6,10 @@ import ../dice { Dice }
 import ../layout { point }
 import ../plan { DrawnRamp }
 import ../towns { Town }
-import ../viewer { canvas, color_at, drag, draw, northgate, open_with_gpu, point_at, saved_city }
+import ../viewer/pixels { canvas, color_at, draw, open_with_gpu }
+import ../viewer/ringtown { northgate }
+import ../viewer/saves { saved_city }
+import ../viewer/steps { drag, point_at }
 
 with test_tabs
 

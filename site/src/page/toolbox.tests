@@ -1,9 +1,11 @@
 import json
 import test_tabs { BrowserTab, css, wait }
 import ../towns { Town }
-import ../viewer {
-  choose_town, close_week, open_on_phone, open_paused, open_week, ringtown_totals, saved_city,
-  set_slider, week_totals,
+import ../viewer/readings { week_totals }
+import ../viewer/ringtown { ringtown_totals }
+import ../viewer/saves { saved_city }
+import ../viewer/steps {
+  choose_town, close_week, open_on_phone, open_paused, open_week, set_slider,
 }
 
 with test_tabs

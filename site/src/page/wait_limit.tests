@@ -5,10 +5,13 @@ import ../closeup { ramp_title }
 import ../layout
 import ../plan { Plan }
 import ../towns { Town }
-import ../viewer {
-  choose_town, close_week, go_to_next_rush, northgate, open_paused, open_week, open_with_gpu,
-  pause_at, remove_ramp, saved_city, set_slider, shows, skip_to_result, tannery, tap_ramp,
-  week_totals,
+import ../viewer/pixels { open_with_gpu }
+import ../viewer/readings { shows, week_totals }
+import ../viewer/ringtown { northgate, tannery }
+import ../viewer/saves { saved_city }
+import ../viewer/steps {
+  choose_town, close_week, go_to_next_rush, open_paused, open_week, pause_at, remove_ramp,
+  set_slider, skip_to_result, tap_ramp,
 }
 
 with test_tabs

@@ -2,9 +2,11 @@ import json
 import test_tabs { BrowserTab, css, wait }
 import ../samples { village }
 import ../towns { Town }
-import ../viewer {
-  choose_town, close_week, go_to_next_rush, open_paused, open_week, pause_at, ringtown_totals,
-  saved_city, set_slider, shows, skip_to_result, week_totals,
+import ../viewer/readings { shows, week_totals }
+import ../viewer/ringtown { ringtown_totals }
+import ../viewer/saves { saved_city }
+import ../viewer/steps {
+  choose_town, close_week, go_to_next_rush, open_paused, open_week, set_slider, skip_to_result,
 }
 
 with test_tabs

@@ -1,0 +1,98 @@
+// What a person does at the page. A step waits for the page to catch up, if there's need.
+import shading { Vec2 }
+import test_tabs { BrowserTab, open_blank_tab, open_tab, wait }
+import ../comparison { Twin }
+import ../ring { Cell }
+import ../towns { Town }
+import ./pixels { canvas, pixel_of }
+
+// Pauses at a minute of the rush, or at its end if that comes first.
+pub fn pause_at(tab: BrowserTab, minute: Int) {
+  if tab.is_visible("Pause") { tab.click("Pause") }
+  tab.type("Time", "{minute}")
+  wait(4s)
+}
+
+// A tab with no GPU, for tests that only read the page.
+pub fn open_paused(minute: Int) -> BrowserTab {
+  tab = open_tab("/")
+  tab.set_frame_rate(10)
+  pause_at(tab, minute)
+  tab
+}
+
+// The same with a touch screen, paused where the page opens.
+pub fn open_on_phone(width: Int, height: Int) -> BrowserTab {
+  tab = open_blank_tab()
+  tab.add_touch_screen()
+  tab.resize(width, height)
+  tab.set_frame_rate(10)
+  tab.visit("/")
+  tab.press("p")
+  tab
+}
+
+pub fn choose_town(tab: BrowserTab, title: Str) {
+  tab.click("Cities")
+  tab.click(title)
+  wait(5s)
+}
+
+pub fn skip_to_result(tab: BrowserTab) {
+  tab.click("Skip to the result")
+  wait(5s)
+}
+
+// Skips to the result, and from there to the start of the next rush.
+pub fn go_to_next_rush(tab: BrowserTab) {
+  skip_to_result(tab)
+  tab.click("Next rush")
+  wait(500ms)
+}
+
+pub fn point_at(tab: BrowserTab, twin: Twin, at: Vec2) {
+  (x, y) = pixel_of(tab, twin, at)
+  tab.point_at(canvas(twin), x, y)
+}
+
+// Presses at one point of the city and moves to another, without letting go.
+pub fn begin_drag(tab: BrowserTab, twin: Twin, from: Vec2, to: Vec2) {
+  point_at(tab, twin, from)
+  tab.pointer_down()
+  point_at(tab, twin, to)
+}
+
+pub fn drag(tab: BrowserTab, twin: Twin, from: Vec2, to: Vec2) {
+  begin_drag(tab, twin, from, to)
+  tab.pointer_up()
+  wait(2s)
+}
+
+// Opens the card of one of the ramps that the ready-made cities have.
+pub fn tap_ramp(tab: BrowserTab, cell: Cell) {
+  ramp = Town.ringtown.plan().ramps.first_where(ramp => ramp.cell == cell) else panic("no ramp")
+  drag(tab, :metered, ramp.route().point_at(20), ramp.route().point_at(20))
+}
+
+pub fn remove_ramp(tab: BrowserTab, cell: Cell) {
+  tap_ramp(tab, cell)
+  tab.click("Remove ramp")
+  wait(2s)
+}
+
+pub fn set_slider(tab: BrowserTab, label: Str, amount: Int) {
+  tab.type(label, "{amount}")
+  tab.press("tab")
+  wait(5s)
+}
+
+// Opens the week, and waits for all of it to run.
+pub fn open_week(tab: BrowserTab) {
+  tab.click("The whole week")
+  wait(2s)
+}
+
+pub fn close_week(tab: BrowserTab) {
+  tab.click("Done")
+  wait(200ms)
+}
