@@ -5,8 +5,8 @@ import ./report { Report, effect }
 import ./samples { played }
 import ./towns { Town }
 import ./viewer/pixels { brightest_near, canvas, color_at, draw, open_with_gpu }
-import ./viewer/readings { shows }
-import ./viewer/steps { choose_town, go_to_next_rush, open_paused, pause_at }
+import ./viewer/readings { shows, slider_readings, time_on }
+import ./viewer/steps { choose_town, follow_a_driver, go_to_next_rush, open_paused, pause_at }
 
 with test_tabs
 
@@ -82,8 +82,6 @@ test "the page opens in mid rush, and each city shows its own figures" {
     == "Eastwick {effect(eastwick.minutes_saved())}"
 }
 
-fn time_on(tab: BrowserTab) -> Text { tab.texts(css(".clock b")).join("") }
-
 test "the clock runs at the chosen speed, and stops while it's paused" {
   tab = open_tab("/")
   tab.set_frame_rate(10)
@@ -148,7 +146,7 @@ test "each slider replays the same moment with its new setting, and can be undon
   tab.press("tab")
   wait(2s)
   (plan.demand, plan.target) = (120, 6)
-  expect tab.texts(css("output")) == ["120% of usual", "6 cars ahead", "Off"]
+  expect slider_readings(tab) == ["120% of usual", "6 cars ahead", "Off"]
   expect shows(tab, plan, 55)
 
   tab.click("Undo")
@@ -156,7 +154,7 @@ test "each slider replays the same moment with its new setting, and can be undon
   wait(2s)
   expect shows(tab, Town.ringtown.plan(), 55) and tab.is_disabled("Undo")
   tab.click("Redo")
-  expect tab.texts(css("output")) == ["120% of usual", "10 cars ahead", "Off"]
+  expect slider_readings(tab) == ["120% of usual", "10 cars ahead", "Off"]
 }
 
 // Drags a slider's thumb from one part of its track, out to its far end, and lets go at another.
@@ -174,7 +172,7 @@ test "wherever a slider's thumb is let go, it still follows the city" {
   (label, start) = each(("Traffic", 0.55), ("Meter target", 0.3), ("Wait limit", 0.02))
   drag_thumb(tab, label, start, each(start, 0.1))
   choose_town(tab, "A quiet Sunday")
-  expect tab.texts(css("output")) == ["65% of usual", "10 cars ahead", "Off"]
+  expect slider_readings(tab) == ["65% of usual", "10 cars ahead", "Off"]
 }
 
 test "an edit, an undo and another city all stay at the same moment of a later rush" {
@@ -263,8 +261,7 @@ test "a phone's first screen has both cities' minutes a trip, even with a card o
   expect tab.texts(css(".both-averages b")) == ["–", "–"]
 
   // It skips by the key, since a test's click on the controls scrolls the page first.
-  tab.click("Follow a driver")
-  wait(200ms)
+  follow_a_driver(tab)
   tab.press("s")
   wait(5s)
   expect tab.count(css(".closeup")) == 1

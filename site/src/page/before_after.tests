@@ -1,32 +1,21 @@
-import json
 import test_tabs { BrowserTab, css, wait }
-import ../plan { Plan }
 import ../samples { village }
 import ../towns { Town }
-import ../viewer/readings { week_totals }
+import ../viewer/readings { about_before, week_totals }
 import ../viewer/ringtown { ringtown_totals, tannery }
-import ../viewer/saves { saved_city }
+import ../viewer/saves { saved, saved_city, store }
 import ../viewer/steps {
-  choose_town, close_week, open_paused, open_week, pause_at, remove_ramp, set_slider,
+  choose_town, close_week, keep_as_before, open_city, open_paused, open_week, pause_at, remove_ramp,
+  set_slider,
 }
 
 with test_tabs
-
-fn keep_as_before(tab: BrowserTab) {
-  open_week(tab)
-  tab.click("Keep as before")
-  close_week(tab)
-}
 
 fn judgment(tab: BrowserTab) -> List<Text> { tab.texts(css(".judgment > *")) }
 
 fn counted(tab: BrowserTab) -> Text { tab.texts(css(".counted")).join("") }
 
 fn minutes(tab: BrowserTab) -> Text { tab.texts(css(".before-after td")).join(" ") }
-
-fn about_before(tab: BrowserTab) -> List<Text> { tab.texts(css(".before-after h3 small")) }
-
-fn saved(tab: BrowserTab, key: Str) -> Plan? { json.try_decode<Plan>(try tab.stored(:local, key)) }
 
 test "removing a ramp is too close to call, and the before outlasts a reload" {
   set_time_limit(6m)
@@ -93,7 +82,7 @@ test "going back to before is a pick that can be undone, and Forget outlasts a r
   tab.click("Go back to before")
   wait(2s)
   expect saved_city(tab).ramps.size == 10 and saved_city(tab).target == 20
-  expect saved(tab, "my-city") == drawing
+  expect saved(tab, :my_city) == drawing
   expect week_totals(tab)[..2] == ["25.0 min", "15.6 min"] and judgment(tab)[0] == "No change"
 
   close_week(tab)
@@ -125,12 +114,6 @@ test "an empty city has no trips in common with any other" {
   expect minutes(tab) == "" and not tab.has_text(css(".week header p"), "Against before")
 }
 
-fn open_city(plan: Plan) -> BrowserTab {
-  tab = open_paused(0)
-  tab.store(:local, "city", json.encode(plan))
-  tab
-}
-
 test "the before is the whole city, and two tabs keep, replace and forget the same one" {
   set_time_limit(4m)
   var first = village(1, demand: 120)
@@ -139,7 +122,7 @@ test "the before is the whole city, and two tabs keep, replace and forget the sa
   for each_tab in [tab, other] { each_tab.click("The whole week") }
   tab.click("Keep as before")
   wait(2s)
-  expect saved(tab, "before") == first and judgment(other)[0] == "No change"
+  expect saved(tab, :before) == first and judgment(other)[0] == "No change"
 
   // The second tab goes on comparing while the first edits, undoes and picks.
   close_week(tab)
@@ -147,7 +130,7 @@ test "the before is the whole city, and two tabs keep, replace and forget the sa
   expect not counted(other).contains("out 0 of before") and counted(other).ends_with(" 0 of now.")
   tab.click("Undo")
   choose_town(tab, "Empty meadow")
-  expect saved(tab, "before") == first
+  expect saved(tab, :before) == first
   expect other.texts(css(".judgment")) == ["The cities have no trips in common."]
 
   tab.click("The whole week")
@@ -161,11 +144,11 @@ test "the before is the whole city, and two tabs keep, replace and forget the sa
 
 test "going back to the city that's already on the screen doesn't lose My city" {
   tab = open_city(village(1))
-  tab.store(:local, "my-city", json.encode(village(2)))
+  store(tab, :my_city, village(2))
   tab.click("The whole week")
   tab.click("Keep as before")
   tab.click("Go back to before")
-  expect saved(tab, "my-city") == village(2) and saved_city(tab) == village(1)
+  expect saved(tab, :my_city) == village(2) and saved_city(tab) == village(1)
 }
 
 test "a before that can't be read is none, and one that can't be saved lasts until a reload" {

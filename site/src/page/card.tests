@@ -9,7 +9,7 @@ import ../viewer/pixels { color_at, draw, open_with_gpu }
 import ../viewer/readings { shows }
 import ../viewer/ringtown { tannery }
 import ../viewer/steps {
-  drag, open_paused, pause_at, remove_ramp, set_slider, skip_to_result, tap_ramp,
+  drag, follow_a_driver, open_paused, pause_at, remove_ramp, set_slider, skip_to_result, tap_ramp,
 }
 
 with test_tabs
@@ -65,13 +65,6 @@ test "a driver who's followed is circled in each city, just where their car is" 
   expect tab.count(css(".closeup")) == 0
 }
 
-// Returns the title of their card.
-fn follow_a_driver(tab: BrowserTab) -> Text {
-  tab.click("Follow a driver")
-  wait(200ms)
-  tab.texts(css(".closeup h3"))[0]
-}
-
 fn shows_trip(tab: BrowserTab, title: Text, unmetered: Str, metered: Str) -> Bool {
   tab.texts(css(".closeup h3, .fact"))
     == [title, "No meters: {unmetered}", "With meters: {metered}"]
@@ -116,7 +109,7 @@ test "with the whole city in view, no card hides a neighborhood's figure" {
   tab = open_paused(60)
   (width, height) = each((1280, 800), (1000, 640), (600, 900))
   tab.resize(width, height)
-  if each(true, false) { tap_ramp(tab, tannery) } else { _ = follow_a_driver(tab) }
+  if each(true, false) { tap_ramp(tab, tannery) } else { follow_a_driver(tab) }
 
   // The cities keep their size as the card's words change.
   picture = tab.bounding_box(css(".metered canvas"))

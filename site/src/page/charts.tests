@@ -1,6 +1,7 @@
 import test_tabs { BrowserTab, becomes_true, css, wait }
 import ../samples { played }
 import ../towns { Town }
+import ../viewer/readings { averages, time_on }
 import ../viewer/steps {
   choose_town, go_to_next_rush, open_paused, pause_at, set_slider, skip_to_result,
 }
@@ -24,7 +25,7 @@ test "the dot for Getaway Friday's worst jam is inside the flow chart, and right
   tab = open_paused(0)
   choose_town(tab, "Getaway Friday")
   skip_to_result(tab)
-  expect tab.texts(css(".average")) == ["64.8", "23.2"]
+  expect averages(tab) == ["64.8", "23.2"]
 
   samples = played(Town.getaway.plan(), 5000).history.samples(:unmetered).map(it => it.on_freeway)
   places = dots_on(tab, :unmetered)
@@ -76,10 +77,6 @@ test "the scale has room for any minute of either city" (history: History) {
     if sample.flow <= 5.0 * 40.0 { expect sample.flow < scale.flow }
   }
 }
-
-fn time_on(tab: BrowserTab) -> Text { tab.texts(css(".clock b")).join("") }
-
-fn averages(tab: BrowserTab) -> List<Text> { tab.texts(css(".average")) }
 
 fn press_on_timeline(tab: BrowserTab, key: Str) {
   tab.press_in("Time", key)

@@ -1,8 +1,8 @@
 // What all of the dialogs have in common.
-import json
 import test_tabs { BrowserTab, becomes_true, css, wait }
 import ../samples { village }
-import ../viewer/steps { open_on_phone }
+import ../viewer/saves { store }
+import ../viewer/steps { open_on_phone, tab_to }
 
 with test_tabs
 
@@ -30,7 +30,7 @@ test "at any size, every dialog opens at its title each time, and the keyboard c
   set_time_limit(8m)
   (width, height) = each((390, 750), (844, 390), (320, 568), (1280, 800))
   tab = open_on_phone(width, height)
-  tab.store(:local, "city", json.encode(village(1)))
+  store(tab, :city, village(1))
   for opener in ["How it works", "When do meters help?", "The whole week"] {
     tab.tap(opener)
     expect is_at_start(tab)
@@ -45,11 +45,8 @@ test "at any size, every dialog opens at its title each time, and the keyboard c
 
     tab.press("enter")
     expect is_at_start(tab)
-    for _ in 0..20 {
-      if not tab.is_focused("Done") { tab.press("tab") }
-    }
-
-    expect tab.is_focused("Done") and is_in_sight(tab, "Done")
+    tab_to(tab, "Done", most_presses: 20)
+    expect is_in_sight(tab, "Done")
     tab.press("enter")
     expect tab.count(css("dialog")) == 0
   }

@@ -1,14 +1,14 @@
-import json
 import test_tabs { BrowserTab, css, wait }
 import ../layout { point }
 import ../samples { village }
 import ../towns { Town }
 import ../viewer/pixels { canvas }
+import ../viewer/readings { averages }
 import ../viewer/ringtown { tannery }
 import ../viewer/saves { saved_city }
 import ../viewer/steps {
-  choose_town, drag, open_on_phone, open_paused, open_week, remove_ramp, set_slider, skip_to_result,
-  tap_ramp,
+  choose_town, drag, open_city, open_on_phone, open_paused, open_week, remove_ramp, set_slider,
+  skip_to_result, tap_ramp,
 }
 
 with test_tabs
@@ -43,7 +43,7 @@ test "a rush that's double-clicked with the Ramp tool in hand ends as its row sa
   tab.double_click("Day 2 morning")
   wait(200ms)
   skip_to_result(tab)
-  expect tab.texts(css(".average")) == ["37.1", "10.9"] and is_untouched(tab)
+  expect averages(tab) == ["37.1", "10.9"] and is_untouched(tab)
 }
 
 test "a double click in the study paints nothing, and a click a second later does" {
@@ -87,7 +87,7 @@ test "a double click under Cities costs no drawing" {
   tab.reload()
   choose_town(tab, "My city")
   skip_to_result(tab)
-  expect saved_city(tab).ramps.size == 9 and tab.texts(css(".average")) == ["18.3", "9.3"]
+  expect saved_city(tab).ramps.size == 9 and averages(tab) == ["18.3", "9.3"]
 }
 
 // Every way that a click makes something go, and so uncovers what was behind it.
@@ -154,8 +154,7 @@ fn state_of(tab: BrowserTab) -> List<Text> {
 test "wherever a click closes something, the rest of a double or triple click does nothing" {
   set_time_limit(6m)
   (closer, by_touch) = (each(Closer.all), each(false, true))
-  tab = open_paused(10)
-  tab.store(:local, "city", json.encode(village(1)))
+  tab = open_city(village(1), minute: 10)
   set_slider(tab, "Meter target", 3)
   (at, within) = closer.open(tab)
   press_at(tab, at, within, by_touch: by_touch)

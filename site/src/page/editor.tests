@@ -1,16 +1,15 @@
-import json
 import test_tabs { BrowserTab, css, wait }
 import ../dice { Dice }
 import ../layout { point }
 import ../meter { Target }
 import ../plan { DrawnRamp }
 import ../samples { village }
-import ../viewer/readings { shows }
+import ../viewer/readings { averages, shows, slider_readings }
 import ../viewer/ringtown { northgate, tannery }
-import ../viewer/saves { saved_city, saved_my_city }
+import ../viewer/saves { saved, saved_city, store }
 import ../viewer/steps {
-  choose_town, close_week, drag, open_paused, open_week, pause_at, remove_ramp, set_slider,
-  skip_to_result, tap_ramp,
+  choose_town, close_week, drag, open_city, open_paused, open_week, pause_at, remove_ramp,
+  set_slider, skip_to_result, tap_ramp,
 }
 
 with test_tabs
@@ -67,7 +66,7 @@ test "two tabs work on one city, and neither can undo the other's work" {
   choose_town(first, "A quiet Sunday")
   make_edit(second, :target)
   for tab in [first, second] {
-    expect tab.texts(css("output")) == ["65% of usual", "4 cars ahead", "Off"]
+    expect slider_readings(tab) == ["65% of usual", "4 cars ahead", "Off"]
   }
 
   expect first.is_disabled("Undo") and not second.is_disabled("Undo")
@@ -156,9 +155,9 @@ test "a drawing is still there after a look at other cities, and a reload" {
   choose_town(tab, "My city")
   skip_to_result(tab)
   expect saved_city(tab).ramps.size == 9
-  expect tab.texts(css("output")) == ["100% of usual", "10 cars ahead", "Off"]
+  expect slider_readings(tab) == ["100% of usual", "10 cars ahead", "Off"]
   expect tab.texts(css(".home")) == ["1,789 at home", "1,789 at home"]
-  expect tab.texts(css(".average")) == ["18.3", "9.3"]
+  expect averages(tab) == ["18.3", "9.3"]
 }
 
 // Ways to alter a ready-made city, and whether they make a drawing of it.
@@ -268,7 +267,7 @@ test "in either tab, My city is the latest drawing that a pick replaced, unless 
 
   tabs = [open_paused(0), open_paused(0)]
   before = Known { plan: village(1), is_drawing: true }
-  for tab in tabs { tab.store(:local, "before", json.encode(before.plan)) }
+  for tab in tabs { store(tab, :before, before.plan) }
   var model = Model {}
   for at, step in steps {
     k = dice.of(at).of(2).below(2)
@@ -276,7 +275,7 @@ test "in either tab, My city is the latest drawing that a pick replaced, unless 
       :alter(how, is_office_park) => {
         town: Town = if is_office_park { :office_park } else { :ringtown }
         altered = Known { plan: how.of(town), is_drawing: how.is_drawing }
-        for tab in tabs { tab.store(:local, "city", json.encode(altered.plan)) }
+        for tab in tabs { store(tab, :city, altered.plan) }
         if altered != model.city { model.forget_steps() }
         model.city = altered
       }
@@ -318,7 +317,7 @@ test "in either tab, My city is the latest drawing that a pick replaced, unless 
 
     wait(1s)
     for tab in tabs {
-      expect saved_city(tab) == model.city.plan and saved_my_city(tab) == model.aside?.plan
+      expect saved_city(tab) == model.city.plan and saved(tab, :my_city) == model.aside?.plan
       expect tab.value("Meter target") == "{model.city.plan.target}"
       expect lists_my_city(tab) == (model.aside is not none)
     }
@@ -326,36 +325,34 @@ test "in either tab, My city is the latest drawing that a pick replaced, unless 
 }
 
 test "Undo doesn't erase a My city that another tab has set aside" {
-  tab = open_paused(0)
-  tab.store(:local, "city", json.encode(village(1)))
+  tab = open_city(village(1))
   choose_town(tab, "A quiet Sunday")
-  tab.store(:local, "my-city", json.encode(village(2)))
+  store(tab, :my_city, village(2))
   tab.press("control+z")
-  expect saved_my_city(tab) == village(2)
+  expect saved(tab, :my_city) == village(2)
 }
 
 test "a drawing is still saved when there's no room to save the undoing of its pick" {
-  tab = open_paused(0)
-  tab.store(:local, "city", json.encode(village(1)))
+  tab = open_city(village(1))
   choose_town(tab, "Empty meadow")
   tab.set_storage_full(true)
   tab.click("Undo")
   expect tab.value("Meter target") == "2" and not lists_my_city(tab)
-  expect saved_my_city(tab) == village(1)
+  expect saved(tab, :my_city) == village(1)
 
   // Once there's room, the next edit saves both.
   tab.set_storage_full(false)
   set_slider(tab, "Meter target", 3)
-  expect saved_city(tab).uses == village(1).uses and saved_my_city(tab) is none
+  expect saved_city(tab).uses == village(1).uses and saved(tab, :my_city) is none
 }
 
 test "picking My city trades it for the drawing on the screen, even when neither can be saved" {
   set_time_limit(4m)
   tab = open_paused(20)
   (first, second) = (Alteration.painted.of(:ringtown), Alteration.one_ramp_more.of(:office_park))
-  tab.store(:local, "city", json.encode(first))
+  store(tab, :city, first)
   choose_town(tab, "Empty meadow")
-  tab.store(:local, "city", json.encode(second))
+  store(tab, :city, second)
   tab.set_storage_full(each(false, true))
   for expected in [first, second, first] {
     choose_town(tab, "My city")
@@ -402,14 +399,12 @@ test "undoing a pick can leave no My city, and going back to before is a pick to
 
   tab.click("Redo")
   choose_town(tab, "Ringtown")
-  open_week(tab)
-  tab.click("Keep as before")
-  close_week(tab)
+  steps.keep_as_before(tab)
   make_edit(tab, :ramp)
   open_week(tab)
   tab.click("Go back to before")
   close_week(tab)
-  expect saved_city(tab).ramps.size == 10 and saved_my_city(tab)?.ramps.size == 11
+  expect saved_city(tab).ramps.size == 10 and saved(tab, :my_city)?.ramps.size == 11
 
   tab.click("Undo")
   if each(false, true) { tab.reload() }

@@ -9,7 +9,7 @@ import ../towns { Town }
 import ../viewer/pixels { canvas, color_at, draw, open_with_gpu }
 import ../viewer/ringtown { northgate }
 import ../viewer/saves { saved_city }
-import ../viewer/steps { drag, point_at }
+import ../viewer/steps { drag, point_at, tab_to }
 
 with test_tabs
 
@@ -18,15 +18,6 @@ fn open_by_keys(browser: Str = "tab") -> BrowserTab {
   tab.set_frame_rate(10)
   tab.press("p")
   tab
-}
-
-fn tab_to(tab: BrowserTab, target: Str) {
-  for _ in 0..40 {
-    if tab.is_focused(target) { return }
-    tab.press("tab")
-  }
-
-  expect tab.is_focused(target)
 }
 
 fn numbers_in(text: Text?) -> List<F32> {

@@ -1,16 +1,13 @@
-import json
 import test_tabs { BrowserTab, css, wait }
 import ../towns { Town }
-import ../viewer/readings { week_totals }
+import ../viewer/readings { slider_readings, week_totals }
 import ../viewer/ringtown { ringtown_totals }
-import ../viewer/saves { saved_city }
+import ../viewer/saves { saved_city, store }
 import ../viewer/steps {
   choose_town, close_week, open_on_phone, open_paused, open_week, set_slider,
 }
 
 with test_tabs
-
-fn readings(tab: BrowserTab) -> List<Text> { tab.texts(css("output")) }
 
 // Puts a finger on one part of a slider's track, and slides it to another without lifting it.
 fn slide(tab: BrowserTab, label: Str, from: F64, to: F64) {
@@ -23,9 +20,9 @@ test "a touch that's canceled leaves a slider at the city's setting, and the nex
   set_time_limit(6m)
   tab = open_on_phone(390, 750)
   slide(tab, "Wait limit", 0.04, 0.59)
-  expect readings(tab)[2] == "9 min"
+  expect slider_readings(tab)[2] == "9 min"
   tab.cancel_touch()
-  expect readings(tab)[2] == "Off" and tab.is_disabled("Undo")
+  expect slider_readings(tab)[2] == "Off" and tab.is_disabled("Undo")
   open_week(tab)
   expect week_totals(tab) == ringtown_totals
   close_week(tab)
@@ -33,15 +30,15 @@ test "a touch that's canceled leaves a slider at the city's setting, and the nex
   slide(tab, "Wait limit", 0.04, 0.59)
   tab.finger_up()
   open_week(tab)
-  expect readings(tab)[2] == "9 min" and week_totals(tab)[..2] == ["25.0 min", "10.8 min"]
+  expect slider_readings(tab)[2] == "9 min" and week_totals(tab)[..2] == ["25.0 min", "10.8 min"]
   close_week(tab)
 
   slide(tab, "Traffic", 0.55, 0.99)
-  expect readings(tab)[0] == "140% of usual"
+  expect slider_readings(tab)[0] == "140% of usual"
   tab.cancel_touch()
-  expect readings(tab)[0] == "100% of usual"
+  expect slider_readings(tab)[0] == "100% of usual"
   choose_town(tab, "A quiet Sunday")
-  expect readings(tab)[0] == "65% of usual"
+  expect slider_readings(tab)[0] == "65% of usual"
 }
 
 // Each slider, and how far along its track Ringtown's setting is.
@@ -55,7 +52,7 @@ table Setting | label: Str     | start: F64 {
 fn expect_sliders_to_match_city(tab: BrowserTab) {
   city = saved_city(tab)
   limit = city.wait_limit.map(minutes => "{minutes} min") else "Off"
-  expect readings(tab) == ["{city.demand}% of usual", "{city.target} cars ahead", limit]
+  expect slider_readings(tab) == ["{city.demand}% of usual", "{city.target} cars ahead", limit]
   expect Setting.all.map(setting => tab.value(setting.label))
     == ["{city.demand}", "{city.target}", "{city.wait_limit else 0}"]
 }
@@ -71,7 +68,7 @@ test "however a touch ends, and whatever happened under it, the sliders show the
   (other.target, other.wait_limit) = (15, 5)
   for ending in Ending.all {
     for is_replaced in [false, true] {
-      tab.store(:local, "city", json.encode(Town.ringtown.plan()))
+      store(tab, :city, Town.ringtown.plan())
       tab.focus(setting.label)
       slide(
         tab,
@@ -79,7 +76,7 @@ test "however a touch ends, and whatever happened under it, the sliders show the
         setting.start,
         if ending == :scrolled_away { setting.start } else { 0.8 },
       )
-      if is_replaced { tab.store(:local, "city", json.encode(other)) }
+      if is_replaced { store(tab, :city, other) }
       city = saved_city(tab)
       match ending {
         :lifted_at_start =>
@@ -102,7 +99,7 @@ test "however a touch ends, and whatever happened under it, the sliders show the
         expect saved_city(tab) == city and tab.is_disabled("Undo")
       }
 
-      tab.store(:local, "city", json.encode(Town.getaway.plan()))
+      store(tab, :city, Town.getaway.plan())
       expect_sliders_to_match_city(tab)
     }
   }
@@ -118,7 +115,7 @@ test "a mouse that comes back to where it began, after an undo, doesn't leave th
   tab.point_at("Meter target", track.width, track.height / 2.0)
   tab.press("control+z")
   tab.point_at("Meter target", track.width * 0.63, each(track.height / 2.0, -100.0))
-  expect readings(tab)[1] == "20 cars ahead" and saved_city(tab).target == 10
+  expect slider_readings(tab)[1] == "20 cars ahead" and saved_city(tab).target == 10
   tab.pointer_up()
   expect_sliders_to_match_city(tab)
 }
@@ -129,7 +126,7 @@ test "a pen or a mouse that's canceled changes nothing either" {
   track = tab.bounding_box("Traffic")
   tab.point_at("Traffic", track.width - 2.0, track.height / 2.0)
   tab.pointer_down()
-  expect readings(tab)[0] == "140% of usual"
+  expect slider_readings(tab)[0] == "140% of usual"
   tab.fire_event("Traffic", "pointercancel")
   tab.press("tab")
   expect_sliders_to_match_city(tab)
@@ -144,7 +141,7 @@ test "a swipe that scrolls the page from a slider's track still sets it" {
   tab.finger_move("Traffic", track.width * 0.86, -200.0)
   tab.finger_up()
   expect tab.bounding_box(css("main")).y < 0.0
-  expect readings(tab)[0] == "130% of usual" and saved_city(tab).demand == 130
+  expect slider_readings(tab)[0] == "130% of usual" and saved_city(tab).demand == 130
 }
 
 test "after a canceled touch, the timeline's line still follows the clock" {

@@ -6,19 +6,17 @@ import ../layout
 import ../plan { Plan }
 import ../towns { Town }
 import ../viewer/pixels { open_with_gpu }
-import ../viewer/readings { shows, week_totals }
+import ../viewer/readings {
+  about_before, averages, clock_on, shows, slider_readings, week_row, week_totals,
+}
 import ../viewer/ringtown { northgate, tannery }
 import ../viewer/saves { saved_city }
 import ../viewer/steps {
-  choose_town, close_week, go_to_next_rush, open_paused, open_week, pause_at, remove_ramp,
-  set_slider, skip_to_result, tap_ramp,
+  choose_town, close_week, go_to_next_rush, keep_as_before, open_paused, open_week, pause_at,
+  remove_ramp, set_slider, skip_to_result, tap_ramp,
 }
 
 with test_tabs
-
-fn set_limit(tab: BrowserTab, minutes: Int) { set_slider(tab, "Wait limit", minutes) }
-
-fn limit_on(tab: BrowserTab) -> Text { tab.texts(css("output"))[2] }
 
 fn ringtown_with(minutes: Int) -> Plan {
   var plan = Town.ringtown.plan()
@@ -29,7 +27,7 @@ fn ringtown_with(minutes: Int) -> Plan {
 test "with the limit Off, the week and the verdict on an edit are what they were" {
   set_time_limit(6m)
   tab = open_paused(0)
-  expect limit_on(tab) == "Off"
+  expect slider_readings(tab)[2] == "Off"
   open_week(tab)
   expect week_totals(tab)[..2] == ["25.0 min", "10.5 min"]
   tab.click("Keep as before")
@@ -45,17 +43,17 @@ test "with the limit Off, the week and the verdict on an edit are what they were
 test "a new limit replays the same moment, in every tab, and can be undone and redone" {
   set_time_limit(2m)
   (tab, other) = (open_paused(55), open_paused(55))
-  set_limit(tab, 2)
+  set_slider(tab, "Wait limit", 2)
   for each_tab in [tab, other] {
-    expect limit_on(each_tab) == "2 min" and shows(each_tab, ringtown_with(2), 55)
+    expect slider_readings(each_tab)[2] == "2 min" and shows(each_tab, ringtown_with(2), 55)
     expect not shows(each_tab, Town.ringtown.plan(), 55)
   }
 
   tab.click("Undo")
   wait(2s)
-  expect limit_on(tab) == "Off" and shows(tab, Town.ringtown.plan(), 55)
+  expect slider_readings(tab)[2] == "Off" and shows(tab, Town.ringtown.plan(), 55)
   tab.click("Redo")
-  expect limit_on(tab) == "2 min"
+  expect slider_readings(tab)[2] == "2 min"
 }
 
 test "the keyboard takes the limit from Off to 15 whole minutes, and back" {
@@ -66,12 +64,12 @@ test "the keyboard takes the limit from Off to 15 whole minutes, and back" {
   expect tab.is_focused("Wait limit")
   for minutes in 1..=16 {
     tab.press("right")
-    expect limit_on(tab) == "{min(minutes, 15)} min"
+    expect slider_readings(tab)[2] == "{min(minutes, 15)} min"
       and saved_city(tab) == ringtown_with(min(minutes, 15))
   }
 
   tab.press("home")
-  expect limit_on(tab) == "Off" and tab.attribute("Wait limit", "aria-valuetext") == "Off"
+  expect slider_readings(tab)[2] == "Off" and tab.attribute("Wait limit", "aria-valuetext") == "Off"
   expect saved_city(tab) == Town.ringtown.plan()
 }
 
@@ -89,7 +87,7 @@ test "on a phone, the limit is on the first screen, and a finger sets it" {
   }
 
   tab.finger_up()
-  expect limit_on(tab) == "15 min" and saved_city(tab) == ringtown_with(15)
+  expect slider_readings(tab)[2] == "15 min" and saved_city(tab) == ringtown_with(15)
   expect not tab.overflows_horizontally(css("html"))
 }
 
@@ -99,7 +97,7 @@ test "a card tells of the wait that has opened its meter, until the limit is lon
   set_time_limit(6m)
   tab = open_paused(0)
   choose_town(tab, "A quiet Sunday")
-  set_limit(tab, 2)
+  set_slider(tab, "Wait limit", 2)
   for _ in 0..7 { go_to_next_rush(tab) }
   pause_at(tab, 63)
   tap_ramp(tab, 210)
@@ -113,20 +111,20 @@ test "a card tells of the wait that has opened its meter, until the limit is lon
 
   expect card_of(tab) == opened
 
-  set_limit(tab, 3)
-  expect tab.texts(css(".clock > *")) == ["7:33 am", "Day 5, morning"]
+  set_slider(tab, "Wait limit", 3)
+  expect clock_on(tab) == "7:33 am, Day 5, morning"
   expect card_of(tab)[1] == "Opening up: the road has room"
   expect card_of(tab)[4] == "Admits 3.0 cars a minute"
 
   tab.click("Undo")
   wait(5s)
-  expect limit_on(tab) == "2 min" and card_of(tab) == opened
+  expect slider_readings(tab)[2] == "2 min" and card_of(tab) == opened
 }
 
 test "a long wait opens a meter faster than a queue in the street does" {
   set_time_limit(4m)
   tab = open_paused(0)
-  set_limit(tab, 9)
+  set_slider(tab, "Wait limit", 9)
   for minute in [30, 50] { pause_at(tab, minute) }
   tap_ramp(tab, 152)
   expect card_of(tab) == [
@@ -137,7 +135,7 @@ test "a long wait opens a meter faster than a queue in the street does" {
     "Admits 6.0 cars a minute",
   ]
 
-  set_limit(tab, 10)
+  set_slider(tab, "Wait limit", 10)
   expect card_of(tab)[1] == "Opening up: the queue is in the street"
   expect card_of(tab)[4] == "Admits 2.5 cars a minute"
 }
@@ -145,7 +143,7 @@ test "a long wait opens a meter faster than a queue in the street does" {
 test "a meter holds back from a road that's over its target, whatever the limit" {
   set_time_limit(4m)
   tab = open_paused(0)
-  set_limit(tab, 4)
+  set_slider(tab, "Wait limit", 4)
   pause_at(tab, 43)
   tap_ramp(tab, 152)
   expect tab.is_visible("5:13 pm")
@@ -158,7 +156,7 @@ test "a meter holds back from a road that's over its target, whatever the limit"
     ]
 
   skip_to_result(tab)
-  expect tab.texts(css(".average")) == ["22.7", "10.7"]
+  expect averages(tab) == ["22.7", "10.7"]
 }
 
 test "a limit can lengthen the longest wait" {
@@ -166,7 +164,7 @@ test "a limit can lengthen the longest wait" {
   (minutes, longest) = each((0, "46.0 min"), (5, "52.3 min"))
   tab = open_paused(0)
   choose_town(tab, "Getaway Friday")
-  set_limit(tab, minutes)
+  set_slider(tab, "Wait limit", minutes)
   open_week(tab)
   expect tab.texts(css(".longest-wait b")) == [longest]
 }
@@ -175,7 +173,7 @@ test "the card has room to tell of a long wait, at any width" {
   set_time_limit(4m)
   tab = open_paused(0)
   choose_town(tab, "One office park")
-  set_limit(tab, 1)
+  set_slider(tab, "Wait limit", 1)
   tap_ramp(tab, 72)
   pause_at(tab, 90)
   expect card_of(tab)[1].starts_with("Opening up: the first car has waited")
@@ -188,25 +186,21 @@ test "the card has room to tell of a long wait, at any width" {
   }
 }
 
-fn minutes_in_row(tab: BrowserTab, round: Size) -> List<Text> {
-  tab.texts(css(".rushes tbody td"))[round * 4..][..3]
-}
-
 test "the week uses the limit, and so does a rush that's picked from it" {
   set_time_limit(6m)
   tab = open_paused(0)
   choose_town(tab, "One office park")
   open_week(tab)
-  expect minutes_in_row(tab, 6) == ["Day 4 evening", "43.5", "43.5"]
+  expect week_row(tab, 6)[..3] == ["Day 4 evening", "43.5", "43.5"]
   close_week(tab)
 
-  set_limit(tab, 4)
+  set_slider(tab, "Wait limit", 4)
   open_week(tab)
-  expect minutes_in_row(tab, 6) == ["Day 4 evening", "43.5", "43.3"]
+  expect week_row(tab, 6)[..3] == ["Day 4 evening", "43.5", "43.3"]
   tab.click("Day 4 evening")
   wait(200ms)
   skip_to_result(tab)
-  expect tab.texts(css(".average")) == ["43.5", "43.3"]
+  expect averages(tab) == ["43.5", "43.3"]
   expect tab.has_text(css(".verdict"), "the average driver waited 38.0 min on a ramp")
 }
 
@@ -220,9 +214,9 @@ test "a meter that's switched off stays off, whatever the limit" {
     tab.click("Meter")
   }
 
-  set_limit(tab, 1)
+  set_slider(tab, "Wait limit", 1)
   skip_to_result(tab)
-  expect tab.texts(css(".average")) == ["22.7", "22.7"]
+  expect averages(tab) == ["22.7", "22.7"]
   for ramp in ramps {
     tap_ramp(tab, ramp.cell)
     expect tab.texts(css(".closeup :is(h3, .lead)"))
@@ -233,25 +227,23 @@ test "a meter that's switched off stays off, whatever the limit" {
 test "a limit doesn't make a drawing, but a reload and My city keep a drawing's limit" {
   set_time_limit(4m)
   tab = open_paused(0)
-  set_limit(tab, 4)
+  set_slider(tab, "Wait limit", 4)
   choose_town(tab, "A quiet Sunday")
   tab.click("Cities")
-  expect limit_on(tab) == "Off" and not tab.is_visible("My city")
+  expect slider_readings(tab)[2] == "Off" and not tab.is_visible("My city")
   tab.press("escape")
 
   choose_town(tab, "Ringtown")
-  set_limit(tab, 4)
+  set_slider(tab, "Wait limit", 4)
   remove_ramp(tab, tannery)
   tab.reload()
   pause_at(tab, 0)
-  expect limit_on(tab) == "4 min"
+  expect slider_readings(tab)[2] == "4 min"
   choose_town(tab, "A quiet Sunday")
-  expect limit_on(tab) == "Off"
+  expect slider_readings(tab)[2] == "Off"
   choose_town(tab, "My city")
-  expect limit_on(tab) == "4 min" and saved_city(tab).ramps.size == 9
+  expect slider_readings(tab)[2] == "4 min" and saved_city(tab).ramps.size == 9
 }
-
-fn about_before(tab: BrowserTab) -> List<Text> { tab.texts(css(".before-after h3 small")) }
 
 test "a limit that nobody reaches is no change, and the before keeps it" {
   set_time_limit(6m)
@@ -261,14 +253,12 @@ test "a limit that nobody reaches is no change, and the before keeps it" {
   expect tab.texts(css(".longest-wait b")) == ["4.0 min"]
   close_week(tab)
 
-  set_limit(tab, 5)
-  open_week(tab)
-  tab.click("Keep as before")
-  close_week(tab)
-  set_limit(tab, 0)
+  set_slider(tab, "Wait limit", 5)
+  keep_as_before(tab)
+  set_slider(tab, "Wait limit", 0)
   if each(false, true) { tab.reload() }
   open_week(tab)
-  expect limit_on(tab) == "Off"
+  expect slider_readings(tab)[2] == "Off"
   expect about_before(tab)
     == ["Before has 10 ramps, 65% traffic, a target of 10 and a wait limit of 5 min."]
   expect tab.texts(css(".counted"))[0].starts_with("1,173 people count,")
@@ -276,7 +266,7 @@ test "a limit that nobody reaches is no change, and the before keeps it" {
 
   tab.click("Go back to before")
   close_week(tab)
-  expect limit_on(tab) == "5 min"
+  expect slider_readings(tab)[2] == "5 min"
 }
 
 // A city as the page saved it before there was a limit. Its jobs are in every so many blocks.
@@ -309,18 +299,17 @@ test "a city, a My city and a before that were saved without a limit open whole,
 
   tab.reload()
   pause_at(tab, 40)
-  expect tab.texts(css("output")) == ["55% of usual", "4 cars ahead", "Off"] and is_open(tab, city)
+  expect slider_readings(tab) == ["55% of usual", "4 cars ahead", "Off"] and is_open(tab, city)
 
   choose_town(tab, "My city")
-  expect tab.texts(css("output")) == ["60% of usual", "12 cars ahead", "Off"] and is_open(tab, mine)
+  expect slider_readings(tab) == ["60% of usual", "12 cars ahead", "Off"] and is_open(tab, mine)
 
   tab.click("The whole week")
   expect about_before(tab) == ["Before has 2 ramps, 50% traffic and a target of 21."]
   tab.click("Go back to before")
   close_week(tab)
   wait(2s)
-  expect tab.texts(css("output")) == ["50% of usual", "21 cars ahead", "Off"]
-    and is_open(tab, before)
+  expect slider_readings(tab) == ["50% of usual", "21 cars ahead", "Off"] and is_open(tab, before)
 }
 
 // Whether the page is playing a city that has all that an old text says.

@@ -1,21 +1,17 @@
-import json
 import test_tabs { BrowserTab, css, wait }
 import ../samples { village }
 import ../towns { Town }
-import ../viewer/readings { shows, week_totals }
+import ../viewer/readings { averages, clock_on, shows, week_row, week_totals }
 import ../viewer/ringtown { ringtown_totals }
-import ../viewer/saves { saved_city }
+import ../viewer/saves { saved_city, store }
 import ../viewer/steps {
-  choose_town, close_week, go_to_next_rush, open_paused, open_week, set_slider, skip_to_result,
+  choose_town, close_week, follow_a_driver, go_to_next_rush, open_city, open_paused, open_week,
+  set_slider, skip_to_result, tab_to,
 }
 
 with test_tabs
 
 fn status(tab: BrowserTab) -> Text { tab.texts(css(".week header p")).join("") }
-
-fn row(tab: BrowserTab, round: Size) -> List<Text> {
-  tab.texts(css(".rushes tbody td"))[round * 4..][..4]
-}
 
 fn neighborhood(tab: BrowserTab, k: Size) -> Text {
   tab.texts(css(".neighborhoods li > :is(span, b)"))[k * 2..][..2].join(" ")
@@ -25,25 +21,15 @@ fn line(tab: BrowserTab, part: Str) -> Text { tab.texts(css(".{part} p")).join("
 
 fn people(tab: BrowserTab) -> List<Text> { tab.texts(css(".people li")) }
 
-fn clock_on(tab: BrowserTab) -> Text { tab.texts(css(".clock > *")).join(", ") }
-
-fn open_village(minute: Int) -> BrowserTab {
-  tab = open_paused(minute)
-  tab.store(:local, "city", json.encode(village(1)))
-  wait(2s)
-  tab
-}
-
 test "Ringtown's week has each rush and the totals, and leaves the page as it was" {
   set_time_limit(4m)
   tab = open_paused(60)
-  tab.click("Follow a driver")
-  wait(200ms)
+  follow_a_driver(tab)
   page = tab.screen()
   open_week(tab)
-  expect row(tab, 0) == ["Day 1 evening", "22.7", "10.2", "saves 12.5 min"]
-  expect row(tab, 1)[..3] == ["Day 2 morning", "37.1", "10.9"]
-  expect row(tab, 9)[..3] == ["Day 6 morning", "24.6", "12.7"]
+  expect week_row(tab, 0) == ["Day 1 evening", "22.7", "10.2", "saves 12.5 min"]
+  expect week_row(tab, 1)[..3] == ["Day 2 morning", "37.1", "10.9"]
+  expect week_row(tab, 9)[..3] == ["Day 6 morning", "24.6", "12.7"]
   expect week_totals(tab) == ringtown_totals
   expect status(tab) == "Meters save time in 10 of 10 rushes."
   expect neighborhood(tab, 1) == "Larkfield saves 16.3 min"
@@ -77,7 +63,7 @@ test "whoever loses most can be followed, and stays followed in a rush that's pi
   skip_to_result(tab)
   expect tab.texts(css(".fact"))
     == ["No meters: At work in 3.0 min", "With meters: At work in 15.0 min"]
-  expect tab.texts(css(".average")) == ["37.1", "10.9"]
+  expect averages(tab) == ["37.1", "10.9"]
 
   open_week(tab)
   expect week_totals(tab) == ringtown_totals
@@ -111,8 +97,7 @@ test "meters can win most rushes and still lose the week" {
 test "the week says why the driver who's followed has no trips" {
   set_time_limit(4m)
   tab = open_paused(60)
-  tab.click("Follow a driver")
-  wait(200ms)
+  follow_a_driver(tab)
 
   // With one ramp, everyone lives and works by it.
   var one_ramp = Town.ringtown.plan()
@@ -121,7 +106,7 @@ test "the week says why the driver who's followed has no trips" {
     (village(1, demand: 50), "They aren't driving in this city."),
     (one_ramp, "They live and work by the same ramp, so they don't take the freeway."),
   )
-  tab.store(:local, "city", json.encode(plan))
+  store(tab, :city, plan)
   open_week(tab)
   expect line(tab, "followed") == "Ada, of Kingsmead, has no trips. {reason}"
 }
@@ -130,8 +115,7 @@ test "with no meter on, nobody is named, and a neighborhood with no drivers has 
   set_time_limit(4m)
   var plan = village(1)
   for ramp in Town.ringtown.plan().ramps { plan.switch_meter(ramp.cell, false) }
-  tab = open_paused(0)
-  tab.store(:local, "city", json.encode(plan))
+  tab = open_city(plan)
   open_week(tab)
   expect line(tab, "people") == "Nobody loses time." and tab.count(css(".people button")) == 0
   expect Set.of(tab.texts(css(".neighborhoods b"))) == Set.of([Text("no change"), "no trips"])
@@ -140,7 +124,7 @@ test "with no meter on, nobody is named, and a neighborhood with no drivers has 
 
 test "rows come in one by one, and the totals only with the last" {
   set_time_limit(4m)
-  tab = open_village(0)
+  tab = open_city(village(1))
   tab.click("The whole week")
   var counts = Set<Int>()
   for _ in 0..100 {
@@ -156,7 +140,7 @@ test "rows come in one by one, and the totals only with the last" {
 
 test "a week that's closed partway, or opened in a later rush, comes out the same" {
   set_time_limit(4m)
-  (tab, other) = (open_village(0), open_village(0))
+  (tab, other) = (open_city(village(1)), open_city(village(1)))
   open_week(other)
   tab.click("The whole week")
   wait(70ms)
@@ -174,14 +158,14 @@ test "a rush that's picked plays from its start, ends as its row says, and leads
     (0, "4:30 pm, Day 1, evening", "Day 2, morning"),
     (9, "6:30 am, Day 6, morning", "Day 6, evening"),
   )
-  tab = open_village(40)
+  tab = open_city(village(1), minute: 40)
   open_week(tab)
-  figures = row(tab, round)
+  figures = week_row(tab, round)
   tab.click(figures[0])
   wait(200ms)
   expect tab.count(css(".week")) == 0 and clock_on(tab) == start and tab.is_visible("Pause")
   skip_to_result(tab)
-  expect tab.texts(css(".average")) == figures[1..3]
+  expect averages(tab) == figures[1..3]
   tab.click("Next rush")
   wait(500ms)
   expect tab.is_visible(next) and saved_city(tab) == village(1)
@@ -189,7 +173,7 @@ test "a rush that's picked plays from its start, ends as its row says, and leads
 
 test "the rush waits while the week is open, even at its result, and then goes on" {
   set_time_limit(4m)
-  tab = open_village(each(10, 150))
+  tab = open_city(village(1), minute: each(10, 150))
   tab.click("4×")
   tab.click("The whole week")
   opened_at = clock_on(tab)
@@ -202,7 +186,7 @@ test "the rush waits while the week is open, even at its result, and then goes o
 
 test "the week starts again if another tab changes the city, and no key gets past it" {
   set_time_limit(4m)
-  (tab, other) = (open_village(30), open_paused(0))
+  (tab, other) = (open_city(village(1), minute: 30), open_paused(0))
   open_week(tab)
   tab.focus("Day 6 morning")
   other.click("Cities")
@@ -232,20 +216,15 @@ test "the guide tells of the week" {
   expect tab.has_text(css(".guide p"), "“The whole week”")
 }
 
-// Presses Tab until a control has the focus, and then Enter.
 fn press_by_keys(tab: BrowserTab, target: Str) {
-  for _ in 0..40 {
-    if not tab.is_focused(target) { tab.press("tab") }
-  }
-
-  expect tab.is_focused(target)
+  tab_to(tab, target)
   tab.press("enter")
   wait(2s)
 }
 
 test "the keyboard works all of the week, and no shortcut changes the city or the moment" {
   set_time_limit(4m)
-  tab = open_village(30)
+  tab = open_city(village(1), minute: 30)
   set_slider(tab, "Meter target", 3)
   city = saved_city(tab)
   for control in ["The whole week", "Keep as before", "Go back to before", "Forget"] {

@@ -1,10 +1,12 @@
 // What a person does at the page. A step waits for the page to catch up, if there's need.
 import shading { Vec2 }
-import test_tabs { BrowserTab, open_blank_tab, open_tab, wait }
+import test_tabs { BrowserTab, css, open_blank_tab, open_tab, wait }
 import ../comparison { Twin }
+import ../plan { Plan }
 import ../ring { Cell }
 import ../towns { Town }
 import ./pixels { canvas, pixel_of }
+import ./saves { store }
 
 // Pauses at a minute of the rush, or at its end if that comes first.
 pub fn pause_at(tab: BrowserTab, minute: Int) {
@@ -21,7 +23,15 @@ pub fn open_paused(minute: Int) -> BrowserTab {
   tab
 }
 
-// The same with a touch screen, paused where the page opens.
+// The same, with another city in Ringtown's place.
+pub fn open_city(plan: Plan, minute: Int = 0) -> BrowserTab {
+  tab = open_paused(minute)
+  store(tab, :city, plan)
+  wait(2s)
+  tab
+}
+
+// A tab with no GPU and a touch screen, paused where the page opens.
 pub fn open_on_phone(width: Int, height: Int) -> BrowserTab {
   tab = open_blank_tab()
   tab.add_touch_screen()
@@ -80,6 +90,13 @@ pub fn remove_ramp(tab: BrowserTab, cell: Cell) {
   wait(2s)
 }
 
+// Returns the title of their card.
+pub fn follow_a_driver(tab: BrowserTab) -> ignorable Text {
+  tab.click("Follow a driver")
+  wait(200ms)
+  tab.texts(css(".closeup h3"))[0]
+}
+
 pub fn set_slider(tab: BrowserTab, label: Str, amount: Int) {
   tab.type(label, "{amount}")
   tab.press("tab")
@@ -95,4 +112,20 @@ pub fn open_week(tab: BrowserTab) {
 pub fn close_week(tab: BrowserTab) {
   tab.click("Done")
   wait(200ms)
+}
+
+pub fn keep_as_before(tab: BrowserTab) {
+  open_week(tab)
+  tab.click("Keep as before")
+  close_week(tab)
+}
+
+// Presses Tab until a control has the focus.
+pub fn tab_to(tab: BrowserTab, target: Str, most_presses: Int = 40) {
+  for _ in 0..most_presses {
+    if tab.is_focused(target) { return }
+    tab.press("tab")
+  }
+
+  expect tab.is_focused(target)
 }
