@@ -1,7 +1,7 @@
 import ./comparison { Spent }
 import ./layout { point }
 import ./plan { Plan }
-import ./samples { played, village, whole_week }
+import ./samples { played_to_end, village, whole_week }
 import ./towns { Town }
 
 fn change_between(before: Plan, now: Plan) -> Change {
@@ -35,7 +35,7 @@ test "each side adds up the trips that the other city has too" {
   change = change_between(before, now)
   for round in 0..10 {
     (earlier, later) =
-      (played(before, 100_000, round).comparison, played(now, 100_000, round).comparison)
+      (played_to_end(before, round).comparison, played_to_end(now, round).comparison)
     for (side, own, other) in [(change.before, earlier, later), (change.now, later, earlier)] {
       trips = own.scenario().trips
       shared = own.tally(car => other.scenario().trips.any(trip => {

@@ -1,11 +1,10 @@
 import ./plan { Demand, DrawnRamp, Plan, Use }
-import ./samples { played }
+import ./samples { played, played_to_end }
 import ./towns { Town }
 import ./traffic { Traffic }
 
-fn driver_at(subject: Subject, tick: Size) -> DriverCloseup {
-  some(:driver(driver)) =
-    subject.closeup(played(Town.ringtown.plan(), tick)) else panic("no driver")
+fn driver_in(playback: Playback, subject: Subject) -> DriverCloseup {
+  some(:driver(driver)) = subject.closeup(playback) else panic("no driver")
   driver
 }
 
@@ -22,13 +21,14 @@ test "a tap picks a ramp, or someone from that block, and nothing in the lake or
 }
 
 test "a driver is followed from work to home, in both cities" {
-  subject = next_driver(played(Town.ringtown.plan(), 600), _ => true) else panic("nobody")
-  expect driver_at(subject, 590).metered == "Leaves at 5:30 pm"
-  expect driver_at(subject, 604).metered.starts_with("Queued behind")
-  expect driver_at(subject, 604).outcome is none
+  plan = Town.ringtown.plan()
+  subject = next_driver(played(plan, 600), _ => true) else panic("nobody")
+  expect driver_in(played(plan, 590), subject).metered == "Leaves at 5:30 pm"
+  expect driver_in(played(plan, 604), subject).metered.starts_with("Queued behind")
+  expect driver_in(played(plan, 604), subject).outcome is none
 
-  comparison = played(Town.ringtown.plan(), 5000).comparison
-  done = driver_at(subject, 5000)
+  ended = played_to_end(plan)
+  (comparison, done) = (ended.comparison, driver_in(ended, subject))
   left_at = comparison.scenario().trips[done.car].departs + 1
   (with_meters, without) = (
     minutes_taken(comparison.metered, done.car, left_at),

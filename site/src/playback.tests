@@ -1,16 +1,6 @@
 import ./layout
+import ./samples { caught_up, played, played_to_end }
 import ./towns { Town }
-
-fn caught_up(take playback: Playback) -> Playback {
-  while playback.is_catching_up() { playback.advance(0.0, 8.0) }
-  playback
-}
-
-fn at_tick(town: Town, tick: Size) -> Playback {
-  var playback = Playback(town.plan())
-  playback.seek(tick)
-  caught_up(playback)
-}
 
 test "the moment that's drawn moves smoothly, within the latest tick" {
   var playback = Playback(Town.sunday.plan())
@@ -19,17 +9,17 @@ test "the moment that's drawn moves smoothly, within the latest tick" {
 }
 
 test "going back in time shows just what happened the first time" {
-  var playback = at_tick(:ringtown, 500)
+  var playback = played(Town.ringtown.plan(), 500)
   playback.seek(337)
   playback.advance(0.0, 8.0)
-  expect playback.comparison == at_tick(:ringtown, 337).comparison
-  expect playback.history == at_tick(:ringtown, 500).history
+  expect playback.comparison == played(Town.ringtown.plan(), 337).comparison
+  expect playback.history == played(Town.ringtown.plan(), 500).history
 }
 
 test "a new plan is shown at the same moment, as if it had been there all along" {
-  var playback = at_tick(:ringtown, 300)
+  var playback = played(Town.ringtown.plan(), 300)
   playback.replan(Town.sunday.plan())
-  expect caught_up(playback).comparison == at_tick(:sunday, 300).comparison
+  expect caught_up(playback).comparison == played(Town.sunday.plan(), 300).comparison
 }
 
 test "an edit stays in the rush that's being watched" {
@@ -97,8 +87,10 @@ test "whatever a viewer does, they see what running that rush from its start wou
 }
 
 test "the next rush never begins while anyone in either city is on their way" {
-  var playback = at_tick(each(Town.ringtown, Town.office_park), 900)
-  while playback.comparison.tick() < 5000 {
+  var playback = played(each(Town.ringtown, Town.office_park).plan(), 900)
+
+  // Both end within four hours, so one that's still on after eight is stuck.
+  while playback.comparison.tick() < 8 * 60 * ticks_per_minute {
     are_home = [playback.comparison.metered, playback.comparison.unmetered].all(
       traffic => traffic.fleet.census().at_home == traffic.scenario.trips.size
     )
@@ -112,13 +104,13 @@ test "the next rush never begins while anyone in either city is on their way" {
 }
 
 test "once a rush is over, a new plan is shown at its own end" {
-  var playback = at_tick(:sunday, 5000)
+  var playback = played_to_end(Town.sunday.plan())
   playback.replan(Town.ringtown.plan())
   expect caught_up(playback).is_over()
 }
 
 test "the next morning begins after a rest, with everyone at home" {
-  var playback = at_tick(:sunday, 5000)
+  var playback = played_to_end(Town.sunday.plan())
   at_home = playback.comparison.metered.fleet.census().at_home
   playback.advance(11.0, 8.0)
   expect (playback.rush(), playback.day()) == (:evening, 1)
@@ -127,7 +119,9 @@ test "the next morning begins after a rest, with everyone at home" {
   expect playback.comparison.metered.fleet.census().at_home == at_home
 }
 
-test "an empty city's clock still runs" { expect at_tick(:meadow, 200).comparison.tick() == 200 }
+test "an empty city's clock still runs" {
+  expect played(Town.meadow.plan(), 200).comparison.tick() == 200
+}
 
 expect clock(:evening, 0) == "4:30 pm" and clock(:evening, 359) == "5:05 pm"
 expect clock(:morning, 3300) == "12:00 pm" and clock(:evening, 4510) == "12:01 am"

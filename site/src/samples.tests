@@ -27,10 +27,20 @@ pub fn scattered(count: Size, ticks: Size, seed: u32 = 1) -> List<Trip> {
   })
 }
 
-// The first evening of a plan or a later round, at a tick or at its end.
+// The first evening of a plan or a later round, at a tick, or at its end if that comes first.
 pub fn played(plan: Plan, tick: Size, round: Size = 0) -> Playback {
   var playback = Playback(plan, round)
   playback.seek(tick)
+  caught_up(playback)
+}
+
+pub fn played_to_end(plan: Plan, round: Size = 0) -> Playback {
+  var playback = Playback(plan, round)
+  playback.skip_to_end()
+  caught_up(playback)
+}
+
+pub fn caught_up(take playback: Playback) -> Playback {
   while playback.is_catching_up() { playback.advance(0.0, 0.0) }
   playback
 }

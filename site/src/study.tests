@@ -1,5 +1,5 @@
 import ./report { Report }
-import ./samples { played }
+import ./samples { played_to_end }
 import ./towns { Town }
 
 fn result_of(setting: Setting, plan: Plan = Town.ringtown.plan()) -> Tally {
@@ -10,7 +10,7 @@ fn result_of(setting: Setting, plan: Plan = Town.ringtown.plan()) -> Tally {
 }
 
 test "a trial finds just what playing that rush would show" {
-  expect result_of(:demand(65)) == Report.of(played(Town.sunday.plan(), 5000)).city
+  expect result_of(:demand(65)) == Report.of(played_to_end(Town.sunday.plan())).city
 }
 
 test "a middling target beats a strict one and a lax one, and the yardstick never moves" {
@@ -24,6 +24,6 @@ test "a trial keeps the city's wait limit" {
   var plan = Town.ringtown.plan()
   plan.wait_limit = 2
   setting = each(Setting.demand(100), Setting.target(10))
-  expect result_of(setting, plan) == Report.of(played(plan, 5000)).city
+  expect result_of(setting, plan) == Report.of(played_to_end(plan)).city
   expect result_of(setting, plan) != result_of(setting)
 }

@@ -1,6 +1,6 @@
 import ./comparison { Spent, Twin }
 import ./plan { Plan }
-import ./samples { played, village, whole_week }
+import ./samples { played_to_end, village, whole_week }
 import ./towns { Town }
 
 fn summary_of(plan: Plan) -> Summary { Summary.of(whole_week(plan)) else panic("it isn't whole") }
@@ -12,7 +12,7 @@ data Noted { person: Person, round: Size, ramp: Cell, without: Int, metered: Int
 fn noted_trips(plan: Plan) -> List<Noted> {
   var noted = List<Noted>()
   for round in 0..10 {
-    comparison = played(plan, 100_000, round).comparison
+    comparison = played_to_end(plan, round).comparison
     for car, trip in comparison.scenario().trips {
       ramp = comparison.scenario().ramps[trip.entrance]
       (plain, metered) = (comparison.unmetered.drivers[car], comparison.metered.drivers[car])
@@ -73,7 +73,7 @@ test "there are no totals while a rush is missing" {
   var week = Week(village(1))
   for _ in 0..10 {
     expect Summary.of(week) is none
-    week.record(played(week.plan, 100_000, week.rushes.size))
+    week.record(played_to_end(week.plan, week.rushes.size))
   }
 
   expect Summary.of(week) is not none

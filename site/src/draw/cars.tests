@@ -1,5 +1,5 @@
 import ../comparison { Twin }
-import ../samples { played, scattered, scenario_of }
+import ../samples { played_to_end, scattered, scenario_of }
 import ../towns { Town }
 
 const routes: List<Route> = samples.eight_ramps.map(
@@ -28,7 +28,7 @@ test "no car jumps from one tick to the next, and every car that's on its way is
 
 test "any rush that's over shows no car, however long its result has been up" {
   set_time_limit(2m)
-  var playback = played(each(Town.all).plan(), 9000, round: each(0, 1))
+  var playback = played_to_end(each(Town.all).plan(), round: each(0, 1))
   for seconds in [0.0, 0.1, 0.3, 5.0] {
     playback.advance(seconds, 8.0)
     expect playback.is_over()

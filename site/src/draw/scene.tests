@@ -2,7 +2,7 @@
 import test_tabs { BrowserTab, css, wait }
 import ../layout { point }
 import ../ring { Spot }
-import ../samples { played }
+import ../samples { played, played_to_end }
 import ../towns { Town }
 import ../viewer/pixels { canvas, color_at, open_with_gpu, pixel_of }
 import ../viewer/steps { choose_town, pause_at, skip_to_result }
@@ -68,7 +68,7 @@ test "a rush that's skipped to its result has no taillight where its last car le
   skip_to_result(tab)
   pixels.draw(tab)
   expect tab.texts(css(".freeway b")) == ["0", "0"]
-  comparison = played(town.plan(), 5000).comparison
+  comparison = played_to_end(town.plan()).comparison
   for twin in Twin.all {
     last = comparison.traffic(twin).drivers.max_by(driver => driver.arrived_at else 0)
     spot = last?.was_at else panic("nobody drove")

@@ -1,5 +1,5 @@
 import test_tabs { BrowserTab, becomes_true, css, wait }
-import ../samples { played }
+import ../samples { played_to_end }
 import ../towns { Town }
 import ../viewer/readings { averages, time_on }
 import ../viewer/steps {
@@ -27,7 +27,7 @@ test "the dot for Getaway Friday's worst jam is inside the flow chart, and right
   skip_to_result(tab)
   expect averages(tab) == ["64.8", "23.2"]
 
-  samples = played(Town.getaway.plan(), 5000).history.samples(:unmetered).map(it => it.on_freeway)
+  samples = played_to_end(Town.getaway.plan()).history.samples(:unmetered).map(it => it.on_freeway)
   places = dots_on(tab, :unmetered)
   worst = places[samples.find(797) else panic("no such jam")].0
   expect samples.max() == 797 and worst < 100.0
@@ -46,7 +46,7 @@ test "in any city, every dot is at its true place, on one scale for both" {
   expect becomes_true(20s, () => tab.is_visible("Next rush"))
   var plan = town.plan()
   plan.demand = demand
-  history = played(plan, 9000, round).history
+  history = played_to_end(plan, round).history
 
   // The chart doesn't say how wide it is, but every dot has to allow the same width.
   top = tab.texts(css(".flow-chart .top"))[0].to_float() else panic("no scale")
@@ -134,7 +134,7 @@ test "the arrow keys stop at every minute of a long rush, right up to its end" {
   tab = open_paused(0)
   choose_town(tab, town.title)
   pause_at(tab, 140)
-  end = played(town.plan(), 9000).comparison.tick()
+  end = played_to_end(town.plan()).comparison.tick()
   for minute in 141..=end / ticks_per_minute + 1 {
     tab.press_in("Time", "right")
     wait(200ms)

@@ -1,7 +1,7 @@
 import test_tabs { BrowserTab, css, wait }
 import ../plan { Plan }
 import ../report { Report }
-import ../samples { played }
+import ../samples { played_to_end }
 import ../towns { Town }
 import ../viewer/readings { shows }
 import ../viewer/steps { choose_town, go_to_next_rush, open_paused, pause_at }
@@ -18,7 +18,7 @@ test "the study fills in each setting's result, and picking one plays it" {
 
   var plan = Town.ringtown.plan()
   plan.demand = 90
-  city = Report.of(played(plan, 5000)).city
+  city = Report.of(played_to_end(plan)).city
   expect tab.texts(css(".effect"))[3] == effect(city.minutes_saved())
   for twin in Twin.all {
     expect tab.texts(css(".line.{twin.name}"))[3]
@@ -38,7 +38,7 @@ test "each bar is as long as its trip, with its wait in amber, and a target can 
 
   // Ringtown's own target is the fourth. The slowest trip of its sweep is 80% wide.
   var plan = Town.ringtown.plan()
-  city = Report.of(played(plan, 5000)).city
+  city = Report.of(played_to_end(plan)).city
   longest =
     tab.texts(css(".line")).filter_map(text => text.to_float())[14..].max() else panic("no rows")
   for twin in Twin.all {
@@ -62,7 +62,7 @@ fn width_of(tab: BrowserTab, selector: Str) -> F64 {
 
 // Whether a row of the study has the figures that playing a whole round of a plan ends with.
 fn row_shows(tab: BrowserTab, row: Size, plan: Plan, round: Size) -> Bool {
-  city = Report.of(played(plan, 5000, round)).city
+  city = Report.of(played_to_end(plan, round)).city
   tab.texts(css(".effect"))[row] == effect(city.minutes_saved())
     and Twin.all.all(
       twin => tab.texts(css(".line.{twin.name}"))[row]
