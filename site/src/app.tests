@@ -5,7 +5,7 @@ import ./report { Report, effect }
 import ./samples { played }
 import ./towns { Town }
 import ./viewer/pixels { brightest_near, canvas, color_at, draw, open_with_gpu }
-import ./viewer/readings { shows, slider_readings, time_on }
+import ./viewer/readings { shows, time_on }
 import ./viewer/steps { choose_town, follow_a_driver, go_to_next_rush, open_paused, pause_at }
 
 with test_tabs
@@ -96,35 +96,6 @@ test "the clock runs at the chosen speed, and stops while it's paused" {
   expect time_on(tab) == "5:40 pm"
 }
 
-test "the timeline goes back and forward, and its charts follow" {
-  tab = open_tab("/")
-  tab.set_frame_rate(10)
-  for minute in [20, 75] {
-    pause_at(tab, minute)
-    playback = played(Town.ringtown.plan(), minute * 10)
-    expect tab.texts(css(".verdict")) == [Report.of(playback).verdict()]
-    for twin in Twin.all {
-      across = F64(playback.comparison.traffic(twin).fleet.census().on_freeway) / 7.5
-      dot = tab.attribute(css(".latest.{twin.name}"), "d") else ""
-      expect dot.starts_with("M{across.to_fixed(1)} ")
-    }
-  }
-
-  expect time_on(tab) == "5:45 pm"
-}
-
-test "each city's curve on the timeline is as high as its own count of cars on their way" {
-  tab = open_paused(75)
-  most = tab.texts(css(".timeline .top"))[0].replace(",", "").to_float() else panic("no scale")
-  comparison = played(Town.ringtown.plan(), 750).comparison
-  for twin in Twin.all {
-    fleet = comparison.traffic(twin).fleet
-    height = 100.0 * (most - F64(fleet.departed - fleet.arrived)) / most
-    points = tab.attribute(css(".timeline polygon.{twin.name}"), "points") else ""
-    expect points.ends_with(" 50.0,{height.to_fixed(1)} 50.0,100")
-  }
-}
-
 test "skipping shows the result, and then the next morning" {
   tab = open_tab("/")
   tab.set_frame_rate(10)
@@ -136,43 +107,6 @@ test "skipping shows the result, and then the next morning" {
   tab.click("Next rush")
   wait(500ms)
   expect tab.is_visible("Day 2, morning") and time_on(tab) == "6:30 am"
-}
-
-test "each slider replays the same moment with its new setting, and can be undone" {
-  tab = open_paused(55)
-  var plan = Town.ringtown.plan()
-  tab.type("Traffic", "120")
-  tab.type("Meter target", "6")
-  tab.press("tab")
-  wait(2s)
-  (plan.demand, plan.target) = (120, 6)
-  expect slider_readings(tab) == ["120% of usual", "6 cars ahead", "Off"]
-  expect shows(tab, plan, 55)
-
-  tab.click("Undo")
-  tab.click("Undo")
-  wait(2s)
-  expect shows(tab, Town.ringtown.plan(), 55) and tab.is_disabled("Undo")
-  tab.click("Redo")
-  expect slider_readings(tab) == ["120% of usual", "10 cars ahead", "Off"]
-}
-
-// Drags a slider's thumb from one part of its track, out to its far end, and lets go at another.
-fn drag_thumb(tab: BrowserTab, label: Str, from: F64, to: F64) {
-  box = tab.bounding_box(label)
-  tab.point_at(label, box.width * from, box.height / 2.0)
-  tab.pointer_down()
-  for part in [0.95, to] { tab.point_at(label, box.width * part, box.height / 2.0) }
-  tab.pointer_up()
-}
-
-test "wherever a slider's thumb is let go, it still follows the city" {
-  set_time_limit(4m)
-  tab = open_paused(0)
-  (label, start) = each(("Traffic", 0.55), ("Meter target", 0.3), ("Wait limit", 0.02))
-  drag_thumb(tab, label, start, each(start, 0.1))
-  choose_town(tab, "A quiet Sunday")
-  expect slider_readings(tab) == ["65% of usual", "10 cars ahead", "Off"]
 }
 
 test "an edit, an undo and another city all stay at the same moment of a later rush" {

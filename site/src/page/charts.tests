@@ -1,9 +1,11 @@
-import test_tabs { BrowserTab, becomes_true, css, wait }
-import ../samples { played_to_end }
+// The flow chart, and then the timeline.
+import test_tabs { BrowserTab, becomes_true, css, open_tab, wait }
+import ../samples { played, played_to_end }
 import ../towns { Town }
 import ../viewer/readings { averages, time_on }
 import ../viewer/steps {
-  choose_town, go_to_next_rush, open_paused, pause_at, set_slider, skip_to_result,
+  choose_town, go_to_next_rush, open_on_phone, open_paused, pause_at, set_slider, skip_to_result,
+  slide,
 }
 
 with test_tabs
@@ -78,6 +80,35 @@ test "the scale has room for any minute of either city" (history: History) {
   }
 }
 
+test "the timeline goes back and forward, and its charts follow" {
+  tab = open_tab("/")
+  tab.set_frame_rate(10)
+  for minute in [20, 75] {
+    pause_at(tab, minute)
+    playback = played(Town.ringtown.plan(), minute * 10)
+    expect tab.texts(css(".verdict")) == [Report.of(playback).verdict()]
+    for twin in Twin.all {
+      across = F64(playback.comparison.traffic(twin).fleet.census().on_freeway) / 7.5
+      dot = tab.attribute(css(".latest.{twin.name}"), "d") else ""
+      expect dot.starts_with("M{across.to_fixed(1)} ")
+    }
+  }
+
+  expect time_on(tab) == "5:45 pm"
+}
+
+test "each city's curve on the timeline is as high as its own count of cars on their way" {
+  tab = open_paused(75)
+  most = tab.texts(css(".timeline .top"))[0].replace(",", "").to_float() else panic("no scale")
+  comparison = played(Town.ringtown.plan(), 750).comparison
+  for twin in Twin.all {
+    fleet = comparison.traffic(twin).fleet
+    height = 100.0 * (most - F64(fleet.departed - fleet.arrived)) / most
+    points = tab.attribute(css(".timeline polygon.{twin.name}"), "points") else ""
+    expect points.ends_with(" 50.0,{height.to_fixed(1)} 50.0,100")
+  }
+}
+
 fn press_on_timeline(tab: BrowserTab, key: Str) {
   tab.press_in("Time", key)
   wait(4s)
@@ -122,7 +153,7 @@ test "dragging alone reaches the end of One office park" {
   expect time_on(tab) == "7:47 pm" and averages(tab) == ["39.8", "45.0"]
 }
 
-test "one press of End still reaches the end of Ringtown" {
+test "one press of End reaches the end of Ringtown" {
   tab = open_paused(50)
   press_on_timeline(tab, "end")
   expect time_on(tab) == "6:36 pm" and averages(tab) == ["22.7", "10.2"]
@@ -142,4 +173,14 @@ test "the arrow keys stop at every minute of a long rush, right up to its end" {
   }
 
   expect tab.is_visible("Next rush") and tab.value("Time") == "{end / ticks_per_minute}"
+}
+
+test "after a canceled touch, the timeline's line still follows the clock" {
+  set_time_limit(4m)
+  tab = open_on_phone(390, 750)
+  slide(tab, "Time", 0.33, 0.1)
+  tab.cancel_touch()
+  tab.press("s")
+  wait(5s)
+  expect tab.is_visible("6:36 pm") and tab.value("Time") == "126"
 }

@@ -1,19 +1,108 @@
-import test_tabs { BrowserTab, css, wait }
+// The three sliders. The tools are tested in hand.tests, and Undo and Redo in editor.tests.
+import test_tabs { BrowserTab, css, open_blank_tab, wait }
+import ../plan { Plan }
 import ../towns { Town }
-import ../viewer/readings { slider_readings, week_totals }
+import ../viewer/readings { shows, slider_readings, week_totals }
 import ../viewer/ringtown { ringtown_totals }
 import ../viewer/saves { saved_city, store }
 import ../viewer/steps {
-  choose_town, close_week, open_on_phone, open_paused, open_week, set_slider,
+  choose_town, close_week, open_on_phone, open_paused, open_week, set_slider, slide,
 }
 
 with test_tabs
 
-// Puts a finger on one part of a slider's track, and slides it to another without lifting it.
-fn slide(tab: BrowserTab, label: Str, from: F64, to: F64) {
-  track = tab.bounding_box(label)
-  tab.finger_down(label, track.width * from, track.height / 2.0)
-  tab.finger_move(label, track.width * to, track.height / 2.0)
+test "each slider replays the same moment with its new setting, and can be undone" {
+  tab = open_paused(55)
+  var plan = Town.ringtown.plan()
+  tab.type("Traffic", "120")
+  tab.type("Meter target", "6")
+  tab.press("tab")
+  wait(2s)
+  (plan.demand, plan.target) = (120, 6)
+  expect slider_readings(tab) == ["120% of usual", "6 cars ahead", "Off"]
+  expect shows(tab, plan, 55)
+
+  tab.click("Undo")
+  tab.click("Undo")
+  wait(2s)
+  expect shows(tab, Town.ringtown.plan(), 55) and tab.is_disabled("Undo")
+  tab.click("Redo")
+  expect slider_readings(tab) == ["120% of usual", "10 cars ahead", "Off"]
+}
+
+fn ringtown_with(minutes: Int) -> Plan {
+  var plan = Town.ringtown.plan()
+  plan.wait_limit = minutes
+  plan
+}
+
+test "a new limit replays the same moment, in every tab, and can be undone and redone" {
+  set_time_limit(2m)
+  (tab, other) = (open_paused(55), open_paused(55))
+  set_slider(tab, "Wait limit", 2)
+  for each_tab in [tab, other] {
+    expect slider_readings(each_tab)[2] == "2 min" and shows(each_tab, ringtown_with(2), 55)
+    expect not shows(each_tab, Town.ringtown.plan(), 55)
+  }
+
+  tab.click("Undo")
+  wait(2s)
+  expect slider_readings(tab)[2] == "Off" and shows(tab, Town.ringtown.plan(), 55)
+  tab.click("Redo")
+  expect slider_readings(tab)[2] == "2 min"
+}
+
+test "the keyboard takes the limit from Off to 15 whole minutes, and back" {
+  set_time_limit(2m)
+  tab = open_paused(0)
+  tab.focus("Meter target")
+  tab.press("tab")
+  expect tab.is_focused("Wait limit")
+  for minutes in 1..=16 {
+    tab.press("right")
+    expect slider_readings(tab)[2] == "{min(minutes, 15)} min"
+      and saved_city(tab) == ringtown_with(min(minutes, 15))
+  }
+
+  tab.press("home")
+  expect slider_readings(tab)[2] == "Off" and tab.attribute("Wait limit", "aria-valuetext") == "Off"
+  expect saved_city(tab) == Town.ringtown.plan()
+}
+
+test "on a phone, the limit is on the first screen, and a finger sets it" {
+  set_time_limit(4m)
+  tab = open_blank_tab()
+  tab.add_touch_screen()
+  tab.resize(390, 700)
+  tab.visit("/")
+  track = tab.bounding_box("Wait limit")
+  expect track.width > 150.0 and track.y + track.height <= 700.0
+  tab.finger_down("Wait limit", 8.0, track.height / 2.0)
+  for part in [0.3, 0.6, 0.99] {
+    tab.finger_move("Wait limit", track.width * part, track.height / 2.0)
+  }
+
+  tab.finger_up()
+  expect slider_readings(tab)[2] == "15 min" and saved_city(tab) == ringtown_with(15)
+  expect not tab.overflows_horizontally(css("html"))
+}
+
+// Drags a slider's thumb from one part of its track, out to its far end, and lets go at another.
+fn drag_thumb(tab: BrowserTab, label: Str, from: F64, to: F64) {
+  box = tab.bounding_box(label)
+  tab.point_at(label, box.width * from, box.height / 2.0)
+  tab.pointer_down()
+  for part in [0.95, to] { tab.point_at(label, box.width * part, box.height / 2.0) }
+  tab.pointer_up()
+}
+
+test "wherever a slider's thumb is let go, it still follows the city" {
+  set_time_limit(4m)
+  tab = open_paused(0)
+  (label, start) = each(("Traffic", 0.55), ("Meter target", 0.3), ("Wait limit", 0.02))
+  drag_thumb(tab, label, start, each(start, 0.1))
+  choose_town(tab, "A quiet Sunday")
+  expect slider_readings(tab) == ["65% of usual", "10 cars ahead", "Off"]
 }
 
 test "a touch that's canceled leaves a slider at the city's setting, and the next one works" {
@@ -120,7 +209,7 @@ test "a mouse that comes back to where it began, after an undo, doesn't leave th
   expect_sliders_to_match_city(tab)
 }
 
-test "a pen or a mouse that's canceled changes nothing either" {
+test "a pen or a mouse that's canceled changes nothing" {
   set_time_limit(4m)
   tab = open_paused(0)
   track = tab.bounding_box("Traffic")
@@ -133,7 +222,7 @@ test "a pen or a mouse that's canceled changes nothing either" {
   expect tab.is_disabled("Undo")
 }
 
-test "a swipe that scrolls the page from a slider's track still sets it" {
+test "a swipe that scrolls the page from a slider's track sets that slider" {
   set_time_limit(4m)
   tab = open_on_phone(390, 750)
   track = tab.bounding_box("Traffic")
@@ -142,14 +231,4 @@ test "a swipe that scrolls the page from a slider's track still sets it" {
   tab.finger_up()
   expect tab.bounding_box(css("main")).y < 0.0
   expect slider_readings(tab)[0] == "130% of usual" and saved_city(tab).demand == 130
-}
-
-test "after a canceled touch, the timeline's line still follows the clock" {
-  set_time_limit(4m)
-  tab = open_on_phone(390, 750)
-  slide(tab, "Time", 0.33, 0.1)
-  tab.cancel_touch()
-  tab.press("s")
-  wait(5s)
-  expect tab.is_visible("6:36 pm") and tab.value("Time") == "126"
 }

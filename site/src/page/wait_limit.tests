@@ -1,6 +1,6 @@
 // The wait limit, as someone at the page meets it.
 import json
-import test_tabs { BrowserTab, css, open_blank_tab, wait }
+import test_tabs { BrowserTab, css, wait }
 import ../closeup { ramp_title }
 import ../layout
 import ../plan { Plan }
@@ -18,12 +18,6 @@ import ../viewer/steps {
 
 with test_tabs
 
-fn ringtown_with(minutes: Int) -> Plan {
-  var plan = Town.ringtown.plan()
-  plan.wait_limit = minutes
-  plan
-}
-
 test "with the limit Off, the week and the verdict on an edit are what they were" {
   set_time_limit(6m)
   tab = open_paused(0)
@@ -38,57 +32,6 @@ test "with the limit Off, the week and the verdict on an edit are what they were
   open_week(tab)
   expect week_totals(tab)[..2] == ["25.0 min", "10.8 min"]
   expect tab.has_text(css(".judgment"), "With meters, 2 rushes are quicker and 8 slower.")
-}
-
-test "a new limit replays the same moment, in every tab, and can be undone and redone" {
-  set_time_limit(2m)
-  (tab, other) = (open_paused(55), open_paused(55))
-  set_slider(tab, "Wait limit", 2)
-  for each_tab in [tab, other] {
-    expect slider_readings(each_tab)[2] == "2 min" and shows(each_tab, ringtown_with(2), 55)
-    expect not shows(each_tab, Town.ringtown.plan(), 55)
-  }
-
-  tab.click("Undo")
-  wait(2s)
-  expect slider_readings(tab)[2] == "Off" and shows(tab, Town.ringtown.plan(), 55)
-  tab.click("Redo")
-  expect slider_readings(tab)[2] == "2 min"
-}
-
-test "the keyboard takes the limit from Off to 15 whole minutes, and back" {
-  set_time_limit(2m)
-  tab = open_paused(0)
-  tab.focus("Meter target")
-  tab.press("tab")
-  expect tab.is_focused("Wait limit")
-  for minutes in 1..=16 {
-    tab.press("right")
-    expect slider_readings(tab)[2] == "{min(minutes, 15)} min"
-      and saved_city(tab) == ringtown_with(min(minutes, 15))
-  }
-
-  tab.press("home")
-  expect slider_readings(tab)[2] == "Off" and tab.attribute("Wait limit", "aria-valuetext") == "Off"
-  expect saved_city(tab) == Town.ringtown.plan()
-}
-
-test "on a phone, the limit is on the first screen, and a finger sets it" {
-  set_time_limit(4m)
-  tab = open_blank_tab()
-  tab.add_touch_screen()
-  tab.resize(390, 700)
-  tab.visit("/")
-  track = tab.bounding_box("Wait limit")
-  expect track.width > 150.0 and track.y + track.height <= 700.0
-  tab.finger_down("Wait limit", 8.0, track.height / 2.0)
-  for part in [0.3, 0.6, 0.99] {
-    tab.finger_move("Wait limit", track.width * part, track.height / 2.0)
-  }
-
-  tab.finger_up()
-  expect slider_readings(tab)[2] == "15 min" and saved_city(tab) == ringtown_with(15)
-  expect not tab.overflows_horizontally(css("html"))
 }
 
 fn card_of(tab: BrowserTab) -> List<Text> { tab.texts(css(".closeup :is(h3, p)")) }

@@ -103,6 +103,13 @@ pub fn set_slider(tab: BrowserTab, label: Str, amount: Int) {
   wait(5s)
 }
 
+// Puts a finger on one part of a slider's track, and slides it to another without lifting it.
+pub fn slide(tab: BrowserTab, label: Str, from: F64, to: F64) {
+  track = tab.bounding_box(label)
+  tab.finger_down(label, track.width * from, track.height / 2.0)
+  tab.finger_move(label, track.width * to, track.height / 2.0)
+}
+
 // Opens the week, and waits for all of it to run.
 pub fn open_week(tab: BrowserTab) {
   tab.click("The whole week")
