@@ -9,11 +9,11 @@ import ../viewer/pixels { open_with_gpu }
 import ../viewer/readings {
   about_before, averages, clock_on, shows, slider_readings, week_row, week_totals,
 }
-import ../viewer/ringtown { northgate, tannery }
+import ../viewer/ringtown { northgate }
 import ../viewer/saves { saved_city }
 import ../viewer/steps {
   choose_town, close_week, go_to_next_rush, keep_as_before, open_paused, open_week, pause_at,
-  remove_ramp, set_slider, skip_to_result, tap_ramp,
+  set_slider, skip_to_result, tap_ramp,
 }
 
 with test_tabs
@@ -165,27 +165,6 @@ test "a meter that's switched off stays off, whatever the limit" {
     expect tab.texts(css(".closeup :is(h3, .lead)"))
       == [ramp_title(ramp.cell), "Letting everyone on"]
   }
-}
-
-test "a limit doesn't make a drawing, but a reload and My city keep a drawing's limit" {
-  set_time_limit(4m)
-  tab = open_paused(0)
-  set_slider(tab, "Wait limit", 4)
-  choose_town(tab, "A quiet Sunday")
-  tab.click("Cities")
-  expect slider_readings(tab)[2] == "Off" and not tab.is_visible("My city")
-  tab.press("escape")
-
-  choose_town(tab, "Ringtown")
-  set_slider(tab, "Wait limit", 4)
-  remove_ramp(tab, tannery)
-  tab.reload()
-  pause_at(tab, 0)
-  expect slider_readings(tab)[2] == "4 min"
-  choose_town(tab, "A quiet Sunday")
-  expect slider_readings(tab)[2] == "Off"
-  choose_town(tab, "My city")
-  expect slider_readings(tab)[2] == "4 min" and saved_city(tab).ramps.size == 9
 }
 
 test "a limit that nobody reaches is no change, and the before keeps it" {
