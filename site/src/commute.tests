@@ -212,7 +212,7 @@ test "the most crowded city that can be drawn still gets to work" {
 
 // Each has a city's trips, and the ticks that they take without meters and with them, added up over
 // its first evening and morning.
-test "the ready-made cities' trips and minutes haven't changed" {
+test "the ready-made cities have their recorded trips and minutes" {
   set_time_limit(2m)
   figures = Town.all.map(town => {
     tallies = [outcome(town.plan(), :evening, 1), outcome(town.plan(), :morning, 2)]

@@ -1,7 +1,11 @@
+import ./commute
 import ./dice { Dice }
 import ./fleet { Rush }
-import ./samples { eight_ramps, scattered, scenario_of }
+import ./meter { WaitLimit }
+import ./plan { Plan }
+import ./samples { eight_ramps, scattered, scenario_of, village }
 import ./scenario { Ramp, Trip }
+import ./towns { Town }
 
 fn finished(scenario: Scenario) -> Comparison {
   var comparison = Comparison(scenario)
@@ -85,4 +89,59 @@ test "driving up a ramp isn't waiting, but standing behind another car is" {
 
 test "a rush with no trips is over at once, and saves nothing" {
   expect finished(scenario_of([])).tally(_ => true).minutes_saved() == 0.0
+}
+
+fn rush_with(take plan: Plan, wait_limit: WaitLimit?, rush: Rush, day: u32) -> Comparison {
+  plan.wait_limit = wait_limit
+  Comparison(commute.scenario_for(plan, rush, day))
+}
+
+fn are_alike(a: Traffic, b: Traffic) -> Bool {
+  a.fleet == b.fleet
+    and a.drivers == b.drivers
+    and a.meters == b.meters
+    and a.odometer == b.odometer
+}
+
+fn has_anyone_waited(comparison: Comparison, minutes: Int) -> Bool {
+  waits = List.filled_by(
+    comparison.metered.fleet.departed,
+    car => comparison.tally_of(car).metered.waiting,
+  )
+  waits.any(ticks => ticks >= minutes * 10)
+}
+
+// Runs a rush with a limit and with none, tick by tick, and returns whether the limit ever
+// mattered.
+fn compare_with_off(plan: Plan, limit: WaitLimit, rush: Rush, day: u32) -> Bool {
+  var limited = rush_with(plan, limit, rush, day), off = rush_with(plan, none, rush, day)
+  expect limited.scenario().trips == off.scenario().trips
+  var has_mattered = false
+  while not (limited.is_over() and off.is_over()) {
+    limited.step()
+    off.step()
+    expect are_alike(limited.unmetered, off.unmetered)
+    if not has_mattered and not are_alike(limited.metered, off.metered) {
+      expect has_anyone_waited(off, limit)
+      has_mattered = true
+    }
+  }
+
+  has_mattered
+}
+
+test "a wait limit changes no trip, nothing without meters, and nothing until it's reached" {
+  set_time_limit(4m)
+  (town, limit) = (each(Town.ringtown, Town.getaway), each(1, 4, 9))
+  expect compare_with_off(town.plan(), limit, each(Rush.all), 2)
+}
+
+test "the same goes for any wait limit, in any village and on any day" (
+  seed: u32,
+  limit: WaitLimit,
+  rush: Rush,
+  day: u32,
+) {
+  set_time_limit(4m)
+  _ = compare_with_off(village(seed), limit, rush, day)
 }

@@ -1,3 +1,4 @@
+import ./dice { Dice }
 import ./samples { village, whole_week }
 import ./towns { Town }
 
@@ -34,4 +35,31 @@ test "each rush ends as it does for someone who just sits and watches" {
       }
     }
   }
+}
+
+// A hash of each trip's time and wait, in both cities and all ten rushes.
+fn fingerprint(plan: Plan) -> u32 {
+  var hash = Dice(0)
+  for rush in whole_week(plan).rushes {
+    for _, trip in rush.trips {
+      for spent in [trip.tally.unmetered, trip.tally.metered] {
+        hash = hash.of(spent.total).of(spent.waiting)
+      }
+    }
+  }
+
+  hash.state
+}
+
+// The hashes are recorded, so that nothing can change a trip unnoticed.
+test "every trip of a ready-made city's week takes its recorded time, with its recorded wait" {
+  set_time_limit(4m)
+  (town, expected) = each(
+    (Town.ringtown, 1344108043),
+    (Town.sunday, 1443159166),
+    (Town.getaway, 1165320676),
+    (Town.office_park, 4006098547),
+  )
+
+  expect fingerprint(town.plan()) == expected
 }

@@ -1,12 +1,12 @@
 import test_tabs { BrowserTab, css, wait }
 import ../samples { village }
 import ../towns { Town }
-import ../viewer/readings { about_before, week_totals }
-import ../viewer/ringtown { ringtown_totals, tannery }
+import ../viewer/readings { about_before, slider_readings, week_totals }
+import ../viewer/ringtown { northgate, ringtown_totals, tannery }
 import ../viewer/saves { saved, saved_city, store }
 import ../viewer/steps {
   choose_town, close_week, keep_as_before, open_city, open_paused, open_week, pause_at, remove_ramp,
-  set_slider,
+  set_slider, tap_ramp,
 }
 
 with test_tabs
@@ -56,6 +56,46 @@ test "more traffic is slower, and less is quicker, for those who drive in both" 
   expect counted(tab) == "1,625 people count, which leaves out 190 of before and 0 of now."
   expect minutes(tab) == "Before 24.9 10.5 Now 12.0 8.0"
   expect judgment(tab) == ["Quicker", "With meters, 10 rushes are quicker and 0 slower."]
+}
+
+test "with no wait limit, switching off Northgate's meter makes eight rushes slower" {
+  set_time_limit(6m)
+  tab = open_paused(0)
+  expect slider_readings(tab)[2] == "Off"
+  open_week(tab)
+  expect week_totals(tab)[..2] == ["25.0 min", "10.5 min"]
+  tab.click("Keep as before")
+  close_week(tab)
+
+  tap_ramp(tab, northgate)
+  tab.click("Meter")
+  open_week(tab)
+  expect week_totals(tab)[..2] == ["25.0 min", "10.8 min"]
+  expect tab.has_text(css(".judgment"), "With meters, 2 rushes are quicker and 8 slower.")
+}
+
+test "a wait limit that nobody reaches is no change, and the before keeps it" {
+  set_time_limit(6m)
+  tab = open_paused(0)
+  choose_town(tab, "A quiet Sunday")
+  open_week(tab)
+  expect tab.texts(css(".longest-wait b")) == ["4.0 min"]
+  close_week(tab)
+
+  set_slider(tab, "Wait limit", 5)
+  keep_as_before(tab)
+  set_slider(tab, "Wait limit", 0)
+  if each(false, true) { tab.reload() }
+  open_week(tab)
+  expect slider_readings(tab)[2] == "Off"
+  expect about_before(tab)
+    == ["Before has 10 ramps, 65% traffic, a target of 10 and a wait limit of 5 min."]
+  expect tab.texts(css(".counted"))[0].starts_with("1,173 people count,")
+  expect tab.texts(css(".judgment b")) == ["No change"]
+
+  tab.click("Go back to before")
+  close_week(tab)
+  expect slider_readings(tab)[2] == "5 min"
 }
 
 test "in another city few people count, and the week's own figures still have everyone" {

@@ -1,15 +1,16 @@
 import test_tabs { BrowserTab, css, wait }
-import ../closeup
+import ../closeup { ramp_title }
 import ../comparison { Twin }
 import ../draw/cars
 import ../layout { point }
 import ../samples { played }
 import ../towns { Town }
 import ../viewer/pixels { color_at, draw, open_with_gpu }
-import ../viewer/readings { shows }
+import ../viewer/readings { averages, clock_on, shows, slider_readings }
 import ../viewer/ringtown { tannery }
 import ../viewer/steps {
-  drag, follow_a_driver, open_paused, pause_at, remove_ramp, set_slider, skip_to_result, tap_ramp,
+  choose_town, drag, follow_a_driver, go_to_next_rush, open_paused, pause_at, remove_ramp,
+  set_slider, skip_to_result, tap_ramp,
 }
 
 with test_tabs
@@ -38,6 +39,94 @@ test "a tapped ramp shows its meter's readings, and can be switched off or remov
   wait(2s)
   plan.remove_ramp(36)
   expect tab.count(css(".closeup")) == 0 and shows(tab, plan, 60)
+}
+
+fn card_of(tab: BrowserTab) -> List<Text> { tab.texts(css(".closeup :is(h3, p)")) }
+
+test "a card tells of the wait that has opened its meter, until the limit is longer" {
+  set_time_limit(6m)
+  tab = open_paused(0)
+  choose_town(tab, "A quiet Sunday")
+  set_slider(tab, "Wait limit", 2)
+  for _ in 0..7 { go_to_next_rush(tab) }
+  pause_at(tab, 63)
+  tap_ramp(tab, 210)
+  opened: List<Text> = [
+    "Westmere ramp",
+    "Opening up: the first car has waited 2.0 min",
+    "3 cars just ahead, for a target of 10",
+    "8 on the ramp, which holds 42",
+    "Admits 6.0 cars a minute",
+  ]
+
+  expect card_of(tab) == opened
+
+  set_slider(tab, "Wait limit", 3)
+  expect clock_on(tab) == "7:33 am, Day 5, morning"
+  expect card_of(tab)[1] == "Opening up: the road has room"
+  expect card_of(tab)[4] == "Admits 3.0 cars a minute"
+
+  tab.click("Undo")
+  wait(5s)
+  expect slider_readings(tab)[2] == "2 min" and card_of(tab) == opened
+}
+
+test "a long wait opens a meter faster than a queue in the street does" {
+  set_time_limit(4m)
+  tab = open_paused(0)
+  set_slider(tab, "Wait limit", 9)
+  for minute in [30, 50] { pause_at(tab, minute) }
+  tap_ramp(tab, 152)
+  expect card_of(tab) == [
+    "Southbank ramp",
+    "Opening up: the first car has waited 9.0 min",
+    "12 cars just ahead, for a target of 10",
+    "52 on the ramp, which holds 43",
+    "Admits 6.0 cars a minute",
+  ]
+
+  set_slider(tab, "Wait limit", 10)
+  expect card_of(tab)[1] == "Opening up: the queue is in the street"
+  expect card_of(tab)[4] == "Admits 2.5 cars a minute"
+}
+
+test "a meter holds back from a road that's over its target, whatever the wait limit" {
+  set_time_limit(4m)
+  tab = open_paused(0)
+  set_slider(tab, "Wait limit", 4)
+  pause_at(tab, 43)
+  tap_ramp(tab, 152)
+  expect tab.is_visible("5:13 pm")
+    and card_of(tab) == [
+      "Southbank ramp",
+      "Holding back: the road is too full",
+      "15 cars just ahead, for a target of 10",
+      "21 on the ramp, which holds 43",
+      "Admits 1.0 cars a minute",
+    ]
+
+  skip_to_result(tab)
+  expect averages(tab) == ["22.7", "10.7"]
+}
+
+test "a meter that's switched off stays off, whatever the wait limit" {
+  set_time_limit(12m)
+  tab = open_with_gpu()
+  pause_at(tab, 0)
+  ramps = Town.ringtown.plan().ramps
+  for ramp in ramps {
+    tap_ramp(tab, ramp.cell)
+    tab.click("Meter")
+  }
+
+  set_slider(tab, "Wait limit", 1)
+  skip_to_result(tab)
+  expect averages(tab) == ["22.7", "22.7"]
+  for ramp in ramps {
+    tap_ramp(tab, ramp.cell)
+    expect tab.texts(css(".closeup :is(h3, .lead)"))
+      == [ramp_title(ramp.cell), "Letting everyone on"]
+  }
 }
 
 test "a driver who's followed is circled in each city, just where their car is" {
@@ -120,5 +209,22 @@ test "with the whole city in view, no card hides a neighborhood's figure" {
     expect card.x + card.width <= F64(width)
       and card.y + card.height <= F64(height)
       and tab.bounding_box(css(".metered canvas")) == picture
+  }
+}
+
+test "the card has room to tell of a long wait, at any width" {
+  set_time_limit(4m)
+  tab = open_paused(0)
+  choose_town(tab, "One office park")
+  set_slider(tab, "Wait limit", 1)
+  tap_ramp(tab, 72)
+  pause_at(tab, 90)
+  expect card_of(tab)[1].starts_with("Opening up: the first car has waited")
+  for width in [320, 390, 600, 650, 700, 900, 1280] {
+    tab.resize(width, 900)
+    card = tab.bounding_box(css(".closeup"))
+    for words in tab.bounding_boxes(css(".closeup p")) {
+      expect words.height < 20.0 and words.x + words.width <= card.x + card.width
+    }
   }
 }

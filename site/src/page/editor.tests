@@ -1,11 +1,12 @@
 // Edits, Undo and what the browser keeps. My city has its own tests, in my_city.tests.
+import json
 import test_tabs { BrowserTab, css, wait }
 import ../layout { point }
-import ../viewer/readings { shows, slider_readings }
+import ../viewer/readings { about_before, shows, slider_readings }
 import ../viewer/ringtown { northgate, tannery }
 import ../viewer/saves { saved_city }
 import ../viewer/steps {
-  choose_town, drag, open_paused, pause_at, remove_ramp, set_slider, tap_ramp,
+  choose_town, close_week, drag, open_paused, pause_at, remove_ramp, set_slider, tap_ramp,
 }
 
 with test_tabs
@@ -78,6 +79,56 @@ test "a saved city that breaks the rules gives way to Ringtown" {
   tab.reload()
   pause_at(tab, 20)
   expect shows(tab, Town.ringtown.plan(), 20)
+}
+
+// A saved city with no `wait_limit`, as older versions of the page wrote it. Its jobs are in every
+// so many blocks.
+fn old_text(job_spacing: Int, has_meter: Bool, demand: Int, target: Int) -> Text {
+  uses =
+    List.filled_by(layout.blocks.size, k => if k % job_spacing == 0 { `"jobs"` } else { `"homes"` })
+  ramps = [
+    `{"cell":8,"foot":{"x":-15.767917,"y":-145.14604},"has_meter":true}`,
+    `{"cell":152,"foot":{"x":7.654521,"y":54.464745},"has_meter":` + "{has_meter}}",
+  ]
+
+  `{"uses":[`
+    + uses.join(",")
+    + `],"ramps":[`
+    + ramps.join(",")
+    + `],"demand":`
+    + "{demand}"
+    + `,"target":`
+    + "{target}}"
+}
+
+// Whether the page is playing a city that has all that an old text says.
+fn is_open(tab: BrowserTab, text: Str) -> Bool {
+  city = saved_city(tab)
+  json.encode(city).replace(`,"wait_limit":null`, "") == text and shows(tab, city, 40)
+}
+
+test "a city, a My city and a before that were saved with no wait limit open whole, with it Off" {
+  set_time_limit(4m)
+  (city, mine, before) =
+    (old_text(2, true, 55, 4), old_text(3, false, 60, 12), old_text(4, false, 50, 21))
+  tab = open_paused(0)
+  for (key, text) in [("city", city), ("my-city", mine), ("before", before)] {
+    tab.store(:local, key, text)
+  }
+
+  tab.reload()
+  pause_at(tab, 40)
+  expect slider_readings(tab) == ["55% of usual", "4 cars ahead", "Off"] and is_open(tab, city)
+
+  choose_town(tab, "My city")
+  expect slider_readings(tab) == ["60% of usual", "12 cars ahead", "Off"] and is_open(tab, mine)
+
+  tab.click("The whole week")
+  expect about_before(tab) == ["Before has 2 ramps, 50% traffic and a target of 21."]
+  tab.click("Go back to before")
+  close_week(tab)
+  wait(2s)
+  expect slider_readings(tab) == ["50% of usual", "21 cars ahead", "Off"] and is_open(tab, before)
 }
 
 test "a city can still be edited when it can't be saved" {

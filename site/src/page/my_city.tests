@@ -45,7 +45,7 @@ test "a drawing is still there after a look at other cities, and a reload" {
   expect averages(tab) == ["18.3", "9.3"]
 }
 
-test "a limit doesn't make a drawing, but a reload and My city keep a drawing's limit" {
+test "a wait limit doesn't make a drawing, but a reload and My city keep a drawing's limit" {
   set_time_limit(4m)
   tab = open_paused(0)
   set_slider(tab, "Wait limit", 4)

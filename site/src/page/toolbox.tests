@@ -36,7 +36,7 @@ fn ringtown_with(minutes: Int) -> Plan {
   plan
 }
 
-test "a new limit replays the same moment, in every tab, and can be undone and redone" {
+test "a new wait limit replays the same moment, in every tab, and can be undone and redone" {
   set_time_limit(2m)
   (tab, other) = (open_paused(55), open_paused(55))
   set_slider(tab, "Wait limit", 2)
@@ -52,7 +52,7 @@ test "a new limit replays the same moment, in every tab, and can be undone and r
   expect slider_readings(tab)[2] == "2 min"
 }
 
-test "the keyboard takes the limit from Off to 15 whole minutes, and back" {
+test "the keyboard takes the wait limit from Off to 15 whole minutes, and back" {
   set_time_limit(2m)
   tab = open_paused(0)
   tab.focus("Meter target")
@@ -69,7 +69,7 @@ test "the keyboard takes the limit from Off to 15 whole minutes, and back" {
   expect saved_city(tab) == Town.ringtown.plan()
 }
 
-test "on a phone, the limit is on the first screen, and a finger sets it" {
+test "on a phone, the wait limit is on the first screen, and a finger sets it" {
   set_time_limit(4m)
   tab = open_blank_tab()
   tab.add_touch_screen()

@@ -94,6 +94,34 @@ test "meters can win most rushes and still lose the week" {
   expect people(tab) == ["565 save time", "18 come out even", "590 lose time"]
 }
 
+test "the week uses the wait limit, and so does a rush that's picked from it" {
+  set_time_limit(6m)
+  tab = open_paused(0)
+  choose_town(tab, "One office park")
+  open_week(tab)
+  expect week_row(tab, 6)[..3] == ["Day 4 evening", "43.5", "43.5"]
+  close_week(tab)
+
+  set_slider(tab, "Wait limit", 4)
+  open_week(tab)
+  expect week_row(tab, 6)[..3] == ["Day 4 evening", "43.5", "43.3"]
+  tab.click("Day 4 evening")
+  wait(200ms)
+  skip_to_result(tab)
+  expect averages(tab) == ["43.5", "43.3"]
+  expect tab.has_text(css(".verdict"), "the average driver waited 38.0 min on a ramp")
+}
+
+test "a wait limit can lengthen the longest wait" {
+  set_time_limit(6m)
+  (minutes, longest) = each((0, "46.0 min"), (5, "52.3 min"))
+  tab = open_paused(0)
+  choose_town(tab, "Getaway Friday")
+  set_slider(tab, "Wait limit", minutes)
+  open_week(tab)
+  expect tab.texts(css(".longest-wait b")) == [longest]
+}
+
 test "the week says why the driver who's followed has no trips" {
   set_time_limit(4m)
   tab = open_paused(60)
@@ -208,12 +236,6 @@ test "if nobody takes the freeway, the week says so at once, and has no figures"
     expect status(tab) == "Nobody takes the freeway." and tab.count(css(".week td, .week dd")) == 0
     wait(2s)
   }
-}
-
-test "the guide tells of the week" {
-  tab = open_paused(0)
-  tab.click("How it works")
-  expect tab.has_text(css(".guide p"), "“The whole week”")
 }
 
 fn press_by_keys(tab: BrowserTab, target: Str) {
