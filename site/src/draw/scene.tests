@@ -1,13 +1,55 @@
-// These look in the picture for things whose places the rules give.
-import test_tabs { BrowserTab, css, wait }
+// These look in the picture for the blocks, cars, lights and bands.
+import test_tabs { BrowserTab, TestColor, css, wait }
 import ../layout { point }
+import ../report { Report }
 import ../ring { Spot }
 import ../samples { played, played_to_end }
 import ../towns { Town }
-import ../viewer/pixels { canvas, color_at, open_with_gpu, pixel_of }
+import ../viewer/pixels { brightest_near, canvas, color_at, open_with_gpu, pixel_of }
 import ../viewer/steps { choose_town, pause_at, skip_to_result }
 
 with test_tabs
+
+test "both cities have warm homes, blue offices, green parks and a lake" {
+  set_time_limit(12m)
+  tab = open_with_gpu()
+  pixels.draw(tab)
+  for twin in Twin.all {
+    offices = brightest_near(tab, twin, point(0.215, 118.5))
+    park = brightest_near(tab, twin, point(0.69, 140.5))
+    lake = color_at(tab, twin, point(0.5, 28))
+    expect offices.b > offices.r + 40 and offices.b > 110
+    expect park.g > park.r + 10 and park.g > park.b
+    expect lake.b > lake.r + 10
+  }
+
+  // Which porches are lit is a matter of luck until everyone is home.
+  pause_at(tab, 150)
+  pixels.draw(tab)
+  for twin in Twin.all {
+    homes = brightest_near(tab, twin, point(0.66, 71.5))
+    expect homes.r > homes.b + 40 and homes.r > 110
+  }
+}
+
+test "taillights circle the ring, and only the metered city has lights and a queue to the street" {
+  set_time_limit(12m)
+  tab = open_with_gpu()
+  pixels.draw(tab)
+  ramp = Town.ringtown.plan().ramps[1]
+  for twin in Twin.all {
+    for quarter in 0..4 {
+      lights = List.filled_by(72, k => color_at(tab, twin, point(F32(quarter * 72 + k) / 288, 100)))
+      expect lights.count(color => color.r > 150 and color.b < color.r - 60) >= 10
+    }
+
+    queue = brightest_near(tab, twin, ramp.route().point_at(20))
+    expect (queue.r > 200 and 140 < queue.g and queue.b < 90) == (twin == :metered)
+
+    lamp = color_at(tab, twin, point(36.6 / 288, 87.9))
+    expect (max(lamp.r, lamp.g) > 200) == (twin == :metered)
+  }
+}
 
 // A lamp is about a pixel wide, so this is the reddest of the four pixels that it may fall in.
 fn redness(tab: BrowserTab, twin: Twin, spot: Spot) -> Int {
@@ -112,4 +154,38 @@ test "homes light up as people get back, even after the GPU has been lost" {
   wait(2s)
   pixels.draw(tab)
   expect warmth(tab) > before + 15
+}
+
+fn band_color(tab: BrowserTab, twin: Twin, neighborhood: Int) -> TestColor {
+  color_at(tab, twin, point(F32(neighborhood) / 12, 155))
+}
+
+test "a band is green where minutes are saved, pink where they're lost, and blank without meters" {
+  set_time_limit(12m)
+  tab = open_with_gpu()
+  choose_town(tab, "One office park")
+  pause_at(tab, 150)
+  pixels.draw(tab)
+  tallies = Report.of(played(Town.office_park.plan(), 1500)).neighborhoods
+  expect tallies.any(tally => tally.minutes_saved() < -1.0)
+  for k, tally in tallies {
+    band = band_color(tab, :metered, k)
+    if tally.minutes_saved() < -1.0 { expect band.r > band.g + 30 }
+  }
+
+  choose_town(tab, "Ringtown")
+  pixels.draw(tab)
+  for k in 0..12 {
+    (band, blank) = (band_color(tab, :metered, k), band_color(tab, :unmetered, k))
+    expect band.g > band.r + 60 and max(blank.r, blank.g) < 45
+  }
+}
+
+test "a very wide window is the color of night right out to its edges" {
+  set_time_limit(12m)
+  tab = open_with_gpu()
+  tab.resize(2000, 500)
+  pixels.draw(tab)
+  edge = tab.color_at(canvas(:unmetered), 2.0, 100.0)
+  expect 8 < edge.r < edge.g < edge.b < 32
 }

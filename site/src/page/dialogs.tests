@@ -1,8 +1,9 @@
-// What all of the dialogs have in common.
+// How the dialogs open and close, and what the rush does behind each.
 import test_tabs { BrowserTab, becomes_true, css, wait }
 import ../samples { village }
+import ../viewer/readings { clock_on }
 import ../viewer/saves { store }
-import ../viewer/steps { open_on_phone, tab_to }
+import ../viewer/steps { open_city, open_on_phone, open_paused, tab_to }
 
 with test_tabs
 
@@ -50,4 +51,30 @@ test "at any size, every dialog opens at its title each time, and the keyboard c
     tab.press("enter")
     expect tab.count(css("dialog")) == 0
   }
+}
+
+test "at any speed, the rush waits while the study is open, and then goes on" {
+  set_time_limit(4m)
+  tab = open_paused(10)
+  tab.click(each("¼×", "1×", "4×"))
+  tab.click("When do meters help?")
+  opened_at = tab.texts(css(".clock"))
+  wait(8s)
+  expect tab.texts(css(".clock")) == opened_at
+  if each(true, false) { tab.click("Done") } else { tab.press("escape") }
+  wait(8s)
+  expect tab.texts(css(".clock")) != opened_at
+}
+
+test "the rush waits while the week is open, even at its result, and then goes on" {
+  set_time_limit(4m)
+  tab = open_city(village(1), minute: each(10, 150))
+  tab.click("4×")
+  tab.click("The whole week")
+  opened_at = clock_on(tab)
+  wait(20s)
+  expect clock_on(tab) == opened_at
+  if each(true, false) { tab.click("Done") } else { tab.press("escape") }
+  wait(14s)
+  expect clock_on(tab) != opened_at
 }

@@ -2,14 +2,36 @@
 import json
 import test_tabs { BrowserTab, css, wait }
 import ../layout { point }
-import ../viewer/readings { about_before, shows, slider_readings }
+import ../viewer/readings { about_before, shows, slider_readings, time_on }
 import ../viewer/ringtown { northgate, tannery }
 import ../viewer/saves { saved_city }
 import ../viewer/steps {
-  choose_town, close_week, drag, open_paused, pause_at, remove_ramp, set_slider, tap_ramp,
+  choose_town, close_week, drag, go_to_next_rush, open_paused, pause_at, remove_ramp, set_slider,
+  tap_ramp,
 }
 
 with test_tabs
+
+test "an edit, an undo and another city all stay at the same moment of a later rush" {
+  set_time_limit(2m)
+  tab = open_paused(0)
+  go_to_next_rush(tab)
+  pause_at(tab, 45)
+  var busier = Town.ringtown.plan()
+  busier.demand = 120
+  tab.type("Traffic", "120")
+  tab.press("tab")
+  wait(2s)
+  expect shows(tab, busier, 45, round: 1)
+
+  tab.click("Undo")
+  wait(2s)
+  expect shows(tab, Town.ringtown.plan(), 45, round: 1)
+
+  choose_town(tab, "One office park")
+  expect shows(tab, Town.office_park.plan(), 45, round: 1)
+  expect tab.is_visible("Day 2, morning") and time_on(tab) == "7:15 am"
+}
 
 test "the city is still there after a reload" {
   tab = open_paused(20)

@@ -116,19 +116,6 @@ test "a row that's picked after a long read plays the rush that it measured" {
   expect tab.is_visible("Day 1, evening") and tab.texts(css(".metered .average")) == [minutes]
 }
 
-test "at any speed, the rush waits while the study is open, and then goes on" {
-  set_time_limit(4m)
-  tab = open_paused(10)
-  tab.click(each("¼×", "1×", "4×"))
-  tab.click("When do meters help?")
-  opened_at = tab.texts(css(".clock"))
-  wait(8s)
-  expect tab.texts(css(".clock")) == opened_at
-  if each(true, false) { tab.click("Done") } else { tab.press("escape") }
-  wait(8s)
-  expect tab.texts(css(".clock")) != opened_at
-}
-
 test "the study starts again if another tab changes the city" {
   set_time_limit(4m)
   (tab, other) = (open_paused(0), open_paused(0))

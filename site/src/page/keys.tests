@@ -9,9 +9,23 @@ import ../towns { Town }
 import ../viewer/pixels { canvas, color_at, draw, open_with_gpu }
 import ../viewer/ringtown { northgate }
 import ../viewer/saves { saved_city }
-import ../viewer/steps { drag, point_at, tab_to }
+import ../viewer/steps { choose_town, drag, point_at, tab_to }
 
 with test_tabs
+
+test "the keys pick tools, pause and undo, and the guide lists them" {
+  tab = open_tab("/")
+  tab.press("3")
+  expect tab.texts(css(".hint")) == ["Paint where people live."]
+  tab.press("p")
+  expect tab.is_visible("Play")
+  choose_town(tab, "A quiet Sunday")
+  expect tab.value("Traffic") == "65"
+  tab.press("control+z")
+  expect tab.value("Traffic") == "100"
+  tab.click("How it works")
+  expect tab.is_visible("Pause or play")
+}
 
 fn open_by_keys(browser: Str = "tab") -> BrowserTab {
   tab = open_tab("/", browser)

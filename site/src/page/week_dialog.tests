@@ -199,19 +199,6 @@ test "a rush that's picked plays from its start, ends as its row says, and leads
   expect tab.is_visible(next) and saved_city(tab) == village(1)
 }
 
-test "the rush waits while the week is open, even at its result, and then goes on" {
-  set_time_limit(4m)
-  tab = open_city(village(1), minute: each(10, 150))
-  tab.click("4×")
-  tab.click("The whole week")
-  opened_at = clock_on(tab)
-  wait(20s)
-  expect clock_on(tab) == opened_at
-  if each(true, false) { tab.click("Done") } else { tab.press("escape") }
-  wait(14s)
-  expect clock_on(tab) != opened_at
-}
-
 test "the week starts again if another tab changes the city, and no key gets past it" {
   set_time_limit(4m)
   (tab, other) = (open_city(village(1), minute: 30), open_paused(0))

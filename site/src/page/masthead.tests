@@ -1,0 +1,33 @@
+import test_tabs { css, wait }
+import ../viewer/readings { shows }
+import ../viewer/steps { choose_town, follow_a_driver, open_paused }
+
+with test_tabs
+
+test "each city on the menu can be started from" {
+  tab = open_paused(40)
+  for town in Town.all {
+    choose_town(tab, town.title)
+    expect shows(tab, town.plan(), 40)
+  }
+}
+
+test "a phone's first screen has both cities' minutes a trip, even with a card open" {
+  set_time_limit(4m)
+  tab = open_paused(0)
+  expect tab.texts(css(".both-averages dd")).is_empty()
+  tab.resize(390, 844)
+  expect tab.texts(css(".both-averages b")) == ["–", "–"]
+
+  // It skips by the key, since a test's click on the controls scrolls the page first.
+  follow_a_driver(tab)
+  tab.press("s")
+  wait(5s)
+  expect tab.count(css(".closeup")) == 1
+  expect tab.texts(css(".both-averages :is(dt, dd)"))
+    == ["No meters", "22.7 min a trip", "With meters", "10.2 min a trip"]
+  controls = tab.bounding_box(css(".console"))
+  for figure in tab.bounding_boxes(css(".both-averages dd")) {
+    expect figure.y >= 0.0 and figure.y + figure.height <= min(controls.y, 844.0)
+  }
+}
