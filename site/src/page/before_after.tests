@@ -98,6 +98,19 @@ test "a wait limit that nobody reaches is no change, and the before keeps it" {
   expect slider_readings(tab)[2] == "5 min"
 }
 
+test "taking Getaway Friday's wait limit off is quicker in every rush" {
+  set_time_limit(6m)
+  tab = open_paused(0)
+  choose_town(tab, "Getaway Friday")
+  set_slider(tab, "Wait limit", 3)
+  keep_as_before(tab)
+  set_slider(tab, "Wait limit", 0)
+  open_week(tab)
+  expect judgment(tab) == ["Quicker", "With meters, 10 rushes are quicker and 0 slower."]
+  expect counted(tab) == "2,271 people count, which leaves out 0 of before and 0 of now."
+  expect minutes(tab) == "Before 74.7 28.9 Now 74.7 22.9"
+}
+
 test "in another city few people count, and the week's own figures still have everyone" {
   set_time_limit(6m)
   tab = open_paused(0)

@@ -10,7 +10,7 @@ import ../viewer/readings { averages, clock_on, shows, slider_readings }
 import ../viewer/ringtown { tannery }
 import ../viewer/steps {
   choose_town, drag, follow_a_driver, go_to_next_rush, open_paused, pause_at, remove_ramp,
-  set_slider, skip_to_result, tap_ramp,
+  set_slider, skip_to_result, switch_off_every_meter, tap_ramp,
 }
 
 with test_tabs
@@ -113,16 +113,11 @@ test "a meter that's switched off stays off, whatever the wait limit" {
   set_time_limit(12m)
   tab = open_with_gpu()
   pause_at(tab, 0)
-  ramps = Town.ringtown.plan().ramps
-  for ramp in ramps {
-    tap_ramp(tab, ramp.cell)
-    tab.click("Meter")
-  }
-
+  switch_off_every_meter(tab)
   set_slider(tab, "Wait limit", 1)
   skip_to_result(tab)
   expect averages(tab) == ["22.7", "22.7"]
-  for ramp in ramps {
+  for ramp in Town.ringtown.plan().ramps {
     tap_ramp(tab, ramp.cell)
     expect tab.texts(css(".closeup :is(h3, .lead)"))
       == [ramp_title(ramp.cell), "Letting everyone on"]
@@ -157,6 +152,30 @@ test "a driver who's followed is circled in each city, just where their car is" 
 fn shows_trip(tab: BrowserTab, title: Text, unmetered: Str, metered: Str) -> Bool {
   tab.texts(css(".closeup h3, .fact"))
     == [title, "No meters: {unmetered}", "With meters: {metered}"]
+}
+
+fn outcome_on(tab: BrowserTab) -> Text { tab.texts(css(".closeup .lead")).join("") }
+
+test "a driver whose trip is the same in both cities takes just as long" {
+  set_time_limit(2m)
+  tab = open_paused(0)
+  choose_town(tab, "A quiet Sunday")
+  follow_a_driver(tab)
+  skip_to_result(tab)
+  expect shows_trip(tab, "Hana, of Westmere", "Home in 1.9 min", "Home in 1.9 min")
+  expect outcome_on(tab) == "With meters, Hana takes just as long."
+}
+
+test "a driver's card says what the meters save them, and follows a new target" {
+  set_time_limit(2m)
+  tab = open_paused(60)
+  follow_a_driver(tab)
+  skip_to_result(tab)
+  expect outcome_on(tab) == "With meters, Ada saves 34.1 min."
+
+  set_slider(tab, "Meter target", 30)
+  expect shows_trip(tab, "Ada, of Kingsmead", "Home in 51.2 min", "Home in 40.3 min")
+  expect outcome_on(tab) == "With meters, Ada saves 10.9 min."
 }
 
 test "a driver is followed into the next rush, and isn't taken for a neighbor with the same job" {

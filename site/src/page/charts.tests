@@ -109,6 +109,22 @@ test "each city's curve on the timeline is as high as its own count of cars on t
   }
 }
 
+fn timeline_marks(tab: BrowserTab) -> List<Text> { tab.texts(css(".timeline .axis span")) }
+
+test "the timeline grows to hold a long rush, and stays that long until the next" {
+  set_time_limit(4m)
+  tab = open_paused(0)
+  choose_town(tab, "One office park")
+  pause_at(tab, 60)
+  expect timeline_marks(tab) == ["4:30 pm", "5:45 pm", "7:00 pm"]
+  skip_to_result(tab)
+  expect timeline_marks(tab) == ["4:30 pm", "6:15 pm", "8:00 pm"]
+  pause_at(tab, 30)
+  expect time_on(tab) == "5:00 pm" and timeline_marks(tab) == ["4:30 pm", "6:15 pm", "8:00 pm"]
+  go_to_next_rush(tab)
+  expect timeline_marks(tab) == ["6:30 am", "7:45 am", "9:00 am"]
+}
+
 fn press_on_timeline(tab: BrowserTab, key: Str) {
   tab.press_in("Time", key)
   wait(4s)

@@ -1,7 +1,7 @@
 // How the dialogs open and close, and what the rush does behind each.
 import test_tabs { BrowserTab, becomes_true, css, wait }
 import ../samples { village }
-import ../viewer/readings { clock_on }
+import ../viewer/readings { clock_on, time_on }
 import ../viewer/saves { store }
 import ../viewer/steps { open_city, open_on_phone, open_paused, tab_to }
 
@@ -50,6 +50,22 @@ test "at any size, every dialog opens at its title each time, and the keyboard c
     expect is_in_sight(tab, "Done")
     tab.press("enter")
     expect tab.count(css("dialog")) == 0
+  }
+}
+
+test "the rush waits for the study and the week, but goes on behind the guide" {
+  set_time_limit(4m)
+  tab = open_paused(60)
+  tab.click("Play")
+  for (opener, time) in [
+    ("When do meters help?", "5:30 pm"),
+    ("The whole week", "5:30 pm"),
+    ("How it works", "5:38 pm"),
+  ] {
+    tab.click(opener)
+    wait(10s)
+    expect tab.texts(css("dialog h2")) == [opener] and time_on(tab) == time
+    tab.click("Done")
   }
 }
 

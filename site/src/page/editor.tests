@@ -33,6 +33,32 @@ test "an edit, an undo and another city all stay at the same moment of a later r
   expect tab.is_visible("Day 2, morning") and time_on(tab) == "7:15 am"
 }
 
+test "the keys undo and redo a step at a time, and a new edit leaves nothing to redo" {
+  set_time_limit(2m)
+  tab = open_paused(0)
+  for target in [4, 7] { set_slider(tab, "Meter target", target) }
+  for key in ["control+z", "control+z", "control+shift+z"] { tab.press(key) }
+  expect tab.value("Meter target") == "4" and not tab.is_disabled("Redo")
+  set_slider(tab, "Traffic", 80)
+  expect tab.is_disabled("Redo")
+}
+
+test "Undo goes back just 100 steps" {
+  set_time_limit(4m)
+  tab = open_paused(0)
+  for change in 0..105 {
+    tab.type("Meter target", "{5 + change % 2}")
+    tab.press("tab")
+  }
+
+  for _ in 0..100 {
+    expect not tab.is_disabled("Undo")
+    tab.click("Undo")
+  }
+
+  expect tab.is_disabled("Undo") and tab.value("Meter target") == "5"
+}
+
 test "the city is still there after a reload" {
   tab = open_paused(20)
   choose_town(tab, "One office park")

@@ -89,6 +89,24 @@ test "the study is of the rush that's on the screen" {
   }
 }
 
+test "each row changes its own setting, and keeps the rest of the city and the rush" {
+  set_time_limit(4m)
+  tab = open_paused(0)
+  choose_town(tab, "Getaway Friday")
+  go_to_next_rush(tab)
+  tab.click("When do meters help?")
+  wait(60s)
+  for (setting, without, with_meters) in [
+    ("100%", "37.1", "10.9"),
+    ("110%", "65.5", "13.5"),
+    ("7 cars", "86.3", "22.7"),
+    ("14 cars", "86.3", "44.8"),
+  ] {
+    row = tab.texts(css(".setting")).find(setting) else panic("no such row")
+    expect tab.texts(css(".line"))[2 * row..][..2] == [without, with_meters]
+  }
+}
+
 test "the study is of the city that's on the screen, even if someone presses the keys for undo" {
   set_time_limit(4m)
   tab = open_paused(0)

@@ -1,8 +1,24 @@
 import test_tabs { css, wait }
-import ../viewer/readings { shows }
-import ../viewer/steps { choose_town, follow_a_driver, open_paused }
+import ../viewer/pixels { open_with_gpu }
+import ../viewer/readings { averages, shows }
+import ../viewer/steps {
+  choose_town, follow_a_driver, open_paused, pause_at, skip_to_result, switch_off_every_meter,
+}
 
 with test_tabs
+
+test "with every meter switched off, the verdict is that they make no difference" {
+  set_time_limit(12m)
+  tab = open_with_gpu()
+  tab.resize(1280, 800)
+  pause_at(tab, 0)
+  switch_off_every_meter(tab)
+  pause_at(tab, 60)
+  expect tab.texts(css(".verdict")) == ["So far, meters make no difference."]
+  skip_to_result(tab)
+  expect tab.texts(css(".verdict")) == ["Meters made no difference."]
+  expect averages(tab) == ["22.7", "22.7"]
+}
 
 test "each city on the menu can be started from" {
   tab = open_paused(40)

@@ -1,5 +1,6 @@
 import test_tabs { css, open_tab, wait }
 import ../viewer/readings { time_on }
+import ../viewer/steps { open_paused }
 
 with test_tabs
 
@@ -15,6 +16,13 @@ test "the clock runs at the chosen speed, and stops while it's paused" {
   tab.click("4×")
   wait(5s)
   expect time_on(tab) == "5:40 pm"
+}
+
+test "at the slowest speed, twenty seconds are four minutes" {
+  tab = open_paused(60)
+  tab.click("¼×")
+  wait(20s)
+  expect time_on(tab) == "5:34 pm"
 }
 
 test "skipping shows the result, and then the next morning" {

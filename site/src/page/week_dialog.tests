@@ -21,6 +21,10 @@ fn line(tab: BrowserTab, part: Str) -> Text { tab.texts(css(".{part} p")).join("
 
 fn people(tab: BrowserTab) -> List<Text> { tab.texts(css(".people li")) }
 
+fn rushes_colored(tab: BrowserTab, tone: Str) -> List<Text> {
+  tab.texts(css(".rushes tr:has(.{tone}) .row-link"))
+}
+
 test "Ringtown's week has each rush and the totals, and leaves the page as it was" {
   set_time_limit(4m)
   tab = open_paused(60)
@@ -92,6 +96,21 @@ test "meters can win most rushes and still lose the week" {
   choose_town(tab, "A quiet Sunday")
   open_week(tab)
   expect people(tab) == ["565 save time", "18 come out even", "590 lose time"]
+}
+
+test "a rush that reads as no change is still counted and colored as a win or a loss" {
+  set_time_limit(4m)
+  tab = open_paused(0)
+  choose_town(tab, "A quiet Sunday")
+  open_week(tab)
+  expect week_totals(tab)[..3] == ["4.6 min", "4.6 min", "no change"]
+  expect status(tab) == "Meters save time in 5 of 10 rushes."
+
+  rows = List.filled_by(10, round => week_row(tab, round))
+  expect rows.filter(row => row[3] == "no change").map(row => row[0])
+    == ["Day 2 evening", "Day 4 evening", "Day 6 morning"]
+  (wins, losses) = (rushes_colored(tab, "gained"), rushes_colored(tab, "lost"))
+  expect wins.has("Day 2 evening") and wins.has("Day 6 morning") and losses.has("Day 4 evening")
 }
 
 test "the week uses the wait limit, and so does a rush that's picked from it" {

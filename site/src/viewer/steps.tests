@@ -90,6 +90,14 @@ pub fn remove_ramp(tab: BrowserTab, cell: Cell) {
   wait(2s)
 }
 
+// The tab needs a GPU, since the notice that there's none covers one of the ramps.
+pub fn switch_off_every_meter(tab: BrowserTab) {
+  for ramp in Town.ringtown.plan().ramps {
+    tap_ramp(tab, ramp.cell)
+    tab.click("Meter")
+  }
+}
+
 // Returns the title of their card.
 pub fn follow_a_driver(tab: BrowserTab) -> ignorable Text {
   tab.click("Follow a driver")
