@@ -1,8 +1,9 @@
 // The page as a whole. Each part's tests are beside that part, and viewer/ has their helpers.
 import test_tabs { css, open_tab, role, wait }
 import ./comparison { Twin }
-import ./report { Report, effect }
-import ./samples { played }
+import ./minutes { effect }
+import ./report { Report }
+import ./samples { played, printed_average }
 import ./towns { Town }
 
 with test_tabs
@@ -27,12 +28,11 @@ test "the page opens in mid rush, and each city shows its own figures" {
       "{census.at_home} at home",
     ]
 
-    minutes = F64(report.city.spent(twin).total) / F64(report.city.drivers) / 10.0
-    expect tab.texts(css(".{twin.name} .average")) == [minutes.to_fixed(1)]
+    expect tab.texts(css(".{twin.name} .average")) == [printed_average(report.city, twin)]
   }
 
   eastwick = report.neighborhoods[3]
-  usual = eastwick.minutes_each(eastwick.unmetered.total).to_fixed(1)
+  usual = printed_average(eastwick, :unmetered)
   expect tab.texts(css(".unmetered .neighborhood"))[3] == "Eastwick {usual} min"
   expect tab.texts(css(".metered .neighborhood"))[3]
     == "Eastwick {effect(eastwick.minutes_saved())}"

@@ -1,14 +1,14 @@
 // One ramp or one driver, singled out to be watched.
 import shading { Vec2 }
 import ./commute
-import ./comparison { Twin }
+import ./comparison { Tally, Twin }
 import ./dice { Dice }
 import ./fleet { Car }
 import ./layout
 import ./meter { Meter, Reading, Target, WaitLimit }
+import ./minutes
 import ./plan { Plan }
 import ./playback { Playback, clock }
-import ./report { effect }
 import ./ring { Cell, ticks_per_minute }
 import ./scenario { Person, Trip }
 
@@ -96,8 +96,7 @@ pub fn ramp_title(cell: Cell) -> Text {
 fn meter_status(light: Meter?, reading: Reading, target: Target, wait_limit: WaitLimit?) -> Text {
   if light is none { return "Letting everyone on" }
   if reading.is_opened_by(wait_limit, target) {
-    minutes = F64(reading.first_wait) / F64(ticks_per_minute)
-    return "Opening up: the first car has waited {minutes.to_fixed(1)} min"
+    return "Opening up: the first car has waited {minutes.words_for_ticks(reading.first_wait)}"
   }
 
   if reading.is_queue_at_street { return "Opening up: the queue is in the street" }
@@ -131,18 +130,18 @@ fn driver_closeup(playback: Playback, car: Car) -> DriverCloseup {
   comparison = playback.comparison
   person = comparison.scenario().trips[car].driver()
   is_over = Twin.all.all(twin => comparison.traffic(twin).drivers[car].arrived_at is not none)
-  saved = comparison.tally(other => other == car).minutes_saved()
   DriverCloseup {
     car,
     title: title_of(person),
     metered: progress(playback, :metered, car),
     unmetered: progress(playback, :unmetered, car),
-    outcome: if is_over { "With meters, {name_of(person)} {verdict(saved)}." } else { none },
+    outcome: if is_over { outcome_for(person, comparison.tally_of(car)) } else { none },
   }
 }
 
-fn verdict(minutes_saved: F64) -> Text {
-  if minutes_saved == 0.0 { "takes just as long" } else { effect(minutes_saved) }
+fn outcome_for(person: Person, trip: Tally) -> Text {
+  if trip.ticks_saved() == 0 { return "With meters, {name_of(person)} takes just as long." }
+  "With meters, {name_of(person)} {minutes.effect(trip.minutes_saved())}."
 }
 
 fn progress(playback: Playback, twin: Twin, car: Car) -> Text {
@@ -150,13 +149,12 @@ fn progress(playback: Playback, twin: Twin, car: Car) -> Text {
   trip = traffic.scenario.trips[car]
   if car >= traffic.fleet.departed { return "Leaves at {clock(playback.rush(), trip.departs)}" }
 
-  tally = playback.comparison.tally(other => other == car)
-  minutes = tally.minutes_each(tally.spent(twin).total).to_fixed(1)
+  so_far = minutes.words(playback.comparison.tally_of(car).minutes_a_trip(twin))
   match traffic.fleet.places[car] {
-    :ramp(ramp, ticket) =>
-      "Queued behind {ticket - traffic.fleet.queues[ramp].served}, {minutes} min"
-    :freeway(_) => "{100 * traffic.drivers[car].driven / traffic.scenario.length_of(trip)}% of the way, {minutes} min"
-    :home => "Home in {minutes} min"
-    :work => "At work in {minutes} min"
+    :ramp(ramp, ticket) => "Queued behind {ticket - traffic.fleet.queues[ramp].served}, {so_far}"
+    :freeway(_) =>
+      "{100 * traffic.drivers[car].driven / traffic.scenario.length_of(trip)}% of the way, {so_far}"
+    :home => "Home in {so_far}"
+    :work => "At work in {so_far}"
   }
 }

@@ -36,7 +36,7 @@ test "a driver is followed from work to home, in both cities" {
   )
   expect done.metered == "Home in {with_meters.to_fixed(1)} min"
   expect done.unmetered == "Home in {without.to_fixed(1)} min"
-  expect done.outcome?.ends_with(" {effect(without - with_meters)}.") == true
+  expect done.outcome?.ends_with(" {minutes.effect(without - with_meters)}.") == true
 }
 
 test "a driver on their way is told their place in the queue, or how far they've come" {
@@ -45,14 +45,14 @@ test "a driver on their way is told their place in the queue, or how far they've
     (places, scenario) =
       (playback.comparison.traffic(twin).fleet.places, playback.comparison.scenario())
     for car, trip in scenario.trips {
-      minutes = (F64(599 - trip.departs) / 10.0).to_fixed(1)
+      so_far = (F64(599 - trip.departs) / 10.0).to_fixed(1)
       if places[car] is :ramp(ramp, _) {
         ahead = places[..car].count(place => place is :ramp(other, _) and other == ramp)
-        expect progress(playback, twin, car) == "Queued behind {ahead}, {minutes} min"
+        expect progress(playback, twin, car) == "Queued behind {ahead}, {so_far} min"
       } else if places[car] is :freeway(spot) {
         (from, to) = (scenario.ramps[trip.entrance].cell, scenario.ramps[trip.exit].cell)
         percent = 100 * ((spot.cell - from + 288) % 288) / ((to - from + 284) % 288)
-        expect progress(playback, twin, car) == "{percent}% of the way, {minutes} min"
+        expect progress(playback, twin, car) == "{percent}% of the way, {so_far} min"
       }
     }
   }

@@ -156,7 +156,7 @@ test "every block of jobs gets about its share of the workers" {
 
 test "meters save Ringtown minutes on a weekday" (rush: Rush) {
   tally = outcome(Town.ringtown.plan(), rush, 1)
-  expect tally.minutes_saved() > 5.0 and tally.minutes_each(tally.metered.waiting) < 5.0
+  expect tally.minutes_saved() > 5.0 and tally.minutes_waiting(:metered) < 5.0
 }
 
 test "they make next to no difference on a Sunday" (rush: Rush) {

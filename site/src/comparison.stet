@@ -1,6 +1,6 @@
 // The same rush hour twice over, once with its meters and once without.
 import ./fleet { Car }
-import ./ring
+import ./minutes
 import ./scenario { Scenario }
 import ./traffic { Traffic }
 
@@ -115,12 +115,12 @@ pub fn Tally.spent(self, twin: Twin) -> Spent {
   if twin == :metered { @metered } else { @unmetered }
 }
 
-// Turns the ticks that a tally's drivers spent into minutes for each.
-pub fn Tally.minutes_each(self, ticks: Int) -> F64 {
-  F64(ticks) / F64(max(@drivers, 1) * ring.ticks_per_minute)
-}
+fn Tally.minutes_each(self, ticks: Int) -> F64 { minutes.of_ticks(ticks, shared_by: @drivers) }
 
 pub fn Tally.minutes_a_trip(self, twin: Twin) -> F64 { @minutes_each(@spent(twin).total) }
+
+// The part of the average trip that's spent in a ramp's queue.
+pub fn Tally.minutes_waiting(self, twin: Twin) -> F64 { @minutes_each(@spent(twin).waiting) }
 
 // The minutes that the meters have saved each driver, which is negative if they've cost time.
 pub fn Tally.minutes_saved(self) -> F64 { @minutes_each(@ticks_saved()) }

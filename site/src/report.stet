@@ -1,12 +1,10 @@
-// The figures that the page shows for one moment of a rush, and the words for them.
+// The figures that the page shows for one moment of a rush, and the verdict on them.
 import ./commute
 import ./comparison { Comparison, Tally, Twin }
 import ./fleet { Census, Rush }
 import ./layout
+import ./minutes
 import ./playback { Playback }
-
-// A difference of less than this many minutes is shown as none.
-const too_small_to_show = 0.05
 
 // A driver belongs to the neighborhood that they live in, whichever way they're going.
 pub data Report {
@@ -62,8 +60,8 @@ pub fn Report.verdict(self) -> Text {
   if @city.drivers == 0 { return "The rush is about to begin." }
 
   saved = @city.minutes_saved()
-  (amount, goal) = (saved.abs().to_fixed(1), if @rush == :evening { "home" } else { "to work" })
-  if saved.abs() < too_small_to_show {
+  (amount, goal) = (minutes.words(saved.abs()), if @rush == :evening { "home" } else { "to work" })
+  if minutes.is_too_small_to_show(saved) {
     return if @is_over {
       "Meters made no difference."
     } else {
@@ -71,18 +69,12 @@ pub fn Report.verdict(self) -> Text {
     }
   }
 
-  wait = @city.minutes_each(@city.metered.waiting).to_fixed(1)
+  wait = minutes.words(@city.minutes_waiting(:metered))
   if @is_over {
     when = if saved > 0.0 { "sooner" } else { "later" }
-    return "With meters, the average driver waited {wait} min on a ramp and got {goal} {amount} min {when}."
+    return "With meters, the average driver waited {wait} on a ramp and got {goal} {amount} {when}."
   }
 
   verb = if saved > 0.0 { "saved" } else { "lost" }
-  "So far, the average driver has waited {wait} min on a ramp and {verb} {amount} min overall."
-}
-
-// What the meters do for someone, such as "saves 2.5 min".
-pub fn effect(minutes_saved: F64) -> Text {
-  if minutes_saved.abs() < too_small_to_show { return "no change" }
-  "{if minutes_saved > 0.0 { "saves" } else { "loses" }} {minutes_saved.abs().to_fixed(1)} min"
+  "So far, the average driver has waited {wait} on a ramp and {verb} {amount} overall."
 }

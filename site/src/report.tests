@@ -49,5 +49,3 @@ test "the verdict says who came out ahead, and by how much" {
   expect tied.verdict() == "So far, meters make no difference."
   expect report_at(Town.meadow.plan(), 10).verdict().starts_with("Nobody takes the freeway")
 }
-
-expect [2.54, -0.3, -0.01].map(effect) == ["saves 2.5 min", "loses 0.3 min", "no change"]

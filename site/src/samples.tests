@@ -1,4 +1,5 @@
-// Scenarios for the tests of other modules.
+// Cities, rushes and weeks for the tests of other modules.
+import ./comparison { Tally, Twin }
 import ./dice { Dice }
 import ./layout
 import ./plan { Demand, Plan }
@@ -68,4 +69,9 @@ pub fn village(seed: u32, demand: Demand = 100) -> Plan {
 
   (plan.demand, plan.target) = (demand, 2)
   plan
+}
+
+// The average trip as the page should print it, worked out apart from the code.
+pub fn printed_average(tally: Tally, twin: Twin) -> Text {
+  (F64(tally.spent(twin).total) / F64(tally.drivers * 10)).to_fixed(1)
 }

@@ -3,6 +3,7 @@ import fields
 import extra/data_table
 import ../change { Change, Side, Verdict, convincing_rushes }
 import ../comparison { Tally }
+import ../minutes
 import ../week { rush_count }
 import ./editor
 import ./weeks
@@ -20,8 +21,8 @@ pub view BeforeAndAfter(change: Change?) {
           "Before and after "
           <small>
             "Before has {before.ramps.size.with_noun("ramp", "ramps")}, {before.demand}% traffic"
-            if before.wait_limit is some(minutes) {
-              ", a target of {before.target} and a wait limit of {minutes} min."
+            if before.wait_limit is some(limit) {
+              ", a target of {before.target} and a wait limit of {limit} min."
             } else {
               " and a target of {before.target}."
             }
@@ -103,7 +104,7 @@ fn row_of(title: Str, side: Side) -> SideRow {
   week = Tally.sum_of(side.rushes)
   SideRow {
     title,
-    unmetered: week.minutes_a_trip(:unmetered).to_fixed(1),
-    metered: week.minutes_a_trip(:metered).to_fixed(1),
+    unmetered: minutes.figure(week.minutes_a_trip(:unmetered)),
+    metered: minutes.figure(week.minutes_a_trip(:metered)),
   }
 }

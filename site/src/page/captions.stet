@@ -4,25 +4,25 @@ import ../comparison { Tally, Twin }
 import ../draw/bands
 import ../draw/lens { Lens }
 import ../layout
-import ../report { Report, effect }
+import ../minutes
+import ../report { Report }
 
 const crosshair = "M-4 0h2.8M4 0h-2.8M0-4v2.8M0 4v-2.8"
 
 pub view Captions(twin: Twin, report: Report, lens: Lens, cursor: Vec2?) {
   live corner = lens.center - lens.reach
-  live spent = report.city.spent(twin)
 
   <svg class="captions" viewBox="{@corner.x} {@corner.y} {2 * lens.reach} {2 * lens.reach}">
     for k, tally in report.neighborhoods key k {
       <path id="band-{twin.name}-{k}" d={band_path(k)} fill="none"/>
       <text class="neighborhood">
         <textPath href="#band-{twin.name}-{k}" startOffset="50%">
-          "{layout.neighborhoods[k]} " <tspan>{figure(tally, twin)}</tspan>
+          "{layout.neighborhoods[k]} " <tspan>{band_words(tally, twin)}</tspan>
         </textPath>
       </text>
     }
     if report.city.drivers > 0 {
-      <text class="average" y="-3">{report.city.minutes_each(@spent.total).to_fixed(1)}</text>
+      <text class="average" y="-3">{minutes.figure(report.city.minutes_a_trip(twin))}</text>
       <text class="unit" y="11">"minutes a trip"</text>
       if not report.is_over { <text class="unit" y="18">"so far"</text> }
     }
@@ -39,10 +39,10 @@ pub view Captions(twin: Twin, report: Report, lens: Lens, cursor: Vec2?) {
   </svg>
 }
 
-fn figure(tally: Tally, twin: Twin) -> Text {
+fn band_words(tally: Tally, twin: Twin) -> Text {
   if tally.drivers == 0 { return "" }
-  if twin == :metered { return effect(tally.minutes_saved()) }
-  "{tally.minutes_each(tally.unmetered.total).to_fixed(1)} min"
+  if twin == :metered { return minutes.effect(tally.minutes_saved()) }
+  minutes.words(tally.minutes_a_trip(twin))
 }
 
 // An arc along a band. Those in the lower half run backward, so that their words are upright.

@@ -3,8 +3,7 @@ import ../closeup { name_of, ramp_title, title_of, why_off_freeway }
 import ../comparison { Tally }
 import ../draw/bands
 import ../layout
-import ../report { effect }
-import ../ring { ticks_per_minute }
+import ../minutes
 import ../scenario { Person }
 import ../summary { People, Summary }
 import ../week { Week }
@@ -20,7 +19,7 @@ pub view Details(week: Week, summary: Summary, on.follow: Person) {
         <h3>"The longest wait " <small>"With meters"</small></h3>
         if summary.longest_wait is some(wait) {
           <p>
-            <b>{minutes(wait.ticks)}</b>
+            <b>{minutes.words_for_ticks(wait.ticks)}</b>
             ", at the {ramp_title(wait.ramp)} on {week.rushes[wait.round].title()}."
           </p>
         } else {
@@ -32,8 +31,6 @@ pub view Details(week: Week, summary: Summary, on.follow: Person) {
   </div>
 }
 
-fn minutes(ticks: Int) -> Text { "{(F64(ticks) / F64(ticks_per_minute)).to_fixed(1)} min" }
-
 // Each is tinted as strongly as its band would be.
 view Neighborhoods(tallies: [Tally]) {
   <section class="neighborhoods">
@@ -44,7 +41,7 @@ view Neighborhoods(tallies: [Tally]) {
           <i class="tint" style.opacity={F64(bands.strength_of(F32(tally.minutes_saved())))}></i>
           <span>{layout.neighborhoods[k]}</span>
           <b>
-            if tally.drivers == 0 { "no trips" } else { "{effect(tally.minutes_saved())}" }
+            if tally.drivers == 0 { "no trips" } else { "{minutes.effect(tally.minutes_saved())}" }
           </b>
         </li>
       }
@@ -69,7 +66,7 @@ view Everyone(people: People, on.follow: Person) {
       if people.worst_off is some(worst) {
         <p>
           "{title_of(worst.person)}, loses most: "
-          <b class="lost">{minutes(-worst.tally.ticks_saved())}</b>
+          <b class="lost">{minutes.words_for_ticks(-worst.tally.ticks_saved())}</b>
           ", with a week of {both_cities(worst.tally)}."
         </p>
         <button class="small" on.click={on.follow(worst.person)}>
@@ -83,7 +80,8 @@ view Everyone(people: People, on.follow: Person) {
 }
 
 fn both_cities(tally: Tally) -> Text {
-  "{minutes(tally.unmetered.total)} without meters and {minutes(tally.metered.total)} with"
+  without = minutes.words_for_ticks(tally.unmetered.total)
+  "{without} without meters and {minutes.words_for_ticks(tally.metered.total)} with"
 }
 
 pub view FollowedDriver(week: Week) {

@@ -1,7 +1,7 @@
 // A dialog that tries the city at several levels of traffic and several targets.
 import widgets/dialog
 import ../comparison { Tally, Twin }
-import ../report { effect }
+import ../minutes
 import ../study { Setting, Trial }
 import ./editor
 import ./stage
@@ -72,7 +72,7 @@ view Sweep(title: Str, settings: [Setting], found: Map<Setting, Tally>, on.pick:
         <span class="setting">{setting.label()}</span>
         if found.get(setting) is some(tally) {
           <Bars tally={tally} longest={max(@longest, 1.0)}/>
-          <span class="effect">{effect(tally.minutes_saved())}</span>
+          <span class="effect">{minutes.effect(tally.minutes_saved())}</span>
         } else {
           <span class="muted">"Running…"</span>
         }
@@ -82,22 +82,22 @@ view Sweep(title: Str, settings: [Setting], found: Map<Setting, Tally>, on.pick:
 }
 
 fn slower_trip(tally: Tally) -> F64 {
-  tally.minutes_each(max(tally.metered.total, tally.unmetered.total))
+  max(tally.minutes_a_trip(:metered), tally.minutes_a_trip(:unmetered))
 }
 
 view Bars(tally: Tally, longest: F64) {
   <span class="bars">
     for twin in Twin.all {
       spent = tally.spent(twin)
-      minutes = tally.minutes_each(spent.total)
+      trip = tally.minutes_a_trip(twin)
       <span class="line {twin.name}">
-        <span class="bar" style.width="{80.0 * minutes / longest}%">
+        <span class="bar" style.width="{80.0 * trip / longest}%">
           <span
             class="bar waiting"
             style.width="{100 * spent.waiting / max(spent.total, 1)}%"
           ></span>
         </span>
-        {minutes.to_fixed(1)}
+        {minutes.figure(trip)}
       </span>
     }
   </span>

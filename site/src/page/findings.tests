@@ -1,7 +1,7 @@
 import test_tabs { BrowserTab, css, wait }
 import ../plan { Plan }
 import ../report { Report }
-import ../samples { played_to_end }
+import ../samples { played_to_end, printed_average }
 import ../towns { Town }
 import ../viewer/readings { shows }
 import ../viewer/steps { choose_town, go_to_next_rush, open_paused, pause_at }
@@ -19,10 +19,9 @@ test "the study fills in each setting's result, and picking one plays it" {
   var plan = Town.ringtown.plan()
   plan.demand = 90
   city = Report.of(played_to_end(plan)).city
-  expect tab.texts(css(".effect"))[3] == effect(city.minutes_saved())
+  expect tab.texts(css(".effect"))[3] == minutes.effect(city.minutes_saved())
   for twin in Twin.all {
-    expect tab.texts(css(".line.{twin.name}"))[3]
-      == city.minutes_each(city.spent(twin).total).to_fixed(1)
+    expect tab.texts(css(".line.{twin.name}"))[3] == printed_average(city, twin)
   }
 
   tab.click(css(".setting", text: "90%"))
@@ -63,10 +62,9 @@ fn width_of(tab: BrowserTab, selector: Str) -> F64 {
 // Whether a row of the study has the figures that playing a whole round of a plan ends with.
 fn row_shows(tab: BrowserTab, row: Size, plan: Plan, round: Size) -> Bool {
   city = Report.of(played_to_end(plan, round)).city
-  tab.texts(css(".effect"))[row] == effect(city.minutes_saved())
+  tab.texts(css(".effect"))[row] == minutes.effect(city.minutes_saved())
     and Twin.all.all(
-      twin => tab.texts(css(".line.{twin.name}"))[row]
-        == city.minutes_each(city.spent(twin).total).to_fixed(1)
+      twin => tab.texts(css(".line.{twin.name}"))[row] == printed_average(city, twin)
     )
 }
 
@@ -128,10 +126,10 @@ test "a row that's picked after a long read plays the rush that it measured" {
   tab.click("1×")
   tab.click("When do meters help?")
   wait(60s)
-  minutes = tab.texts(css(".line.metered"))[3]
+  promised = tab.texts(css(".line.metered"))[3]
   tab.click(css(".setting", text: "90%"))
   wait(5s)
-  expect tab.is_visible("Day 1, evening") and tab.texts(css(".metered .average")) == [minutes]
+  expect tab.is_visible("Day 1, evening") and tab.texts(css(".metered .average")) == [promised]
 }
 
 test "the study starts again if another tab changes the city" {

@@ -2,6 +2,7 @@
 import icons { Icon }
 import widgets/menus
 import ../comparison { Twin }
+import ../minutes
 import ../towns { Town }
 import ./editor
 import ./findings { Findings }
@@ -49,7 +50,7 @@ view BothAverages() {
         <dt>{twin.title}</dt>
         <dd>
           <b>
-            if @city.drivers == 0 { "–" } else { "{@city.minutes_a_trip(twin).to_fixed(1)}" }
+            if @city.drivers == 0 { "–" } else { "{minutes.figure(@city.minutes_a_trip(twin))}" }
           </b>
           if stage.report.is_over { " min a trip" } else { " min a trip so far" }
         </dd>

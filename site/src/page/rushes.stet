@@ -2,7 +2,7 @@
 import fields
 import extra/data_table
 import ../comparison { Tally }
-import ../report { effect }
+import ../minutes
 import ../week { Outcome }
 
 data RushRow { round: Int, title: Text, unmetered: Text, metered: Text, saving: Text }
@@ -43,9 +43,9 @@ fn row_of(rush: Outcome, round: Size) -> RushRow {
   RushRow {
     round,
     title: rush.title(),
-    unmetered: city.minutes_a_trip(:unmetered).to_fixed(1),
-    metered: city.minutes_a_trip(:metered).to_fixed(1),
-    saving: effect(city.minutes_saved()),
+    unmetered: minutes.figure(city.minutes_a_trip(:unmetered)),
+    metered: minutes.figure(city.minutes_a_trip(:metered)),
+    saving: minutes.effect(city.minutes_saved()),
   }
 }
 

@@ -3,7 +3,7 @@ import icons { Icon }
 import widgets/dialog
 import ../change { Change }
 import ../comparison { Twin }
-import ../report { effect }
+import ../minutes
 import ../scenario { Person }
 import ../summary { Summary }
 import ../week { rush_count }
@@ -88,16 +88,16 @@ view Totals(summary: Summary) {
     for twin in Twin.all {
       <div class={twin.name}>
         <dt>"{twin.title}, a trip"</dt>
-        <dd>"{@city.minutes_a_trip(twin).to_fixed(1)} min"</dd>
+        <dd>{minutes.words(@city.minutes_a_trip(twin))}</dd>
       </div>
     }
     <div class={tone_of(@city)}>
       <dt>"The average trip"</dt>
-      <dd>{effect(@city.minutes_saved())}</dd>
+      <dd>{minutes.effect(@city.minutes_saved())}</dd>
     </div>
     <div class="waiting">
       <dt>"Ramp wait, with meters"</dt>
-      <dd>"{@city.minutes_each(@city.metered.waiting).to_fixed(1)} min"</dd>
+      <dd>{minutes.words(@city.minutes_waiting(:metered))}</dd>
     </div>
   </dl>
 }
