@@ -1,11 +1,12 @@
-// Plays one rush after another. A rush is fixed by its plan and its day, so going back in time, or
-// changing the plan, is just a matter of running it again.
+// Plays one rush after another. A rush is fixed by its plan and its round, so going back in time,
+// or changing the plan, is just a matter of running it again.
 import ./commute
 import ./comparison { Comparison }
 import ./fleet { Rush }
 import ./history { History }
 import ./plan { Plan }
 import ./ring { ticks_per_minute }
+import ./rounds
 import ./route { Route }
 import ./scenario { Scenario }
 
@@ -20,8 +21,8 @@ const bookmark_ticks = most_steps_at_once
 
 const end_of_time = 1e9
 
-// Rounds count the rushes from the first evening. `goal` is the tick to be shown, which the
-// comparison may still be catching up with, and `rested` is the seconds since the rush ended.
+// `goal` is the tick to be shown, which the comparison may still be catching up with, and `rested`
+// is the seconds since the rush ended.
 pub type Playback {
   pub readonly plan: Plan,
   pub readonly round: Size,
@@ -75,15 +76,12 @@ pub proof fn ends_alike(a: Playback, b: Playback) {
 pub fn Playback.new(take plan: Plan, round: Size = 0) -> Playback {
   claim identical(result.plan, plan) and result.round == round and result.comparison.tick() == 0
 
-  rush: Rush = if round % 2 == 0 { :evening } else { :morning }
-  scenario = commute.scenario_for(plan, rush, u32.wrap(day_of(round)))
+  scenario = rounds.scenario_of(plan, round)
   routes = plan.ramps.map(ramp => ramp.route())
   Playback { plan, round, comparison: Comparison(scenario), routes }
 }
 
-fn day_of(round: Size) -> Size { (round + 1) / 2 + 1 }
-
-pub fn Playback.day(self) -> Size { day_of(@round) }
+pub fn Playback.day(self) -> Size { rounds.day_of(@round) }
 
 pub fn Playback.rush(self) -> Rush { @comparison.scenario().rush }
 

@@ -5,11 +5,11 @@ import ./fleet { Census, Rush }
 import ./layout
 import ./minutes
 import ./playback { Playback }
+import ./rounds
 
 // A driver belongs to the neighborhood that they live in, whichever way they're going.
 pub data Report {
-  rush: Rush,
-  day: Size,
+  round: Size,
   tick: Size,
   is_over: Bool,
   trips: Size,
@@ -24,14 +24,14 @@ pub fn Report.of(playback: Playback) -> Report {
     result.census(twin) == playback.comparison.traffic(twin).fleet.census()
   }
 
-  // Its rush and day are all that it takes to run this very rush again, as the study does.
+  // Its round is all that it takes to run this very rush again, as the study does.
+  claim result.round == playback.round
   claim playback.comparison.scenario()
-    == commute.scenario_for(playback.plan, result.rush, u32.wrap(result.day))
+    == commute.scenario_for(playback.plan, result.rush(), u32.wrap(result.day()))
 
   comparison = playback.comparison
   Report {
-    rush: playback.rush(),
-    day: playback.day(),
+    round: playback.round,
     tick: comparison.tick(),
     is_over: playback.is_over(),
     trips: comparison.scenario().trips.size,
@@ -47,6 +47,10 @@ fn residents_of(comparison: Comparison, neighborhood: Size) -> Tally {
   comparison.tally(car => layout.blocks[trips[car].home].neighborhood == neighborhood)
 }
 
+pub fn Report.rush(self) -> Rush { rounds.rush_of(@round) }
+
+pub fn Report.day(self) -> Size { rounds.day_of(@round) }
+
 pub fn Report.census(self, twin: Twin) -> Census {
   if twin == :metered { @metered } else { @unmetered }
 }
@@ -60,7 +64,8 @@ pub fn Report.verdict(self) -> Text {
   if @city.drivers == 0 { return "The rush is about to begin." }
 
   saved = @city.minutes_saved()
-  (amount, goal) = (minutes.words(saved.abs()), if @rush == :evening { "home" } else { "to work" })
+  (amount, goal) =
+    (minutes.words(saved.abs()), if @rush() == :evening { "home" } else { "to work" })
   if minutes.is_too_small_to_show(saved) {
     return if @is_over {
       "Meters made no difference."

@@ -25,7 +25,7 @@ test "and in the morning too, when they set out from there" {
   plan.paint(layout.point(0, 0), 200, :jobs)
   plan.paint(layout.point(0.75, 130), 12, :homes)
   report = Report.of(played(plan, 900, round: 1))
-  expect report.rush == :morning and report.city.drivers > 0
+  expect report.rush() == :morning and report.city.drivers > 0
   expect report.neighborhoods[9] == report.city
 }
 
@@ -44,7 +44,7 @@ test "the verdict says who came out ahead, and by how much" {
     == "So far, the average driver has waited 0.2 min on a ramp and lost 4.5 min overall."
   expect Report { ..winning, is_over: true }.verdict()
     == "With meters, the average driver waited 1.5 min on a ramp and got home 4.5 min sooner."
-  expect Report { ..losing, is_over: true, rush: :morning }.verdict()
+  expect Report { ..losing, is_over: true, round: 1 }.verdict()
     == "With meters, the average driver waited 0.2 min on a ramp and got to work 4.5 min later."
   expect tied.verdict() == "So far, meters make no difference."
   expect report_at(Town.meadow.plan(), 10).verdict().starts_with("Nobody takes the freeway")

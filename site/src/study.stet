@@ -1,9 +1,9 @@
 // Runs a whole rush at each of several settings, to find when meters help a city and when not.
-import ./commute
 import ./comparison { Comparison, Tally }
-import ./fleet { Rush }
 import ./meter { Target }
 import ./plan { Demand, Plan }
+import ./playback { Playback }
+import ./rounds
 
 pub type Setting = demand(Demand) | target(Target)
 
@@ -39,14 +39,14 @@ pub fn Setting.label(self) -> Text {
 // One rush at one setting, which is run a little at a time so that the page stays live.
 pub type Trial { comparison: Comparison }
 
-pub fn Trial.new(take plan: Plan, setting: Setting, rush: Rush, day: Size) -> Trial {
+pub fn Trial.new(take plan: Plan, setting: Setting, round: Size) -> Trial {
   claim result.comparison.tick() == 0
-  claim result.comparison.scenario()
-    == commute.scenario_for(applied(old plan, setting), rush, u32.wrap(day))
 
-  Trial {
-    comparison: Comparison(commute.scenario_for(applied(plan, setting), rush, u32.wrap(day))),
-  }
+  // It's the very rush that someone would watch in that round, with that setting.
+  claim result.comparison.scenario()
+    == Playback(applied(old plan, setting), round).comparison.scenario()
+
+  Trial { comparison: Comparison(rounds.scenario_of(applied(plan, setting), round)) }
 }
 
 // Returns the result, once there is one.

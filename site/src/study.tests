@@ -3,7 +3,7 @@ import ./samples { played_to_end }
 import ./towns { Town }
 
 fn result_of(setting: Setting, plan: Plan = Town.ringtown.plan()) -> Tally {
-  var trial = Trial(plan, setting, :evening, 1)
+  var trial = Trial(plan, setting, 0)
   loop {
     if trial.advance() is some(tally) { return tally }
   }

@@ -47,7 +47,7 @@ fn timed_trip(comparison: Comparison, car: Car) -> TimedTrip {
   }
 }
 
-pub fn Outcome.title(self) -> Text { "Day {@report.day} {@report.rush.name}" }
+pub fn Outcome.title(self) -> Text { "Day {@report.day()} {@report.rush().name}" }
 
 // The same people drive in every rush, so the first tells whether anyone takes the freeway.
 pub fn has_drivers(plan: Plan) -> Bool { not Playback(plan).comparison.scenario().trips.is_empty() }
@@ -58,8 +58,8 @@ pub type Week { pub readonly plan: Plan, pub readonly rushes: List<Outcome> = []
   // They run from Day 1 evening to Day 6 morning, and none is cut short.
   claim every round, rush in @rushes {
     rush.report.is_over
-      and rush.report.day == (round + 3) / 2
-      and (rush.report.rush == :evening) == (round % 2 == 0)
+      and rush.report.day() == (round + 3) / 2
+      and (rush.report.rush() == :evening) == (round % 2 == 0)
   }
 
 pub fn Week.new(plan: Plan) -> Week {

@@ -24,7 +24,7 @@ pub view Timeline(history: History, report: Report) {
       <input
         type="range"
         aria-label="Time"
-        aria-valuetext={clock(report.rush, report.tick)}
+        aria-valuetext={clock(report.rush(), report.tick)}
         min="0"
         max={@minutes}
         value={@minute}
@@ -34,7 +34,7 @@ pub view Timeline(history: History, report: Report) {
     </div>
     <div class="axis">
       for part in 0..=2 {
-        <span>{clock(report.rush, @minutes * ticks_per_minute * part / 2)}</span>
+        <span>{clock(report.rush(), @minutes * ticks_per_minute * part / 2)}</span>
       }
     </div>
   </figure>

@@ -15,7 +15,7 @@ pub view Findings(on.close) {
 
     @found = Map()
     for setting in study.demands + study.targets {
-      tally = await result_of(Trial(editor.plan, setting, stage.report.rush, stage.report.day))
+      tally = await result_of(Trial(editor.plan, setting, stage.report.round))
       @found[setting] = tally
     }
   }
@@ -28,7 +28,7 @@ pub view Findings(on.close) {
   <dialog.Dialog class="findings" aria-label="When do meters help?" on.close={on.close()}>
     <h2 tabindex="-1" autofocus>"When do meters help?"</h2>
     <p class="muted">
-      "Each pair of bars is your city's average trip over the whole {stage.report.rush.name} rush, "
+      "Each pair of bars is your city's average trip over the whole {stage.report.rush().name} rush, "
       <b class="unmetered">"without meters"</b> " and " <b class="metered">"with them"</b>
       ". The "
       <b class="waiting">"amber"</b>

@@ -10,8 +10,8 @@ pub view Transport() {
 
   <div class="transport">
     <p class="clock">
-      <b>{clock(@report.rush, @report.tick)}</b>
-      <span>"Day {@report.day}, {@report.rush.name}"</span>
+      <b>{clock(@report.rush(), @report.tick)}</b>
+      <span>"Day {@report.day()}, {@report.rush().name}"</span>
     </p>
     <div class="row">
       <button
