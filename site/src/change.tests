@@ -38,10 +38,10 @@ test "each side adds up the trips that the other city has too" {
       (played_to_end(before, round).comparison, played_to_end(now, round).comparison)
     for (side, own, other) in [(change.before, earlier, later), (change.now, later, earlier)] {
       trips = own.scenario().trips
-      shared = own.tally(car => other.scenario().trips.any(trip => {
-        (trip.home, trip.resident, trip.job)
-          == (trips[car].home, trips[car].resident, trips[car].job)
-      }))
+      shared = own.tally(
+        car => other.scenario().trips
+          .any(trip => (trip.person, trip.job) == (trips[car].person, trips[car].job))
+      )
 
       expect side.rushes[round] == shared and change.counted.size == shared.drivers
       expect side.left_out == trips.size - shared.drivers

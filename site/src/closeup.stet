@@ -19,7 +19,7 @@ pub type Subject = ramp(Cell) | driver(Person)
 pub fn subject_at(playback: Playback, at: Vec2) -> Subject? {
   if ramp_at(playback.plan, at) is some(cell) { return :ramp(cell) }
   block = try layout.block_at(at)
-  next_driver(playback, trip => trip.home == block or trip.job == block)
+  next_driver(playback, trip => trip.person.home == block or trip.job == block)
 }
 
 pub fn ramp_at(plan: Plan, at: Vec2) -> Cell? { plan.ramps[try plan.ramp_near(at, 6)].cell }
@@ -28,7 +28,7 @@ pub fn ramp_at(plan: Plan, at: Vec2) -> Cell? { plan.ramps[try plan.ramp_near(at
 pub fn next_driver(playback: Playback, counts: fn(Trip) -> Bool) -> Subject? {
   trips = playback.comparison.scenario().trips.filter(trip => counts(trip))
   next = trips.first_where(trip => trip.departs >= playback.comparison.tick()) else trips.last()
-  :driver((try next).driver())
+  :driver((try next).person)
 }
 
 pub type Closeup =
@@ -56,10 +56,9 @@ pub fn Subject.closeup(self, playback: Playback) -> Closeup? {
 // A person's card has their name, and shows their own trip whenever they have one.
 spec fn is_about(card: Closeup, person: Person, trips: [Trip]) -> Bool {
   match card {
-    :driver(driver) =>
-      driver.title == title_of(person) and trips.get(driver.car)?.driver() == person
+    :driver(driver) => driver.title == title_of(person) and trips.get(driver.car)?.person == person
     :off_freeway(title, _) => title == title_of(person)
-      and every trip in trips { trip.driver() != person }
+      and every trip in trips { trip.person != person }
     :ramp(_) => false
   }
 }
@@ -128,7 +127,7 @@ pub fn why_off_freeway(plan: Plan, person: Person) -> Str {
 
 fn driver_closeup(playback: Playback, car: Car) -> DriverCloseup {
   comparison = playback.comparison
-  person = comparison.scenario().trips[car].driver()
+  person = comparison.scenario().trips[car].person
   is_over = Twin.all.all(twin => comparison.traffic(twin).drivers[car].arrived_at is not none)
   DriverCloseup {
     car,

@@ -14,7 +14,7 @@ test "a tap picks a ramp, or someone from that block, and nothing in the lake or
   at = layout.point(0.66, 71.5)
   expect subject_at(playback, at) is some(subject)
     and card_of(subject, playback).1 is some(trip)
-    and trip.home == layout.block_at(at)
+    and trip.person.home == layout.block_at(at)
     and trip.departs >= 100
   expect subject_at(playback, Vec2.zero()) is none
   expect subject_at(playback, layout.point(0.69, 140.5)) is none
@@ -77,18 +77,18 @@ test "someone who makes no freeway trip is told why" {
   trip = Playback(ringtown).comparison.scenario().trips[0]
   var next_door = copy ringtown, no_home = copy ringtown
   var no_jobs = copy ringtown, no_ramps = copy ringtown
-  no_home.set_use(trip.home, :park)
+  no_home.set_use(trip.person.home, :park)
   no_jobs.paint(Vec2.zero(), 200, :homes)
   for k, ramp in ringtown.ramps {
     no_ramps.remove_ramp(ramp.cell)
     if k != trip.exit { next_door.remove_ramp(ramp.cell) }
   }
 
-  expect reason_for(trip.driver(), ringtown) is none
-  expect reason_for(trip.driver(), next_door)
+  expect reason_for(trip.person, ringtown) is none
+  expect reason_for(trip.person, next_door)
     == "They live and work by the same ramp, so they don't take the freeway."
   for plan in [no_home, no_jobs, no_ramps, Town.meadow.plan()] {
-    expect reason_for(trip.driver(), plan) == "They aren't driving in this city."
+    expect reason_for(trip.person, plan) == "They aren't driving in this city."
   }
 }
 
@@ -165,10 +165,11 @@ type Changes = List<Change> where it.size <= 5
 // Paint often misses one person, so some of it is aimed at the ends of their trip.
 fn Change.make(self, edit plan: Plan, trip: Trip) {
   match self {
-    :paint_home(use) => plan.set_use(trip.home, use)
+    :paint_home(use) => plan.set_use(trip.person.home, use)
     :paint_job(use) => plan.set_use(trip.job, use)
     :paint_anywhere(bearing, use) => plan.paint(layout.point(F32(bearing) / 256, 100), 50, use)
-    :draw_ramp(cell) => plan.add_ramp(DrawnRamp { cell, foot: layout.blocks[trip.home].center() })
+    :draw_ramp(cell) =>
+      plan.add_ramp(DrawnRamp { cell, foot: layout.blocks[trip.person.home].center() })
     :remove_ramp(k) => if not plan.ramps.is_empty() {
       plan.remove_ramp(plan.ramps[Int(k) % plan.ramps.size].cell)
     }
@@ -198,14 +199,14 @@ test "in any rush and after any changes, the card is of the person who was picke
   subject = next_driver(first, trip => trip.departs >= moment) else return
   (title, some(picked)) = card_of(subject, first) else panic("no trip")
   (later_title, some(usual)) = card_of(subject, Playback(plan, round)) else panic("no trip")
-  expect later_title == title and (usual.home, usual.job) == (picked.home, picked.job)
+  expect later_title == title and (usual.person.home, usual.job) == (picked.person.home, picked.job)
 
   for change in changes {
     change.make(edit plan, picked)
     (name, shown) = card_of(subject, Playback(plan, round))
     expect name == title
     if shown is some(trip) {
-      expect (trip.home, trip.departs) == (usual.home, usual.departs)
+      expect (trip.person.home, trip.departs) == (usual.person.home, usual.departs)
     }
   }
 }

@@ -27,16 +27,17 @@ pub fn scenario_for(plan: Plan, rush: Rush, day: u32) -> Scenario {
   luck = Dice(day).of(Int(rush))
   ramp_of = List.filled_by(plan.uses.size, block => plan.ramp_for(block))
   var trips = List<Trip>()
-  for (home, job, person) in commuters(plan) {
+  for commuter in commuters(plan) {
     invariant every trip in trips { is_commute(trip, plan, rush) }
 
-    (from, to) = if rush == :morning { (home, job) } else { (job, home) }
+    (person, job) = (commuter.person, commuter.job)
+    (from, to) = if rush == :morning { (person.home, job) } else { (job, person.home) }
     (some(entrance), some(exit)) = (ramp_of[from], ramp_of[to]) else continue
 
     // Someone who lives and works by the same ramp has no use for the freeway.
     if entrance == exit { continue }
-    departs = departure(luck.of(home).of(person))
-    trips.push(Trip { departs, entrance, exit, home, job, resident: person })
+    departs = departure(luck.of(person.home).of(person.number))
+    trips.push(Trip { departs, entrance, exit, person, job })
   }
 
   ramps = plan.ramps.map(ramp => Ramp {
@@ -57,25 +58,29 @@ spec fn is_commute(trip: Trip, plan: Plan, rush: Rush) -> Bool {
     (trip.exit, trip.entrance)
   }
 
-  plan.uses.get(trip.home) == Use.homes
+  plan.uses.get(trip.person.home) == Use.homes
     and plan.uses.get(trip.job) == Use.jobs
-    and plan.ramp_for(trip.home) == by_home
+    and plan.ramp_for(trip.person.home) == by_home
     and plan.ramp_for(trip.job) == by_job
     and by_home != by_job
 }
 
-// The home and job of everyone in the city, and their number among their neighbors.
-fn commuters(plan: Plan) -> List<(Size, Size, Size)> {
-  claim every (home, job, _) in result {
-    plan.uses.get(home) == Use.homes and plan.uses.get(job) == Use.jobs
+// `job` is a block.
+data Commuter { person: Person, job: Size }
+
+// Everyone in the city who drives to work, by the freeway or not.
+fn commuters(plan: Plan) -> List<Commuter> {
+  claim every commuter in result {
+    plan.uses.get(commuter.person.home) == Use.homes and plan.uses.get(commuter.job) == Use.jobs
   }
 
   jobs = job_blocks(plan)
-  var found = List<(Size, Size, Size)>()
+  var found = List<Commuter>()
   if jobs.is_empty() { return found }
   for home in 0..plan.uses.size {
     for number in 0..drivers_from(plan, home) {
-      found.push((home, favorite(jobs, Person { home, number }), number))
+      person = Person { home, number }
+      found.push(Commuter { person, job: favorite(jobs, person) })
     }
   }
 

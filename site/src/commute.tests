@@ -14,22 +14,22 @@ test "the evening's trips are the morning's, the other way" {
   there = scenario_for(plan, :morning, 1).trips
   back = scenario_for(plan, :evening, 1).trips
   expect there.size > 1000
-  expect there.map(trip => (trip.home, trip.job, trip.entrance, trip.exit)).sorted()
-    == back.map(trip => (trip.home, trip.job, trip.exit, trip.entrance)).sorted()
+  expect there.map(trip => (trip.person.home, trip.job, trip.entrance, trip.exit)).sorted()
+    == back.map(trip => (trip.person.home, trip.job, trip.exit, trip.entrance)).sorted()
 
   for trip in there {
-    expect plan.uses[trip.home] == :homes and plan.uses[trip.job] == :jobs
-    expect plan.ramp_for(trip.home) == trip.entrance and trip.entrance != trip.exit
+    expect plan.uses[trip.person.home] == :homes and plan.uses[trip.job] == :jobs
+    expect plan.ramp_for(trip.person.home) == trip.entrance and trip.entrance != trip.exit
   }
 }
 
 // The ticks at which each block's drivers set out.
 fn timetable(scenario: Scenario) -> Set<(Size, Size)> {
-  Set.of(scenario.trips.map(trip => (trip.home, trip.departs)))
+  Set.of(scenario.trips.map(trip => (trip.person.home, trip.departs)))
 }
 
 fn commutes(scenario: Scenario) -> List<(Size, Size)> {
-  scenario.trips.map(trip => (trip.home, trip.job)).sorted()
+  scenario.trips.map(trip => (trip.person.home, trip.job)).sorted()
 }
 
 test "each rush has its own luck and its own times of leaving, and the same commutes" {
@@ -41,7 +41,8 @@ test "each rush has its own luck and its own times of leaving, and the same comm
     times = timetable(today)
     for earlier in rushes[..later] {
       expect today.luck != earlier.luck and commutes(today) == commutes(earlier)
-      expect earlier.trips.count(trip => times.has((trip.home, trip.departs))) < times.size / 10
+      expect earlier.trips.count(trip => times.has((trip.person.home, trip.departs)))
+        < times.size / 10
     }
   }
 }
@@ -54,7 +55,7 @@ test "the second morning isn't played again as the third evening" {
 test "drivers get on and off by the ramps whose feet are nearest" {
   plan = Town.ringtown.plan()
   for trip in scenario_for(plan, :morning, 2).trips {
-    for (block, used) in [(trip.home, trip.entrance), (trip.job, trip.exit)] {
+    for (block, used) in [(trip.person.home, trip.entrance), (trip.job, trip.exit)] {
       center = layout.blocks[block].center()
       nearest = (plan.ramps[used].foot - center).length()
       expect plan.ramps.all(ramp => (ramp.foot - center).length() >= nearest)
@@ -104,7 +105,7 @@ test "one more block of jobs leaves nearly everyone their job, and their time to
 
   // Only those whose old or new job is by their own ramp are missing from one of the two rushes.
   times = timetable(after)
-  expect before.trips.count(trip => times.has((trip.home, trip.departs))) > 1600
+  expect before.trips.count(trip => times.has((trip.person.home, trip.departs))) > 1600
 }
 
 type BlockNumber = Int where 0 <= it < layout.blocks.size
@@ -114,12 +115,12 @@ test "painting a block changes nobody's job, except to that block or from it" (
   use: Use,
 ) {
   var plan = Town.ringtown.plan()
-  old_jobs = Map.of(commuters(plan), ((home, job, person)) => ((home, person), job))
+  old_jobs = Map.of(commuters(plan), commuter => (commuter.person, commuter.job))
   plan.paint(layout.blocks[block].center(), 1, use)
-  for (home, job, person) in commuters(plan) {
-    if home == block { continue }
-    expect old_jobs.get((home, person)) is some(was)
-      and (job == was or job == block or was == block)
+  for commuter in commuters(plan) {
+    if commuter.person.home == block { continue }
+    expect old_jobs.get(commuter.person) is some(was)
+      and (commuter.job == was or commuter.job == block or was == block)
   }
 }
 
@@ -131,7 +132,7 @@ test "a commuter has one trip to their own job, unless that's by their own ramp"
   var city = town.plan()
   city.demand = demand
   trips = scenario_for(city, :morning, 2).trips
-  job_driven_to = Map.of(trips, trip => (trip.driver(), trip.job))
+  job_driven_to = Map.of(trips, trip => (trip.person, trip.job))
   expect job_driven_to.size == trips.size
   for home in 0..layout.blocks.size by 7 {
     for number in 0..12 {
@@ -149,7 +150,7 @@ test "every block of jobs gets about its share of the workers" {
   share = people.size / plan.uses.count(use => use == :jobs)
   for block, use in plan.uses {
     if use == :jobs {
-      expect share / 3 < people.count(((_, job, _)) => job == block) < share * 2
+      expect share / 3 < people.count(commuter => commuter.job == block) < share * 2
     }
   }
 }

@@ -44,7 +44,7 @@ pub fn Report.of(playback: Playback) -> Report {
 
 fn residents_of(comparison: Comparison, neighborhood: Size) -> Tally {
   trips = comparison.scenario().trips
-  comparison.tally(car => layout.blocks[trips[car].home].neighborhood == neighborhood)
+  comparison.tally(car => layout.blocks[trips[car].person.home].neighborhood == neighborhood)
 }
 
 pub fn Report.rush(self) -> Rush { rounds.rush_of(@round) }

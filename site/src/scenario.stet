@@ -19,18 +19,14 @@ pub fn Ramp.ticks_to_light(self) -> Size { @storage / (2 * ring.top_speed) }
 // them is the same in every rush and every city.
 pub data Person { home: Size, number: Size }
 
-// `entrance` and `exit` are ramps, `home` and `job` are blocks of the city, and `resident` is the
-// driver's number at home.
+// `entrance` and `exit` are ramps, and `job` is a block of the city.
 pub data Trip {
   departs: Size,
   entrance: Size,
   exit: Size,
-  home: Size = 0,
+  person: Person = Person { home: 0, number: 0 },
   job: Size = 0,
-  resident: Size = 0,
 }
-
-pub fn Trip.driver(self) -> Person { Person { home: @home, number: @resident } }
 
 // Car number n makes trip number n.
 pub type Scenario {
@@ -69,7 +65,7 @@ pub fn Scenario.new(
 
 // The car that a person drives in this rush, if they take the freeway.
 pub fn Scenario.car_of(self, person: Person) -> Car? {
-  @trips.find_where(trip => trip.driver() == person)
+  @trips.find_where(trip => trip.person == person)
 }
 
 // How many cells a trip covers on the freeway.

@@ -18,7 +18,7 @@ fn noted_trips(plan: Plan) -> List<Noted> {
       (plain, metered) = (comparison.unmetered.drivers[car], comparison.metered.drivers[car])
       left_at = trip.departs + 1
       noted.push(Noted {
-        person: trip.driver(),
+        person: trip.person,
         round,
         ramp: ramp.cell,
         without: (plain.arrived_at else panic("not there")) - left_at,

@@ -22,16 +22,16 @@ fn Outcome.of(playback: Playback) -> Outcome {
 
   // Everyone who drove is there with their own trip, and nobody else is.
   spec driven = playback.comparison.scenario().trips
-  claim every trip in driven { result.trips.has(trip.driver()) }
+  claim every trip in driven { result.trips.has(trip.person) }
   claim every person, timed in result.trips {
     any car, trip in driven {
-      trip.driver() == person and timed == timed_trip(playback.comparison, car)
+      trip.person == person and timed == timed_trip(playback.comparison, car)
     }
   }
 
   var trips = Map<Person, TimedTrip>()
   for car, trip in playback.comparison.scenario().trips {
-    trips[trip.driver()] = timed_trip(playback.comparison, car)
+    trips[trip.person] = timed_trip(playback.comparison, car)
   }
 
   Outcome { report: Report.of(playback), trips }

@@ -26,9 +26,9 @@ test "each rush ends as it does for someone who just sits and watches" {
     expect rush.report == Report.of(playback) and rush.trips.size == rush.report.trips > 0
 
     scenario = playback.comparison.scenario()
-    expect rush.trips.keys() == scenario.trips.map(trip => trip.driver())
+    expect rush.trips.keys() == scenario.trips.map(trip => trip.person)
     for car, trip in scenario.trips {
-      expect rush.trips.get(trip.driver()) == TimedTrip {
+      expect rush.trips.get(trip.person) == TimedTrip {
         job: trip.job,
         entrance: plan.ramps[trip.entrance].cell,
         tally: playback.comparison.tally(other => other == car),

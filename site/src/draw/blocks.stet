@@ -16,9 +16,9 @@ pub data Lot { block: layout.Block, use: Use, presence: F32, seed: i32 }
 pub fn lots(uses: [Use], traffic: Traffic) -> List<Lot> {
   var drivers = List.filled(uses.size, 0), present = List.filled(uses.size, 0)
   for car, trip in traffic.scenario.trips {
-    drivers[trip.home] += 1
+    drivers[trip.person.home] += 1
     drivers[trip.job] += 1
-    if traffic.fleet.places[car] is :home { present[trip.home] += 1 }
+    if traffic.fleet.places[car] is :home { present[trip.person.home] += 1 }
     if traffic.fleet.places[car] is :work { present[trip.job] += 1 }
   }
 

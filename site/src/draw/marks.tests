@@ -20,7 +20,7 @@ test "a driver's marks stay on their home and job in the next rush, and when the
   evening = played(ringtown, 0)
   trip = evening.comparison.scenario().trips[0]
   subject = closeup.next_driver(evening, _ => true) else panic("nobody")
-  (home, job) = (layout.blocks[trip.home].center(), layout.blocks[trip.job].center())
+  (home, job) = (layout.blocks[trip.person.home].center(), layout.blocks[trip.job].center())
   var one_ramp = copy ringtown
   for ramp in ringtown.ramps[1..] { one_ramp.remove_ramp(ramp.cell) }
 
