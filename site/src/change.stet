@@ -3,11 +3,11 @@ import ./comparison { Tally }
 import ./scenario { Person }
 import ./week { Outcome, Week, has_no_repeats, rush_count }
 
-// One city's part. `rushes` adds up the people who count, and `left_out` is how many others take
-// its freeway.
-pub data Side { rushes: List<Tally>, left_out: Size }
+// One city's week, for just the people who count. `rushes` adds them up, and `left_out` is how many
+// others take its freeway.
+pub data CountedWeek { rushes: List<Tally>, left_out: Size }
 
-pub data Change { counted: List<Person>, before: Side, now: Side }
+pub data Change { counted: List<Person>, before: CountedWeek, now: CountedWeek }
 
 // This is none until both weeks are whole.
 pub fn Change.between(before: Week, now: Week) -> Change? {
@@ -22,14 +22,14 @@ pub fn Change.between(before: Week, now: Week) -> Change? {
 
   claim if result is some(change) { has_no_repeats(change.counted) }
 
-  // Both sides add up just those people's own trips, in every rush.
+  // Both weeks add up just those people's own trips, in every rush.
   claim if result is some(change) {
     adds_up(change.before, before, change.counted) and adds_up(change.now, now, change.counted)
   }
 
   if not before.is_whole() or not now.is_whole() { return none }
   counted = now.people().filter(person => counts(before, now, person))
-  Change { counted, before: Side.of(before, counted), now: Side.of(now, counted) }
+  Change { counted, before: CountedWeek.of(before, counted), now: CountedWeek.of(now, counted) }
 }
 
 // A person's home block is part of who they are, so only their job can differ.
@@ -41,10 +41,10 @@ spec fn has_same_commute(before: Week, now: Week, person: Person) -> Bool {
   }
 }
 
-spec fn adds_up(side: Side, week: Week, people: [Person]) -> Bool {
-  side.left_out + people.size == week.people().size
-    and side.rushes.size == 10
-    and every round, tally in side.rushes { is_sum(tally, week.rushes[round], people) }
+spec fn adds_up(sums: CountedWeek, week: Week, people: [Person]) -> Bool {
+  sums.left_out + people.size == week.people().size
+    and sums.rushes.size == 10
+    and every round, tally in sums.rushes { is_sum(tally, week.rushes[round], people) }
 }
 
 spec fn is_sum(tally: Tally, rush: Outcome, people: [Person]) -> Bool {
@@ -65,11 +65,11 @@ fn counts(before: Week, now: Week, person: Person) -> Bool {
   true
 }
 
-fn Side.of(week: Week, counted: [Person]) -> Side {
+fn CountedWeek.of(week: Week, counted: [Person]) -> CountedWeek {
   require week.is_whole()
   claim adds_up(result, week, counted)
 
-  Side {
+  CountedWeek {
     rushes: week.rushes.map(rush => tally_of(rush, counted)),
     left_out: week.people().size - counted.size,
   }
@@ -101,25 +101,25 @@ pub fn Change.score(self) -> Score {
   score
 }
 
-pub table Verdict | title: Str {
-  quicker         | "Quicker"
-  slower          | "Slower"
-  no_change       | "No change"
-  too_close       | "Too close to call"
+pub table Judgment | title: Str {
+  quicker          | "Quicker"
+  slower           | "Slower"
+  no_change        | "No change"
+  too_close        | "Too close to call"
 }
 
 // One rush is largely luck, so it takes this many to be sure.
 pub const convincing_rushes = 9
 
-pub fn Change.verdict(self) -> Verdict? {
+pub fn Change.judgment(self) -> Judgment? {
   claim (result is none) == @counted.is_empty()
-  claim if result is some(verdict) {
-    (verdict == :quicker) == (@score().quicker >= 9)
-      and (verdict == :slower) == (@score().slower >= 9)
+  claim if result is some(judgment) {
+    (judgment == :quicker) == (@score().quicker >= 9)
+      and (judgment == :slower) == (@score().slower >= 9)
   }
 
-  claim if result is some(verdict) {
-    (verdict == :no_change) == every k in 0..10 {
+  claim if result is some(judgment) {
+    (judgment == :no_change) == every k in 0..10 {
       @now.rushes[k].metered.total == @before.rushes[k].metered.total
     }
   }

@@ -28,7 +28,7 @@ fn edited(seed: u32, how: Edit) -> Plan {
 }
 
 // The slow way, which watches each rush in both cities and looks for each trip in the other's.
-test "each side adds up the trips that the other city has too" {
+test "each city adds up the trips that the other city has too" {
   set_time_limit(2m)
   seed = u32(each(0..3))
   (before, now) = (village(seed), edited(seed, each(Edit.all)))
@@ -36,29 +36,29 @@ test "each side adds up the trips that the other city has too" {
   for round in 0..10 {
     (earlier, later) =
       (played_to_end(before, round).comparison, played_to_end(now, round).comparison)
-    for (side, own, other) in [(change.before, earlier, later), (change.now, later, earlier)] {
+    for (sums, own, other) in [(change.before, earlier, later), (change.now, later, earlier)] {
       trips = own.scenario().trips
       shared = own.tally(
         car => other.scenario().trips
           .any(trip => (trip.person, trip.job) == (trips[car].person, trips[car].job))
       )
 
-      expect side.rushes[round] == shared and change.counted.size == shared.drivers
-      expect side.left_out == trips.size - shared.drivers
+      expect sums.rushes[round] == shared and change.counted.size == shared.drivers
+      expect sums.left_out == trips.size - shared.drivers
     }
   }
 }
 
-test "someone who has changed jobs is left out of both sides, though they drive in both" {
+test "someone who has changed jobs is left out of both weeks, though they drive in both" {
   change = change_between(village(1), edited(1, :new_jobs))
   expect change.counted.size > 0 and change.before.left_out > 0 and change.now.left_out > 0
 }
 
-test "a city is no change from itself, and has no verdict beside an empty one" {
+test "a city is no change from itself, and has no judgment beside an empty one" {
   empty = Town.meadow.plan()
-  expect change_between(village(1), village(1)).verdict() == Verdict.no_change
+  expect change_between(village(1), village(1)).judgment() == Judgment.no_change
   for (before, now) in [(empty, village(1)), (village(1), empty), (empty, empty)] {
-    expect change_between(before, now).verdict() is none
+    expect change_between(before, now).judgment() is none
   }
 }
 
@@ -68,27 +68,28 @@ test "nothing is compared until both weeks are whole" {
 }
 
 // Each rush differs by a single tick, and would differ the other way without meters.
-fn verdict_of(quicker: Size, slower: Size) -> Verdict? {
+fn judgment_of(quicker: Size, slower: Size) -> Judgment? {
   gains = List.filled(quicker, 1) + List.filled(slower, -1) + List.filled(10 - quicker - slower, 0)
   Change {
     counted: [Person { home: 0, number: 0 }],
-    before: Side { rushes: gains.map(_ => taking(50, 50)), left_out: 0 },
-    now: Side { rushes: gains.map(gain => taking(50 - gain, 50 + gain)), left_out: 0 },
-  }.verdict()
+    before: CountedWeek { rushes: gains.map(_ => taking(50, 50)), left_out: 0 },
+    now: CountedWeek { rushes: gains.map(gain => taking(50 - gain, 50 + gain)), left_out: 0 },
+  }.judgment()
 }
 
 fn taking(metered: Int, unmetered: Int) -> Tally {
   Tally { drivers: 1, metered: Spent { total: metered }, unmetered: Spent { total: unmetered } }
 }
 
-test "it takes nine rushes for a verdict, and ten that are equal for no change" {
+test "it takes nine rushes for a judgment, and ten that are equal for no change" {
   for (many, few) in [(10, 0), (9, 1), (9, 0)] {
-    expect verdict_of(many, few) == Verdict.quicker and verdict_of(few, many) == Verdict.slower
+    expect judgment_of(many, few) == Judgment.quicker and judgment_of(few, many) == Judgment.slower
   }
 
   for (many, few) in [(8, 2), (8, 0), (5, 5), (1, 0)] {
-    expect verdict_of(many, few) == Verdict.too_close and verdict_of(few, many) == Verdict.too_close
+    expect judgment_of(many, few) == Judgment.too_close
+      and judgment_of(few, many) == Judgment.too_close
   }
 
-  expect verdict_of(0, 0) == Verdict.no_change
+  expect judgment_of(0, 0) == Judgment.no_change
 }

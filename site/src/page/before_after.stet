@@ -1,7 +1,7 @@
 // The part of the week that keeps a city as the before, and compares the one on the screen with it.
 import fields
 import extra/data_table
-import ../change { Change, Side, Verdict, convincing_rushes }
+import ../change { Change, CountedWeek, convincing_rushes }
 import ../comparison { Tally }
 import ../minutes
 import ../week { rush_count }
@@ -42,7 +42,7 @@ pub view BeforeAndAfter(change: Change?) {
       </div>
     </div>
     if change is some(found) {
-      <Comparison change={found}/>
+      <BothWeeks change={found}/>
     } else if weeks.before is some(before) {
       <progress
         aria-label="Running both cities"
@@ -53,18 +53,18 @@ pub view BeforeAndAfter(change: Change?) {
   </section>
 }
 
-view Comparison(change: Change) {
+view BothWeeks(change: Change) {
   live score = change.score()
 
   <div class="sides">
     <div>
-      if change.verdict() is some(verdict) {
+      if change.judgment() is some(judgment) {
         <p class="judgment">
-          <b class={verdict.name}>{verdict.title}</b>
+          <b class={judgment.name}>{judgment.title}</b>
           <span>
             "With meters, {@score.quicker.with_noun("rush is", "rushes are")} quicker and "
             "{@score.slower} slower."
-            if verdict == :too_close { " It takes {convincing_rushes} to be sure." }
+            if judgment == :too_close { " It takes {convincing_rushes} to be sure." }
           </span>
         </p>
       } else {
@@ -79,13 +79,13 @@ view Comparison(change: Change) {
         "aren't timed."
       </p>
     </div>
-    if not change.counted.is_empty() { <Minutes change={change}/> }
+    if not change.counted.is_empty() { <MinutesTable change={change}/> }
   </div>
 }
 
-data SideRow { title: Text, unmetered: Text, metered: Text }
+data CityRow { title: Text, unmetered: Text, metered: Text }
 
-SideRow is fields.Fields
+CityRow is fields.Fields
 
 const columns: List<data_table.Column> = [
   data_table.column("title", "Minutes a trip", sortable: false),
@@ -93,16 +93,16 @@ const columns: List<data_table.Column> = [
   data_table.column("metered", "With meters", sortable: false, numeric: true),
 ]
 
-view Minutes(change: Change) {
-  live rows: List<SideRow> = [row_of("Before", change.before), row_of("Now", change.now)]
+view MinutesTable(change: Change) {
+  live rows: List<CityRow> = [row_of("Before", change.before), row_of("Now", change.now)]
   live table = data_table.table(@rows, row => row.title, columns)
 
   <data_table.Table table={@table} label="Minutes a trip, for those who count" cards={false}/>
 }
 
-fn row_of(title: Str, side: Side) -> SideRow {
-  week = Tally.sum_of(side.rushes)
-  SideRow {
+fn row_of(title: Str, counted: CountedWeek) -> CityRow {
+  week = Tally.sum_of(counted.rushes)
+  CityRow {
     title,
     unmetered: minutes.figure(week.minutes_a_trip(:unmetered)),
     metered: minutes.figure(week.minutes_a_trip(:metered)),

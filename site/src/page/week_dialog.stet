@@ -45,8 +45,8 @@ pub view WeekDialog(on.close) {
         } else {
           "Running the week…"
         }
-        if @change?.verdict() is some(verdict) {
-          " Against before: " <b class={verdict.name}>{verdict.title}</b> "."
+        if @change?.judgment() is some(judgment) {
+          " Against before: " <b class={judgment.name}>{judgment.title}</b> "."
         }
       </p>
       <button class="small" autofocus on.click={on.close()}><Icon name={icons.x}/> "Done"</button>
