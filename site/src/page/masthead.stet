@@ -4,15 +4,14 @@ import widgets/menus
 import ../comparison { Twin }
 import ../minutes
 import ../towns { Town }
+import ./dialogs
 import ./editor
-import ./findings { Findings }
 import ./guide { Guide }
 import ./stage
+import ./study_dialog { StudyDialog }
 import ./week_dialog { WeekDialog }
 
 pub view Masthead() {
-  var shows_guide = false
-
   <header class="masthead">
     <h1>"Meters on the Ramps"</h1>
     <p class="verdict">{stage.report.verdict()}</p>
@@ -23,21 +22,24 @@ pub view Masthead() {
         "Follow a driver"
       </button>
       <TownMenu/>
-      <button class="small" on.click={stage.open_study()}>"When do meters help?"</button>
-      <button class="small primary" on.click={stage.open_week()}>"The whole week"</button>
+      <button class="small" on.click={dialogs.open(:study)}>"When do meters help?"</button>
+      <button class="small primary" on.click={dialogs.open(:week)}>"The whole week"</button>
     </div>
     <button
       class="icon small ghost"
       aria-label="How it works"
       data-tip="How it works"
-      on.click={@shows_guide = true}
+      on.click={dialogs.open(:guide)}
     >
       <Icon name={icons.circle_question_mark}/>
     </button>
   </header>
-  if stage.is_being_studied { <Findings on.close={stage.close_study()}/> }
-  if stage.shows_week { <WeekDialog on.close={stage.close_week()}/> }
-  if @shows_guide { <Guide on.close={@shows_guide = false}/> }
+  match dialogs.current {
+    some(:study) => <StudyDialog on.close={dialogs.close()}/>
+    some(:week) => <WeekDialog on.close={dialogs.close()}/>
+    some(:guide) => <Guide on.close={dialogs.close()}/>
+    none => {}
+  }
 }
 
 // A phone's first screen has room for just one of the pictures.

@@ -10,6 +10,7 @@ import ../history { History }
 import ../plan { Plan }
 import ../report { Report }
 import ../scenario { Person }
+import ./dialogs
 import ./editor
 import ./hand
 
@@ -31,8 +32,6 @@ pub type Request =
   | follow_anyone
 
 pub var is_paused = false
-pub var is_being_studied = false
-pub var shows_week = false
 pub var pace = Pace.usual
 var subject: Subject? = none
 pub live followed: Person? = if @subject is some(:driver(person)) { person } else { none }
@@ -49,15 +48,6 @@ pub fn show_on(twin: Twin, canvas: HTMLCanvasElement) { @canvases[twin] = canvas
 pub fn toggle_pause() { @is_paused = not @is_paused }
 
 pub fn set_pace(pace: Pace) { (@pace, @is_paused) = (pace, false) }
-
-// The rush waits for the study, so that a row that's picked plays the rush that it measured.
-pub fn open_study() { @is_being_studied = true }
-
-pub fn close_study() { @is_being_studied = false }
-
-pub fn open_week() { @shows_week = true }
-
-pub fn close_week() { @shows_week = false }
 
 pub fn play_from_start(round: Size) { (@request, @is_paused) = (:start(round), false) }
 
@@ -101,7 +91,7 @@ task play {
     now = await Window.next_frame()
 
     // A hidden tab gets no frames, so the gap is limited.
-    seconds = if @is_paused or @is_being_studied or @shows_week {
+    seconds = if @is_paused or dialogs.is_rush_held {
       0.0
     } else {
       min(now - last_frame, 250.0) / 1000.0

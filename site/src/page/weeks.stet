@@ -1,8 +1,8 @@
 // Runs the week of the city on the screen and then the before's, for as long as the dialog is open.
 import ../plan { Plan }
 import ../week { Week }
+import ./dialogs
 import ./editor
-import ./stage
 
 // A week is fixed by its plan, so the rushes that are finished never have to be run again.
 var known: List<Week> = []
@@ -15,7 +15,7 @@ fn week_of(plan: Plan) -> Week {
 }
 
 task run {
-  run while stage.shows_week
+  run while dialogs.current == :week
   restart on editor.plan, editor.before_city
 
   @known.retain(week => week.plan == editor.plan or editor.before_city == week.plan)

@@ -6,7 +6,7 @@ import ../study { Setting, Trial }
 import ./editor
 import ./stage
 
-pub view Findings(on.close) {
+pub view StudyDialog(on.close) {
   var found = Map<Setting, Tally>()
 
   // Another tab may change the city.
@@ -25,7 +25,7 @@ pub view Findings(on.close) {
     on.close()
   }
 
-  <dialog.Dialog class="findings" aria-label="When do meters help?" on.close={on.close()}>
+  <dialog.Dialog class="study" aria-label="When do meters help?" on.close={on.close()}>
     <h2 tabindex="-1" autofocus>"When do meters help?"</h2>
     <p class="muted">
       "Each pair of bars is your city's average trip over the whole {stage.report.rush().name} rush, "
@@ -68,7 +68,7 @@ view Sweep(title: Str, settings: [Setting], found: Map<Setting, Tally>, on.pick:
   <section>
     <h3>{title}</h3>
     for k, setting in settings key k {
-      <button class="plain finding" on.click={on.pick(setting)}>
+      <button class="plain trial" on.click={on.pick(setting)}>
         <span class="setting">{setting.label()}</span>
         if found.get(setting) is some(tally) {
           <Bars tally={tally} longest={max(@longest, 1.0)}/>

@@ -12,7 +12,7 @@ test "the study fills in each setting's result, and picking one plays it" {
   set_time_limit(2m)
   tab = open_paused(30)
   tab.click("When do meters help?")
-  expect tab.count(css(".finding .muted", text: "Running…")) > 0
+  expect tab.count(css(".trial .muted", text: "Running…")) > 0
   wait(30s)
   expect tab.count(css(".effect")) == 14
 
@@ -26,7 +26,7 @@ test "the study fills in each setting's result, and picking one plays it" {
 
   tab.click(css(".setting", text: "90%"))
   wait(2s)
-  expect tab.count(css(".finding")) == 0 and shows(tab, plan, 30)
+  expect tab.count(css(".trial")) == 0 and shows(tab, plan, 30)
 }
 
 test "each bar is as long as its trip, with its wait in amber, and a target can be picked too" {
@@ -41,7 +41,7 @@ test "each bar is as long as its trip, with its wait in amber, and a target can 
   longest =
     tab.texts(css(".line")).filter_map(text => text.to_float())[14..].max() else panic("no rows")
   for twin in Twin.all {
-    bar = ".sweeps section:last-child .finding:nth-of-type(4) .line.{twin.name} > .bar"
+    bar = ".sweeps section:last-child .trial:nth-of-type(4) .line.{twin.name} > .bar"
     spent = city.spent(twin)
     expect (width_of(tab, bar) - 8.0 * F64(spent.total) / F64(city.drivers) / longest).abs() < 0.3
     expect width_of(tab, "{bar} > .waiting") == F64(100 * spent.waiting / spent.total)
@@ -75,10 +75,7 @@ test "the study is of the rush that's on the screen" {
   for _ in 0..round { go_to_next_rush(tab) }
   tab.click("When do meters help?")
   wait(30s)
-  expect tab.has_text(
-    css(".findings p"),
-    if round == 1 { "whole morning" } else { "whole evening" },
-  )
+  expect tab.has_text(css(".study p"), if round == 1 { "whole morning" } else { "whole evening" })
 
   // These two rows are Ringtown's own traffic and its own target.
   for row in [4, 10] {
