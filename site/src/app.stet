@@ -12,6 +12,7 @@ import ./page/pane { Pane }
 import ./page/stage
 import ./page/toolbox { Toolbox }
 import ./page/transport { Transport }
+import ./page/watching
 
 view Page() {
   <main class="dark" on.mount={double_click.listen()} on.keydown={keys.press(event)}>
@@ -29,7 +30,7 @@ view Page() {
       }
     </div>
     <footer class="console">
-      if stage.watched is some(closeup) { <Card closeup={closeup}/> }
+      if watching.card is some(closeup) { <Card closeup={closeup}/> }
       <Toolbox/>
       <Transport/>
       <Timeline history={stage.history} report={stage.report}/>

@@ -3,11 +3,11 @@ import icons { Icon }
 import ../closeup { Closeup, DriverCloseup, RampCloseup }
 import ../comparison { Twin }
 import ./editor
-import ./stage
+import ./watching
 
 pub view Card(closeup: Closeup) {
   <aside class="closeup" aria-label="Closeup">
-    <button class="icon small ghost close" aria-label="Close" on.click={stage.stop_watching()}>
+    <button class="icon small ghost close" aria-label="Close" on.click={watching.stop()}>
       <Icon name={icons.x}/>
     </button>
     match closeup {
@@ -24,7 +24,7 @@ pub view Card(closeup: Closeup) {
 view RampFacts(ramp: RampCloseup) {
   fn remove() {
     editor.change((edit plan) => plan.remove_ramp(ramp.cell))
-    stage.stop_watching()
+    watching.stop()
   }
 
   <h3>{ramp.title}</h3>

@@ -8,7 +8,7 @@ import ../scenario { Person }
 import ../summary { People, Summary }
 import ../week { Week }
 import ./rushes { tone_of }
-import ./stage
+import ./watching
 
 pub view Details(week: Week, summary: Summary, on.follow: Person) {
   <div class="details">
@@ -87,7 +87,7 @@ fn both_cities(tally: Tally) -> Text {
 pub view FollowedDriver(week: Week) {
   <section class="followed">
     <h3>"The driver that you follow"</h3>
-    if stage.followed is some(person) {
+    if watching.followed is some(person) {
       tally = week.tally_of(person)
       if tally.drivers > 0 {
         <p>"{title_of(person)}, spends {both_cities(tally)}."</p>

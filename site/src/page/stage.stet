@@ -2,17 +2,17 @@
 import browser
 import gpu
 import shading { Vec2 }
-import ../closeup { Closeup, Subject }
+import ../closeup
 import ../comparison { Twin }
 import ../draw/scene { Overlay }
 import ../playback { Playback }
 import ../history { History }
 import ../plan { Plan }
 import ../report { Report }
-import ../scenario { Person }
 import ./dialogs
 import ./editor
 import ./hand
+import ./watching
 
 // The page opens with the first rush well under way.
 const opening_tick = 500
@@ -33,14 +33,11 @@ pub type Request =
 
 pub var is_paused = false
 pub var pace = Pace.usual
-var subject: Subject? = none
-pub live followed: Person? = if @subject is some(:driver(person)) { person } else { none }
 var request: Request? = none
 
 pub var has_gpu: Bool? = none
 pub var report = Report.of(Playback(Plan()))
 pub var history = History()
-pub var watched: Closeup? = none
 var canvases = Map<Twin, HTMLCanvasElement>()
 
 pub fn show_on(twin: Twin, canvas: HTMLCanvasElement) { @canvases[twin] = canvas }
@@ -52,10 +49,6 @@ pub fn set_pace(pace: Pace) { (@pace, @is_paused) = (pace, false) }
 pub fn play_from_start(round: Size) { (@request, @is_paused) = (:start(round), false) }
 
 pub fn ask(request: Request) { @request = request }
-
-pub fn follow(person: Person) { @subject = :driver(person) }
-
-pub fn stop_watching() { (@subject, @watched) = (none, none) }
 
 // Skipping pauses on the result, where each change to the plan then shows its own result.
 pub fn skip() {
@@ -86,7 +79,7 @@ task play {
   publish(playback)
 
   var last_frame = await Window.next_frame()
-  var last_subject = @subject
+  var last_subject = watching.subject
   loop {
     now = await Window.next_frame()
 
@@ -98,8 +91,8 @@ task play {
     }
 
     last_frame = now
-    has_jumped = obey(edit playback) or @subject != last_subject
-    last_subject = @subject
+    has_jumped = obey(edit playback) or watching.subject != last_subject
+    last_subject = watching.subject
     playback.advance(seconds, @pace.ticks_per_second)
     if has_jumped or playback.comparison.tick() != @report.tick { publish(playback) }
     if @has_gpu == true { draw(playback) }
@@ -116,8 +109,8 @@ fn obey(edit playback: Playback) -> Bool {
     :skip_to_end => playback.skip_to_end()
     :next_rush => playback.next_rush()
     :start(round) => playback = Playback(editor.plan, round)
-    :watch(at) => @subject = closeup.subject_at(playback, at)
-    :follow_anyone => @subject = closeup.next_driver(playback, _ => true)
+    :watch(at) => watching.pick(closeup.subject_at(playback, at))
+    :follow_anyone => watching.pick(closeup.next_driver(playback, _ => true))
   }
 
   true
@@ -125,13 +118,13 @@ fn obey(edit playback: Playback) -> Bool {
 
 fn publish(playback: Playback) {
   @report = Report.of(playback)
-  @watched = if @subject is some(subject) { subject.closeup(playback) } else { none }
+  watching.update_card(playback)
   if playback.history != @history { @history = playback.history }
 }
 
 fn draw(playback: Playback) {
   var marks = hand.marks()
-  if @subject is some(subject) { marks.push(:watched(subject)) }
+  if watching.subject is some(subject) { marks.push(:watched(subject)) }
   overlay = Overlay {
     lens: hand.lens,
     uses: hand.uses_to_show(),

@@ -12,6 +12,7 @@ import ./details { Details, FollowedDriver }
 import ./editor
 import ./rushes { RushTable, tone_of }
 import ./stage
+import ./watching
 import ./weeks
 
 pub view WeekDialog(on.close) {
@@ -30,7 +31,7 @@ pub view WeekDialog(on.close) {
   }
 
   fn follow(person: Person) {
-    stage.follow(person)
+    watching.follow(person)
     on.close()
   }
 
@@ -74,7 +75,7 @@ pub view WeekDialog(on.close) {
         </div>
       } else {
         <p class="muted">"Paint homes and jobs, and draw a ramp near each."</p>
-        if stage.followed is not none { <FollowedDriver week={weeks.on_screen}/> }
+        if watching.followed is not none { <FollowedDriver week={weeks.on_screen}/> }
       }
       <BeforeAndAfter change={@change}/>
     </div>
