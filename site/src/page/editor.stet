@@ -1,29 +1,27 @@
-// The plan that a person is working on, the one that they set aside and the one that they compare
-// it with, which the browser keeps, and the undo history.
+// The three plans that the browser keeps, which are the city on the screen, My city and the before,
+// and the undo history.
 import storage
 import extra/undo
 import ../plan { Plan }
 import ../towns { Town }
 
-live saved = storage.slot("city", Town.ringtown.plan(), on.outside_change: follow_other_tab())
-
-live saved_aside =
-  storage.slot<Plan?>("my-city", none, on.outside_change: follow_other_tabs_aside())
-
-live saved_before =
-  storage.slot<Plan?>("before", none, on.outside_change: follow_other_tabs_before())
+// The browser has a slot for each, and tells this tab when another one writes to it.
+live city_slot = storage.slot("city", Town.ringtown.plan(), on.outside_change: load_city())
+live my_city_slot = storage.slot<Plan?>("my-city", none, on.outside_change: load_my_city())
+live before_slot = storage.slot<Plan?>("before", none, on.outside_change: load_before())
 
 // Undo and Redo bring back both at once. Only a pick changes My city, so undoing anything else
 // leaves that alone.
-data Cities { on_screen: Plan, aside: Plan? }
+data Cities { on_screen: Plan, my_city: Plan? }
 
 // These are apart from what's saved, so that they last until a reload even if saving fails.
-var cities = Cities { on_screen: @saved.value, aside: @saved_aside.value }
-pub var before_city = @saved_before.value
+var cities = Cities { on_screen: @city_slot.value, my_city: @my_city_slot.value }
+pub var before_city = @before_slot.value
 var edits = undo.History<Cities>.new(100)
 
 pub live plan = @cities.on_screen
-pub live my_city = @cities.aside
+pub live my_city = @cities.my_city
+live is_my_city_unsaved = @my_city != @my_city_slot.value
 pub live can_undo = @edits.can_undo()
 pub live can_redo = @edits.can_redo()
 
@@ -36,7 +34,7 @@ pub fn change(make: fn(edit Plan)) {
 pub fn start_from(picked: Plan) {
   step_to(Cities {
     on_screen: picked,
-    aside: if towns.is_drawing(@plan) { @plan } else { @my_city },
+    my_city: if towns.is_drawing(@plan) { @plan } else { @my_city },
   })
 }
 
@@ -47,16 +45,20 @@ fn step_to(take changed: Cities) {
   save()
 }
 
-// A drawing is set aside before it's saved over. After an undo, it stays there until it's been
-// saved as the city again.
+// A pick moves a drawing from the city's slot to My city's, and undoing the pick moves it back. Any
+// write can fail, so the slot that the drawing goes to is written before the one that it leaves.
 fn save() {
-  if @my_city == @saved.value { save_aside() }
-  @saved.set(@plan)
-  if not @saved.has_failed { save_aside() }
+  back_up_replaced_drawing()
+  @city_slot.set(@plan)
+
+  // Until the city is saved, My city's slot may have its only copy. Saving it can also free the
+  // room that a backup lacked.
+  if not @city_slot.has_failed and @is_my_city_unsaved { @my_city_slot.set(@my_city) }
 }
 
-fn save_aside() {
-  if @my_city != @saved_aside.value { @saved_aside.set(@my_city) }
+// Just after a pick, the only saved copy of My city is in the slot that's about to be written.
+fn back_up_replaced_drawing() {
+  if @is_my_city_unsaved and @my_city == @city_slot.value { @my_city_slot.set(@city_slot.value) }
 }
 
 pub fn keep_as_before() { set_before(@plan) }
@@ -65,7 +67,7 @@ pub fn forget_before() { set_before(none) }
 
 fn set_before(plan: Plan?) {
   @before_city = plan
-  @saved_before.set(plan)
+  @before_slot.set(plan)
 }
 
 // If it's on the screen already, a pick would replace nothing but My city.
@@ -81,15 +83,16 @@ pub fn go_forward() {
   if @edits.redo(edit @cities) { save() }
 }
 
-// The history goes, since an undo here would erase what was done there.
-fn follow_other_tab() {
-  @cities.on_screen = @saved.value
+// Another tab's change clears the history, since an undo here would erase what was done there.
+fn load_city() {
+  @cities.on_screen = @city_slot.value
   @edits.clear()
 }
 
-fn follow_other_tabs_aside() {
-  @cities.aside = @saved_aside.value
+fn load_my_city() {
+  @cities.my_city = @my_city_slot.value
   @edits.clear()
 }
 
-fn follow_other_tabs_before() { @before_city = @saved_before.value }
+// The before is no part of the history.
+fn load_before() { @before_city = @before_slot.value }

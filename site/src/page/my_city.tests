@@ -216,12 +216,12 @@ fn any_step(dice: Dice) -> Step {
 data Known { plan: Plan, is_drawing: Bool }
 
 // A step that can be undone, with the screen before and after it. Only a pick has My city's too.
-data Done { screen: (Known, Known), aside: (Known?, Known?)? = none }
+data Done { screen: (Known, Known), my_city: (Known?, Known?)? = none }
 
 // `done` and `undone` are the steps of the tab that changed the city last.
 data Model {
   city: Known = Known { plan: Town.ringtown.plan(), is_drawing: false },
-  aside: Known? = none,
+  my_city: Known? = none,
   done: List<Done> = [],
   undone: List<Done> = [],
   editing_tab: Int = 0,
@@ -234,7 +234,7 @@ fn Model.change(edit self, tab: Int, city: Known, is_pick: Bool) {
   if tab != @editing_tab { @forget_steps() }
   var step = Done { screen: (@city, city) }
   if is_pick {
-    step.aside = (@aside, if @city.is_drawing { some(@city) } else { @aside })
+    step.my_city = (@my_city, if @city.is_drawing { some(@city) } else { @my_city })
   }
 
   @redo(step)
@@ -243,13 +243,13 @@ fn Model.change(edit self, tab: Int, city: Known, is_pick: Bool) {
 
 fn Model.undo(edit self, step: Done) {
   @city = step.screen.0
-  if step.aside is some((before, _)) { @aside = before }
+  if step.my_city is some((before, _)) { @my_city = before }
   @undone.push(step)
 }
 
 fn Model.redo(edit self, step: Done) {
   @city = step.screen.1
-  if step.aside is some((_, after)) { @aside = after }
+  if step.my_city is some((_, after)) { @my_city = after }
   @done.push(step)
 }
 
@@ -286,7 +286,7 @@ test "in either tab, My city is the latest drawing that a pick replaced, unless 
         (title, picked) = if step is :pick(town) {
           (Text(town.title), Known { plan: town.plan(), is_drawing: false })
         } else {
-          ("My city", model.aside else continue)
+          ("My city", model.my_city else continue)
         }
 
         for control in ["Cities", title] { tabs[k].click(control) }
@@ -313,9 +313,9 @@ test "in either tab, My city is the latest drawing that a pick replaced, unless 
 
     wait(1s)
     for tab in tabs {
-      expect saved_city(tab) == model.city.plan and saved(tab, :my_city) == model.aside?.plan
+      expect saved_city(tab) == model.city.plan and saved(tab, :my_city) == model.my_city?.plan
       expect tab.value("Meter target") == "{model.city.plan.target}"
-      expect lists_my_city(tab) == (model.aside is not none)
+      expect lists_my_city(tab) == (model.my_city is not none)
     }
   }
 }
