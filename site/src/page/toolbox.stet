@@ -4,7 +4,7 @@ import ../meter { WaitLimit }
 import ./editor
 import ./hand { Tool }
 
-// A slider that goes this low reads "Off" there.
+// Where the wait limit's slider is when there's no limit.
 const off = 0
 
 pub view Toolbox() {
@@ -39,7 +39,7 @@ pub view Toolbox() {
     </div>
     <Slider
       label="Traffic"
-      unit="% of usual"
+      describe={describe_traffic}
       least={50}
       most={140}
       step={5}
@@ -48,7 +48,7 @@ pub view Toolbox() {
     />
     <Slider
       label="Meter target"
-      unit=" cars ahead"
+      describe={describe_target}
       least={2}
       most={30}
       step={1}
@@ -57,7 +57,7 @@ pub view Toolbox() {
     />
     <Slider
       label="Wait limit"
-      unit=" min"
+      describe={describe_wait_limit}
       least={off}
       most={15}
       step={1}
@@ -75,14 +75,41 @@ table icon_of(tool: Tool) -> icons.Drawing {
   :park  => icons.trees
 }
 
-// Each change replays the rush, so it's only made when the thumb is let go. The browser sends no
-// change for a thumb that's back where it began, or for a touch that's canceled. A finger's
-// pointercancel won't do to tell that, since it also comes when the finger goes on to scroll.
-view Slider(label: Str, unit: Str, least: Int, most: Int, step: Int, amount: Int, on.settle: Int) {
+fn describe_traffic(percent: Int) -> Text { "{percent}% of usual" }
+
+fn describe_target(cars: Int) -> Text { "{cars} cars ahead" }
+
+fn describe_wait_limit(minutes: Int) -> Text {
+  if minutes == off { "Off" } else { "{minutes} min" }
+}
+
+// Each change replays the rush, so it's only made when the thumb is let go.
+view Slider(
+  label: Str,
+  describe: fn(Int) -> Text,
+  least: Int,
+  most: Int,
+  step: Int,
+  amount: Int,
+  on.settle: Int,
+) {
+  // Where a drag has the thumb, while that isn't at the city's setting.
   var held: Int? = none
   live shown = @held else amount
-  live reading: Text = if @shown == off { "Off" } else { "{@shown}{unit}" }
+  live reading = describe(@shown)
 
+  fn drag_to(setting: Int) {
+    @held = if setting == amount { none } else { setting }
+  }
+
+  // Every drag ends here, with the setting to make, if there is one.
+  fn let_go(setting: Int?) {
+    @held = none
+    if setting is some(chosen) { on.settle(chosen) }
+  }
+
+  // The browser sends no change for a thumb that's back where it began, or for a drag that's
+  // canceled. A finger's pointercancel isn't a cancel, since it also comes when a scroll begins.
   <div class="slider">
     <span>{label}</span>
     <input
@@ -93,14 +120,11 @@ view Slider(label: Str, unit: Str, least: Int, most: Int, step: Int, amount: Int
       max={most}
       step={step}
       value={@shown}
-      on.input={@held = if value == amount { none } else { value }}
-      on.change={
-        @held = none
-        on.settle(value)
-      }
-      on.pointerup={if @held.take() is some(setting) { on.settle(setting) }}
-      on.touchcancel={@held = none}
-      on.pointercancel={if not event.touch { @held = none }}
+      on.input={drag_to(value)}
+      on.change={let_go(value)}
+      on.pointerup={let_go(@held)}
+      on.touchcancel={let_go(none)}
+      on.pointercancel={if not event.touch { let_go(none) }}
     />
     <output>{@reading}</output>
   </div>
