@@ -8,6 +8,10 @@ const farthest_pixels = 40.0
 // `clicked` is a button, a dialog's backdrop or the like.
 data Click { event: browser.PointerEvent, clicked: Element }
 
+// Whatever closes is taken out of the page, along with the part of it that was clicked. So no
+// dialog, menu or card has to say that it has closed.
+fn Click.has_closed_something(self) -> Bool { not @clicked.is_connected }
+
 var recent: Click? = none
 var is_stray = false
 
@@ -27,7 +31,7 @@ task listen_to_fingers {
 
 fn begin(press: browser.PointerEvent) {
   @is_stray =
-    @recent is some(first) and not first.clicked.is_connected and are_near(first.event, press)
+    @recent is some(first) and first.has_closed_something() and are_near(first.event, press)
   stop_if_stray(press)
 }
 
