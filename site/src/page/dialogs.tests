@@ -74,12 +74,12 @@ test "at any speed, the rush waits while the study is open, and then goes on" {
   tab = open_paused(10)
   tab.click(each("¼×", "1×", "4×"))
   tab.click("When do meters help?")
-  opened_at = tab.texts(css(".clock"))
+  opened_at = clock_on(tab)
   wait(8s)
-  expect tab.texts(css(".clock")) == opened_at
+  expect clock_on(tab) == opened_at
   if each(true, false) { tab.click("Done") } else { tab.press("escape") }
   wait(8s)
-  expect tab.texts(css(".clock")) != opened_at
+  expect clock_on(tab) != opened_at
 }
 
 test "the rush waits while the week is open, even at its result, and then goes on" {
