@@ -48,8 +48,8 @@ The file beside it has its claims. **Everything else is only tested.** To check 
   four counts add up to the number of trips, and no two cars share a spot on the freeway.
   (fleet.stet)
 - **Proved:** A car queues at its own entrance and gets on in the order that it came. It never backs
-  up, speeds or runs off the end of its merging lane. It leaves only at its exit, and never passes
-  it. (traffic.stet)
+  up, breaks the speed limit or runs off the end of its merging lane. It leaves only at its exit,
+  and never passes it. (traffic.stet)
 - **Proved:** Once everyone in a city has arrived, it has no car to draw. (draw/cars.stet)
 - The ring runs clockwise, and traffic behaves the same all round it. An exit is four cells before
   its ramp's entrance, and a car takes it from any lane.
@@ -102,7 +102,7 @@ The file beside it has its claims. **Everything else is only tested.** To check 
   day, and leave at a different time. They don't drive if their block has no homes, the traffic is
   set too low to include them, or there are no jobs or no ramps.
 - Painting a block changes only the trips of those who live or work there, before or after. No
-  switch, target or wait limit changes anyone's trip.
+  switch, target or wait limit changes who drives where, or when they leave.
 
 ### Watching a rush
 
